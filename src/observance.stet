@@ -6,6 +6,8 @@ pub type TransferDays = Int where 1 <= it <= 365
 // What a tradition does with an observance that loses its date.
 pub type Remedy = transfer_later | transfer_earlier | mention | omit
 
+pub fn Remedy.is_transfer(self) -> Bool { self is :transfer_later | :transfer_earlier }
+
 pub data Rank {
   name: Text,
   on_collision: Remedy,
