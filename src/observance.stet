@@ -14,6 +14,7 @@ pub data Rank {
   transfer_within_days: TransferDays = 365,
   blocks_transfers: Bool = false,  // No feast is transferred to a date on which this rank falls.
   allows_mentions: Bool = true,    // Others may be mentioned on a day that this rank keeps.
+  has_eve: Bool = false,           // It begins on the evening before its day.
 }
 
 // A feast, or the Sunday or weekday of a season.
