@@ -1,0 +1,143 @@
+// A date that comes round each year, written in words, such as "March 25", "39 days after Easter"
+// or "4th Sunday before December 25".
+import time { Date }
+
+pub const weekday_names: [Str; 7] = [
+  "Monday", "Tuesday", "Wednesday", "Thursday", "Friday", "Saturday", "Sunday",
+]
+
+pub const sunday = 7
+
+pub type Weekday = Int where 1 <= it <= sunday
+
+// Two Easters can be as little as 50 weeks apart. If a rule could reach past the next one, a year
+// would depend on an Easter that may not have been given.
+pub type Weeks = Int where 1 <= it < 50
+pub type Days = Int where 0 <= it < 50 * 7
+
+const leap_year = 2000
+
+pub data MonthDay { month: time.Month, day: time.Day }
+  where day <= time.days_in_month(leap_year, month)
+
+pub type Anchor = easter | fixed(MonthDay)
+
+pub table Direction | sign: Int {
+  before            | -1
+  after             | 1
+}
+
+pub data NthWeekday { nth: Weeks, weekday: Weekday, counts_anchor: Bool }
+
+pub type Distance = days(Days) | to_weekday(NthWeekday)
+
+pub data DateRule { distance: Distance = :days(0), direction: Direction = :after, anchor: Anchor }
+
+pub DateRule is Shown, FromText {
+  misfit = `must be like "March 25" or "3rd Sunday after Easter", and count under 50 weeks`
+
+  fn text(self) -> Text {
+    anchor = match @anchor {
+      :easter => "Easter"
+      :fixed(date) => "{time.month_names[date.month - 1]} {date.day}"
+    }
+
+    match @distance {
+      :days(0) if @direction is :after => anchor
+      :days(days) => "{days.with_noun("day", "days")} {@direction.name} {anchor}"
+      :to_weekday(sought) => {
+        weekday = "{ordinal_text(sought.nth)} {weekday_names[sought.weekday - 1]}"
+        "{weekday} {if sought.counts_anchor { "on or " } else { "" }}{@direction.name} {anchor}"
+      }
+    }
+  }
+
+  fn read(text: Str) -> DateRule? {
+    lower = text.lower_ascii()
+    words = lower.words().list()
+    for at, word in words {
+      direction = Direction.from_name(word) else continue
+      return DateRule {
+        distance: try parse_distance(words[..at]),
+        direction,
+        anchor: try parse_anchor(words[at + 1..]),
+      }
+    }
+
+    DateRule { anchor: try parse_anchor(words) }
+  }
+}
+
+fn parse_distance(words: [Str]) -> Distance? {
+  match words {
+    [digits, "day" | "days"] => :days(try Days.of(try digits.parse_digits(10)))
+    [name] => parse_weekday("1st", name, counts_anchor: false)
+    [ordinal, name] => parse_weekday(ordinal, name, counts_anchor: false)
+    [name, "on", "or"] => parse_weekday("1st", name, counts_anchor: true)
+    [ordinal, name, "on", "or"] => parse_weekday(ordinal, name, counts_anchor: true)
+    else => none
+  }
+}
+
+fn parse_weekday(ordinal: Str, name: Str, counts_anchor: Bool) -> Distance? {
+  digits = ordinal.trim_suffix(ordinal.last_bytes(2))
+  nth = try Weeks.of(try digits.parse_digits(10))
+  if ordinal != ordinal_text(nth) { return none }
+  index = try weekday_names.find_where(known => known.equals_no_case_ascii(name))
+  :to_weekday(NthWeekday { nth, weekday: index + 1, counts_anchor })
+}
+
+fn parse_anchor(words: [Str]) -> Anchor? {
+  match words {
+    ["easter"] => :easter
+    [first, second] =>
+      :fixed(try (parse_month_day(first, second) else parse_month_day(second, first)))
+    else => none
+  }
+}
+
+fn parse_month_day(name: Str, digits: Str) -> MonthDay? {
+  month = 1 + try time.month_names.find_where(known => known.equals_no_case_ascii(name))
+  date = try Date.of(leap_year, month, try digits.to_int())
+  MonthDay { month: date.month, day: date.day }
+}
+
+fn ordinal_text(nth: Weeks) -> Text {
+  match nth % 10 {
+    1 if nth != 11 => "{nth}st"
+    2 if nth != 12 => "{nth}nd"
+    3 if nth != 13 => "{nth}rd"
+    else => "{nth}th"
+  }
+}
+
+// Lists the rule's dates in order. The Easters are those of consecutive years. A fixed rule is also
+// counted from the year before them and the year after, since it may cross January 1.
+pub fn DateRule.dates(self, easters: [Date]) -> List<Date> {
+  require easters.size > 0
+
+  anchors = match @anchor {
+    :easter => copy easters
+    :fixed(date) => List
+      .filled_by(easters.size + 2, i => easters[0].year - 1 + i)
+      .filter_map(year => date.in_year(year))
+  }
+
+  anchors.filter_map(anchor => anchor.plus_days(@direction.sign * @days_from(anchor)))
+}
+
+fn DateRule.days_from(self, anchor: Date) -> Int {
+  match @distance {
+    :days(days) => days
+    :to_weekday(sought) => {
+      nearest = (@direction.sign * (sought.weekday - anchor.weekday())).floor_mod(7)
+      first = if nearest == 0 and not sought.counts_anchor { 7 } else { nearest }
+      first + 7 * (sought.nth - 1)
+    }
+  }
+}
+
+// February 28 stands in for a missing February 29, so that its feast doesn't disappear.
+fn MonthDay.in_year(self, year: Int) -> Date? {
+  Date.of(year, @month, min(@day, time.days_in_month(year, @month)))
+}
