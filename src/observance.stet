@@ -1,5 +1,12 @@
 // What can keep a day, and the tradition's rules for when two of them collide.
 
+// A name has to fit on its line of a sheet.
+pub type Name = Text where is_name(it), "can't be blank or hold a control character"
+
+fn is_name(text: Str) -> Bool {
+  text.chars.any(c => not c.is_space()) and not text.chars.any(c => Int(c) is 0..=31 | 127..=159)
+}
+
 // A feast isn't carried further than a year, since by then it has come round again.
 pub type TransferDays = Int where 1 <= it <= 365
 
@@ -9,12 +16,13 @@ pub type Remedy = transfer_later | transfer_earlier | mention | omit
 pub fn Remedy.is_transfer(self) -> Bool { self is :transfer_later | :transfer_earlier }
 
 pub data Rank {
-  name: Text,
+  name: Name,
   on_collision: Remedy,
   transfer_within_days: TransferDays = 365,
   blocks_transfers: Bool = false,  // No feast is transferred to a date on which this rank falls.
   allows_mentions: Bool = true,    // Others may be mentioned on a day that this rank keeps.
   has_eve: Bool = false,           // It begins on the evening before its day.
+  is_ordinary: Bool = false,       // A day that it keeps takes a prayer intention.
 }
 
 // A feast, or the Sunday or weekday of a season.

@@ -1,0 +1,109 @@
+// All that the leader of a circle supplies, and the checks on it.
+import json { Json }
+import time { Date }
+import unicode
+import ./date_rule { DateRule, MonthDay, Weekday, sunday, weekday_names }
+import ./evening { EveningRule }
+import ./observance { Name, Observance, Rank, Remedy }
+
+pub data Tradition {
+  easter: List<Date>,  // one for each of several years in a row
+  year_begins: DateRule = DateRule { anchor: :fixed(MonthDay { month: 1, day: 1 }) },
+  ranks: List<Rank>,  // highest first
+  evenings: EveningRule = :higher_or_today,
+  seasons: List<Season>,
+  feasts: List<Feast> = [],
+  intentions: Intentions? = none,
+}
+
+pub Tradition is Json
+
+// A season lasts until another begins. `sundays` and `weekdays` name the ranks of its days.
+pub data Season { name: Name, begins: DateRule, sundays: Name, weekdays: Name }
+
+// `on_collision` overrides that of the feast's rank.
+pub data Feast { name: Name, date: DateRule, rank: Name, on_collision: Remedy? = none }
+
+pub data Intentions { begin: Date, cycle: List<Name> }
+
+pub type Problem =
+  | too_few_easters
+  | easter_is_not_sunday(Date)
+  | easters_are_not_yearly(Date, Date)
+  | no_seasons
+  | repeated_rank(Text)
+  | unknown_rank(user: Text, rank: Text)
+  | no_intentions
+  | repeated_intention(Text)
+
+pub Problem is Shown {
+  fn text(self) -> Text {
+    match self {
+      :too_few_easters => "give Easter for at least three years: the one that you want, the one before and the one after"
+      :easter_is_not_sunday(date) => "Easter is given as {date}, which isn't a Sunday"
+      :easters_are_not_yearly(one, next) =>
+        "give one Easter for each year, but {one} is followed by {next}"
+      :no_seasons => "give at least one season"
+      :repeated_rank(name) => "the rank \"{name}\" is listed twice"
+      :unknown_rank(user, rank) => "\"{user}\" has the rank \"{rank}\", which isn't listed"
+      :no_intentions => "the cycle of intentions is empty"
+      :repeated_intention(name) => "the intention \"{name}\" is listed twice"
+    }
+  }
+}
+
+// An unknown field is refused, since a misspelled rule would otherwise be ignored.
+pub fn Tradition.from_json(text: [u8]) -> Tradition { json.decode_strict<Tradition>(text) }
+
+// Rank names are checked as they're looked up, by `feast_observance` and `season_observance`.
+pub fn Tradition.check(self) {
+  check_easters(@easter.sorted())
+  if @seasons.is_empty() { fail Problem.no_seasons }
+  if first_repeat(@ranks.map(rank => rank.name)) is some(name) { fail Problem.repeated_rank(name) }
+  if @intentions is some(intentions) {
+    if intentions.cycle.is_empty() { fail Problem.no_intentions }
+
+    // Its second turn would come before the others had all had their first.
+    if first_repeat(intentions.cycle) is some(name) { fail Problem.repeated_intention(name) }
+  }
+}
+
+fn check_easters(easters: [Date]) {
+  if easters.size < 3 { fail Problem.too_few_easters }
+  for i, easter in easters {
+    if easter.weekday() != sunday { fail Problem.easter_is_not_sunday(easter) }
+    if i > 0 and easter.year != easters[i - 1].year + 1 {
+      fail Problem.easters_are_not_yearly(easters[i - 1], easter)
+    }
+  }
+}
+
+fn first_repeat(names: [Name]) -> Text? {
+  var seen = Set<Text>()
+  for name in names {
+    if not seen.add(unicode.name_key(name)) { return name }
+  }
+
+  none
+}
+
+pub fn Tradition.feast_observance(self, feast: Feast) -> Observance {
+  level = @level_of(feast.rank) else fail Problem.unknown_rank(feast.name, feast.rank)
+  rank = @ranks[level]
+  Observance { name: feast.name, rank, level, remedy: feast.on_collision else rank.on_collision }
+}
+
+// A Sunday or a weekday can't be kept on another day, so it's mentioned where a feast of its rank
+// would be transferred.
+pub fn Tradition.season_observance(self, season: Season, weekday: Weekday) -> Observance {
+  rank_name = if weekday == sunday { season.sundays } else { season.weekdays }
+  level = @level_of(rank_name) else fail Problem.unknown_rank(season.name, rank_name)
+  rank = @ranks[level]
+  remedy = if rank.on_collision.is_transfer() { Remedy.mention } else { rank.on_collision }
+  Observance { name: "{weekday_names[weekday - 1]} in {season.name}", rank, level, remedy }
+}
+
+fn Tradition.level_of(self, rank_name: Str) -> Size? {
+  key = unicode.name_key(rank_name)
+  @ranks.find_where(rank => unicode.name_key(rank.name) == key)
+}

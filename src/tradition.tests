@@ -1,0 +1,80 @@
+import ./samples { on, small_tradition }
+
+fn check_with_easters(dates: [Str]) {
+  Tradition { ..small_tradition(), easter: dates.map(on) }.check()
+}
+
+fn check_with_cycle(take cycle: List<Name>) {
+  Tradition {
+    ..small_tradition(),
+    intentions: Intentions { begin: on("2027-01-01"), cycle },
+  }.check()
+}
+
+test "Easters are Sundays of years in a row, in any order" {
+  check_with_easters(["2028-04-16", "2026-04-05", "2027-03-28"])
+  expect check_with_easters([]) fails :too_few_easters
+  expect check_with_easters(["2026-04-05", "2027-03-28"]) fails :too_few_easters
+  expect check_with_easters(["2026-04-05", "2027-03-29", "2028-04-16"]) fails :easter_is_not_sunday(
+    _
+  )
+  expect check_with_easters([
+    "2026-04-05",
+    "2027-03-28",
+    each("2027-05-02", "2029-04-01"),
+  ]) fails :easters_are_not_yearly(_, _)
+}
+
+test "there has to be a season" {
+  expect Tradition { ..small_tradition(), seasons: [] }.check() fails :no_seasons
+}
+
+test "a rank is listed once" {
+  var tradition = small_tradition()
+  tradition.ranks.push(Rank { name: "sunday", on_collision: :omit })
+  expect tradition.check() fails :repeated_rank("sunday")
+}
+
+test "an intention is listed once, however it's capitalized" {
+  check_with_cycle(["The sick", "Peace"])
+  expect check_with_cycle([]) fails :no_intentions
+  expect check_with_cycle(["Émile", "Peace", " émile"]) fails :repeated_intention(" émile")
+}
+
+test "a feast follows its rank's rule unless it has its own" {
+  tradition = small_tradition([("Joseph", "March 19", "Feast")])
+  joseph = tradition.feasts[0]
+  expect tradition.feast_observance(joseph) is Observance { level: 2, remedy: :transfer_later, .. }
+  expect tradition.feast_observance(Feast { ..joseph, on_collision: :omit }).remedy == :omit
+  expect tradition.feast_observance(Feast { ..joseph, rank: "double" }) fails :unknown_rank(
+    "Joseph",
+    "double",
+  )
+}
+
+test "a season's day is never transferred" {
+  tradition = small_tradition()
+  eastertide = tradition.seasons[0]
+  expect tradition.season_observance(eastertide, sunday)
+    is Observance { name: "Sunday in Eastertide", level: 0, remedy: :mention, .. }
+  expect tradition.season_observance(eastertide, 1)
+    is Observance { name: "Monday in Eastertide", level: 4, remedy: :omit, .. }
+  expect tradition.season_observance(
+    Season { ..eastertide, weekdays: "feria" },
+    1,
+  ) fails :unknown_rank("Eastertide", "feria")
+}
+
+test "a mistake in the file is refused" {
+  written = json.encode(small_tradition())
+  expect Tradition.from_json(written) == small_tradition()
+
+  (right, wrong) = each(
+    ("has_eve", "has_evening"),
+    ("Eastertide", " "),
+    ("Eastertide", `a\nb`),
+    ("50 days", "fifty days"),
+    (":365", ":0"),
+  )
+  expect Tradition.from_json(written.replace(right, wrong)) fails json.Error { .. }
+}
