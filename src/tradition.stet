@@ -30,6 +30,7 @@ pub type Problem =
   | too_few_easters
   | easter_is_not_sunday(Date)
   | easters_are_not_yearly(Date, Date)
+  | year_needs_one_easter(Date, Date)
   | no_seasons
   | repeated_rank(Text)
   | unknown_rank(user: Text, rank: Text)
@@ -43,6 +44,8 @@ pub Problem is Shown {
       :easter_is_not_sunday(date) => "Easter is given as {date}, which isn't a Sunday"
       :easters_are_not_yearly(one, next) =>
         "give one Easter for each year, but {one} is followed by {next}"
+      :year_needs_one_easter(one, next) =>
+        "the year has to begin exactly once between the Easters of {one} and {next}"
       :no_seasons => "give at least one season"
       :repeated_rank(name) => "the rank \"{name}\" is listed twice"
       :unknown_rank(user, rank) => "\"{user}\" has the rank \"{rank}\", which isn't listed"

@@ -1,0 +1,243 @@
+// The library's entry point: build a Calendar from a Tradition, and ask it for days or years.
+//
+// All the years whose Easters are given are settled together, so a date's answer doesn't depend on
+// what else is asked for. The first and the last year are only there for what crosses into their
+// neighbors, such as a season, a transfer or an eve.
+import time { Date }
+import ./evening { EveningReason, EveningRule }
+import ./observance { Observance }
+import ./settlement { Appointed, Omission, Place, Settlement }
+import ./tradition { Problem, Tradition }
+
+pub data Day {
+  date: Date,
+  season: Text,
+  principal: Frozen<Observance>,
+  arrival: Arrival?,       // This is none unless the principal was transferred here.
+  yielded: List<Yielded>,  // all else that fell on this date, in order of precedence
+  evening: Evening,
+}
+
+pub data Arrival { from: Date, gave_way_to: Frozen<Observance> }
+pub data Yielded { observance: Frozen<Observance>, outcome: Outcome }
+pub type Outcome = transferred(to: Date) | mentioned | omitted(Omission)
+
+// The evening is tomorrow's if `reason.is_eve`, and otherwise today's principal keeps it.
+pub data Evening { reason: EveningReason, tomorrow: Frozen<Observance> }
+
+// A run of dates, including both ends.
+pub data Span { first: Date, last: Date }
+
+pub fn Span.has(self, date: Date) -> Bool { @first <= date <= @last }
+
+fn Span.size(self) -> Size { @number_of(@last) + 1 }
+
+fn Span.number_of(self, date: Date) -> Size { time.days_between(@first, date) }
+
+fn Span.date_of(self, number: Size) -> Date {
+  @first.plus_days(number) else panic("a day's number lies within its span")
+}
+
+pub data NotCovered { covered: Span }
+
+pub NotCovered is Shown {
+  fn text(self) -> Text {
+    "the calendar only runs from {@covered.first} to {@covered.last}: a year needs its own Easter, the one before and the one after"
+  }
+}
+
+pub type Calendar {
+  pub readonly covered: Span,  // the dates that can be asked for
+  settled: Span,               // the dates that were worked out, by which days are numbered
+  years: Map<Int, Span>,
+  season_names: List<Text>,
+  seasons: List<Size>,  // each day's season
+  settlement: Settlement,
+  evenings: EveningRule,
+}
+
+pub fn Calendar.new(tradition: Tradition) -> Calendar {
+  tradition.check()
+  easters = tradition.easter.sorted()
+  first_year = easters[0].year
+  last_year = easters[easters.size - 1].year
+  years = church_years(tradition, easters)
+  covered = Span { first: years[first_year + 1].first, last: years[last_year - 1].last }
+  settled = Span {
+    first: Date { year: first_year, month: 1, day: 1 },
+    last: Date { year: last_year, month: 12, day: 31 },
+  }
+
+  seasons = season_of_each_day(tradition, easters, settled)
+  settlement = Settlement(appoint(tradition, easters, settled, seasons))
+  Calendar {
+    covered,
+    settled,
+    years,
+    season_names: tradition.seasons.map(season => season.name),
+    seasons,
+    settlement,
+    evenings: tradition.evenings,
+  }
+}
+
+// A church year is known by the year of the Easter that it holds.
+fn church_years(tradition: Tradition, easters: [Date]) -> Map<Int, Span> {
+  beginnings = tradition.year_begins.dates(easters)
+  var years = Map<Int, Span>()
+  for i in 1..easters.size - 1 {
+    first = beginning_between(beginnings, easters[i - 1], easters[i])
+    next = beginning_between(beginnings, easters[i], easters[i + 1])
+    last = next.plus_days(-1) else panic("the next year begins after this one")
+    years[easters[i].year] = Span { first, last }
+  }
+
+  years
+}
+
+fn beginning_between(beginnings: [Date], one: Date, next: Date) -> Date {
+  from = beginnings.partition_point(date => date <= one)
+  to = beginnings.partition_point(date => date <= next)
+  [only] = beginnings[from..to] else fail Problem.year_needs_one_easter(one, next)
+  only
+}
+
+fn season_of_each_day(tradition: Tradition, easters: [Date], span: Span) -> List<Size> {
+  var beginnings = List<(Date, Size)>()
+  for index, season in tradition.seasons {
+    for date in season.begins.dates(easters) { beginnings.push((date, index)) }
+  }
+
+  beginnings.sort()
+  span.first.through(span.last).map(date => {
+    begun = beginnings.partition_point(((begins, _)) => begins <= date)
+
+    // The seasons go round, so the one before the first is the last.
+    (_, season) = beginnings[(begun - 1).floor_mod(beginnings.size)]
+    season
+  })
+}
+
+// Puts each feast, and each season's day, on its own date.
+fn appoint(tradition: Tradition, easters: [Date], span: Span, seasons: [Size]) -> List<Appointed> {
+  var feasts = List.filled(span.size(), List<Frozen<Observance>>())
+  for feast in tradition.feasts {
+    observance = Frozen.of(tradition.feast_observance(feast))
+    for date in feast.date.dates(easters) {
+      if span.has(date) { feasts[span.number_of(date)].push(observance) }
+    }
+  }
+
+  weeks = tradition.seasons.map(season => {
+    List.filled_by(7, i => Frozen.of(tradition.season_observance(season, i + 1)))
+  })
+
+  var days = List<Appointed>()
+  for number, today in take feasts {
+    week = weeks[seasons[number]]
+    days.push(Appointed(today, week[span.date_of(number).weekday() - 1]))
+  }
+
+  days
+}
+
+// Lists the days of the church year that holds this year's Easter.
+pub fn Calendar.year(self, year: Int) -> List<Day> {
+  @days(@years.get(year) else fail NotCovered { covered: @covered })
+}
+
+pub fn Calendar.days(self, span: Span) -> List<Day> {
+  span.first.through(span.last).map(date => @day(date))
+}
+
+pub fn Calendar.day(self, date: Date) -> Day {
+  claim succeeds == @covered.has(date)
+  claim if succeeds {
+    accounts_for(result, @settlement.days[@settled.number_of(date)])
+  }
+
+  claim if succeeds { respects_ranks(result) }
+  claim if succeeds {
+    every other in result.yielded { @bears_out(other, result.principal) }
+  }
+
+  if not @covered.has(date) { fail NotCovered { covered: @covered } }
+  number = @settled.number_of(date)
+  principal = @principal(number)
+  tomorrow = @principal(number + 1)
+  Day {
+    date,
+    season: @season_names[@seasons[number]],
+    principal,
+    arrival: @arrival(number),
+    yielded: @yielded(number),
+    evening: Evening { reason: evening.decide(@evenings, principal, tomorrow), tomorrow },
+  }
+}
+
+// The day lists exactly what was appointed for it, as its principal or with an outcome.
+pub spec fn accounts_for(day: Day, appointed: Appointed) -> Bool {
+  kept = if day.arrival is none { 1 } else { 0 }
+  appointed.observances.size == kept + day.yielded.size
+    and (kept == 0 or day.principal == appointed.observances[0])
+    and every i, other in day.yielded { other.observance == appointed.observances[kept + i] }
+}
+
+// Nothing gives way to a lower rank, or to a transferred feast of the same rank.
+pub spec fn respects_ranks(day: Day) -> Bool {
+  every other in day.yielded {
+    day.principal.level < other.observance.level
+      or (day.principal.level == other.observance.level and day.arrival is none)
+  }
+}
+
+// A feast that's said to be transferred keeps that date, and any other outcome follows the rules.
+pub spec fn Calendar.bears_out(self, yielded: Yielded, principal: Observance) -> Bool {
+  match yielded.outcome {
+    :transferred(to) => {
+      number = to.day_number() - @settled.first.day_number()
+      0 <= number < @settlement.days.size and @principal(number) == yielded.observance
+    }
+    :mentioned => yielded.observance.remedy is not :omit and principal.rank.allows_mentions
+    :omitted(:by_its_own_rule) => yielded.observance.remedy is :omit
+    :omitted(:no_mentions_allowed) => not principal.rank.allows_mentions
+  }
+}
+
+fn Calendar.principal(self, number: Size) -> Frozen<Observance> {
+  @settlement.at(@settlement.principal(number))
+}
+
+fn Calendar.arrival(self, number: Size) -> Arrival? {
+  origin = @settlement.principal(number).day
+  if origin == number { return none }
+  Arrival { from: @settled.date_of(origin), gave_way_to: @principal(origin) }
+}
+
+fn Calendar.yielded(self, number: Size) -> List<Yielded> {
+  spec appointed = @settlement.days[number].observances
+  spec kept = if @settlement.principal(number).day == number { 1 } else { 0 }
+  claim result.size == appointed.size - kept
+  claim every i, other in result {
+    other.observance == appointed[kept + i] and @bears_out(other, @principal(number))
+  }
+
+  var yielded = List<Yielded>()
+  for position, observance in @settlement.days[number].observances {
+    invariant yielded.size == max(position - kept, 0)
+    invariant every i, other in yielded {
+      other.observance == appointed[kept + i] and @bears_out(other, @principal(number))
+    }
+
+    outcome: Outcome = match @settlement.fate(Place { day: number, position }) {
+      :kept => continue
+      :transferred(to) => :transferred(@settled.date_of(to))
+      :mentioned => :mentioned
+      :omitted(why) => :omitted(why)
+    }
+
+    yielded.push(Yielded { observance, outcome })
+  }
+
+  yielded
+}

@@ -1,0 +1,60 @@
+import ./samples { on, rule, small_tradition }
+import ./tradition { Season }
+
+fn Day.outcomes(self) -> List<(Text, Outcome)> {
+  @yielded.map(other => (other.observance.name, other.outcome))
+}
+
+test "a season lasts until the next begins, even over the new year" {
+  calendar = Calendar(small_tradition())
+  expect calendar.day(on("2027-01-01")).principal.name == "Friday in Ordinary Time"
+  expect calendar.day(on(each("2027-03-27", "2027-05-17"))).season == "Ordinary Time"
+  expect calendar.day(on(each("2027-03-28", "2027-05-16"))).season == "Eastertide"
+}
+
+test "of two seasons that begin together, the later in the list holds" {
+  var tradition = small_tradition()
+  tradition.seasons.push(Season { ..tradition.seasons[0], name: "Pascha" })
+  expect Calendar(tradition).day(on("2027-03-28")).season == "Pascha"
+}
+
+test "a transfer and an eve cross the new year" {
+  calendar =
+    Calendar(small_tradition([("A", "December 31", "great"), ("B", "December 31", "great")]))
+  expect calendar.day(on("2027-12-31")).outcomes()[0] == ("B", :transferred(on("2028-01-01")))
+
+  first = calendar.day(on("2027-01-01"))
+  expect first.principal.name == "B"
+  expect first.arrival is some(arrival)
+    and arrival.from == on("2026-12-31")
+    and arrival.gave_way_to.name == "A"
+
+  last = calendar.day(on("2028-12-31"))
+  expect last.evening.tomorrow.name == "B" and last.evening.reason == :tie_goes_to_today
+}
+
+test "a church year runs from its beginning, through its Easter" {
+  (begins, first, last) = each(
+    ("January 1", "2027-01-01", "2027-12-31"),
+    ("September 1", "2026-09-01", "2027-08-31"),
+    ("4th Sunday before December 25", "2026-11-29", "2027-11-27"),
+    ("Easter", "2027-03-28", "2028-04-15"),
+  )
+  year = Calendar(Tradition { ..small_tradition(), year_begins: rule(begins) }).year(2027)
+  expect year.map(day => day.date) == on(first).through(on(last))
+}
+
+test "a year with no Easter or with two is refused" {
+  expect Calendar(Tradition {
+    ..small_tradition(),
+    year_begins: rule("April 1"),
+  }) fails :year_needs_one_easter(_, _)
+}
+
+test "a year isn't guessed without the Easters on both sides" {
+  calendar = Calendar(small_tradition())
+  covered = Span { first: on("2027-01-01"), last: on("2028-12-31") }
+  expect calendar.covered == covered
+  expect calendar.year(each(2026, 2029, Int.max_value())) fails NotCovered { .. }
+  expect calendar.day(on(each("2026-12-31", "2029-01-01"))) fails NotCovered { .. }
+}
