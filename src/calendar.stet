@@ -6,8 +6,9 @@
 import time { Date }
 import ./evening { EveningReason, EveningRule }
 import ./observance { Observance }
+import ./rotation { Turn }
 import ./settlement { Appointed, Omission, Place, Settlement }
-import ./tradition { Problem, Tradition }
+import ./tradition { Intentions, Problem, Tradition }
 
 pub data Day {
   date: Date,
@@ -16,6 +17,7 @@ pub data Day {
   arrival: Arrival?,       // This is none unless the principal was transferred here.
   yielded: List<Yielded>,  // all else that fell on this date, in order of precedence
   evening: Evening,
+  prayer: Prayer?,  // This is none until the intentions begin.
 }
 
 pub data Arrival { from: Date, gave_way_to: Frozen<Observance> }
@@ -24,6 +26,10 @@ pub type Outcome = transferred(to: Date) | mentioned | omitted(Omission)
 
 // The evening is tomorrow's if `reason.is_eve`, and otherwise today's principal keeps it.
 pub data Evening { reason: EveningReason, tomorrow: Frozen<Observance> }
+
+// The intention whose turn it is. It waits if the day isn't ordinary, and `until` is none if no
+// ordinary day is left in the calendar.
+pub type Prayer = offered(Text) | waits(intention: Text, until: Date?)
 
 // A run of dates, including both ends.
 pub data Span { first: Date, last: Date }
@@ -54,6 +60,8 @@ pub type Calendar {
   seasons: List<Size>,  // each day's season
   settlement: Settlement,
   evenings: EveningRule,
+  intentions: Intentions?,
+  turns: List<Turn>,
 }
 
 pub fn Calendar.new(tradition: Tradition) -> Calendar {
@@ -70,6 +78,12 @@ pub fn Calendar.new(tradition: Tradition) -> Calendar {
 
   seasons = season_of_each_day(tradition, easters, settled)
   settlement = Settlement(appoint(tradition, easters, settled, seasons))
+  var turns = List<Turn>()
+  if tradition.intentions is some(intentions) {
+    if intentions.begin < covered.first { fail Problem.intentions_begin_too_early(covered.first) }
+    turns = fit_intentions(intentions, settlement, settled)
+  }
+
   Calendar {
     covered,
     settled,
@@ -78,6 +92,8 @@ pub fn Calendar.new(tradition: Tradition) -> Calendar {
     seasons,
     settlement,
     evenings: tradition.evenings,
+    intentions: tradition.intentions,
+    turns,
   }
 }
 
@@ -141,6 +157,15 @@ fn appoint(tradition: Tradition, easters: [Date], span: Span, seasons: [Size]) -
   days
 }
 
+fn fit_intentions(intentions: Intentions, settlement: Settlement, span: Span) -> List<Turn> {
+  first = span.number_of(intentions.begin)
+  is_open = List.filled_by(settlement.days.size, number => {
+    number >= first and settlement.at(settlement.principal(number)).rank.is_ordinary
+  })
+
+  rotation.fit(is_open, intentions.cycle.size)
+}
+
 // Lists the days of the church year that holds this year's Easter.
 pub fn Calendar.year(self, year: Int) -> List<Day> {
   @days(@years.get(year) else fail NotCovered { covered: @covered })
@@ -172,6 +197,7 @@ pub fn Calendar.day(self, date: Date) -> Day {
     arrival: @arrival(number),
     yielded: @yielded(number),
     evening: Evening { reason: evening.decide(@evenings, principal, tomorrow), tomorrow },
+    prayer: @prayer(number),
   }
 }
 
@@ -240,4 +266,15 @@ fn Calendar.yielded(self, number: Size) -> List<Yielded> {
   }
 
   yielded
+}
+
+fn Calendar.prayer(self, number: Size) -> Prayer? {
+  intentions = try @intentions
+  if number < @settled.number_of(intentions.begin) { return none }
+  cycle = intentions.cycle
+  match rotation.next_turn(@turns, number) {
+    some(turn) if turn.day == number => :offered(cycle[turn.intention])
+    some(turn) => :waits(cycle[turn.intention], @settled.date_of(turn.day))
+    none => :waits(cycle[@turns.size % cycle.size], none)
+  }
 }

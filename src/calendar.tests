@@ -1,3 +1,4 @@
+import ./observance { Name }
 import ./samples { on, rule, small_tradition }
 import ./tradition { Season }
 
@@ -57,4 +58,41 @@ test "a year isn't guessed without the Easters on both sides" {
   expect calendar.covered == covered
   expect calendar.year(each(2026, 2029, Int.max_value())) fails NotCovered { .. }
   expect calendar.day(on(each("2026-12-31", "2029-01-01"))) fails NotCovered { .. }
+}
+
+fn praying_from(begin: Str, tradition: Tradition) -> Tradition {
+  cycle: List<Name> = ["a", "b", "c"]
+  Tradition { ..tradition, intentions: Intentions { begin: on(begin), cycle } }
+}
+
+test "intentions wait over feasts and Sundays, and carry on into the new year" {
+  feasts = [("A", "December 31", "feast"), ("B", "January 1", "memorial")]
+  calendar = Calendar(praying_from("2027-12-30", small_tradition(feasts)))
+  days = calendar.days(Span { first: on("2027-12-29"), last: on("2028-01-04") })
+  expect days.map(day => day.prayer) == [
+    none,
+    :offered("a"),
+    :waits("b", on("2028-01-01")),
+    :offered("b"),
+    :waits("c", on("2028-01-03")),
+    :offered("c"),
+    :offered("a"),
+  ]
+}
+
+test "intentions can't be counted from before the calendar" {
+  expect Calendar(praying_from("2026-12-31", small_tradition())) fails :intentions_begin_too_early(
+    _
+  )
+  expect Calendar(praying_from("9999-12-31", small_tradition())).day(on("2027-01-01")).prayer
+    is none
+}
+
+test "intentions that have no ordinary day aren't silently dropped" {
+  var tradition = praying_from("2027-01-01", small_tradition())
+  tradition.ranks[4].is_ordinary = false
+  expect Calendar(tradition).day(on("2027-01-01")).prayer == :waits("a", none)
+
+  tradition.ranks[3].is_ordinary = false
+  expect Calendar(tradition) fails :no_ordinary_rank
 }

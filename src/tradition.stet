@@ -36,6 +36,8 @@ pub type Problem =
   | unknown_rank(user: Text, rank: Text)
   | no_intentions
   | repeated_intention(Text)
+  | no_ordinary_rank
+  | intentions_begin_too_early(first_day: Date)
 
 pub Problem is Shown {
   fn text(self) -> Text {
@@ -51,6 +53,8 @@ pub Problem is Shown {
       :unknown_rank(user, rank) => "\"{user}\" has the rank \"{rank}\", which isn't listed"
       :no_intentions => "the cycle of intentions is empty"
       :repeated_intention(name) => "the intention \"{name}\" is listed twice"
+      :no_ordinary_rank => "no rank has is_ordinary, so no day could take an intention"
+      :intentions_begin_too_early(first_day) => "the intentions begin before the calendar does, on {first_day}: give earlier Easters, so that their turns can be counted"
     }
   }
 }
@@ -65,6 +69,7 @@ pub fn Tradition.check(self) {
   if first_repeat(@ranks.map(rank => rank.name)) is some(name) { fail Problem.repeated_rank(name) }
   if @intentions is some(intentions) {
     if intentions.cycle.is_empty() { fail Problem.no_intentions }
+    if not @ranks.any(rank => rank.is_ordinary) { fail Problem.no_ordinary_rank }
 
     // Its second turn would come before the others had all had their first.
     if first_repeat(intentions.cycle) is some(name) { fail Problem.repeated_intention(name) }
