@@ -4,6 +4,7 @@
 // what else is asked for. The first and the last year are only there for what crosses into their
 // neighbors, such as a season, a transfer or an eve.
 import time { Date }
+import ./date_rule
 import ./evening { EveningReason, EveningRule }
 import ./observance { Observance }
 import ./rotation { Turn }
@@ -14,8 +15,9 @@ pub data Day {
   date: Date,
   season: Text,
   principal: Frozen<Observance>,
-  arrival: Arrival?,       // This is none unless the principal was transferred here.
-  yielded: List<Yielded>,  // all else that fell on this date, in order of precedence
+  arrival: Arrival?,            // This is none unless the principal was transferred here.
+  yielded: List<Yielded>,       // all else that fell on this date, in order of precedence
+  leap_day_feasts: List<Text>,  // the feasts that fell here because the year has no February 29
   evening: Evening,
   prayer: Prayer?,  // This is none until the intentions begin.
 }
@@ -59,6 +61,7 @@ pub type Calendar {
   season_names: List<Text>,
   seasons: List<Size>,  // each day's season
   settlement: Settlement,
+  leap_day_feasts: List<Text>,
   evenings: EveningRule,
   intentions: Intentions?,
   turns: List<Turn>,
@@ -91,6 +94,9 @@ pub fn Calendar.new(tradition: Tradition) -> Calendar {
     season_names: tradition.seasons.map(season => season.name),
     seasons,
     settlement,
+    leap_day_feasts: tradition.feasts
+      .filter(feast => feast.date.is_leap_day())
+      .map(feast => feast.name),
     evenings: tradition.evenings,
     intentions: tradition.intentions,
     turns,
@@ -196,6 +202,7 @@ pub fn Calendar.day(self, date: Date) -> Day {
     principal,
     arrival: @arrival(number),
     yielded: @yielded(number),
+    leap_day_feasts: if date_rule.stands_in_for_leap_day(date) { @leap_day_feasts } else { [] },
     evening: Evening { reason: evening.decide(@evenings, principal, tomorrow), tomorrow },
     prayer: @prayer(number),
   }

@@ -141,3 +141,11 @@ fn DateRule.days_from(self, anchor: Date) -> Int {
 fn MonthDay.in_year(self, year: Int) -> Date? {
   Date.of(year, @month, min(@day, time.days_in_month(year, @month)))
 }
+
+const leap_day = MonthDay { month: 2, day: 29 }
+
+pub fn DateRule.is_leap_day(self) -> Bool { @anchor == :fixed(leap_day) and @distance is :days(0) }
+
+pub fn stands_in_for_leap_day(date: Date) -> Bool {
+  leap_day.in_year(date.year) == date and date.day != leap_day.day
+}

@@ -31,6 +31,9 @@ pub data Observance {
   rank: Rank,
   level: Size,     // The rank's position in the tradition's list, where 0 is the highest.
   remedy: Remedy,  // This is usually the rank's `on_collision`, but needn't be.
+  is_seasonal: Bool = false,
 }
 
 pub fn Observance.outranks(self, other: Observance) -> Bool { @level < other.level }
+
+pub fn Observance.title(self) -> Text { "{@name} ({@rank.name})" }

@@ -108,7 +108,8 @@ pub fn Tradition.season_observance(self, season: Season, weekday: Weekday) -> Ob
   level = @level_of(rank_name) else fail Problem.unknown_rank(season.name, rank_name)
   rank = @ranks[level]
   remedy = if rank.on_collision.is_transfer() { Remedy.mention } else { rank.on_collision }
-  Observance { name: "{weekday_names[weekday - 1]} in {season.name}", rank, level, remedy }
+  name = "{weekday_names[weekday - 1]} in {season.name}"
+  Observance { name, rank, level, remedy, is_seasonal: true }
 }
 
 fn Tradition.level_of(self, rank_name: Str) -> Size? {

@@ -1,0 +1,73 @@
+// Puts each of a day's decisions into a sentence.
+import time { Date }
+import ./calendar { Day, Yielded }
+import ./date_rule { weekday_names }
+import ./observance { Observance }
+
+pub fn long_date(date: Date) -> Text {
+  "{weekday_names[date.weekday() - 1]} {date.day} {time.month_names[date.month - 1]} {date.year}"
+}
+
+// Explains all that was moved to or from this day, or set aside on it.
+pub fn moves(day: Day) -> List<Text> {
+  var sentences =
+    day.leap_day_feasts.map(name => "{name} falls here, since {day.date.year} has no February 29.")
+  if day.arrival is some(arrival) {
+    sentences.push(
+      "{day.principal.name} is transferred from {long_date(arrival.from)}, "
+        + "where it gave way to {arrival.gave_way_to.title()}."
+    )
+  }
+
+  for other in day.yielded { sentences.push(collision(other, day.principal)) }
+  if evening(day) is some(sentence) { sentences.push(sentence) }
+  if day.prayer is some(:waits(intention, until)) {
+    wait = until.map(date => "until {long_date(date)}") else "beyond the end of the calendar"
+    sentences.push("This isn't an ordinary day, so \"{intention}\" waits {wait}.")
+  }
+
+  sentences
+}
+
+fn collision(yielded: Yielded, principal: Observance) -> Text {
+  loser = yielded.observance
+  why = if principal.outranks(loser) {
+    "which ranks higher"
+  } else if loser.is_seasonal {
+    "a feast of the same rank"
+  } else {
+    "which has the same rank but is listed first"
+  }
+
+  outcome = match yielded.outcome {
+    :transferred(to) => {
+      side = if loser.remedy is :transfer_earlier { "previous" } else { "next" }
+      "transferred to the {side} open day, {long_date(to)}"
+    }
+    :mentioned => "mentioned"
+    :omitted(:by_its_own_rule) => "omitted, as its rule says"
+    :omitted(:no_mentions_allowed) => "omitted, since the day allows no mentions"
+  }
+
+  var sentence = "{loser.title()} gives way to {principal.name}, {why}, and is {outcome}."
+  if loser.remedy.is_transfer() and yielded.outcome is not :transferred(_) {
+    limit = loser.rank.transfer_within_days.with_noun("day", "days")
+    sentence.add(" It can't be transferred, since no day is open within {limit}.")
+  }
+
+  sentence
+}
+
+fn evening(day: Day) -> Text? {
+  tomorrow = day.evening.tomorrow.title()
+  taken = "The evening goes to the eve of {tomorrow}"
+  lost = "The eve of {tomorrow} isn't kept"
+  match day.evening.reason {
+    :tomorrow_has_no_eve => none
+    :today_is_higher => "{lost}, since {day.principal.name} ranks higher."
+    :tie_goes_to_today => "{lost}, since a tie goes to the day that's ending."
+    :tie_goes_to_tomorrow => "{taken}, since a tie goes to the day that's coming."
+    :tomorrow_is_higher => "{taken}, which ranks higher."
+    :eves_always_win => "{taken}, since an eve is always kept."
+  }
+}

@@ -1,0 +1,78 @@
+import ./calendar { Calendar }
+import ./evening { EveningRule }
+import ./samples { on, small_tradition }
+import ./tradition { Intentions, Tradition }
+
+fn moves_on(date: Str, tradition: Tradition) -> List<Text> {
+  moves(Calendar(tradition).day(on(date)))
+}
+
+test "a quiet day needs no explanation" {
+  expect moves_on("2027-06-01", small_tradition()).is_empty()
+}
+
+test "a transfer is explained at both ends" {
+  var tradition = small_tradition([("A", "June 1", "great"), ("B", "June 1", "great")])
+  expect moves_on("2027-06-01", tradition)[0]
+    == "B (great) gives way to A, which has the same rank but is listed first, "
+      + "and is transferred to the next open day, Wednesday 2 June 2027."
+  expect moves_on("2027-06-02", tradition) == [
+    "B is transferred from Tuesday 1 June 2027, where it gave way to A (great).",
+    "Wednesday in Ordinary Time (weekday) gives way to B, which ranks higher, "
+      + "and is omitted, as its rule says.",
+  ]
+
+  tradition.feasts[1].on_collision = :transfer_earlier
+  expect moves_on("2027-06-01", tradition)[0]
+    .ends_with("the previous open day, Monday 31 May 2027.")
+}
+
+test "a feast with nowhere to go is told why" {
+  tradition = small_tradition([
+    ("A", "June 1", "great"),
+    ("B", "June 1", "feast"),
+    ("C", "June 2", "feast"),
+    ("D", "June 3", "feast"),
+  ])
+  expect moves_on("2027-06-01", tradition)[0]
+    == "B (feast) gives way to A, which ranks higher, and is omitted, since the day allows no "
+      + "mentions. It can't be transferred, since no day is open within 2 days."
+}
+
+test "a Sunday gives way to a feast of its own rank" {
+  expect moves_on("2027-06-06", small_tradition([("A", "June 6", "Sunday")])) == [
+    "Sunday in Ordinary Time (Sunday) gives way to A, a feast of the same rank, "
+      + "and is mentioned.",
+  ]
+}
+
+test "an eve is explained whether it's kept or not" {
+  tradition = small_tradition([("A", "June 4", "great"), ("B", "June 5", "great")])
+  expect moves_on("2027-06-03", tradition)
+    == ["The evening goes to the eve of A (great), which ranks higher."]
+  expect moves_on("2027-06-05", tradition).last()
+    == "The eve of Sunday in Ordinary Time (Sunday) isn't kept, since B ranks higher."
+
+  (evenings, ending) = each(
+    (
+      EveningRule.higher_or_today,
+      "B (great) isn't kept, since a tie goes to the day that's ending.",
+    ),
+    (EveningRule.higher_or_tomorrow, "B (great), since a tie goes to the day that's coming."),
+    (EveningRule.always_tomorrow, "B (great), since an eve is always kept."),
+  )
+  expect moves_on("2027-06-04", Tradition { ..tradition, evenings })[1].ends_with(ending)
+}
+
+test "an intention's wait is explained" {
+  intentions = Intentions { begin: on("2027-06-06"), cycle: ["Peace"] }
+  expect moves_on("2027-06-06", Tradition { ..small_tradition(), intentions })
+    == [`This isn't an ordinary day, so "Peace" waits until Monday 7 June 2027.`]
+}
+
+test "a feast of February 29 is explained only in a common year" {
+  tradition = small_tradition([("Cassian", "February 29", "great")])
+  expect moves_on("2027-02-28", tradition)[0]
+    == "Cassian falls here, since 2027 has no February 29."
+  expect not moves_on(each("2028-02-28", "2028-02-29"), tradition).join(" ").contains("falls here")
+}
