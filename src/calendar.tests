@@ -96,3 +96,41 @@ test "intentions that have no ordinary day aren't silently dropped" {
   tradition.ranks[3].is_ordinary = false
   expect Calendar(tradition) fails :no_ordinary_rank
 }
+
+const western: [u8] = embed "../examples/western.json"
+
+// These are the dates on which the Roman calendar kept these feasts.
+test "the example repeats transfers that really happened" {
+  var tradition = Tradition.from_json(western)
+  tradition.easter += ["2021-04-04", "2022-04-17", "2023-04-09", "2024-03-31", "2025-04-20"].map(on)
+  calendar = Calendar(tradition)
+  expect calendar.day(on("2022-06-23")).principal.name == "The Birth of John the Baptist"
+  expect calendar.day(on("2022-06-24")).principal.name == "The Sacred Heart"
+  expect calendar.day(on("2023-03-20")).principal.name == "St Joseph"
+  expect calendar.day(on("2024-04-08")).principal.name == "The Annunciation"
+  expect calendar.day(on("2024-12-09")).principal.name == "The Immaculate Conception"
+}
+
+test "each of the example's feasts is accounted for once in each year" {
+  tradition = Tradition.from_json(western)
+  days = Calendar(tradition).year(each(2027..2036))
+  fallen = days.filter(day => day.arrival is none).map(day => day.principal.name)
+    + days.flat_map(day => day.yielded.map(other => other.observance.name))
+  for feast in tradition.feasts {
+    // Advent begins on either side of St Andrew's day, so a church year may hold two, or none.
+    expected = if feast.name == "St Andrew" {
+      days.count(day => day.date.month == 11 and day.date.day == 30)
+    } else {
+      1
+    }
+
+    expect fallen.count(name => name == feast.name) == expected
+  }
+}
+
+test "giving more Easters doesn't change the example's year" {
+  tradition = Tradition.from_json(western)
+  fewer = Tradition { ..tradition, easter: tradition.easter[..3] }
+  more = Tradition { ..tradition, easter: tradition.easter + [on("2025-04-20")] }
+  expect Calendar(fewer).year(2027) == Calendar(more).year(2027)
+}
