@@ -1,7 +1,7 @@
 // Puts each of a day's decisions into a sentence.
 import time { Date }
 import ./calendar { Day, Yielded }
-import ./date_rule { weekday_names }
+import ./date_rule { sunday, weekday_names }
 import ./observance { Observance }
 
 pub fn long_date(date: Date) -> Text {
@@ -19,7 +19,10 @@ pub fn moves(day: Day) -> List<Text> {
     )
   }
 
-  for other in day.yielded { sentences.push(collision(other, day.principal)) }
+  for other in day.yielded {
+    if not goes_without_saying(other, day.date) { sentences.push(collision(other, day.principal)) }
+  }
+
   if evening(day) is some(sentence) { sentences.push(sentence) }
   if day.prayer is some(:waits(intention, until)) {
     wait = until.map(date => "until {long_date(date)}") else "beyond the end of the calendar"
@@ -27,6 +30,13 @@ pub fn moves(day: Day) -> List<Text> {
   }
 
   sentences
+}
+
+// Nearly every feast replaces a season's weekday, and saying so would bury the real moves.
+fn goes_without_saying(yielded: Yielded, date: Date) -> Bool {
+  yielded.observance.is_seasonal
+    and date.weekday() != sunday
+    and yielded.outcome is :omitted(:by_its_own_rule)
 }
 
 fn collision(yielded: Yielded, principal: Observance) -> Text {
@@ -39,11 +49,9 @@ fn collision(yielded: Yielded, principal: Observance) -> Text {
     "which has the same rank but is listed first"
   }
 
+  side = if loser.remedy is :transfer_earlier { "previous" } else { "next" }
   outcome = match yielded.outcome {
-    :transferred(to) => {
-      side = if loser.remedy is :transfer_earlier { "previous" } else { "next" }
-      "transferred to the {side} open day, {long_date(to)}"
-    }
+    :transferred(to) => "transferred to the {side} open day, {long_date(to)}"
     :mentioned => "mentioned"
     :omitted(:by_its_own_rule) => "omitted, as its rule says"
     :omitted(:no_mentions_allowed) => "omitted, since the day allows no mentions"
@@ -52,7 +60,7 @@ fn collision(yielded: Yielded, principal: Observance) -> Text {
   var sentence = "{loser.title()} gives way to {principal.name}, {why}, and is {outcome}."
   if loser.remedy.is_transfer() and yielded.outcome is not :transferred(_) {
     limit = loser.rank.transfer_within_days.with_noun("day", "days")
-    sentence.add(" It can't be transferred, since no day is open within {limit}.")
+    sentence.add(" It can't be transferred, since no day is open in the {side} {limit}.")
   }
 
   sentence

@@ -16,11 +16,8 @@ test "a transfer is explained at both ends" {
   expect moves_on("2027-06-01", tradition)[0]
     == "B (great) gives way to A, which has the same rank but is listed first, "
       + "and is transferred to the next open day, Wednesday 2 June 2027."
-  expect moves_on("2027-06-02", tradition) == [
-    "B is transferred from Tuesday 1 June 2027, where it gave way to A (great).",
-    "Wednesday in Ordinary Time (weekday) gives way to B, which ranks higher, "
-      + "and is omitted, as its rule says.",
-  ]
+  expect moves_on("2027-06-02", tradition)
+    == ["B is transferred from Tuesday 1 June 2027, where it gave way to A (great)."]
 
   tradition.feasts[1].on_collision = :transfer_earlier
   expect moves_on("2027-06-01", tradition)[0]
@@ -36,7 +33,7 @@ test "a feast with nowhere to go is told why" {
   ])
   expect moves_on("2027-06-01", tradition)[0]
     == "B (feast) gives way to A, which ranks higher, and is omitted, since the day allows no "
-      + "mentions. It can't be transferred, since no day is open within 2 days."
+      + "mentions. It can't be transferred, since no day is open in the next 2 days."
 }
 
 test "a Sunday gives way to a feast of its own rank" {
@@ -44,6 +41,19 @@ test "a Sunday gives way to a feast of its own rank" {
     "Sunday in Ordinary Time (Sunday) gives way to A, a feast of the same rank, "
       + "and is mentioned.",
   ]
+}
+
+test "an omitted feast or Sunday is explained, but not an omitted weekday" {
+  var tradition = small_tradition([
+    ("A", "June 1", "feast"),
+    ("B", "June 1", "weekday"),
+    ("C", "June 6", "great"),
+  ])
+  tradition.ranks[1].on_collision = :omit
+  ending = "which ranks higher, and is omitted, as its rule says."
+  expect moves_on("2027-06-01", tradition) == ["B (weekday) gives way to A, {ending}"]
+  expect moves_on("2027-06-06", tradition)
+    == ["Sunday in Ordinary Time (Sunday) gives way to C, {ending}"]
 }
 
 test "an eve is explained whether it's kept or not" {
@@ -61,7 +71,7 @@ test "an eve is explained whether it's kept or not" {
     (EveningRule.higher_or_tomorrow, "B (great), since a tie goes to the day that's coming."),
     (EveningRule.always_tomorrow, "B (great), since an eve is always kept."),
   )
-  expect moves_on("2027-06-04", Tradition { ..tradition, evenings })[1].ends_with(ending)
+  expect moves_on("2027-06-04", Tradition { ..tradition, evenings })[0].ends_with(ending)
 }
 
 test "an intention's wait is explained" {

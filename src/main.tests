@@ -25,7 +25,6 @@ test "a sheet shows the day, its mentions, its evening and the reasons" with sce
       Mentioned: Petronilla
       Evening:   Visitation
       - Petronilla (memorial) gives way to Visitation, which ranks higher, and is mentioned.
-      - Monday in Ordinary Time (weekday) gives way to Visitation, which ranks higher, and is omitted, as its rule says.
       - This isn't an ordinary day, so "The sick" waits until Wednesday 2 June 2027.
 
     """
