@@ -1,0 +1,31 @@
+#!/usr/bin/env python3
+"""Runs the example's rules through the built program with an Easter for each year up to 9999."""
+import datetime
+import json
+import os
+import pathlib
+import subprocess
+
+example = pathlib.Path(__file__).parent.parent / "examples" / "western.json"
+tradition = json.loads(example.read_text())
+
+
+def first_sunday_of_april(year):
+    first = datetime.date(year, 4, 1)
+    return first + datetime.timedelta(6 - first.weekday())
+
+
+# Python has no year 0.
+tradition["easter"] = ["0000-04-02"] + [str(first_sunday_of_april(y)) for y in range(1, 10000)]
+tradition["intentions"]["begin"] = "0001-01-01"
+pathlib.Path("long.json").write_text(json.dumps(tradition))
+
+command = [os.environ["PROGRAM"], "year", "long.json", "9998"]
+lines = subprocess.check_output(command, text=True).splitlines()
+assert len(lines) == 364, len(lines)
+assert f"{first_sunday_of_april(9998)}  Easter Day" in lines
+
+cycle = tradition["intentions"]["cycle"]
+turns = [cycle.index(line.split(" | ")[1]) for line in lines if " | " in line]
+assert len(turns) > 200
+assert all(after == (before + 1) % len(cycle) for before, after in zip(turns, turns[1:]))
