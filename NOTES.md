@@ -1,5 +1,13 @@
 # Notes
 
+## Open questions
+- Is it acceptable to ask for the Easters on both sides of a year? Without them its first and last
+  days would be a guess, so the year is refused.
+- Does a tradition need a collision rule that depends on the winner? Here the rule belongs to the
+  loser's rank or to the feast. So Rome's St Joseph, who moves earlier from Holy Week but later from
+  a Sunday of Lent, can be given only one of those directions.
+- Which days are "ordinary"? Here the leader says, by marking ranks. It isn't tied to a season.
+
 ## Rules that must always hold
 1. Each date has exactly one principal observance.
 2. A transferred feast never displaces one of equal or higher rank.
@@ -8,3 +16,22 @@
 5. No intention repeats until all have had a turn.
 6. A date's sheet is the same whether I print it alone or with its year, and nothing is lost or
    started again at the turn of the year.
+
+## Other rules
+- Each Easter has to be a Sunday, but it isn't checked against any way of computing Easter.
+- All dates are Gregorian, in the years 0 to 9999. An Old Calendar church gives its civil dates.
+- A yearly date counts less than 50 weeks from its anchor, so that it can't pass the next Easter.
+- `year_begins` has to fall exactly once between each Easter and the next.
+- February 29 means February 28 in a common year. The sheet says so for a feast of that date.
+- If two seasons begin on the same date, the later in the list holds.
+- A season's Sunday or weekday is never transferred. Where its rank says to, it's mentioned.
+- Sundays aren't numbered. To name one, list it as a feast.
+- A transferred feast takes its eve with it. One that's mentioned or omitted has no eve.
+- A season's weekday that's omitted by its own rule is in the `Day`, but gets no sentence.
+- Names of ranks and intentions are compared without regard to case or surrounding space, and one
+  that's listed twice is refused. Feasts and seasons may share names.
+- Intentions are refused if they begin before the first year that's covered, since their turns
+  couldn't be counted, or if no rank is ordinary.
+- Nothing is saved. Every turn is counted afresh from `begin`, so editing the feasts or the cycle
+  can change sheets that were already printed. So can adding an Easter, but only where transfers are
+  queued for months on end.
