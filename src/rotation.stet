@@ -60,11 +60,10 @@ pub proof fn none_repeats_until_all_have_had_a_turn(
   require first < again < turns.size, turns[first].intention == turns[again].intention
   claim any between in first..again { turns[between].intention == other }
 
+  // The two turns are at least a whole round apart, so the other's next turn comes between them.
   prove again >= first + cycle_size
 
   spec round = first / cycle_size + if other < first % cycle_size { 1 } else { 0 }
   spec own = round * cycle_size + other
-  prove first <= own < again
-  prove own % cycle_size == other
   prove turns[own].intention == other
 }

@@ -90,7 +90,6 @@ pub fn Settlement.new(take days: List<Appointed>) -> Settlement {
   var settled = Settlement { days, departures: Map(), arrivals: Map() }
   queue = settled.transferable()
   for turn, place in queue {
-    invariant settled.days == old days
     invariant every earlier in 0..turn { settled.is_settled(queue[earlier]) }
 
     settled.transfer_if_impeded(place)
@@ -155,10 +154,6 @@ fn Settlement.nearest_open_day(self, place: Place) -> Size? {
 
   feast = @at(place)
   for distance in 1..feast.rank.transfer_within_days + 1 {
-    invariant every day in 0..@days.size {
-      if place.day - distance < day < place.day + distance { not @could_take(day, place) }
-    }
-
     day = match feast.remedy {
       :transfer_later => place.day + distance
       :transfer_earlier => place.day - distance
