@@ -24,6 +24,13 @@ test "a transfer is explained at both ends" {
     .ends_with("the previous open day, Monday 31 May 2027.")
 }
 
+test "a feast that a transfer displaces is said to have given way to that transfer" {
+  tradition =
+    small_tradition([("A", "June 1", "great"), ("B", "June 1", "great"), ("C", "June 2", "feast")])
+  expect moves_on("2027-06-03", tradition)
+    == ["C is transferred from Wednesday 2 June 2027, where it gave way to B (great)."]
+}
+
 test "a feast with nowhere to go is told why" {
   tradition = small_tradition([
     ("A", "June 1", "great"),
@@ -78,6 +85,15 @@ test "an intention's wait is explained" {
   intentions = Intentions { begin: on("2027-06-06"), cycle: ["Peace"] }
   expect moves_on("2027-06-06", Tradition { ..small_tradition(), intentions })
     == [`This isn't an ordinary day, so "Peace" waits until Monday 7 June 2027.`]
+}
+
+test "when no ordinary day is left, the intention that waits is the one whose turn it is" {
+  // Only the memorial makes an ordinary day, and it falls on a Sunday in 2029.
+  var tradition = small_tradition([("A", "April 1", "memorial")])
+  tradition.ranks[4].is_ordinary = false
+  tradition.intentions = Intentions { begin: on("2027-01-01"), cycle: ["a", "b", "c"] }
+  expect moves_on("2028-06-01", tradition)
+    == [`This isn't an ordinary day, so "c" waits beyond the end of the calendar.`]
 }
 
 test "a feast of February 29 is explained only in a common year" {
