@@ -1,10 +1,11 @@
 // Compares the library with a slow model of the rules in README.md, on generated traditions. The
 // model uses the library's records, but none of its logic.
 import time { Date }
-import ./calendar { Calendar, Outcome, Prayer }
-import ./evening { EveningRule }
+import ./calendar { Calendar, Day, Outcome, Prayer, Span }
+import ./date_rule { DateRule, Direction, NthWeekday, Weekday }
+import ./evening { EveningReason, EveningRule }
 import ./observance { Name, Rank, Remedy }
-import ./samples { on, rule }
+import ./samples { Church, SampleYear, counted_date, plus, rule }
 import ./sheet
 import ./tradition { Feast, Intentions, Season, Tradition }
 
@@ -20,22 +21,75 @@ data DrawnRank {
   is_ordinary: Bool,
 }
 
-// Feasts crowd around the new year and around Easter, so that they often collide.
-table Crowd | anchor: Str   | dates: Str {
-  new_year  | "December 30" | "2025-12-30 2026-12-30 2027-12-30 2028-12-30"
-  march     | "March 27"    | "2026-03-27 2027-03-27 2028-03-27"
-  easter    | "Easter"      | "2026-04-05 2027-03-28 2028-04-16"
+// Feasts crowd around a few dates, so that they often collide.
+table Crowd | anchor: Str {
+  new_year  | "December 30"
+  leap_day  | "February 29"
+  march     | "March 27"
+  easter    | "Easter"
 }
 
-data DrawnFeast { crowd: Crowd, days_after: Few, level: Level, remedy: Remedy? }
+type Step = days(Few) | weekday(Weekday, is_second: Bool, counts_anchor: Bool)
+
+data DrawnDate { crowd: Crowd, direction: Direction, step: Step }
+
+fn DrawnDate.rule(self) -> DateRule {
+  DateRule {
+    anchor: rule(@crowd.anchor).anchor,
+    direction: @direction,
+    distance: match @step {
+      :days(days) => :days(days)
+      :weekday(weekday, is_second, counts_anchor) =>
+        :to_weekday(NthWeekday { nth: if is_second { 2 } else { 1 }, weekday, counts_anchor })
+    },
+  }
+}
+
+data DrawnFeast { date: DrawnDate, level: Level, remedy: Remedy? }
+
+// `years_before` is 1 if a church year begins in the civil year before its Easter.
+table YearStart | written: Str                    | years_before: Int {
+  civil         | "January 1"                     | 0
+  advent        | "4th Sunday before December 25" | 1
+  indiction     | "September 1"                   | 1
+  leap_day      | "February 29"                   | 0
+  easter        | "Easter"                        | 0
+  easter_monday | "Monday after Easter"           | 1
+}
+
+type Delay = Int where 0 <= it <= 400
 
 data World {
+  church: Church,
+  first_year: SampleYear,
+  has_two_years: Bool,
+  year_start: YearStart,
   ranks: [DrawnRank; 4],
   feasts: List<DrawnFeast>,
   sundays: Level,
   easter_weekdays: Level,
+  winter_begins: Step,  // counted back from December 30
+  are_weekdays_ordinary: Bool,
   evenings: EveningRule,
-  extra_intentions: Few,
+  intentions_delay: Delay,  // the days from the start of the first church year
+  intention_count: Few,
+}
+
+fn World.last_year(self) -> Int {
+  @first_year + if @has_two_years { 3 } else { 2 }
+}
+
+fn World.is_modeled(self, date: Date) -> Bool { @first_year <= date.year <= @last_year() }
+
+fn World.first_day(self, year: Int) -> Date {
+  counted_date(rule(@year_start.written), @church, year - @year_start.years_before)
+}
+
+// The model knows the Easters on either side of those that the library is given.
+fn World.dates(self, written: DateRule) -> List<Date> {
+  List.filled_by(@last_year() - @first_year + 3, i => {
+    counted_date(written, @church, @first_year - 1 + i)
+  })
 }
 
 const weekday_level = 4
@@ -54,74 +108,104 @@ fn World.tradition(self) -> Tradition {
     }
   })
 
+  weekday = Rank {
+    name: "{weekday_level}",
+    on_collision: :omit,
+    is_ordinary: @are_weekdays_ordinary,
+  }
+
+  var intentions: Intentions? = none
+  if @intention_count > 0 and (weekday.is_ordinary or ranks.any(rank => rank.is_ordinary)) {
+    intentions = Intentions {
+      begin: plus(@first_day(@first_year + 1), @intentions_delay),
+      cycle: List.filled_by(@intention_count, i => Name("Intention {i}")),
+    }
+  }
+
+  green = Season {
+    name: "Green",
+    begins: rule("3 days after Easter"),
+    sundays: "{@sundays}",
+    weekdays: weekday.name,
+  }
+
+  winter_begins = DrawnDate { crowd: :new_year, direction: :before, step: @winter_begins }
   Tradition {
-    easter: Crowd.easter.dates.words().map(on),
-    ranks: ranks + [Rank { name: "weekday", on_collision: :omit, is_ordinary: true }],
+    // These are given latest first, since their order shouldn't matter.
+    easter: List.filled_by(@last_year() - @first_year + 1, i => @church.easter(@last_year() - i)),
+    year_begins: rule(@year_start.written),
+    ranks: ranks + [weekday],
     evenings: @evenings,
     seasons: [
+      Season { ..green, name: "Winter", begins: winter_begins.rule() },
       Season {
         name: "Pascha",
         begins: rule("Easter"),
         sundays: "0",
         weekdays: "{@easter_weekdays}",
       },
-      Season {
-        name: "Green",
-        begins: rule("3 days after Easter"),
-        sundays: "{@sundays}",
-        weekdays: "weekday",
-      },
+      green,
     ],
     feasts: List.filled_by(@feasts.size, i => {
       drawn = @feasts[i]
-      date = rule("{drawn.days_after} days after {drawn.crowd.anchor}")
-      Feast { name: "Feast {i}", date, rank: "{drawn.level}", on_collision: drawn.remedy }
+      Feast {
+        name: "Feast {i}",
+        date: drawn.date.rule(),
+        rank: "{drawn.level}",
+        on_collision: drawn.remedy,
+      }
     }),
-    intentions: Intentions {
-      begin: on("2027-01-01"),
-      cycle: List.filled_by(@extra_intentions + 1, i => Name("{i}")),
-    },
+    intentions,
   }
 }
 
-data Entry { name: Text, level: Int, remedy: Remedy, date: Date, kept_on: Date? = none }
+data Entry {
+  name: Text,
+  level: Int,
+  remedy: Remedy,
+  date: Date,
+  season: Text? = none,  // This is none for a feast.
+  kept_on: Date? = none,
+}
 
-fn plus(date: Date, days: Int) -> Date { date.plus_days(days) else panic("it's near 2027") }
+fn level_named(name: Str) -> Int { name.to_int() else panic("a rank is named by its level") }
 
-fn is_modeled(date: Date) -> Bool { 2026 <= date.year <= 2028 }
-
-// Lists all that falls in the three years, in order of precedence.
-fn World.entries(self, ranks: [Rank]) -> List<Entry> {
-  easters = Crowd.easter.dates.words().map(on)
+// Lists all that falls in the years of the given Easters, in order of precedence.
+fn World.entries(self, tradition: Tradition) -> List<Entry> {
   var entries = List<Entry>()
-  for i, feast in @feasts {
-    for anchor in feast.crowd.dates.words() {
-      date = plus(on(anchor), feast.days_after)
-      remedy = feast.remedy else ranks[feast.level].on_collision
-      if is_modeled(date) {
-        entries.push(Entry { name: "Feast {i}", level: feast.level, remedy, date })
-      }
+  for feast in tradition.feasts {
+    level = level_named(feast.rank)
+    remedy = feast.on_collision else tradition.ranks[level].on_collision
+    for date in @dates(feast.date) {
+      entries.push(Entry { name: feast.name, level, remedy, date })
     }
   }
 
-  for date in on("2026-01-01").through(on("2028-12-31")) {
-    (season, level): (Str, Int) = match time.days_between(easters[date.year - 2026], date) {
-      0 => ("Pascha", 0)
-      1 | 2 => ("Pascha", @easter_weekdays)
-      else => ("Green", if date.weekday() == 7 { @sundays } else { weekday_level })
-    }
-
-    day = ["Mon", "Tues", "Wednes", "Thurs", "Fri", "Satur", "Sun"][date.weekday() - 1]
-    remedy: Remedy = if ranks[level].on_collision is :omit { :omit } else { :mention }
-    entries.push(Entry { name: "{day}day in {season}", level, remedy, date })
+  var beginnings = Map<Date, Season>()
+  for season in tradition.seasons {
+    for date in @dates(season.begins) { beginnings[date] = season }
   }
 
-  entries.sorted_by(entry => (entry.level, entry.date))
+  var season = tradition.seasons[0]
+  last = Date { year: @last_year(), month: 12, day: 31 }
+  for date in Date { year: @first_year - 1, month: 12, day: 1 }.through(last) {
+    if beginnings.get(date) is some(next) { season = next }
+    level = level_named(if date.weekday() == 7 { season.sundays } else { season.weekdays })
+    remedy: Remedy = if tradition.ranks[level].on_collision is :omit { :omit } else { :mention }
+    name = "{weekday_name(date)} in {season.name}"
+    entries.push(Entry { name, level, remedy, date, season: season.name })
+  }
+
+  entries.filter(entry => @is_modeled(entry.date)).sorted_by(entry => (entry.level, entry.date))
+}
+
+fn weekday_name(date: Date) -> Text {
+  ["Mon", "Tues", "Wednes", "Thurs", "Fri", "Satur", "Sun"][date.weekday() - 1] + "day"
 }
 
 // Unlike the library, this starts with every date empty and fills them a rank at a time, so that
 // nothing is ever displaced.
-fn hand_out_dates(edit entries: List<Entry>, ranks: [Rank]) -> Map<Date, Entry> {
+fn World.hand_out_dates(self, edit entries: List<Entry>, ranks: [Rank]) -> Map<Date, Entry> {
   blocked =
     Set.of(entries.filter(entry => ranks[entry.level].blocks_transfers).map(entry => entry.date))
   var keepers = Map<Date, Entry>()
@@ -141,7 +225,7 @@ fn hand_out_dates(edit entries: List<Entry>, ranks: [Rank]) -> Map<Date, Entry> 
       step = if entry.remedy is :transfer_later { 1 } else { -1 }
       choices = List.filled_by(rank.transfer_within_days, i => plus(entry.date, step * (i + 1)))
       date = choices.first_where(
-        choice => is_modeled(choice) and not keepers.has(choice) and not blocked.has(choice)
+        choice => @is_modeled(choice) and not keepers.has(choice) and not blocked.has(choice)
       ) else continue
       entry.kept_on = date
       keepers[date] = entry
@@ -151,62 +235,114 @@ fn hand_out_dates(edit entries: List<Entry>, ranks: [Rank]) -> Map<Date, Entry> 
   keepers
 }
 
-fn outcome(loser: Entry, allows_mentions: Bool) -> Outcome {
-  if loser.kept_on is some(date) { return :transferred(date) }
-  if loser.remedy is :omit { return :omitted(:by_its_own_rule) }
-  if allows_mentions { :mentioned } else { :omitted(:no_mentions_allowed) }
+// All that the model has decided.
+data Model {
+  tradition: Tradition,
+  fallen: Map<Date, List<Entry>>,
+  keepers: Map<Date, Entry>,
+  prayer_days: List<Date>,
 }
 
-fn expect_the_models_year(world: World) {
-  tradition = world.tradition()
-  ranks = tradition.ranks
-  var entries = world.entries(ranks)
-  keepers = hand_out_dates(edit entries, ranks)
-  by_date = entries.group_by(entry => entry.date)
-  ordinary = on("2027-01-01")
-    .through(on("2028-12-31"))
-    .filter(date => ranks[keepers[date].level].is_ordinary)
+fn World.model(self) -> Model {
+  tradition = @tradition()
+  var entries = @entries(tradition)
+  keepers = @hand_out_dates(edit entries, tradition.ranks)
+  prayer_days = keepers.keys().sorted().filter(date => {
+    tradition.intentions is some(intentions)
+      and date >= intentions.begin
+      and tradition.ranks[keepers[date].level].is_ordinary
+  })
 
-  year = Calendar(tradition).year(2027)
-  expect year.map(day => day.date) == on("2027-01-01").through(on("2027-12-31"))
-  for day in year {
-    keeper = keepers[day.date]
-    expect day.principal.name == keeper.name
-    expect (day.arrival?.from else day.date) == keeper.date
+  Model { tradition, fallen: entries.group_by(entry => entry.date), keepers, prayer_days }
+}
 
-    losers = by_date[day.date].filter(entry => entry != keeper)
-    expect day.yielded.map(other => (other.observance.name, other.outcome))
-      == losers.map(loser => (loser.name, outcome(loser, ranks[keeper.level].allows_mentions)))
+fn Model.season(self, date: Date) -> Text { @fallen[date].filter_map(entry => entry.season)[0] }
 
-    printed = sheet.daily(day)
-    for loser in losers {
-      if loser.name.starts_with("Feast") {
-        expect printed.contains("{loser.name} ({loser.level}) gives way to {keeper.name},")
-      }
+fn Model.losers(self, date: Date) -> List<Entry> {
+  @fallen[date].filter(entry => entry != @keepers[date])
+}
+
+fn Model.outcome(self, loser: Entry) -> Outcome {
+  if loser.kept_on is some(date) { return :transferred(date) }
+  if loser.remedy is :omit { return :omitted(:by_its_own_rule) }
+  rank = @tradition.ranks[@keepers[loser.date].level]
+  if rank.allows_mentions { :mentioned } else { :omitted(:no_mentions_allowed) }
+}
+
+fn Model.leap_day_feasts(self, date: Date) -> List<Text> {
+  if date.month != 2 or date.day != 28 or plus(date, 1).month == 2 { return [] }
+  @tradition.feasts
+    .filter(
+      feast => feast.date.anchor == rule("February 29").anchor and feast.date.distance == :days(0)
+    )
+    .map(feast => feast.name)
+}
+
+fn Model.evening(self, date: Date) -> EveningReason {
+  today = @keepers[date].level
+  tomorrow = @keepers[plus(date, 1)].level
+  if not @tradition.ranks[tomorrow].has_eve { return :tomorrow_has_no_eve }
+  match (@tradition.evenings, (today - tomorrow).sign()) {
+    (_, 1) => :tomorrow_is_higher
+    (:always_tomorrow, _) => :eves_always_win
+    (:higher_or_today, 0) => :tie_goes_to_today
+    (:higher_or_tomorrow, 0) => :tie_goes_to_tomorrow
+    else => :today_is_higher
+  }
+}
+
+fn Model.prayer(self, date: Date) -> Prayer? {
+  intentions = try @tradition.intentions
+  if date < intentions.begin { return none }
+  turn = @prayer_days.count(other => other < date)
+  intention = intentions.cycle[turn % intentions.cycle.size]
+  next = @prayer_days.get(turn)
+  if next == date { :offered(intention) } else { :waits(intention, next) }
+}
+
+fn Model.expect_day(self, day: Day) {
+  date = day.date
+  keeper = @keepers[date]
+  expect day.season == @season(date)
+  expect day.principal.name == keeper.name and day.principal.rank == @tradition.ranks[keeper.level]
+  expect day.arrival.map(arrival => (arrival.from, arrival.gave_way_to.name))
+    == if keeper.date == date { none } else { some((keeper.date, @keepers[keeper.date].name)) }
+  expect day.yielded.map(other => (other.observance.name, other.outcome))
+    == @losers(date).map(loser => (loser.name, @outcome(loser)))
+  expect day.leap_day_feasts == @leap_day_feasts(date)
+  expect day.evening.tomorrow.name == @keepers[plus(date, 1)].name
+  expect day.evening.reason == @evening(date)
+  expect day.evening.reason.is_eve
+    == (@evening(date) is :tomorrow_is_higher | :tie_goes_to_tomorrow | :eves_always_win)
+  expect day.prayer == @prayer(date)
+
+  printed = sheet.daily(day)
+  for loser in @losers(date) {
+    if loser.season is none {
+      expect printed.contains("{loser.name} ({loser.level}) gives way to {keeper.name},")
     }
+  }
+}
 
-    next = keepers[plus(day.date, 1)]
-    wins = next.level < keeper.level
-      or world.evenings is :always_tomorrow
-      or (next.level == keeper.level and world.evenings is :higher_or_tomorrow)
-    expect day.evening.tomorrow.name == next.name
-    expect day.evening.reason.is_eve == (ranks[next.level].has_eve and wins)
+fn expect_the_models_years(world: World) {
+  model = world.model()
+  calendar = Calendar(model.tradition)
+  expect calendar.covered == Span {
+    first: world.first_day(world.first_year + 1),
+    last: plus(world.first_day(world.last_year()), -1),
+  }
 
-    turn = ordinary.count(date => date < day.date)
-    intention = "{turn % (world.extra_intentions + 1)}"
-    prayer: Prayer = if ordinary.has(day.date) {
-      :offered(intention)
-    } else {
-      :waits(intention, ordinary.get(turn))
-    }
-
-    expect day.prayer == prayer
+  for year in world.first_year + 1..world.last_year() {
+    days = calendar.year(year)
+    expect days.map(day => day.date)
+      == world.first_day(year).through(plus(world.first_day(year + 1), -1))
+    for day in days { model.expect_day(day) }
   }
 }
 
 test "a whole year matches the model" (world: World) {
   set_time_limit(120s)
-  expect_the_models_year(world)
+  expect_the_models_years(world)
 }
 
 test "a backlog of transfers from the Easter before reaches into the year" {
@@ -219,14 +355,26 @@ test "a backlog of transfers from the Easter before reaches into the year" {
     is_ordinary: false,
   }
 
-  at_new_year = DrawnFeast { crowd: :new_year, days_after: 0, level: 0, remedy: none }
-  at_easter = DrawnFeast { ..at_new_year, crowd: :easter, days_after: 3 }
-  expect_the_models_year(World {
+  new_year = DrawnDate { crowd: :new_year, direction: :after, step: :days(0) }
+  at_new_year = DrawnFeast { date: new_year, level: 0, remedy: none }
+  at_easter = DrawnFeast {
+    ..at_new_year,
+    date: DrawnDate { ..new_year, crowd: :easter, step: :days(3) },
+  }
+
+  expect_the_models_years(World {
+    church: :western,
+    first_year: 2026,
+    has_two_years: false,
+    year_start: :civil,
     ranks: [rank; 4],
     feasts: List.filled(2, at_new_year) + List.filled(229, at_easter),
     sundays: 0,
     easter_weekdays: 0,
+    winter_begins: :days(0),
+    are_weekdays_ordinary: true,
     evenings: :higher_or_tomorrow,
-    extra_intentions: 0,
+    intentions_delay: 0,
+    intention_count: 1,
   })
 }

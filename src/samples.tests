@@ -13,6 +13,59 @@ pub fn on(text: Str) -> Date { Date.parse(text) else panic("a test's date is val
 
 pub fn rule(text: Str) -> DateRule { DateRule.read(text) else panic("a test's rule is valid") }
 
+pub fn plus(date: Date, days: Int) -> Date {
+  date.plus_days(days) else panic("a test's date is far from the years 0 and 9999")
+}
+
+pub type Church = western | eastern
+
+// These years include 2100, which has no February 29.
+pub type SampleYear = Int where 2000 <= it <= 2110
+
+// The real date of Easter, by Meeus's methods.
+pub fn Church.easter(self, year: Int) -> Date {
+  golden = year % 19
+  century = year / 100
+  full_moon = match self {
+    :western => {
+      age = (19 * golden + century - century / 4 - (8 * century + 13) / 25 + 15) % 30
+      if age == 29 or (age == 28 and golden > 10) { age - 1 } else { age }
+    }
+    :eastern => (19 * golden + 15) % 30 + century - century / 4 - 2
+  }
+
+  moon = plus(Date { year, month: 3, day: 21 }, full_moon)
+  plus(moon, 7 - moon.weekday() % 7)
+}
+
+expect [2008, 2011, 2027, 2038, 2049].map(year => Church.western.easter(year))
+  == ["2008-03-23", "2011-04-24", "2027-03-28", "2038-04-25", "2049-04-18"].map(on)
+
+expect [2010, 2024, 2027].map(year => Church.eastern.easter(year))
+  == ["2010-04-04", "2024-05-05", "2027-05-02"].map(on)
+
+// Finds a rule's date a day at a time, with none of the library's arithmetic.
+pub fn counted_date(written: DateRule, church: Church, year: Int) -> Date {
+  var date = match written.anchor {
+    :easter => church.easter(year)
+    :fixed(fixed) => Date.of(year, fixed.month, fixed.day) else Date { year, month: 2, day: 28 }
+  }
+
+  step = if written.direction is :after { 1 } else { -1 }
+  match written.distance {
+    :days(days) => plus(date, step * days)
+    :to_weekday(sought) => {
+      var seen = if sought.counts_anchor and date.weekday() == sought.weekday { 1 } else { 0 }
+      while seen < sought.nth {
+        date = plus(date, step)
+        if date.weekday() == sought.weekday { seen += 1 }
+      }
+
+      date
+    }
+  }
+}
+
 const small_json = """
   \{
     "easter": ["2026-04-05", "2027-03-28", "2028-04-16", "2029-04-01"],
