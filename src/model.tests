@@ -315,13 +315,105 @@ fn Model.expect_day(self, day: Day) {
   expect day.evening.reason.is_eve
     == (@evening(date) is :tomorrow_is_higher | :tie_goes_to_tomorrow | :eves_always_win)
   expect day.prayer == @prayer(date)
+}
 
-  printed = sheet.daily(day)
+fn long_date(date: Date) -> Text {
+  "{weekday_name(date)} {date.day} {time.month_names[date.month - 1]} {date.year}"
+}
+
+fn Entry.title(self) -> Text { "{@name} ({@level})" }
+
+fn Model.collision(self, loser: Entry) -> Text {
+  keeper = @keepers[loser.date]
+  why = match (loser.level - keeper.level, loser.season) {
+    (0, some(_)) => "a feast of the same rank"
+    (0, none) => "which has the same rank but is listed first"
+    else => "which ranks higher"
+  }
+
+  limit = @tradition.ranks[loser.level].transfer_within_days
+  days = if limit == 1 { "1 day" } else { "{limit} days" }
+  no_room = match loser.remedy {
+    :transfer_later => " It can't be transferred, since no day is open in the next {days}."
+    :transfer_earlier => " It can't be transferred, since no day is open in the previous {days}."
+    :mention | :omit => ""
+  }
+
+  "{loser.title()} gives way to {keeper.name}, {why}, and is " + match @outcome(loser) {
+    :transferred(to) if to > loser.date => "transferred to the next open day, {long_date(to)}."
+    :transferred(to) => "transferred to the previous open day, {long_date(to)}."
+    :mentioned => "mentioned.{no_room}"
+    :omitted(:by_its_own_rule) => "omitted, as its rule says."
+    :omitted(:no_mentions_allowed) => "omitted, since the day allows no mentions.{no_room}"
+  }
+}
+
+fn Model.reasons(self, date: Date) -> List<Text> {
+  keeper = @keepers[date]
+  var reasons =
+    @leap_day_feasts(date).map(name => "{name} falls here, since {date.year} has no February 29.")
+  if keeper.date != date {
+    winner = @keepers[keeper.date].title()
+    reasons.push(
+      "{keeper.name} is transferred from {long_date(keeper.date)}, where it gave way to {winner}."
+    )
+  }
+
   for loser in @losers(date) {
-    if loser.season is none {
-      expect printed.contains("{loser.name} ({loser.level}) gives way to {keeper.name},")
+    if loser.season is none or date.weekday() == 7 or loser.remedy is not :omit {
+      reasons.push(@collision(loser))
     }
   }
+
+  eve = "eve of {@keepers[plus(date, 1)].title()}"
+  match @evening(date) {
+    :tomorrow_has_no_eve => {}
+    :today_is_higher => reasons.push("The {eve} isn't kept, since {keeper.name} ranks higher.")
+    :tie_goes_to_today =>
+      reasons.push("The {eve} isn't kept, since a tie goes to the day that's ending.")
+    :tie_goes_to_tomorrow =>
+      reasons.push("The evening goes to the {eve}, since a tie goes to the day that's coming.")
+    :tomorrow_is_higher => reasons.push("The evening goes to the {eve}, which ranks higher.")
+    :eves_always_win => reasons.push("The evening goes to the {eve}, since an eve is always kept.")
+  }
+
+  if @prayer(date) is some(:waits(intention, until)) {
+    wait = until.map(next => "until {long_date(next)}") else "beyond the end of the calendar"
+    reasons.push("This isn't an ordinary day, so \"{intention}\" waits {wait}.")
+  }
+
+  reasons
+}
+
+fn Model.expect_printed(self, day: Day) {
+  date = day.date
+  keeper = @keepers[date]
+  var lines: List<Text> = [
+    long_date(date),
+    "  Season:    {@season(date)}",
+    "  Day:       {keeper.title()}",
+  ]
+  var summary = "{date}  {keeper.name}"
+  if keeper.date != date { summary.add(" (from {keeper.date})") }
+  for loser in @losers(date) {
+    if @outcome(loser) is :mentioned { lines.push("  Mentioned: {loser.name}") }
+  }
+
+  lines.push(match @evening(date) {
+    :tomorrow_has_no_eve | :today_is_higher | :tie_goes_to_today => "  Evening:   {keeper.name}"
+    else => "  Evening:   Eve of {@keepers[plus(date, 1)].name}"
+  })
+
+  if @prayer(date) is some(:offered(intention)) {
+    lines.push("  Intention: {intention}")
+    summary.add(" | {intention}")
+  }
+
+  reasons = @reasons(date).map(reason => "  - {reason}")
+  expect sheet.daily(day) == (lines + reasons).join("\n") + "\n"
+  expect sheet.summary(day) == summary + "\n"
+  expect sheet.moves(day)
+    == if reasons.is_empty() { "" } else { "{lines[0]}\n{reasons.join("\n")}\n" }
 }
 
 fn expect_the_models_years(world: World) {
@@ -336,7 +428,10 @@ fn expect_the_models_years(world: World) {
     days = calendar.year(year)
     expect days.map(day => day.date)
       == world.first_day(year).through(plus(world.first_day(year + 1), -1))
-    for day in days { model.expect_day(day) }
+    for day in days {
+      model.expect_day(day)
+      model.expect_printed(day)
+    }
   }
 }
 
