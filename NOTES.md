@@ -24,6 +24,8 @@
 - `year_begins` has to fall exactly once between each Easter and the next.
 - February 29 means February 28 in a common year. The sheet says so for a feast of that date.
 - If two seasons begin on the same date, the later in the list holds.
+- The Easter before the first that's given is taken to be 50 to 55 weeks earlier. If the season in
+  which the first year begins depends on which, that year isn't covered.
 - A season's Sunday or weekday is never transferred. Where its rank says to, it's mentioned.
 - Sundays aren't numbered. To name one, list it as a feast.
 - A transferred feast takes its eve with it. One that's mentioned or omitted has no eve.

@@ -72,8 +72,14 @@ pub fn Calendar.new(tradition: Tradition) -> Calendar {
   easters = tradition.easter.sorted()
   first_year = easters[0].year
   last_year = easters[easters.size - 1].year
-  years = church_years(tradition, easters)
-  covered = Span { first: years[first_year + 1].first, last: years[last_year - 1].last }
+  var years = church_years(tradition, easters)
+  var covered = Span { first: years[first_year + 1].first, last: years[last_year - 1].last }
+  if not is_season_known(tradition, easters, covered.first) {
+    second = years.get(first_year + 2) else fail Problem.first_season_unknown(covered.first)
+    covered.first = second.first
+    _ = years.swap_remove(first_year + 1)
+  }
+
   settled = Span {
     first: Date { year: first_year, month: 1, day: 1 },
     last: Date { year: last_year, month: 12, day: 31 },
@@ -124,20 +130,42 @@ fn beginning_between(beginnings: [Date], one: Date, next: Date) -> Date {
   only
 }
 
+// A season that was counted from the Easter before the first may still be running when the first
+// year begins. That Easter wasn't given, but it was 50 to 55 weeks earlier.
+fn is_season_known(tradition: Tradition, easters: [Date], first_day: Date) -> Bool {
+  seasons =
+    List.filled_by(6, i => season_on(first_day, season_beginnings(tradition, easters[..3], 50 + i)))
+  seasons.all(season => season == seasons[0])
+}
+
 fn season_of_each_day(tradition: Tradition, easters: [Date], span: Span) -> List<Size> {
+  beginnings = season_beginnings(tradition, easters, weeks_earlier: 52)
+  span.first.through(span.last).map(date => season_on(date, beginnings))
+}
+
+// Lists each season's beginnings in order, supposing an Easter some weeks before the first.
+fn season_beginnings(
+  tradition: Tradition,
+  easters: [Date],
+  weeks_earlier: Int,
+) -> List<(Date, Size)> {
+  var anchors = copy easters
+  if easters[0].plus_days(-7 * weeks_earlier) is some(supposed) { anchors.insert(0, supposed) }
+
   var beginnings = List<(Date, Size)>()
   for index, season in tradition.seasons {
-    for date in season.begins.dates(easters) { beginnings.push((date, index)) }
+    for date in season.begins.dates(anchors) { beginnings.push((date, index)) }
   }
 
-  beginnings.sort()
-  span.first.through(span.last).map(date => {
-    begun = beginnings.partition_point(((begins, _)) => begins <= date)
+  beginnings.sorted()
+}
 
-    // The seasons go round, so the one before the first is the last.
-    (_, season) = beginnings[(begun - 1).floor_mod(beginnings.size)]
-    season
-  })
+fn season_on(date: Date, beginnings: [(Date, Size)]) -> Size {
+  begun = beginnings.partition_point(((begins, _)) => begins <= date)
+
+  // The seasons go round, so the one before the first is the last.
+  (_, season) = beginnings[(begun - 1).floor_mod(beginnings.size)]
+  season
 }
 
 // Puts each feast, and each season's day, on its own date.

@@ -1,5 +1,6 @@
+import ./date_rule { DateRule }
 import ./observance { Name }
-import ./samples { on, rule, small_tradition }
+import ./samples { Church, SampleYear, counted_date, on, rule, small_tradition }
 import ./tradition { Season }
 
 fn Day.outcomes(self) -> List<(Text, Outcome)> {
@@ -17,6 +18,58 @@ test "of two seasons that begin together, the later in the list holds" {
   var tradition = small_tradition()
   tradition.seasons.push(Season { ..tradition.seasons[0], name: "Pascha" })
   expect Calendar(tradition).day(on("2027-03-28")).season == "Pascha"
+}
+
+// Each season is named by its rule.
+fn with_seasons(rules: [DateRule], year_begins: Str, take easter: List<Date>) -> Tradition {
+  seasons =
+    rules.map(begins => Season { name: "{begins}", begins, sundays: "Sunday", weekdays: "weekday" })
+  Tradition { ..small_tradition(), easter, year_begins: rule(year_begins), seasons }
+}
+
+test "a season that was counted from the Easter before the first is still running" {
+  rules = ["May 10", "20th Sunday after Easter"].map(rule)
+  calendar = Calendar(with_seasons(rules, "May 1", small_tradition().easter))
+  expect calendar.day(on("2026-05-01")).season == "20th Sunday after Easter"
+}
+
+test "a year isn't guessed if its first season depends on an Easter that wasn't given" {
+  // Which of these began last in 2025 depends on whether Easter was before March 23.
+  rules = ["June 29", "14th Sunday after Easter"].map(rule)
+  easters = small_tradition().easter
+  expect Calendar(with_seasons(rules, "May 1", easters[..3])) fails :first_season_unknown(_)
+
+  calendar = Calendar(with_seasons(rules, "May 1", easters))
+  expect calendar.covered == Span { first: on("2027-05-01"), last: on("2028-04-30") }
+  expect calendar.year(2027) fails NotCovered { .. }
+
+  earlier = Calendar(with_seasons(rules, "May 1", easters + [on("2025-04-20")]))
+  expect earlier.day(on("2026-05-01")).season == "14th Sunday after Easter"
+}
+
+test "each day's season is the one that really began last" (
+  church: Church,
+  year: SampleYear,
+  rules: [DateRule; 2],
+  begins_in_summer: Bool,
+) {
+  easters = List.filled_by(4, i => church.easter(year + i))
+  year_begins = if begins_in_summer { "June 1" } else { "January 1" }
+  calendar = Calendar(with_seasons(rules, year_begins, easters))
+  expect calendar.covered.has(easters[2])
+
+  var beginnings = Map<Date, Text>()
+  for begins in rules {
+    for counted in year - 2..year + 5 {
+      beginnings[counted_date(begins, church, counted)] = "{begins}"
+    }
+  }
+
+  dates = beginnings.keys().sorted()
+  for day in calendar.days(calendar.covered) {
+    expect dates.last_where(date => date <= day.date) is some(last)
+      and day.season == beginnings[last]
+  }
 }
 
 test "a transfer and an eve cross the new year" {

@@ -32,6 +32,7 @@ pub type Problem =
   | easters_are_not_yearly(Date, Date)
   | year_needs_one_easter(Date, Date)
   | no_seasons
+  | first_season_unknown(first_day: Date)
   | repeated_rank(Text)
   | unknown_rank(user: Text, rank: Text)
   | no_intentions
@@ -49,6 +50,7 @@ pub Problem is Shown {
       :year_needs_one_easter(one, next) =>
         "the year has to begin exactly once between the Easters of {one} and {next}"
       :no_seasons => "give at least one season"
+      :first_season_unknown(first_day) => "the season of {first_day} depends on the Easter before the first that's given: give that one too"
       :repeated_rank(name) => "the rank \"{name}\" is listed twice"
       :unknown_rank(user, rank) => "\"{user}\" has the rank \"{rank}\", which isn't listed"
       :no_intentions => "the cycle of intentions is empty"
