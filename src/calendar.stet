@@ -5,7 +5,7 @@
 // neighbors, such as a season, a transfer or an eve.
 import time { Date }
 import ./date_rule
-import ./evening { EveningReason, EveningRule }
+import ./evening { EveningReason }
 import ./observance { Observance }
 import ./rotation { Turn }
 import ./settlement { Appointed, Omission, Place, Settlement }
@@ -42,7 +42,11 @@ fn Span.size(self) -> Size { @number_of(@last) + 1 }
 
 fn Span.number_of(self, date: Date) -> Size { time.days_between(@first, date) }
 
+spec fn Span.offset(self, date: Date) -> Int { date.day_number() - @first.day_number() }
+
 fn Span.date_of(self, number: Size) -> Date {
+  claim @offset(result) == number
+
   @first.plus_days(number) else panic("a day's number lies within its span")
 }
 
@@ -55,19 +59,19 @@ pub NotCovered is Shown {
 }
 
 pub type Calendar {
+  pub readonly tradition: Tradition,
   pub readonly covered: Span,  // the dates that can be asked for
   settled: Span,               // the dates that were worked out, by which days are numbered
   years: Map<Int, Span>,
-  season_names: List<Text>,
   seasons: List<Size>,  // each day's season
   settlement: Settlement,
   leap_day_feasts: List<Text>,
-  evenings: EveningRule,
-  intentions: Intentions?,
   turns: List<Turn>,
 }
 
 pub fn Calendar.new(tradition: Tradition) -> Calendar {
+  claim if succeeds { result.tradition == tradition }
+
   tradition.check()
   easters = tradition.easter.sorted()
   first_year = easters[0].year
@@ -94,17 +98,15 @@ pub fn Calendar.new(tradition: Tradition) -> Calendar {
   }
 
   Calendar {
+    tradition,
     covered,
     settled,
     years,
-    season_names: tradition.seasons.map(season => season.name),
     seasons,
     settlement,
     leap_day_feasts: tradition.feasts
       .filter(feast => feast.date.is_leap_day())
       .map(feast => feast.name),
-    evenings: tradition.evenings,
-    intentions: tradition.intentions,
     turns,
   }
 }
@@ -202,15 +204,26 @@ fn fit_intentions(intentions: Intentions, settlement: Settlement, span: Span) ->
 
 // Lists the days of the church year that holds this year's Easter.
 pub fn Calendar.year(self, year: Int) -> List<Day> {
+  claim if succeeds {
+    every day in result { day == @day(day.date) and @gives(day) }
+  }
+
   @days(@years.get(year) else fail NotCovered { covered: @covered })
 }
 
 pub fn Calendar.days(self, span: Span) -> List<Day> {
+  // A date's Day is the same alone or in a run, and a run leaves no date out.
+  claim if succeeds { result.map(day => day.date) == span.first.through(span.last) }
+  claim if succeeds {
+    every day in result { day == @day(day.date) and @gives(day) }
+  }
+
   span.first.through(span.last).map(date => @day(date))
 }
 
 pub fn Calendar.day(self, date: Date) -> Day {
   claim succeeds == @covered.has(date)
+  claim if succeeds { result.date == date and @gives(result) }
   claim if succeeds {
     accounts_for(result, @settlement.days[@settled.number_of(date)])
   }
@@ -226,13 +239,54 @@ pub fn Calendar.day(self, date: Date) -> Day {
   tomorrow = @principal(number + 1)
   Day {
     date,
-    season: @season_names[@seasons[number]],
+    season: @tradition.seasons[@seasons[number]].name,
     principal,
     arrival: @arrival(number),
     yielded: @yielded(number),
     leap_day_feasts: if date_rule.stands_in_for_leap_day(date) { @leap_day_feasts } else { [] },
-    evening: Evening { reason: evening.decide(@evenings, principal, tomorrow), tomorrow },
+    evening: Evening { reason: evening.decide(@tradition.evenings, principal, tomorrow), tomorrow },
     prayer: @prayer(number),
+  }
+}
+
+// Ties a Day to what the calendar has decided. The rules in promises.stet follow from this.
+pub spec fn Calendar.gives(self, day: Day) -> Bool {
+  number = @settled.offset(day.date)
+  0 <= number < @settlement.days.size - 1
+    and day.principal == @principal(number)
+    and @is_arrival(day.arrival, number)
+    and @is_yielded(day.yielded, number)
+    and day.evening.tomorrow == @principal(number + 1)
+    and evening.is_true_of(
+      day.evening.reason, @tradition.evenings, day.principal, day.evening.tomorrow,
+    )
+}
+
+spec fn Calendar.is_arrival(self, arrival: Arrival?, number: Size) -> Bool {
+  origin = @settlement.principal(number).day
+  match arrival {
+    some(moved) => origin != number
+      and @settled.offset(moved.from) == origin
+      and moved.gave_way_to == @principal(origin)
+    none => origin == number
+  }
+}
+
+spec fn Calendar.is_yielded(self, yielded: [Yielded], number: Size) -> Bool {
+  appointed = @settlement.days[number].observances
+  kept = if @settlement.principal(number).day == number { 1 } else { 0 }
+  yielded.size == appointed.size - kept and every i, other in yielded {
+    other.observance == appointed[kept + i]
+      and @is_fate(other.outcome, Place { day: number, position: kept + i })
+  }
+}
+
+spec fn Calendar.is_fate(self, outcome: Outcome, place: Place) -> Bool {
+  fate = @settlement.fate(place)
+  match outcome {
+    :transferred(to) => fate is :transferred(number) and number == @settled.offset(to)
+    :mentioned => fate is :mentioned
+    :omitted(why) => fate == :omitted(why)
   }
 }
 
@@ -270,6 +324,8 @@ fn Calendar.principal(self, number: Size) -> Frozen<Observance> {
 }
 
 fn Calendar.arrival(self, number: Size) -> Arrival? {
+  claim @is_arrival(result, number)
+
   origin = @settlement.principal(number).day
   if origin == number { return none }
   Arrival { from: @settled.date_of(origin), gave_way_to: @principal(origin) }
@@ -279,6 +335,7 @@ fn Calendar.yielded(self, number: Size) -> List<Yielded> {
   spec appointed = @settlement.days[number].observances
   spec kept = if @settlement.principal(number).day == number { 1 } else { 0 }
   claim result.size == appointed.size - kept
+  claim @is_yielded(result, number)
   claim every i, other in result {
     other.observance == appointed[kept + i] and @bears_out(other, @principal(number))
   }
@@ -286,6 +343,10 @@ fn Calendar.yielded(self, number: Size) -> List<Yielded> {
   var yielded = List<Yielded>()
   for position, observance in @settlement.days[number].observances {
     invariant yielded.size == max(position - kept, 0)
+    invariant every i, other in yielded {
+      @is_fate(other.outcome, Place { day: number, position: kept + i })
+    }
+
     invariant every i, other in yielded {
       other.observance == appointed[kept + i] and @bears_out(other, @principal(number))
     }
@@ -304,7 +365,7 @@ fn Calendar.yielded(self, number: Size) -> List<Yielded> {
 }
 
 fn Calendar.prayer(self, number: Size) -> Prayer? {
-  intentions = try @intentions
+  intentions = try @tradition.intentions
   if number < @settled.number_of(intentions.begin) { return none }
   cycle = intentions.cycle
   match rotation.next_turn(@turns, number) {

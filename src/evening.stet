@@ -15,12 +15,8 @@ pub table EveningReason | is_eve: Bool {
 }
 
 pub fn decide(rule: EveningRule, today: Observance, tomorrow: Observance) -> EveningReason {
-  claim result.is_eve
-    == (tomorrow.rank.has_eve and match rule {
-      :higher_or_today => tomorrow.level < today.level
-      :higher_or_tomorrow => tomorrow.level <= today.level
-      :always_tomorrow => true
-    })
+  claim result.is_eve == goes_to_tomorrow(rule, today, tomorrow)
+  claim is_true_of(result, rule, today, tomorrow)
 
   // A feast doesn't lose its evening to a lesser one, unless the tradition asks for that.
   claim if today.level < tomorrow.level and result.is_eve { rule is :always_tomorrow }
@@ -32,5 +28,29 @@ pub fn decide(rule: EveningRule, today: Observance, tomorrow: Observance) -> Eve
     _ if today.outranks(tomorrow) => :today_is_higher
     :higher_or_today => :tie_goes_to_today
     :higher_or_tomorrow => :tie_goes_to_tomorrow
+  }
+}
+
+pub spec fn goes_to_tomorrow(rule: EveningRule, today: Observance, tomorrow: Observance) -> Bool {
+  tomorrow.rank.has_eve and match rule {
+    :higher_or_today => tomorrow.level < today.level
+    :higher_or_tomorrow => tomorrow.level <= today.level
+    :always_tomorrow => true
+  }
+}
+
+pub spec fn is_true_of(
+  reason: EveningReason,
+  rule: EveningRule,
+  today: Observance,
+  tomorrow: Observance,
+) -> Bool {
+  tomorrow.rank.has_eve == (reason is not :tomorrow_has_no_eve) and match reason {
+    :tomorrow_has_no_eve => true
+    :today_is_higher => today.level < tomorrow.level and rule is not :always_tomorrow
+    :tie_goes_to_today => today.level == tomorrow.level and rule is :higher_or_today
+    :tie_goes_to_tomorrow => today.level == tomorrow.level and rule is :higher_or_tomorrow
+    :tomorrow_is_higher => tomorrow.level < today.level
+    :eves_always_win => rule is :always_tomorrow
   }
 }
