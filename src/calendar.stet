@@ -3,13 +3,15 @@
 // All the years whose Easters are given are settled together, so a date's answer doesn't depend on
 // what else is asked for. The first and the last year are only there for what crosses into their
 // neighbors, such as a season, a transfer or an eve.
+part promises
+
 import time { Date }
 import ./date_rule
 import ./evening { EveningReason }
 import ./observance { Observance }
 import ./rotation { Turn }
 import ./settlement { Appointed, Omission, Place, Settlement }
-import ./tradition { Intentions, Problem, Tradition }
+import ./tradition { Intentions, Problem, Tradition, are_distinct }
 
 pub data Day {
   date: Date,
@@ -67,6 +69,37 @@ pub type Calendar {
   settlement: Settlement,
   leap_day_feasts: List<Text>,
   turns: List<Turn>,
+}
+  claim if @tradition.intentions is some(intentions) {
+    intentions.cycle.size > 0
+      and are_distinct(intentions.cycle)
+      and are_fitted(@turns, intentions, @settlement, @settled)
+  }
+
+// The turns go round the cycle, on just the ordinary days from when the intentions begin.
+spec fn are_fitted(
+  turns: [Turn],
+  intentions: Intentions,
+  settlement: Settlement,
+  span: Span,
+) -> Bool {
+  first = span.offset(intentions.begin)
+  intentions.cycle.size > 0
+    and first >= 0
+    and rotation.is_by_day(turns)
+    and rotation.is_in_order(turns, intentions.cycle.size)
+    and (every turn in turns {
+      first <= turn.day < settlement.days.size and is_ordinary(settlement, turn.day)
+    })
+    and every number in first..settlement.days.size {
+      if is_ordinary(settlement, number) {
+        any turn in turns { turn.day == number }
+      }
+    }
+}
+
+spec fn is_ordinary(settlement: Settlement, number: Size) -> Bool {
+  settlement.at(settlement.principal(number)).rank.is_ordinary
 }
 
 pub fn Calendar.new(tradition: Tradition) -> Calendar {
@@ -194,6 +227,8 @@ fn appoint(tradition: Tradition, easters: [Date], span: Span, seasons: [Size]) -
 }
 
 fn fit_intentions(intentions: Intentions, settlement: Settlement, span: Span) -> List<Turn> {
+  claim are_fitted(result, intentions, settlement, span)
+
   first = span.number_of(intentions.begin)
   is_open = List.filled_by(settlement.days.size, number => {
     number >= first and settlement.at(settlement.principal(number)).rank.is_ordinary
@@ -260,6 +295,25 @@ pub spec fn Calendar.gives(self, day: Day) -> Bool {
     and evening.is_true_of(
       day.evening.reason, @tradition.evenings, day.principal, day.evening.tomorrow,
     )
+    and @is_prayer(day.prayer, number)
+}
+
+spec fn Calendar.is_prayer(self, prayer: Prayer?, number: Size) -> Bool {
+  intentions = @tradition.intentions else return prayer is none
+  if number < @settled.offset(intentions.begin) { return prayer is none }
+
+  turn = rotation.turns_before(@turns, number)
+  due = intentions.cycle[turn % intentions.cycle.size]
+  match prayer {
+    some(:offered(intention)) =>
+      intention == due and turn < @turns.size and @turns[turn].day == number
+    some(:waits(intention, some(until))) => intention == due
+      and turn < @turns.size
+      and number < @turns[turn].day
+      and @turns[turn].day == @settled.offset(until)
+    some(:waits(intention, none)) => intention == due and turn == @turns.size
+    none => false
+  }
 }
 
 spec fn Calendar.is_arrival(self, arrival: Arrival?, number: Size) -> Bool {
@@ -365,6 +419,8 @@ fn Calendar.yielded(self, number: Size) -> List<Yielded> {
 }
 
 fn Calendar.prayer(self, number: Size) -> Prayer? {
+  claim @is_prayer(result, number)
+
   intentions = try @tradition.intentions
   if number < @settled.number_of(intentions.begin) { return none }
   cycle = intentions.cycle

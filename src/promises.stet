@@ -1,8 +1,6 @@
 // The rules that relate one day to another, stated of the days that a Calendar returns. Its `day`,
 // `days` and `year` each claim `gives` of their answers. Nothing has to call these.
-import time
-import ./calendar { Calendar, Day }
-import ./evening
+part of calendar
 
 // An evening is settled between the principals that the two days really have, for a true reason.
 pub proof fn an_evening_goes_by_the_traditions_rule(calendar: Calendar, today: Day, tomorrow: Day) {
@@ -30,5 +28,126 @@ pub proof fn both_ends_of_a_transfer_agree(calendar: Calendar, from: Day, to: Da
     arrival.gave_way_to == from.principal and any other in from.yielded {
       other.observance == to.principal and other.outcome == :transferred(to.date)
     }
+  }
+}
+
+// From when the intentions begin, each ordinary day takes one, and on any other day one waits.
+pub proof fn intentions_fall_on_just_the_ordinary_days(calendar: Calendar, day: Day) {
+  require calendar.gives(day)
+
+  spec has_begun = calendar.tradition.intentions is some(intentions)
+    and time.days_between(intentions.begin, day.date) >= 0
+  claim (day.prayer is not none) == has_begun
+  claim (day.prayer is some(:offered(_))) == (has_begun and day.principal.rank.is_ordinary)
+}
+
+// The day offers this intention, or says that it waits.
+spec fn is_due(day: Day, intention: Str) -> Bool {
+  day.prayer is some(:offered(named) | :waits(named, _)) and named == intention
+}
+
+// The number of turns that were taken before this day.
+spec fn Calendar.turn_of(self, day: Day) -> Int {
+  rotation.turns_before(@turns, @settled.offset(day.date))
+}
+
+proof fn the_turn_is_due(calendar: Calendar, intentions: Intentions, day: Day) {
+  require calendar.tradition.intentions == intentions, calendar.gives(day)
+
+  spec turn = calendar.turn_of(day)
+  claim day.prayer is none or is_due(day, intentions.cycle[turn % intentions.cycle.size])
+  claim (day.prayer is some(:offered(_)))
+    == (turn < calendar.turns.size
+      and calendar.turns[turn].day == calendar.settled.offset(day.date))
+}
+
+pub proof fn the_first_intention_comes_first(calendar: Calendar, intentions: Intentions, day: Day) {
+  require calendar.tradition.intentions == intentions, calendar.gives(day)
+  require day.date == intentions.begin
+  claim is_due(day, intentions.cycle[0])
+}
+
+// An intention is due until it's offered, and then the next in the cycle is, whatever the date.
+pub proof fn intentions_keep_their_order(
+  calendar: Calendar,
+  intentions: Intentions,
+  today: Day,
+  tomorrow: Day,
+  position: Size,
+) {
+  require calendar.tradition.intentions == intentions,
+    calendar.gives(today),
+    calendar.gives(tomorrow)
+  require time.days_between(today.date, tomorrow.date) == 1
+  require position < intentions.cycle.size, is_due(today, intentions.cycle[position])
+
+  spec next = if today.prayer is some(:offered(_)) {
+    (position + 1) % intentions.cycle.size
+  } else {
+    position
+  }
+
+  claim is_due(tomorrow, intentions.cycle[next])
+
+  spec size = intentions.cycle.size
+  spec turn = calendar.turn_of(today)
+  spec next_turn = calendar.turn_of(tomorrow)
+  the_turn_is_due(calendar, intentions, today)
+  the_turn_is_due(calendar, intentions, tomorrow)
+  prove position == turn % size
+  prove next_turn == turn + if today.prayer is some(:offered(_)) { 1 } else { 0 }
+  prove next_turn % size == next
+}
+
+// An intention that waits is offered on the date that's given for it, and nothing is before then.
+pub proof fn a_wait_ends_when_it_says(calendar: Calendar, day: Day, later: Day) {
+  require calendar.gives(day), calendar.gives(later), time.days_between(day.date, later.date) >= 0
+  claim if day.prayer is some(:waits(intention, until)) {
+    match until {
+      some(date) if date == later.date => later.prayer == :offered(intention)
+      some(date) if time.days_between(date, later.date) > 0 => true
+      else => later.prayer == day.prayer
+    }
+  }
+}
+
+// In a run of days that begins and ends by offering the same intention, every one is offered.
+pub proof fn none_repeats_until_all_have_had_a_turn(
+  calendar: Calendar,
+  intentions: Intentions,
+  days: [Day],
+  position: Size,
+) {
+  require calendar.tradition.intentions == intentions, days.size > 1
+  require every i, day in days {
+    calendar.gives(day) and time.days_between(days[0].date, day.date) == i
+  }
+
+  require days[0].prayer is some(:offered(_)), days[days.size - 1].prayer == days[0].prayer
+  require position < intentions.cycle.size
+  claim any day in days {
+    day.prayer is some(:offered(intention)) and intention == intentions.cycle[position]
+  }
+
+  spec turns = calendar.turns
+  spec size = intentions.cycle.size
+  spec start = calendar.settled.offset(days[0].date)
+  spec first = calendar.turn_of(days[0])
+  spec again = calendar.turn_of(days[days.size - 1])
+  the_turn_is_due(calendar, intentions, days[0])
+  the_turn_is_due(calendar, intentions, days[days.size - 1])
+  prove turns[first].day == start and turns[again].day == start + days.size - 1
+  prove first < again and first % size == again % size
+  rotation.none_repeats_until_all_have_had_a_turn(turns, size, first, again, position)
+  prove every between in first..again {
+    if turns[between].intention == position {
+      start <= turns[between].day < start + days.size
+        and days[turns[between].day - start].prayer is some(:offered(intention))
+        and intention == intentions.cycle[position]
+    }
+  } by {
+    spec day = days[turns[between].day - start]
+    the_turn_is_due(calendar, intentions, day)
+    prove calendar.turn_of(day) == between
   }
 }

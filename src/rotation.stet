@@ -26,6 +26,7 @@ pub fn fit(is_open: [Bool], cycle_size: CycleSize) -> List<Turn> {
 
 // Returns the turn on this day, or else the one that has to wait for a later day.
 pub fn next_turn(turns: [Turn], day: Size) -> Turn? {
+  claim if is_by_day(turns) { result == turns.get(turns_before(turns, day)) }
   claim if is_by_day(turns) {
     match result {
       some(next) => turns.has(next)
@@ -36,6 +37,16 @@ pub fn next_turn(turns: [Turn], day: Size) -> Turn? {
   }
 
   turns.get(turns.partition_point(turn => turn.day < day))
+}
+
+pub spec fn turns_before(turns: [Turn], day: Int) -> Int {
+  claim 0 <= result <= turns.size
+  claim if is_by_day(turns) {
+    every i, turn in turns { (turn.day < day) == (i < result) }
+  }
+
+  last = turns.last() else return 0
+  if last.day < day { turns.size } else { turns_before(turns[..turns.size - 1], day) }
 }
 
 pub spec fn is_by_day(turns: [Turn]) -> Bool {

@@ -66,6 +66,10 @@ pub fn Tradition.from_json(text: [u8]) -> Tradition { json.decode_strict<Traditi
 
 // Rank names are checked as they're looked up, by `feast_observance` and `season_observance`.
 pub fn Tradition.check(self) {
+  claim if succeeds and @intentions is some(intentions) {
+    intentions.cycle.size > 0 and are_distinct(intentions.cycle)
+  }
+
   check_easters(@easter.sorted())
   if @seasons.is_empty() { fail Problem.no_seasons }
   if first_repeat(@ranks.map(rank => rank.name)) is some(name) { fail Problem.repeated_rank(name) }
@@ -88,9 +92,20 @@ fn check_easters(easters: [Date]) {
   }
 }
 
+pub spec fn are_distinct(names: [Name]) -> Bool {
+  every later in 0..names.size {
+    every earlier in 0..later { names[earlier] != names[later] }
+  }
+}
+
 fn first_repeat(names: [Name]) -> Text? {
+  claim if result is none { are_distinct(names) }
+
   var seen = Set<Text>()
-  for name in names {
+  for at, name in names {
+    invariant are_distinct(names[..at])
+    invariant every earlier in 0..at { seen.has(unicode.name_key(names[earlier])) }
+
     if not seen.add(unicode.name_key(name)) { return name }
   }
 
