@@ -111,22 +111,111 @@ fn ordinal_text(nth: Weeks) -> Text {
   }
 }
 
-// Lists the rule's dates in order. The Easters are those of consecutive years. A fixed rule is also
-// counted from the year before them and the year after, since it may cross January 1.
+pub spec fn DateRule.falls_on(self, date: Date, easters: [Date]) -> Bool {
+  any anchor: Date { @gives(date, anchor, easters) }
+}
+
+// The rule gives this date when it's counted from `anchor`: an Easter, or its day in any year.
+spec fn DateRule.gives(self, date: Date, anchor: Date, easters: [Date]) -> Bool {
+  @is_anchor(anchor, easters)
+    and @is_distance(@direction.sign * time.days_between(anchor, date), date.weekday())
+}
+
+spec fn DateRule.is_anchor(self, date: Date, easters: [Date]) -> Bool {
+  match @anchor {
+    :easter => easters.has(date)
+    :fixed(fixed) => date.month == fixed.month
+      and (date.day == fixed.day
+        or (fixed.day == 29 and date.day == 28 and time.days_in_month(date.year, date.month) == 28))
+  }
+}
+
+spec fn DateRule.is_distance(self, days: Int, weekday: Int) -> Bool {
+  match @distance {
+    :days(given) => days == given
+    :to_weekday(sought) => {
+      skipped = 7 * (sought.nth - 1) + if sought.counts_anchor { 0 } else { 1 }
+      weekday == sought.weekday and skipped <= days < skipped + 7
+    }
+  }
+}
+
+// Lists the rule's dates in order. The Easters are those of consecutive years.
 pub fn DateRule.dates(self, easters: [Date]) -> List<Date> {
   require easters.size > 0
+  claim every date in result { @falls_on(date, easters) }
 
-  anchors = match @anchor {
-    :easter => copy easters
-    :fixed(date) => List
-      .filled_by(easters.size + 2, i => easters[0].year - 1 + i)
-      .filter_map(year => date.in_year(year))
+  // None is missed in the years of the Easters.
+  claim every date: Date {
+    if @falls_on(date, easters) and 0 <= date.year - easters[0].year < easters.size {
+      result.has(date)
+    }
   }
 
-  anchors.filter_map(anchor => anchor.plus_days(@direction.sign * @days_from(anchor)))
+  anchors = @anchors(easters)
+  dates = anchors.filter_map(anchor => anchor.plus_days(@direction.sign * @days_from(anchor)))
+  prove every date: Date {
+    every anchor: Date {
+      if @gives(date, anchor, easters) and 0 <= date.year - easters[0].year < easters.size {
+        dates.has(date)
+      }
+    }
+  } by {
+    near_dates_have_near_years(anchor, date)
+    near_dates_have_near_years(date, anchor)
+    time.epoch_day_round_trip(date)
+    prove anchors.has(anchor)
+    prove anchor.plus_days(@direction.sign * @days_from(anchor)) == date
+  }
+
+  dates
+}
+
+// A fixed rule is also counted from the year before the Easters and the year after, since it may
+// cross January 1.
+fn DateRule.anchors(self, easters: [Date]) -> List<Date> {
+  require easters.size > 0
+  claim every date in result { @is_anchor(date, easters) }
+  claim every date: Date {
+    if @is_anchor(date, easters) and -1 <= date.year - easters[0].year <= easters.size {
+      result.has(date)
+    }
+  }
+
+  match @anchor {
+    :easter => copy easters
+    :fixed(fixed) => {
+      years = List.filled_by(easters.size + 2, i => easters[0].year - 1 + i)
+      prove every date: Date {
+        if @is_anchor(date, easters) and -1 <= date.year - easters[0].year <= easters.size {
+          fixed.in_year(years[date.year - easters[0].year + 1]) == date
+        }
+      }
+
+      years.filter_map(year => fixed.in_year(year))
+    }
+  }
+}
+
+proof fn near_dates_have_near_years(one: Date, other: Date) {
+  claim if time.days_between(one, other) < 365 { other.year <= one.year + 1 }
+
+  if one.year + 1 < other.year {
+    spec first = Date { year: one.year + 1, month: 1, day: 1 }
+    spec last = Date { year: one.year + 1, month: 12, day: 31 }
+    time.epoch_day_is_monotonic(one, first)
+    time.epoch_day_is_monotonic(last, other)
+    prove time.days_between(first, last) >= 364
+  }
 }
 
 fn DateRule.days_from(self, anchor: Date) -> Int {
+  claim 0 <= result < 50 * 7
+  claim every date: Date {
+    @is_distance(@direction.sign * time.days_between(anchor, date), date.weekday())
+      == (time.days_between(anchor, date) == @direction.sign * result)
+  }
+
   match @distance {
     :days(days) => days
     :to_weekday(sought) => {

@@ -66,6 +66,7 @@ pub fn Tradition.from_json(text: [u8]) -> Tradition { json.decode_strict<Traditi
 
 // Rank names are checked as they're looked up, by `feast_observance` and `season_observance`.
 pub fn Tradition.check(self) {
+  claim if succeeds { are_yearly(@easter.sorted()) }
   claim if succeeds and @intentions is some(intentions) {
     intentions.cycle.size > 0 and are_distinct(intentions.cycle)
   }
@@ -82,7 +83,13 @@ pub fn Tradition.check(self) {
   }
 }
 
+pub spec fn are_yearly(easters: [Date]) -> Bool {
+  easters.size >= 3 and every i, easter in easters { easter.year == easters[0].year + i }
+}
+
 fn check_easters(easters: [Date]) {
+  claim if succeeds { are_yearly(easters) }
+
   if easters.size < 3 { fail Problem.too_few_easters }
   for i, easter in easters {
     if easter.weekday() != sunday { fail Problem.easter_is_not_sunday(easter) }
@@ -112,7 +119,18 @@ fn first_repeat(names: [Name]) -> Text? {
   none
 }
 
+// It has the feast's name, the rank that the feast names, and the feast's own rule if it has one.
+pub spec fn Tradition.is_observance_of(self, observance: Observance, feast: Feast) -> Bool {
+  observance.name == feast.name
+    and not observance.is_seasonal
+    and @ranks.get(observance.level) == observance.rank
+    and unicode.name_key(observance.rank.name) == unicode.name_key(feast.rank)
+    and observance.remedy == (feast.on_collision else observance.rank.on_collision)
+}
+
 pub fn Tradition.feast_observance(self, feast: Feast) -> Observance {
+  claim if succeeds { @is_observance_of(result, feast) }
+
   level = @level_of(feast.rank) else fail Problem.unknown_rank(feast.name, feast.rank)
   rank = @ranks[level]
   Observance { name: feast.name, rank, level, remedy: feast.on_collision else rank.on_collision }
