@@ -3,7 +3,7 @@
 // All the years whose Easters are given are settled together, so a date's answer doesn't depend on
 // what else is asked for. The first and the last year are only there for what crosses into their
 // neighbors, such as a season, a transfer or an eve.
-part promises
+part appointing, promises
 
 import time { Date }
 import ./date_rule
@@ -11,7 +11,7 @@ import ./evening { EveningReason }
 import ./observance { Observance }
 import ./rotation { Turn }
 import ./settlement { Appointed, Omission, Place, Settlement }
-import ./tradition { Intentions, Problem, Tradition, are_distinct }
+import ./tradition { Feast, Intentions, Problem, Season, Tradition, are_distinct }
 
 pub data Day {
   date: Date,
@@ -38,7 +38,13 @@ pub type Prayer = offered(Text) | waits(intention: Text, until: Date?)
 // A run of dates, including both ends.
 pub data Span { first: Date, last: Date }
 
-pub fn Span.has(self, date: Date) -> Bool { @first <= date <= @last }
+pub fn Span.has(self, date: Date) -> Bool {
+  claim result == (0 <= @offset(date) <= @offset(@last))
+
+  proof time.epoch_day_is_monotonic(date, @first)
+  proof time.epoch_day_is_monotonic(@last, date)
+  @first <= date <= @last
+}
 
 fn Span.size(self) -> Size { @number_of(@last) + 1 }
 
@@ -70,6 +76,7 @@ pub type Calendar {
   leap_day_feasts: List<Text>,
   turns: List<Turn>,
 }
+  claim has_each_days_feasts(@settlement.days, @tradition, @settled)
   claim if @tradition.intentions is some(intentions) {
     intentions.cycle.size > 0
       and are_distinct(intentions.cycle)
@@ -201,29 +208,6 @@ fn season_on(date: Date, beginnings: [(Date, Size)]) -> Size {
   // The seasons go round, so the one before the first is the last.
   (_, season) = beginnings[(begun - 1).floor_mod(beginnings.size)]
   season
-}
-
-// Puts each feast, and each season's day, on its own date.
-fn appoint(tradition: Tradition, easters: [Date], span: Span, seasons: [Size]) -> List<Appointed> {
-  var feasts = List.filled(span.size(), List<Frozen<Observance>>())
-  for feast in tradition.feasts {
-    observance = Frozen.of(tradition.feast_observance(feast))
-    for date in feast.date.dates(easters) {
-      if span.has(date) { feasts[span.number_of(date)].push(observance) }
-    }
-  }
-
-  weeks = tradition.seasons.map(season => {
-    List.filled_by(7, i => Frozen.of(tradition.season_observance(season, i + 1)))
-  })
-
-  var days = List<Appointed>()
-  for number, today in take feasts {
-    week = weeks[seasons[number]]
-    days.push(Appointed(today, week[span.date_of(number).weekday() - 1]))
-  }
-
-  days
 }
 
 fn fit_intentions(intentions: Intentions, settlement: Settlement, span: Span) -> List<Turn> {

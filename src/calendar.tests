@@ -1,7 +1,6 @@
 import ./date_rule { DateRule }
 import ./observance { Name }
 import ./samples { Church, SampleYear, counted_date, on, rule, small_tradition }
-import ./tradition { Season }
 
 fn Day.outcomes(self) -> List<(Text, Outcome)> {
   @yielded.map(other => (other.observance.name, other.outcome))

@@ -151,3 +151,29 @@ pub proof fn none_repeats_until_all_have_had_a_turn(
     prove calendar.turn_of(day) == between
   }
 }
+
+// Each of the tradition's feasts keeps each of its dates, or is listed there with its outcome.
+pub proof fn no_feast_disappears(calendar: Calendar, feast: Feast, day: Day) {
+  spec tradition = calendar.tradition
+
+  require calendar.gives(day),
+    tradition.feasts.has(feast),
+    feast.date.falls_on(day.date, tradition.easter)
+
+  claim (day.arrival is none and tradition.is_observance_of(day.principal, feast))
+    or any other in day.yielded { tradition.is_observance_of(other.observance, feast) }
+
+  spec appointed = calendar.settlement.days[calendar.settled.offset(day.date)].observances
+  spec kept = if day.arrival is none { 1 } else { 0 }
+  prove are_feasts_of(appointed, day.date, tradition)
+  prove any observance in appointed { tradition.is_observance_of(observance, feast) }
+  prove every i in kept..appointed.size { day.yielded[i - kept].observance == appointed[i] }
+  prove if kept == 1 { day.principal == appointed[0] }
+}
+
+// A day only lists the feasts that fall on it, and one that was transferred from its own date.
+pub proof fn no_feast_strays(calendar: Calendar, day: Day) {
+  require calendar.gives(day)
+  claim belongs_on(day.principal, day.arrival?.from else day.date, calendar.tradition)
+  claim every other in day.yielded { belongs_on(other.observance, day.date, calendar.tradition) }
+}

@@ -124,7 +124,7 @@ pub spec fn Tradition.is_observance_of(self, observance: Observance, feast: Feas
   observance.name == feast.name
     and not observance.is_seasonal
     and @ranks.get(observance.level) == observance.rank
-    and unicode.name_key(observance.rank.name) == unicode.name_key(feast.rank)
+    and @level_of(feast.rank) == observance.level
     and observance.remedy == (feast.on_collision else observance.rank.on_collision)
 }
 
@@ -139,6 +139,8 @@ pub fn Tradition.feast_observance(self, feast: Feast) -> Observance {
 // A Sunday or a weekday can't be kept on another day, so it's mentioned where a feast of its rank
 // would be transferred.
 pub fn Tradition.season_observance(self, season: Season, weekday: Weekday) -> Observance {
+  claim if succeeds { result.is_seasonal and not result.remedy.is_transfer() }
+
   rank_name = if weekday == sunday { season.sundays } else { season.weekdays }
   level = @level_of(rank_name) else fail Problem.unknown_rank(season.name, rank_name)
   rank = @ranks[level]
@@ -148,6 +150,10 @@ pub fn Tradition.season_observance(self, season: Season, weekday: Weekday) -> Ob
 }
 
 fn Tradition.level_of(self, rank_name: Str) -> Size? {
+  claim if result is some(level) {
+    level < @ranks.size and unicode.name_key(@ranks[level].name) == unicode.name_key(rank_name)
+  }
+
   key = unicode.name_key(rank_name)
   @ranks.find_where(rank => unicode.name_key(rank.name) == key)
 }
