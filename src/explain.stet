@@ -1,6 +1,6 @@
 // Puts each of a day's decisions into a sentence.
 import time { Date }
-import ./calendar { Day, Yielded }
+import ./calendar { Arrival, Day, Yielded }
 import ./date_rule { sunday, weekday_names }
 import ./observance { Observance }
 
@@ -10,15 +10,16 @@ pub fn long_date(date: Date) -> Text {
 
 // Explains all that was moved to or from this day, or set aside on it.
 pub fn moves(day: Day) -> List<Text> {
-  var sentences =
-    day.leap_day_feasts.map(name => "{name} falls here, since {day.date.year} has no February 29.")
-  if day.arrival is some(arrival) {
-    sentences.push(
-      "{day.principal.name} is transferred from {long_date(arrival.from)}, "
-        + "where it gave way to {arrival.gave_way_to.title()}."
-    )
+  // Each feast that gave way gets its sentence, and so does one that was transferred here.
+  claim every other in day.yielded {
+    if not other.observance.is_seasonal { result.has(collision(other, day.principal)) }
   }
 
+  claim if day.arrival is some(arrival) { result.has(transfer(day.principal, arrival)) }
+
+  var sentences =
+    day.leap_day_feasts.map(name => "{name} falls here, since {day.date.year} has no February 29.")
+  if day.arrival is some(arrival) { sentences.push(transfer(day.principal, arrival)) }
   for other in day.yielded {
     if not goes_without_saying(other, day.date) { sentences.push(collision(other, day.principal)) }
   }
@@ -39,7 +40,14 @@ fn goes_without_saying(yielded: Yielded, date: Date) -> Bool {
     and yielded.outcome is :omitted(:by_its_own_rule)
 }
 
+fn transfer(feast: Observance, arrival: Arrival) -> Text {
+  "{feast.name} is transferred from {long_date(arrival.from)}, "
+    + "where it gave way to {arrival.gave_way_to.title()}."
+}
+
 fn collision(yielded: Yielded, principal: Observance) -> Text {
+  claim result.starts_with("{yielded.observance.title()} gives way to {principal.name}, ")
+
   loser = yielded.observance
   why = if principal.outranks(loser) {
     "which ranks higher"
