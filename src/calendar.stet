@@ -77,6 +77,9 @@ pub type Calendar {
   turns: List<Turn>,
 }
   claim has_each_days_feasts(@settlement.days, @tradition, @settled)
+  claim every place: Place {
+    if @settlement.has(place) { @settlement.is_settled(place) }
+  }
   claim if @tradition.intentions is some(intentions) {
     intentions.cycle.size > 0
       and are_distinct(intentions.cycle)

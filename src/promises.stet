@@ -31,6 +31,62 @@ pub proof fn both_ends_of_a_transfer_agree(calendar: Calendar, from: Day, to: Da
   }
 }
 
+// How many days `to` lies after `from`, or before it for a feast that's transferred earlier.
+spec fn days_carried(feast: Observance, from: Date, to: Date) -> Int {
+  if feast.remedy is :transfer_earlier {
+    time.days_between(to, from)
+  } else {
+    time.days_between(from, to)
+  }
+}
+
+spec fn is_closed_to(day: Day, feast: Observance) -> Bool {
+  day.principal.level <= feast.level
+    or (day.arrival is none and day.principal.rank.blocks_transfers)
+    or any other in day.yielded { other.observance.rank.blocks_transfers }
+}
+
+// A feast stays within its limit, and only passes over days that were closed to it. If it gets no
+// day, then all within its limit were closed.
+pub proof fn a_transfer_takes_the_nearest_open_day(
+  calendar: Calendar,
+  from: Day,
+  index: Size,
+  passed: Day,
+) {
+  require calendar.gives(from), calendar.gives(passed), index < from.yielded.size
+
+  spec feast = from.yielded[index].observance
+  spec limit = feast.rank.transfer_within_days
+  spec distance = days_carried(feast, from.date, passed.date)
+  claim match from.yielded[index].outcome {
+    :transferred(to) => feast.remedy.is_transfer()
+      and 0 < days_carried(feast, from.date, to) <= limit
+      and if 0 < distance < days_carried(feast, from.date, to) { is_closed_to(passed, feast) }
+    :mentioned | :omitted(_) => if feast.remedy.is_transfer() and 0 < distance <= limit {
+      is_closed_to(passed, feast)
+    }
+  }
+
+  spec settled = calendar.settlement
+  spec place = Place {
+    day: calendar.settled.offset(from.date),
+    position: index + if from.arrival is none { 1 } else { 0 },
+  }
+
+  spec number = calendar.settled.offset(passed.date)
+  spec kept = if passed.arrival is none { 1 } else { 0 }
+  spec appointed = settled.days[number].observances
+  prove settled.has(place) and settled.at(place) == feast and settled.is_settled(place)
+  prove calendar.is_fate(from.yielded[index].outcome, place)
+  prove every i in kept..appointed.size { passed.yielded[i - kept].observance == appointed[i] }
+  prove every other in appointed { passed.principal.level <= other.level }
+  prove settlement.gives_way(settled.days[number], feast) or is_closed_to(passed, feast)
+  prove if settled.reaches(place, number) {
+    settled.could_take(number, place) or is_closed_to(passed, feast)
+  }
+}
+
 // From when the intentions begin, each ordinary day takes one, and on any other day one waits.
 pub proof fn intentions_fall_on_just_the_ordinary_days(calendar: Calendar, day: Day) {
   require calendar.gives(day)

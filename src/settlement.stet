@@ -62,8 +62,19 @@ pub spec fn Settlement.reaches(self, place: Place, day: Int) -> Bool {
   }
 }
 
+// Another transfer only closes the day if it ranks at least as high, so a feast is never passed
+// over for a lesser one.
 pub spec fn Settlement.could_take(self, day: Size, place: Place) -> Bool {
-  @reaches(place, day) and not @arrivals.has(day) and gives_way(@days[day], @at(place))
+  @reaches(place, day)
+    and gives_way(@days[day], @at(place))
+    and not (@arrivals.get(day) is some(rival)
+      and @has(rival)
+      and @at(rival).level <= @at(place).level)
+}
+
+// No feast of a lower rank than this one has been transferred yet.
+spec fn Settlement.is_turn_of(self, place: Place) -> Bool {
+  every _, earlier in @arrivals { @has(earlier) and @at(earlier).level <= @at(place).level }
 }
 
 pub spec fn Settlement.is_nearest(self, place: Place, to: Size) -> Bool {
@@ -91,6 +102,7 @@ pub fn Settlement.new(take days: List<Appointed>) -> Settlement {
   queue = settled.transferable()
   for turn, place in queue {
     invariant every earlier in 0..turn { settled.is_settled(queue[earlier]) }
+    invariant every later in turn..queue.size { settled.is_turn_of(queue[later]) }
 
     settled.transfer_if_impeded(place)
   }
@@ -130,8 +142,9 @@ fn Settlement.transferable(self) -> List<Place> {
 }
 
 fn Settlement.transfer_if_impeded(edit self, place: Place) {
-  proved require @has(place)
+  proved require @has(place), @is_turn_of(place)
   claim @days == old @days
+  claim @is_turn_of(place)
   claim @is_settled(place)
   claim every other: Place {
     if @has(other) and @at(other).level <= @at(place).level and (old self).is_settled(other) {
@@ -146,9 +159,12 @@ fn Settlement.transfer_if_impeded(edit self, place: Place) {
 }
 
 fn Settlement.nearest_open_day(self, place: Place) -> Size? {
-  proved require @has(place)
+  proved require @has(place), @is_turn_of(place)
   claim match result {
-    some(day) => day < @days.size and @could_take(day, place) and @is_nearest(place, day)
+    some(day) => day < @days.size
+      and not @arrivals.has(day)
+      and @could_take(day, place)
+      and @is_nearest(place, day)
     none => every day in 0..@days.size { not @could_take(day, place) }
   }
 
