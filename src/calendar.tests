@@ -1,6 +1,7 @@
 import ./date_rule { DateRule }
 import ./observance { Name }
-import ./samples { Church, SampleYear, counted_date, on, rule, small_tradition }
+import ./samples { Church, SampleYear, counted_date, on, plus, rule, small_tradition }
+import ./sheet
 
 fn Day.outcomes(self) -> List<(Text, Outcome)> {
   @yielded.map(other => (other.observance.name, other.outcome))
@@ -185,4 +186,40 @@ test "giving more Easters doesn't change the example's year" {
   fewer = Tradition { ..tradition, easter: tradition.easter[..3] }
   more = Tradition { ..tradition, easter: tradition.easter + [on("2025-04-20")] }
   expect Calendar(fewer).year(2027) == Calendar(more).year(2027)
+}
+
+// These are the first years that a date can have, ordinary ones and the last.
+type Era = first | modern | last
+
+// Easters aren't checked against any way of computing them, so one may be any Sunday of its year.
+test "odd Easters and rules are refused or settled, and never panic" (
+  era: Era,
+  months: [time.Month; 3],
+  is_late: Bool,
+  year_begins: DateRule,
+  season: DateRule,
+  feast: DateRule,
+) {
+  first_year = [0, 2026, 9997][Int(era)]
+  easter = List.filled_by(3, i => {
+    from = Date { year: first_year + i, month: months[i], day: if is_late { 22 } else { 1 } }
+    plus(from, 7 - from.weekday())
+  })
+
+  var tradition = small_tradition([("A", "{feast}", "great"), ("B", "{feast}", "great")])
+  tradition.easter = easter
+  tradition.year_begins = year_begins
+  tradition.seasons[1].begins = season
+  calendar = Calendar(tradition) catch problem {
+    expect problem is :year_needs_one_easter(_, _) | :first_season_unknown(_)
+    return
+  }
+
+  days = calendar.year(first_year + 1)
+  expect days.any(day => day.date == easter[1])
+  for day in days {
+    is_its_date = day.principal.name == "A"
+    expect is_its_date == feast.dates(easter).has(day.date)
+    expect is_its_date == sheet.daily(day).contains("B (great) gives way to A")
+  }
 }

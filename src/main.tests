@@ -71,6 +71,29 @@ test "a mistake in the file is named" with scenarios {
   })
 }
 
+test "each kind of mistake is refused in words that say what to mend" with scenarios {
+  (right, wrong, message) = each(
+    (`"2026-04-05","2027-03-28",`, "", "give Easter for at least three years"),
+    (`"2027-03-28",`, "", "but 2026-04-05 is followed by 2028-04-16"),
+    ("January 1", "April 1", "exactly once between the Easters of 2026-04-05 and 2027-03-28"),
+    (`"name":"memorial"`, `"name":"Feast"`, `the rank "Feast" is listed twice`),
+    (
+      `"rank":"memorial"`,
+      `"rank":"minor"`,
+      `"Petronilla" has the rank "minor", which isn't listed`,
+    ),
+    (`"The sick","Peace"`, "", "the cycle of intentions is empty"),
+    ("Peace", "the sick", `the intention "the sick" is listed twice`),
+    (`"is_ordinary":true`, `"is_ordinary":false`, "no day could take an intention"),
+    ("2027-05-31", "2026-12-31", "the intentions begin before the calendar does, on 2027-01-01"),
+  )
+  with_tool(() => {
+    write_file("bad.json", circle().replace(right, wrong))
+    ran = run_command("year bad.json 2027")
+    expect ran.exit_code == 1 and ran.stdout == "" and ran.stderr.contains(message)
+  })
+}
+
 test "a request that can't be met prints nothing but why" with scenarios {
   (arguments, exit_code, message) = each(
     ("year circle.json 2029", 1, "only runs from 2027-01-01 to 2028-12-31"),
