@@ -3,7 +3,7 @@
 // All the years whose Easters are given are settled together, so a date's answer doesn't depend on
 // what else is asked for. The first and the last year are only there for what crosses into their
 // neighbors, such as a season, a transfer or an eve.
-part appointing, promises
+part appointing, promises, terms
 
 import time { Date }
 import ./date_rule
@@ -85,32 +85,6 @@ pub type Calendar {
       and are_distinct(intentions.cycle)
       and are_fitted(@turns, intentions, @settlement, @settled)
   }
-
-// The turns go round the cycle, on just the ordinary days from when the intentions begin.
-spec fn are_fitted(
-  turns: [Turn],
-  intentions: Intentions,
-  settlement: Settlement,
-  span: Span,
-) -> Bool {
-  first = span.offset(intentions.begin)
-  intentions.cycle.size > 0
-    and first >= 0
-    and rotation.is_by_day(turns)
-    and rotation.is_in_order(turns, intentions.cycle.size)
-    and (every turn in turns {
-      first <= turn.day < settlement.days.size and is_ordinary(settlement, turn.day)
-    })
-    and every number in first..settlement.days.size {
-      if is_ordinary(settlement, number) {
-        any turn in turns { turn.day == number }
-      }
-    }
-}
-
-spec fn is_ordinary(settlement: Settlement, number: Size) -> Bool {
-  settlement.at(settlement.principal(number)).rank.is_ordinary
-}
 
 pub fn Calendar.new(tradition: Tradition) -> Calendar {
   claim if succeeds { result.tradition == tradition }
@@ -268,95 +242,6 @@ pub fn Calendar.day(self, date: Date) -> Day {
     leap_day_feasts: if date_rule.stands_in_for_leap_day(date) { @leap_day_feasts } else { [] },
     evening: Evening { reason: evening.decide(@tradition.evenings, principal, tomorrow), tomorrow },
     prayer: @prayer(number),
-  }
-}
-
-// Ties a Day to what the calendar has decided. The rules in promises.stet follow from this.
-pub spec fn Calendar.gives(self, day: Day) -> Bool {
-  number = @settled.offset(day.date)
-  0 <= number < @settlement.days.size - 1
-    and day.principal == @principal(number)
-    and @is_arrival(day.arrival, number)
-    and @is_yielded(day.yielded, number)
-    and day.evening.tomorrow == @principal(number + 1)
-    and evening.is_true_of(
-      day.evening.reason, @tradition.evenings, day.principal, day.evening.tomorrow,
-    )
-    and @is_prayer(day.prayer, number)
-}
-
-spec fn Calendar.is_prayer(self, prayer: Prayer?, number: Size) -> Bool {
-  intentions = @tradition.intentions else return prayer is none
-  if number < @settled.offset(intentions.begin) { return prayer is none }
-
-  turn = rotation.turns_before(@turns, number)
-  due = intentions.cycle[turn % intentions.cycle.size]
-  match prayer {
-    some(:offered(intention)) =>
-      intention == due and turn < @turns.size and @turns[turn].day == number
-    some(:waits(intention, some(until))) => intention == due
-      and turn < @turns.size
-      and number < @turns[turn].day
-      and @turns[turn].day == @settled.offset(until)
-    some(:waits(intention, none)) => intention == due and turn == @turns.size
-    none => false
-  }
-}
-
-spec fn Calendar.is_arrival(self, arrival: Arrival?, number: Size) -> Bool {
-  origin = @settlement.principal(number).day
-  match arrival {
-    some(moved) => origin != number
-      and @settled.offset(moved.from) == origin
-      and moved.gave_way_to == @principal(origin)
-    none => origin == number
-  }
-}
-
-spec fn Calendar.is_yielded(self, yielded: [Yielded], number: Size) -> Bool {
-  appointed = @settlement.days[number].observances
-  kept = if @settlement.principal(number).day == number { 1 } else { 0 }
-  yielded.size == appointed.size - kept and every i, other in yielded {
-    other.observance == appointed[kept + i]
-      and @is_fate(other.outcome, Place { day: number, position: kept + i })
-  }
-}
-
-spec fn Calendar.is_fate(self, outcome: Outcome, place: Place) -> Bool {
-  fate = @settlement.fate(place)
-  match outcome {
-    :transferred(to) => fate is :transferred(number) and number == @settled.offset(to)
-    :mentioned => fate is :mentioned
-    :omitted(why) => fate == :omitted(why)
-  }
-}
-
-// The day lists exactly what was appointed for it, as its principal or with an outcome.
-pub spec fn accounts_for(day: Day, appointed: Appointed) -> Bool {
-  kept = if day.arrival is none { 1 } else { 0 }
-  appointed.observances.size == kept + day.yielded.size
-    and (kept == 0 or day.principal == appointed.observances[0])
-    and every i, other in day.yielded { other.observance == appointed.observances[kept + i] }
-}
-
-// Nothing gives way to a lower rank, or to a transferred feast of the same rank.
-pub spec fn respects_ranks(day: Day) -> Bool {
-  every other in day.yielded {
-    day.principal.level < other.observance.level
-      or (day.principal.level == other.observance.level and day.arrival is none)
-  }
-}
-
-// A feast that's said to be transferred keeps that date, and any other outcome follows the rules.
-pub spec fn Calendar.bears_out(self, yielded: Yielded, principal: Observance) -> Bool {
-  match yielded.outcome {
-    :transferred(to) => {
-      number = to.day_number() - @settled.first.day_number()
-      0 <= number < @settlement.days.size and @principal(number) == yielded.observance
-    }
-    :mentioned => yielded.observance.remedy is not :omit and principal.rank.allows_mentions
-    :omitted(:by_its_own_rule) => yielded.observance.remedy is :omit
-    :omitted(:no_mentions_allowed) => not principal.rank.allows_mentions
   }
 }
 
