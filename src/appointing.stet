@@ -52,7 +52,6 @@ fn feasts_of_each_day(tradition: Tradition, easters: [Date], span: Span) -> List
 
   var days = List.filled(span.size(), Observances())
   for done, feast in tradition.feasts {
-    invariant days.size == span.offset(span.last) + 1
     invariant every date: Date {
       if 0 <= span.offset(date) < days.size {
         are_first_feasts_of(days[span.offset(date)], date, tradition, done)
@@ -101,21 +100,8 @@ fn put_on_dates(
     }
   }
 
-  for done, date in dates {
+  for date in dates {
     invariant days.size == old days.size
-    invariant every other: Date {
-      number = span.offset(other)
-      if 0 <= number < days.size {
-        gains((old days)[number], days[number], feast, dates[..done].has(other))
-      }
-    }
-
-    prove every other: Date {
-      if span.offset(other) == span.offset(date) { other == date }
-    } by {
-      time.epoch_day_round_trip(other)
-      time.epoch_day_round_trip(date)
-    }
 
     if span.has(date) { days[span.number_of(date)].push(feast) }
   }
@@ -191,7 +177,6 @@ proof fn one_more_feast(
   )
   claim are_first_feasts_of(now, date, tradition, done + 1)
 
-  prove every i, earlier in before { now[i] == earlier }
   prove if now.size > before.size {
     now[before.size] == observance and belongs_on(observance, date, tradition)
   }
@@ -208,7 +193,4 @@ proof fn the_season_changes_no_feast(
     seasonal.is_seasonal,
     is_permutation(all, feasts + [seasonal])
   claim are_feasts_of(all, date, tradition)
-
-  prove every feast in feasts { all.has(feast) }
-  prove every observance in all { observance == seasonal or feasts.has(observance) }
 }

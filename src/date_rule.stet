@@ -161,10 +161,7 @@ pub fn DateRule.dates(self, easters: [Date]) -> List<Date> {
       }
     }
   } by {
-    near_dates_have_near_years(anchor, date)
-    near_dates_have_near_years(date, anchor)
     time.epoch_day_round_trip(date)
-    prove anchors.has(anchor)
     prove anchor.plus_days(@direction.sign * @days_from(anchor)) == date
   }
 
@@ -194,18 +191,6 @@ fn DateRule.anchors(self, easters: [Date]) -> List<Date> {
 
       years.filter_map(year => fixed.in_year(year))
     }
-  }
-}
-
-proof fn near_dates_have_near_years(one: Date, other: Date) {
-  claim if time.days_between(one, other) < 365 { other.year <= one.year + 1 }
-
-  if one.year + 1 < other.year {
-    spec first = Date { year: one.year + 1, month: 1, day: 1 }
-    spec last = Date { year: one.year + 1, month: 12, day: 31 }
-    time.epoch_day_is_monotonic(one, first)
-    time.epoch_day_is_monotonic(last, other)
-    prove time.days_between(first, last) >= 364
   }
 }
 

@@ -149,10 +149,8 @@ pub proof fn intentions_keep_their_order(
   spec turn = calendar.turn_of(today)
   spec next_turn = calendar.turn_of(tomorrow)
   the_turn_is_due(calendar, intentions, today)
-  the_turn_is_due(calendar, intentions, tomorrow)
   prove position == turn % size
   prove next_turn == turn + if today.prayer is some(:offered(_)) { 1 } else { 0 }
-  prove next_turn % size == next
 }
 
 // An intention that waits is offered on the date that's given for it, and nothing is before then.
@@ -193,7 +191,6 @@ pub proof fn none_repeats_until_all_have_had_a_turn(
   the_turn_is_due(calendar, intentions, days[0])
   the_turn_is_due(calendar, intentions, days[days.size - 1])
   prove turns[first].day == start and turns[again].day == start + days.size - 1
-  prove first < again and first % size == again % size
   rotation.none_repeats_until_all_have_had_a_turn(turns, size, first, again, position)
   prove every between in first..again {
     if turns[between].intention == position {
@@ -201,10 +198,6 @@ pub proof fn none_repeats_until_all_have_had_a_turn(
         and days[turns[between].day - start].prayer is some(:offered(intention))
         and intention == intentions.cycle[position]
     }
-  } by {
-    spec day = days[turns[between].day - start]
-    the_turn_is_due(calendar, intentions, day)
-    prove calendar.turn_of(day) == between
   }
 }
 

@@ -102,6 +102,8 @@ pub fn Settlement.new(take days: List<Appointed>) -> Settlement {
   queue = settled.transferable()
   for turn, place in queue {
     invariant every earlier in 0..turn { settled.is_settled(queue[earlier]) }
+
+    // The queue is by rank, so no feast that's still waiting outranks one that has moved.
     invariant every later in turn..queue.size { settled.is_turn_of(queue[later]) }
 
     settled.transfer_if_impeded(place)

@@ -110,7 +110,6 @@ fn first_repeat(names: [Name]) -> Text? {
 
   var seen = Set<Text>()
   for at, name in names {
-    invariant are_distinct(names[..at])
     invariant every earlier in 0..at { seen.has(unicode.name_key(names[earlier])) }
 
     if not seen.add(unicode.name_key(name)) { return name }
