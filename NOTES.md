@@ -20,6 +20,7 @@
 ## Other rules
 - Each Easter has to be a Sunday, but it isn't checked against any way of computing Easter.
 - All dates are Gregorian, in the years 0 to 9999. An Old Calendar church gives its civil dates.
+  No yearly date is counted from an anchor outside those years.
 - A yearly date counts less than 50 weeks from its anchor, so that it can't pass the next Easter.
 - `year_begins` has to fall exactly once between each Easter and the next.
 - February 29 means February 28 in a common year. The sheet says so for a feast of that date.
@@ -35,5 +36,5 @@
 - Intentions are refused if they begin before the first year that's covered, since their turns
   couldn't be counted, or if no rank is ordinary.
 - Nothing is saved. Every turn is counted afresh from `begin`, so editing the feasts or the cycle
-  can change sheets that were already printed. So can adding an Easter, but only where transfers are
-  queued for months on end.
+  can change sheets that were already printed. So can adding an Easter, but only where a transfer or
+  an intention's wait reaches back before the first Easter that was given, or on past the last.

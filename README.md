@@ -83,25 +83,45 @@ A `Tradition` is a plain record, so code can build one too. A `Calendar` also ha
 |-|-|
 | tradition, date_rule, observance | What you supply, and the checks on it |
 | settlement, evening, rotation | The rules for days, evenings and intentions |
-| calendar | Applies those rules to dates |
+| calendar, appointing | Applies those rules to dates |
+| promises, terms | What's proved of a calendar's days, and the terms that those claims use |
 | explain, sheet | Sentences and layout |
 
 ## What's proved, and what's tested
 
-These are proved for every tradition, of any answer that's returned:
-- Exactly one observance keeps each day.
-- Nothing gives way to a lower rank, and a transferred feast never displaces one of equal rank.
-- All that was put on a date is in its `Day`, as the principal or with an outcome that's true. A
-  feast that's said to be transferred keeps that date, and one is only omitted by its own rule or
-  because the day allows no mentions.
-- A transfer goes to the nearest open day within its limit. A feast that should be transferred only
-  goes without a day if none is open.
-- Given two days' principals, the evening between them goes by the tradition's rule.
-- Given the ordinary days, each of them takes one intention and no other day does. The intentions
-  keep their order, and none repeats until all have had a turn.
+These are proved for every tradition, of each `Day` that `day`, `days` or `year` returns:
+- Exactly one observance keeps each day. Nothing gives way to a lower rank, and a transferred feast
+  never displaces one of equal rank.
+- Each of the tradition's feasts is on each date that its rule gives, as the principal or with an
+  outcome that's true. It's on no other date, unless it was transferred there. It's only omitted by
+  its own rule, or because the day allows no mentions.
+- Both ends of a transfer agree on the feast, the two dates and what it gave way to.
+- A transfer stays within its limit, and only passes over days that block transfers or are kept by
+  an equal or higher rank. A feast that should be transferred only goes without a day if all the
+  days within its limit are like that.
+- An evening goes by the tradition's rule, between the principals that the two days really have,
+  and its reason is true.
+- From the date that the intentions begin, each ordinary day takes one and no other day does. They
+  start with the first and keep their order, and none repeats until all have had a turn. One that
+  waits is offered on the date that's given for it.
+- A date's `Day` is the same alone, in a run of days or in its year.
+- Each feast that gave way has a sentence that names it and the winner, and one that was transferred
+  has a sentence on its new date too. The daily sheet and the moves end with all of a day's sentences.
 
-The rest is only tested: reading a tradition, putting feasts and seasons on their dates, breaking
-ties, which of two waiting feasts chooses first, finding the ordinary days, putting the evening and
-the intention into a `Day`, the wording, and that nothing crashes. The tests compare whole years
-with a separate model, and repeat transfers that really happened. A tradition is checked for
-mistakes each time that a calendar is built.
+Where the proofs stop:
+- They start from a `Tradition` record, and cover the answers that are returned. They don't say that
+  a sound tradition is accepted, or that nothing crashes.
+- A movable feast's dates are those counted from the Easters that were given, and a transfer stays
+  within the years of those Easters.
+- Two feasts with the same name, rank and rule for collisions count as one on a date that they share.
+- The list of mentions is proved to hold just what's mentioned, but printing that list and the
+  sheet's other labeled lines isn't proved, and nor is the rest of a sentence's wording.
+
+A tradition is checked for mistakes each time that a calendar is built.
+
+The rest is only tested: all that the proofs leave out above, reading a tradition, where a church
+year begins and ends, each day's season and its rank, ties, which of two waiting feasts of one rank
+chooses first, the note on February 29, and the command. The tests compare every `Day` and every
+printed line of whole years with a separate model. Its traditions vary in their Easters (Western and
+Eastern), the start of the year, the date rules, the ranks and the intentions. Other tests try odd
+Easters and seasons, and repeat transfers that really happened.
