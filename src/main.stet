@@ -1,13 +1,11 @@
 // The command that drives the library. It reads a tradition, and prints days of its calendar.
 import cli
+import feasts { Calendar, Span, Tradition }
 import io
 import json
 import scan
 import system
 import time { Date }
-import ./calendar { Calendar, Span }
-import ./sheet
-import ./tradition { Tradition }
 
 // Builds a church's calendar from the tradition in FILE.
 type Command =
@@ -38,10 +36,10 @@ fn run(command: Command) -> Text {
   match command {
     :sheet(request) => {
       span = Span { first: request.date, last: request.last else request.date }
-      load(request.file).days(span).map(sheet.daily).join("\n")
+      load(request.file).days(span).map(feasts.daily_sheet).join("\n")
     }
-    :year(file, year) => load(file).year(year).map(sheet.summary).join("")
-    :moves(file, year) => load(file).year(year).map(sheet.moves).join("")
+    :year(file, year) => load(file).year(year).map(feasts.summary_line).join("")
+    :moves(file, year) => load(file).year(year).map(feasts.dated_moves).join("")
   }
 }
 
@@ -54,7 +52,7 @@ fn main() -> u8 {
   output = run(command) catch e {
     return match e {
       Refusal(refusal) => report(refusal.exit_code, refusal.message)
-      calendar.NotCovered(outside) => report(1, "{outside}")
+      feasts.NotCovered(outside) => report(1, "{outside}")
     }
   }
 

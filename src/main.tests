@@ -112,5 +112,5 @@ test "a damaged file is refused or settled, and never panics" (position: u16, by
   var text = circle().into_bytes()
   text[Int(position) % text.size] = byte
   built = Calendar(Tradition.from_json(text)) catch _ { return }
-  expect sheet.daily(built.day(built.covered.last)).contains("Day:")
+  expect feasts.daily_sheet(built.day(built.covered.last)).contains("Day:")
 }
