@@ -61,23 +61,24 @@ may be transferred in its turn. A feast with no open day is mentioned, if its da
 
 ## The library
 
+In your own project, run `stet add DIR circle/feasts`, where DIR is this folder.
+
 ```stet
+import circle/feasts { Calendar, Tradition }
 import io
-import ./calendar { Calendar }
-import ./explain
-import ./tradition { Tradition }
 
 fn main() {
-  tradition = Tradition.from_json(io.read("examples/western.json"))
+  tradition = Tradition.from_json(io.read("western.json"))
   for day in Calendar(tradition).year(2027) {
     Console.print("{day.date} {day.principal.name}")
-    for sentence in explain.moves(day) { Console.print("  {sentence}") }
+    for sentence in feasts.sentences(day) { Console.print("  {sentence}") }
   }
 }
 ```
 
 A `Tradition` is a plain record, so code can build one too. A `Calendar` also has `day(date)` and
-`days(span)`, and each `Day` holds all of its decisions as data. Only src/main.stet reads or prints.
+`days(span)`, and each `Day` holds all of its decisions as data. [feasts.stet](feasts.stet) lists
+all that you can use. Only src/main.stet reads or prints.
 
 | In src/ | Job |
 |-|-|

@@ -86,7 +86,7 @@ pub type Calendar {
       and are_fitted(@turns, intentions, @settlement, @settled)
   }
 
-pub fn Calendar.new(tradition: Tradition) -> Calendar {
+pub fn Calendar.new(tradition: Tradition) -> Calendar fails Problem {
   claim if succeeds { result.tradition == tradition }
 
   tradition.check()
@@ -199,7 +199,7 @@ fn fit_intentions(intentions: Intentions, settlement: Settlement, span: Span) ->
 }
 
 // Lists the days of the church year that holds this year's Easter.
-pub fn Calendar.year(self, year: Int) -> List<Day> {
+pub fn Calendar.year(self, year: Int) -> List<Day> fails NotCovered {
   claim if succeeds {
     every day in result { day == @day(day.date) and @gives(day) }
   }
@@ -207,7 +207,7 @@ pub fn Calendar.year(self, year: Int) -> List<Day> {
   @days(@years.get(year) else fail NotCovered { covered: @covered })
 }
 
-pub fn Calendar.days(self, span: Span) -> List<Day> {
+pub fn Calendar.days(self, span: Span) -> List<Day> fails NotCovered {
   // A date's Day is the same alone or in a run, and a run leaves no date out.
   claim if succeeds { result.map(day => day.date) == span.first.through(span.last) }
   claim if succeeds {
@@ -217,7 +217,7 @@ pub fn Calendar.days(self, span: Span) -> List<Day> {
   span.first.through(span.last).map(date => @day(date))
 }
 
-pub fn Calendar.day(self, date: Date) -> Day {
+pub fn Calendar.day(self, date: Date) -> Day fails NotCovered {
   claim succeeds == @covered.has(date)
   claim if succeeds { result.date == date and @gives(result) }
   claim if succeeds {

@@ -62,10 +62,12 @@ pub Problem is Shown {
 }
 
 // An unknown field is refused, since a misspelled rule would otherwise be ignored.
-pub fn Tradition.from_json(text: [u8]) -> Tradition { json.decode_strict<Tradition>(text) }
+pub fn Tradition.from_json(text: [u8]) -> Tradition fails json.Error {
+  json.decode_strict<Tradition>(text)
+}
 
 // Rank names are checked as they're looked up, by `feast_observance` and `season_observance`.
-pub fn Tradition.check(self) {
+pub fn Tradition.check(self) fails Problem {
   claim if succeeds { are_yearly(@easter.sorted()) }
   claim if succeeds and @intentions is some(intentions) {
     intentions.cycle.size > 0 and are_distinct(intentions.cycle)
@@ -127,7 +129,7 @@ pub spec fn Tradition.is_observance_of(self, observance: Observance, feast: Feas
     and observance.remedy == (feast.on_collision else observance.rank.on_collision)
 }
 
-pub fn Tradition.feast_observance(self, feast: Feast) -> Observance {
+pub fn Tradition.feast_observance(self, feast: Feast) -> Observance fails Problem {
   claim if succeeds { @is_observance_of(result, feast) }
 
   level = @level_of(feast.rank) else fail Problem.unknown_rank(feast.name, feast.rank)
@@ -137,7 +139,8 @@ pub fn Tradition.feast_observance(self, feast: Feast) -> Observance {
 
 // A Sunday or a weekday can't be kept on another day, so it's mentioned where a feast of its rank
 // would be transferred.
-pub fn Tradition.season_observance(self, season: Season, weekday: Weekday) -> Observance {
+pub fn Tradition.season_observance(self, season: Season, weekday: Weekday) -> Observance
+    fails Problem {
   claim if succeeds { result.is_seasonal and not result.remedy.is_transfer() }
 
   rank_name = if weekday == sunday { season.sundays } else { season.weekdays }

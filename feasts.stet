@@ -1,0 +1,59 @@
+// Builds a church's year. This is all that the library's users see, and src/ has the code.
+
+pub module
+
+import ./src/calendar
+import ./src/date_rule
+import ./src/evening
+import ./src/explain
+import ./src/observance
+import ./src/settlement
+import ./src/sheet
+import ./src/tradition
+
+// What you supply.
+pub type Tradition = tradition.Tradition
+pub type Season = tradition.Season
+pub type Feast = tradition.Feast
+pub type Intentions = tradition.Intentions
+pub type Rank = observance.Rank
+pub type Remedy = observance.Remedy
+pub type Name = observance.Name
+pub type TransferDays = observance.TransferDays
+pub type EveningRule = evening.EveningRule
+
+// A yearly date, and its parts.
+pub type DateRule = date_rule.DateRule
+pub type Anchor = date_rule.Anchor
+pub type MonthDay = date_rule.MonthDay
+pub type Direction = date_rule.Direction
+pub type Distance = date_rule.Distance
+pub type NthWeekday = date_rule.NthWeekday
+pub type Weekday = date_rule.Weekday
+pub type Weeks = date_rule.Weeks
+pub type Days = date_rule.Days
+
+// What you get.
+pub type Calendar = calendar.Calendar
+pub type Span = calendar.Span
+pub type Day = calendar.Day
+pub type Observance = observance.Observance
+pub type Arrival = calendar.Arrival
+pub type Yielded = calendar.Yielded
+pub type Outcome = calendar.Outcome
+pub type Omission = settlement.Omission
+pub type Evening = calendar.Evening
+pub type EveningReason = evening.EveningReason
+pub type Prayer = calendar.Prayer
+
+// Why a tradition or a date is refused.
+pub type Problem = tradition.Problem
+pub type NotCovered = calendar.NotCovered
+
+// A sentence for each of the day's moves.
+pub fn sentences(day: Day) -> List<Text> { explain.moves(day) }
+
+// What the commands sheet, year and moves print for a day.
+pub fn daily_sheet(day: Day) -> Text { sheet.daily(day) }
+pub fn summary_line(day: Day) -> Text { sheet.summary(day) }
+pub fn dated_moves(day: Day) -> Text { sheet.moves(day) }
