@@ -1,7 +1,8 @@
 import ./calendar { Calendar }
+import ./date_rule { DateRule }
 import ./evening { EveningRule }
-import ./samples { on, small_tradition }
-import ./tradition { Intentions, Tradition }
+import ./samples { on, rule, small_tradition }
+import ./tradition { Intentions, Season, Tradition }
 
 fn moves_on(date: Str, tradition: Tradition) -> List<Text> {
   moves(Calendar(tradition).day(on(date)))
@@ -41,6 +42,41 @@ test "a feast with nowhere to go is told why" {
   expect moves_on("2027-06-01", tradition)[0]
     == "B (feast) gives way to A, which ranks higher, and is omitted, since the day allows no "
       + "mentions. It can't be transferred, since no day is open in the next 2 days."
+}
+
+fn open_from(begins: DateRule) -> Season {
+  Season { name: "Open", begins, sundays: "weekday", weekdays: "weekday" }
+}
+
+fn closed_from(begins: DateRule) -> Season {
+  Season { name: "Closed", begins, sundays: "great", weekdays: "great" }
+}
+
+test "a feast isn't told that days after the last Easter are closed" {
+  var tradition = small_tradition([("A", "March 25", "great"), ("B", "March 25", "great")])
+  tradition.year_begins = rule("Easter")
+  tradition.seasons = [open_from(rule("January 7")), closed_from(rule("February 2"))]
+  expect moves_on("2029-03-25", tradition)[0]
+    .ends_with("no day is open before the calendar ends. Give a later Easter to look further.")
+
+  tradition.easter.push(on("2030-04-21"))
+  expect moves_on("2029-03-25", tradition)[0].ends_with("next open day, Monday 7 January 2030.")
+}
+
+test "a feast isn't told that days are closed if their season depends on an earlier Easter" {
+  var tradition = small_tradition([("A", "May 1", "feast")])
+  tradition.year_begins = rule("May 1")
+  tradition.feasts[0].on_collision = :transfer_earlier
+  tradition.seasons = [
+    closed_from(rule("May 1")),
+    closed_from(rule("June 29")),
+    open_from(rule("11th Sunday after Easter")),
+  ]
+  expect moves_on("2026-05-01", tradition)[0]
+    .ends_with("no day is open after the calendar begins. Give an earlier Easter to look further.")
+
+  tradition.easter.push(on("2025-04-20"))
+  expect moves_on("2026-05-01", tradition)[0].ends_with("open day, Thursday 30 April 2026.")
 }
 
 test "a Sunday gives way to a feast of its own rank" {
