@@ -1,8 +1,9 @@
 import ./calendar { Calendar }
 import ./date_rule { DateRule }
 import ./evening { EveningRule }
-import ./samples { on, rule, small_tradition }
-import ./tradition { Intentions, Season, Tradition }
+import ./observance { Remedy, TransferDays }
+import ./samples { Church, SampleYear, on, plus, rule, small_tradition }
+import ./tradition { Feast, Intentions, Season, Tradition }
 
 fn moves_on(date: Str, tradition: Tradition) -> List<Text> {
   moves(Calendar(tradition).day(on(date)))
@@ -77,6 +78,56 @@ test "a feast isn't told that days are closed if their season depends on an earl
 
   tradition.easter.push(on("2025-04-20"))
   expect moves_on("2026-05-01", tradition)[0].ends_with("open day, Thursday 30 April 2026.")
+}
+
+type Opening = Int where 0 <= it <= 300
+
+test "the days that a feast is told are closed really are, whatever Easters lie beyond" (
+  church: Church,
+  year: SampleYear,
+  opening: Opening,
+  drawn_limit: TransferDays,
+) {
+  limit = each(drawn_limit, 365)
+  (remedy, step, side) =
+    each((Remedy.transfer_later, 1, "next"), (Remedy.transfer_earlier, -1, "previous"))
+
+  // Each month has a feast, and only one short season in the year is open to them.
+  var tradition = small_tradition()
+  tradition.easter = List.filled_by(3, i => church.easter(year + i))
+  tradition.year_begins = rule(each("Easter", "Monday after Easter", "September 1", "January 1"))
+  tradition.ranks[2].transfer_within_days = limit
+  tradition.feasts = List.filled_by(12, i => {
+    date = rule("{time.month_names[i]} 1")
+    Feast { name: "Feast {i}", date, rank: "feast", on_collision: remedy }
+  })
+
+  season_rule = each("after Easter", "before Easter", "after January 1")
+  ends = [opening, opening + 40].map(days => rule("{days} days {season_rule}"))
+  (opens, closes) = if season_rule == "before Easter" {
+    (ends[1], ends[0])
+  } else {
+    (ends[0], ends[1])
+  }
+
+  tradition.seasons = [open_from(opens), closed_from(closes)]
+
+  calendar = Calendar(tradition)
+  wider =
+    Calendar(Tradition { ..tradition, easter: List.filled_by(7, i => church.easter(year - 2 + i)) })
+  for day in calendar.days(calendar.covered) {
+    if not day.yielded.any(other => other.outcome is :omitted(:no_mentions_allowed)) { continue }
+    sentence = moves(day)[0]
+    var dates = List.filled_by(limit, i => plus(day.date, step * (i + 1)))
+    if sentence.ends_with("Easter to look further.") {
+      expect not dates.all(date => calendar.covered.has(date))
+      dates.retain(date => calendar.covered.has(date))
+    } else {
+      expect sentence.ends_with("no day is open in the {side} {limit.with_noun("day", "days")}.")
+    }
+
+    expect dates.all(date => wider.day(date).principal.rank.name != "weekday")
+  }
 }
 
 test "a Sunday gives way to a feast of its own rank" {
