@@ -29,6 +29,8 @@
   which the first year begins depends on which, that year isn't covered.
 - A season's Sunday or weekday is never transferred. Where its rank says to, it's mentioned.
 - Sundays aren't numbered. To name one, list it as a feast.
+- If a feast finds no open day, but its limit reaches days that depend on an Easter that wasn't
+  given, its sentence only speaks of the days that are covered, and asks for that Easter.
 - A transferred feast takes its eve with it. One that's mentioned or omitted has no eve.
 - A season's weekday that's omitted by its own rule is in the `Day`, but gets no sentence.
 - Names of ranks and intentions are compared without regard to case or surrounding space, and one

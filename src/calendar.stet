@@ -25,7 +25,13 @@ pub data Day {
 }
 
 pub data Arrival { from: Date, gave_way_to: Frozen<Observance> }
-pub data Yielded { observance: Frozen<Observance>, outcome: Outcome }
+
+pub data Yielded {
+  observance: Frozen<Observance>,
+  outcome: Outcome,
+  needs_more_easters: Bool,  // It found no open day, but another Easter might give it one.
+}
+
 pub type Outcome = transferred(to: Date) | mentioned | omitted(Omission)
 
 // The evening is tomorrow's if `reason.is_eve`, and otherwise today's principal keeps it.
@@ -69,6 +75,7 @@ pub NotCovered is Shown {
 pub type Calendar {
   pub readonly tradition: Tradition,
   pub readonly covered: Span,  // the dates that can be asked for
+  known: Span,                 // the dates whose seasons and feasts follow from the given Easters
   settled: Span,               // the dates that were worked out, by which days are numbered
   years: Map<Int, Span>,
   seasons: List<Size>,  // each day's season
@@ -101,6 +108,11 @@ pub fn Calendar.new(tradition: Tradition) -> Calendar fails Problem {
     _ = years.swap_remove(first_year + 1)
   }
 
+  known = Span {
+    first: if is_season_known(tradition, easters, easters[0]) { easters[0] } else { covered.first },
+    last: easters[easters.size - 1],
+  }
+
   settled = Span {
     first: Date { year: first_year, month: 1, day: 1 },
     last: Date { year: last_year, month: 12, day: 31 },
@@ -117,6 +129,7 @@ pub fn Calendar.new(tradition: Tradition) -> Calendar fails Problem {
   Calendar {
     tradition,
     covered,
+    known,
     settled,
     years,
     seasons,
@@ -149,11 +162,11 @@ fn beginning_between(beginnings: [Date], one: Date, next: Date) -> Date {
   only
 }
 
-// A season that was counted from the Easter before the first may still be running when the first
-// year begins. That Easter wasn't given, but it was 50 to 55 weeks earlier.
-fn is_season_known(tradition: Tradition, easters: [Date], first_day: Date) -> Bool {
+// A season that was counted from the Easter before the first may still be running after the first.
+// That Easter wasn't given, but it was 50 to 55 weeks earlier.
+fn is_season_known(tradition: Tradition, easters: [Date], date: Date) -> Bool {
   seasons =
-    List.filled_by(6, i => season_on(first_day, season_beginnings(tradition, easters[..3], 50 + i)))
+    List.filled_by(6, i => season_on(date, season_beginnings(tradition, easters[..3], 50 + i)))
   seasons.all(season => season == seasons[0])
 }
 
@@ -284,10 +297,21 @@ fn Calendar.yielded(self, number: Size) -> List<Yielded> {
       :omitted(why) => :omitted(why)
     }
 
-    yielded.push(Yielded { observance, outcome })
+    needs_more_easters =
+      outcome is not :transferred(_) and @reaches_unknown_days(observance, number)
+    yielded.push(Yielded { observance, outcome, needs_more_easters })
   }
 
   yielded
+}
+
+fn Calendar.reaches_unknown_days(self, feast: Observance, number: Size) -> Bool {
+  limit = feast.rank.transfer_within_days
+  match feast.remedy {
+    :transfer_later => number + limit > @settled.number_of(@known.last)
+    :transfer_earlier => number - limit < @settled.number_of(@known.first)
+    :mention | :omit => false
+  }
 }
 
 fn Calendar.prayer(self, number: Size) -> Prayer? {

@@ -68,7 +68,15 @@ fn collision(yielded: Yielded, principal: Observance) -> Text {
   var sentence = "{loser.title()} gives way to {principal.name}, {why}, and is {outcome}."
   if loser.remedy.is_transfer() and yielded.outcome is not :transferred(_) {
     limit = loser.rank.transfer_within_days.with_noun("day", "days")
-    sentence.add(" It can't be transferred, since no day is open in the {side} {limit}.")
+    searched = if not yielded.needs_more_easters {
+      "in the {side} {limit}."
+    } else if loser.remedy is :transfer_earlier {
+      "after the calendar begins. Give an earlier Easter to look further."
+    } else {
+      "before the calendar ends. Give a later Easter to look further."
+    }
+
+    sentence.add(" It can't be transferred, since no day is open {searched}")
   }
 
   sentence

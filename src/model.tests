@@ -269,6 +269,16 @@ fn Model.outcome(self, loser: Entry) -> Outcome {
   if rank.allows_mentions { :mentioned } else { :omitted(:no_mentions_allowed) }
 }
 
+// It got no day, and its limit reaches outside the Easters that the library is given.
+fn Model.needs_more_easters(self, loser: Entry) -> Bool {
+  limit = @tradition.ranks[loser.level].transfer_within_days
+  loser.kept_on is none and match loser.remedy {
+    :transfer_later => @tradition.easter.all(easter => easter < plus(loser.date, limit))
+    :transfer_earlier => @tradition.easter.all(easter => easter > plus(loser.date, -limit))
+    :mention | :omit => false
+  }
+}
+
 fn Model.leap_day_feasts(self, date: Date) -> List<Text> {
   if date.month != 2 or date.day != 28 or plus(date, 1).month == 2 { return [] }
   @tradition.feasts
@@ -307,8 +317,8 @@ fn Model.expect_day(self, day: Day) {
   expect day.principal.name == keeper.name and day.principal.rank == @tradition.ranks[keeper.level]
   expect day.arrival.map(arrival => (arrival.from, arrival.gave_way_to.name))
     == if keeper.date == date { none } else { some((keeper.date, @keepers[keeper.date].name)) }
-  expect day.yielded.map(other => (other.observance.name, other.outcome))
-    == @losers(date).map(loser => (loser.name, @outcome(loser)))
+  expect day.yielded.map(other => (other.observance.name, other.outcome, other.needs_more_easters))
+    == @losers(date).map(loser => (loser.name, @outcome(loser), @needs_more_easters(loser)))
   expect day.leap_day_feasts == @leap_day_feasts(date)
   expect day.evening.tomorrow.name == @keepers[plus(date, 1)].name
   expect day.evening.reason == @evening(date)
@@ -334,6 +344,10 @@ fn Model.collision(self, loser: Entry) -> Text {
   limit = @tradition.ranks[loser.level].transfer_within_days
   days = if limit == 1 { "1 day" } else { "{limit} days" }
   no_room = match loser.remedy {
+    :transfer_later if @needs_more_easters(loser) => " It can't be transferred, since no day is "
+      + "open before the calendar ends. Give a later Easter to look further."
+    :transfer_earlier if @needs_more_easters(loser) => " It can't be transferred, since no day is "
+      + "open after the calendar begins. Give an earlier Easter to look further."
     :transfer_later => " It can't be transferred, since no day is open in the next {days}."
     :transfer_earlier => " It can't be transferred, since no day is open in the previous {days}."
     :mention | :omit => ""
