@@ -27,6 +27,9 @@ pub table Direction | sign: Int {
   after             | 1
 }
 
+// The claims about dates use `sign` just as the code does, so they'd all hold if it were reversed.
+claim Direction.before.sign == -1 and Direction.after.sign == 1
+
 pub data NthWeekday { nth: Weeks, weekday: Weekday, counts_anchor: Bool }
 
 pub type Distance = days(Days) | to_weekday(NthWeekday)

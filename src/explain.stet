@@ -41,6 +41,8 @@ fn goes_without_saying(yielded: Yielded, date: Date) -> Bool {
 }
 
 fn transfer(feast: Observance, arrival: Arrival) -> Text {
+  claim result.starts_with("{feast.name} is transferred from ")
+
   "{feast.name} is transferred from {long_date(arrival.from)}, "
     + "where it gave way to {arrival.gave_way_to.title()}."
 }

@@ -36,4 +36,9 @@ pub data Observance {
 
 pub fn Observance.outranks(self, other: Observance) -> Bool { @level < other.level }
 
-pub fn Observance.title(self) -> Text { "{@name} ({@rank.name})" }
+pub fn Observance.title(self) -> Text {
+  // The claims about sentences rely on this to name a feast.
+  claim result.starts_with(@name)
+
+  "{@name} ({@rank.name})"
+}
