@@ -7,6 +7,22 @@
   loser's rank or to the feast. So Rome's St Joseph, who moves earlier from Holy Week but later from
   a Sunday of Lent, can be given only one of those directions.
 - Which days are "ordinary"? Here the leader says, by marking ranks. It isn't tied to a season.
+- Should an edit be able to make an intention repeat? Turns are counted afresh from `begin`, so if a
+  feast is added on a date that has passed, today can get yesterday's intention again. She can avoid
+  that by moving `begin` to today and putting the intention that's due first. The alternative is to
+  save the turns that were printed.
+- Should a season be able to vanish when its end comes before its beginning? On the New Calendar,
+  the Apostles' Fast runs from 57 days after Easter until June 29, and in 2024 there was none. Here
+  it begins on July 1 and lasts until the next season does, with no warning. The alternative is to
+  give a season an end, or to refuse seasons that change their order.
+- Should an impossible Easter be refused? Any Sunday is taken, so 2027-02-28, typed for 2027-03-28,
+  moves Lent and Easter by four weeks with no warning. The alternative is to refuse Easters that
+  aren't 50 to 55 weeks apart.
+- Should a feast that's listed twice, word for word, be refused, as a rank or an intention is? Here
+  it's two feasts, so one gives way to the other and may be kept again on the next open day.
+- Should a year be refused if a transfer or a wait in it depends on an Easter that wasn't given?
+  Here it's answered from those that were, and another Easter can change it (see the last rule
+  below). That takes a transfer or a wait of months, or seasons that are very few and change order.
 
 ## Rules that must always hold
 1. Each date has exactly one principal observance.
@@ -39,4 +55,5 @@
   couldn't be counted, or if no rank is ordinary.
 - Nothing is saved. Every turn is counted afresh from `begin`, so editing the feasts or the cycle
   can change sheets that were already printed. So can adding an Easter, but only where a transfer or
-  an intention's wait reaches back before the first Easter that was given, or on past the last.
+  an intention's wait comes from or reaches a day that depends on it: one before the first Easter
+  that was given, after the last, or in a season that may have been counted from an earlier one.

@@ -112,9 +112,10 @@ These are proved for every tradition, of each `Day` that `day`, `days` or `year`
 Where the proofs stop:
 - They start from a `Tradition` record, and cover the answers that are returned. They don't say that
   a sound tradition is accepted, or that nothing crashes.
-- A movable feast's dates are those counted from the Easters that were given, and a transfer stays
-  within the years of those Easters.
-- Two feasts with the same name, rank and rule for collisions count as one on a date that they share.
+- They speak of the days that the calendar covers, as worked out from the Easters that were given.
+  Another Easter can still change a very long transfer or wait, as NOTES.md says.
+- A feast is proved to be on each of its dates, but not to be there just once for each time that
+  it's listed.
 - The list of mentions is proved to hold just what's mentioned, but printing that list and the
   sheet's other labeled lines isn't proved, and nor is the rest of a sentence's wording.
 
@@ -122,7 +123,8 @@ A tradition is checked for mistakes each time that a calendar is built.
 
 The rest is only tested: all that the proofs leave out above, reading a tradition, where a church
 year begins and ends, each day's season and its rank, ties, which of two waiting feasts of one rank
-chooses first, the note on February 29, and the command. The tests compare every `Day` and every
-printed line of whole years with a separate model. Its traditions vary in their Easters (Western and
-Eastern), the start of the year, the date rules, the ranks and the intentions. Other tests try odd
-Easters and seasons, and repeat transfers that really happened.
+chooses first, when a sentence asks for another Easter, the note on February 29, and the command.
+The tests compare every `Day` and every printed line of whole years with a separate model. Its
+traditions vary in their Easters (Western and Eastern), the start of the year, the date rules, the
+ranks and the intentions. Other tests try odd Easters and seasons, and repeat transfers that really
+happened.
