@@ -114,3 +114,76 @@ test "a damaged file is refused or settled, and never panics" (position: u16, by
   built = Calendar(Tradition.from_json(text)) catch _ { return }
   expect feasts.daily_sheet(built.day(built.covered.last)).contains("Day:")
 }
+
+const plain_ranks = """
+  "ranks": [
+    \{"name": "Sunday", "on_collision": "mention"},
+    \{"name": "feast", "on_collision": "transfer_later"},
+    \{"name": "fast day", "on_collision": "mention"},
+    \{"name": "weekday", "on_collision": "omit", "is_ordinary": true}
+  ]
+  """
+
+// Runs the command on t.json, which has these fields and the ranks above.
+fn run_on(fields: [Str], arguments: Str) -> CommandResult {
+  write_file("t.json", "\{{plain_ranks}, {fields.join(", ")}}")
+  run_command(arguments)
+}
+
+const apostles_fast = """
+  "seasons": [
+    \{"name": "Pascha", "begins": "Easter", "sundays": "Sunday", "weekdays": "weekday"},
+    \{"name": "the Apostles' Fast", "begins": "57 days after Easter", "begins_by": "June 28",
+      "sundays": "Sunday", "weekdays": "fast day"},
+    \{"name": "Summer", "begins": "June 29", "sundays": "Sunday", "weekdays": "weekday"}
+  ]
+  """
+
+test "a fast that would begin too late doesn't happen" with scenarios {
+  easters = `"easter": ["2023-04-16", "2024-05-05", "2025-04-20"]`
+  intentions = `"intentions": {"begin": "2024-06-29", "cycle": ["The sick", "Peace"]}`
+  stdout = """
+    Sunday 30 June 2024
+      Season:    Summer
+      Day:       Sunday in Summer (Sunday)
+      Evening:   Sunday in Summer
+      - This isn't an ordinary day, so "Peace" waits until Monday 1 July 2024.
+
+    Monday 1 July 2024
+      Season:    Summer
+      Day:       Monday in Summer (weekday)
+      Evening:   Monday in Summer
+      Intention: Peace
+
+    """
+  with_tool(() => {
+    expect run_on([easters, apostles_fast, intentions], "sheet t.json 2024-06-30 2024-07-01")
+      == CommandResult { stdout }
+  })
+}
+
+test "a fast still begins on the last date that it may" with scenarios {
+  easters = `"easter": ["2026-04-12", "2027-05-02", "2028-04-16"]`
+  seasons = apostles_fast.replace("June 28", each("June 28", "28 June"))
+  stdout = """
+    Sunday 27 June 2027
+      Season:    Pascha
+      Day:       Sunday in Pascha (Sunday)
+      Evening:   Sunday in Pascha
+
+    Monday 28 June 2027
+      Season:    the Apostles' Fast
+      Day:       Monday in the Apostles' Fast (fast day)
+      Evening:   Monday in the Apostles' Fast
+
+    Tuesday 29 June 2027
+      Season:    Summer
+      Day:       Tuesday in Summer (weekday)
+      Evening:   Tuesday in Summer
+
+    """
+  with_tool(() => {
+    expect run_on([easters, seasons], "sheet t.json 2027-06-27 2027-06-29")
+      == CommandResult { stdout }
+  })
+}
