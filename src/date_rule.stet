@@ -20,6 +20,14 @@ const leap_year = 2000
 pub data MonthDay { month: time.Month, day: time.Day }
   where day <= time.days_in_month(leap_year, month)
 
+pub MonthDay is Shown, FromText {
+  misfit = `must be a month and a day, like "June 28" or "28 June"`
+
+  fn text(self) -> Text { "{time.month_names[@month - 1]} {@day}" }
+
+  fn read(text: Str) -> MonthDay? { parse_fixed(text.words().list()) }
+}
+
 pub type Anchor = easter | fixed(MonthDay)
 
 pub table Direction | sign: Int {
@@ -42,7 +50,7 @@ pub DateRule is Shown, FromText {
   fn text(self) -> Text {
     anchor = match @anchor {
       :easter => "Easter"
-      :fixed(date) => "{time.month_names[date.month - 1]} {date.day}"
+      :fixed(date) => date.text()
     }
 
     match @distance {
@@ -91,12 +99,12 @@ fn parse_weekday(ordinal: Str, name: Str, counts_anchor: Bool) -> Distance? {
 }
 
 fn parse_anchor(words: [Str]) -> Anchor? {
-  match words {
-    ["easter"] => :easter
-    [first, second] =>
-      :fixed(try (parse_month_day(first, second) else parse_month_day(second, first)))
-    else => none
-  }
+  if words is ["easter"] { :easter } else { :fixed(try parse_fixed(words)) }
+}
+
+fn parse_fixed(words: [Str]) -> MonthDay? {
+  [first, second] = words else return none
+  parse_month_day(first, second) else parse_month_day(second, first)
 }
 
 fn parse_month_day(name: Str, digits: Str) -> MonthDay? {

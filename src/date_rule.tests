@@ -56,6 +56,27 @@ test "a rule reads back from its text" (written: DateRule) {
   expect DateRule.read(written.text()) == written
 }
 
+test "a month and day reads back from its text" (written: MonthDay) {
+  expect MonthDay.read(written.text()) == written
+}
+
+test "a month and day is read in either order, and in no other form" {
+  expect MonthDay.read(each("June 28", "28 June", " JUNE  28 ")) == MonthDay { month: 6, day: 28 }
+
+  text = each(
+    "",
+    "June",
+    "June 31",
+    "June 28 2024",
+    "2024-06-28",
+    "Easter",
+    "57 days after Easter",
+    "0 days after June 28",
+    "Sunday before June 28",
+  )
+  expect MonthDay.read(text) is none
+}
+
 test "a weekday is the one found by counting day by day" (
   sought: NthWeekday,
   direction: Direction,

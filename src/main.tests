@@ -187,3 +187,19 @@ test "a fast still begins on the last date that it may" with scenarios {
       == CommandResult { stdout }
   })
 }
+
+const western_easters = `"easter": ["2026-04-05", "2027-03-28", "2028-04-16"]`
+
+fn expect_refusal(ran: CommandResult, message: Str) {
+  expect ran.exit_code == 1 and ran.stdout == "" and ran.stderr.contains(message)
+}
+
+test "a season can only begin by a month and a day" with scenarios {
+  seasons = apostles_fast.replace("June 28", each("Easter", "0 days after June 28", "2027-06-28"))
+  with_tool(() => {
+    expect_refusal(
+      run_on([western_easters, seasons], "year t.json 2027"),
+      `"seasons[1].begins_by": must be a month and a day, like "June 28" or "28 June"`,
+    )
+  })
+}

@@ -19,7 +19,13 @@ pub data Tradition {
 pub Tradition is Json
 
 // A season lasts until another begins. `sundays` and `weekdays` name the ranks of its days.
-pub data Season { name: Name, begins: DateRule, sundays: Name, weekdays: Name }
+pub data Season {
+  name: Name,
+  begins: DateRule,
+  begins_by: MonthDay? = none,  // A beginning that's later than this in its year is skipped.
+  sundays: Name,
+  weekdays: Name,
+}
 
 // `on_collision` overrides that of the feast's rank.
 pub data Feast { name: Name, date: DateRule, rank: Name, on_collision: Remedy? = none }
