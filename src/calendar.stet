@@ -84,6 +84,7 @@ pub type Calendar {
   turns: List<Turn>,
 }
   claim has_each_days_feasts(@settlement.days, @tradition, @settled)
+  claim begin_in_time(@seasons, @tradition, @settled)
   claim every place: Place {
     if @settlement.has(place) { @settlement.is_settled(place) }
   }
@@ -171,8 +172,25 @@ fn is_season_known(tradition: Tradition, easters: [Date], date: Date) -> Bool {
 }
 
 fn season_of_each_day(tradition: Tradition, easters: [Date], span: Span) -> List<Size> {
+  claim begin_in_time(result, tradition, span)
+
   beginnings = season_beginnings(tradition, easters, weeks_earlier: 52)
-  span.first.through(span.last).map(date => season_on(date, beginnings))
+  dates = span.first.through(span.last)
+  seasons = dates.map(date => season_on(date, beginnings))
+  prove every date: Date {
+    number = span.offset(date)
+    if 0 < number < seasons.size and seasons[number] != seasons[number - 1] {
+      beginnings.has((date, seasons[number]))
+    }
+  } by {
+    spec at = span.offset(date)
+    time.epoch_day_round_trip(date)
+    time.epoch_day_round_trip(dates[at])
+    prove dates[at] == date
+    a_new_season_has_a_beginning(beginnings, dates[at - 1], date)
+  }
+
+  seasons
 }
 
 // Lists each season's beginnings in order, supposing an Easter some weeks before the first.
@@ -181,6 +199,12 @@ fn season_beginnings(
   easters: [Date],
   weeks_earlier: Int,
 ) -> List<(Date, Size)> {
+  claim every (date, index) in result {
+    index < tradition.seasons.size and is_in_time(tradition.seasons[index], date)
+  }
+
+  claim result.is_sorted()
+
   var anchors = copy easters
   if easters[0].plus_days(-7 * weeks_earlier) is some(supposed) { anchors.insert(0, supposed) }
 

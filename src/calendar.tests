@@ -1,4 +1,4 @@
-import ./date_rule { DateRule }
+import ./date_rule { DateRule, MonthDay }
 import ./observance { Name }
 import ./samples { Church, SampleYear, counted_date, on, plus, rule, small_tradition }
 import ./sheet
@@ -62,6 +62,51 @@ test "each day's season is the one that really began last" (
   for begins in rules {
     for counted in year - 2..year + 5 {
       beginnings[counted_date(begins, church, counted)] = "{begins}"
+    }
+  }
+
+  dates = beginnings.keys().sorted()
+  for day in calendar.days(calendar.covered) {
+    expect dates.last_where(date => date <= day.date) is some(last)
+      and day.season == beginnings[last]
+  }
+}
+
+type Leeway = Int where -20 <= it <= 20
+
+test "a season begins in just the years when it's in time, and otherwise the last runs on" (
+  church: Church,
+  year: SampleYear,
+  rules: [DateRule; 3],
+  leeways: [Leeway; 2],
+  begins_in_summer: Bool,
+) {
+  easters = List.filled_by(4, i => church.easter(year + i))
+  year_begins = if begins_in_summer { "June 1" } else { "January 1" }
+  var tradition = with_seasons(rules, year_begins, easters)
+
+  // A limit is near one of its season's dates, so that it's met in some years and missed in others.
+  unlimited = each(0..3)
+  for i, leeway in leeways {
+    edit season = tradition.seasons[(unlimited + 1 + i) % 3]
+    limit = plus(counted_date(season.begins, church, year + 1), leeway)
+    season.begins_by = MonthDay { month: limit.month, day: limit.day }
+    season.name = "{season.begins}, by {limit}"
+  }
+
+  calendar = Calendar(tradition)
+  expect calendar.covered.has(easters[2])
+
+  var beginnings = Map<Date, Text>()
+  for season in tradition.seasons {
+    for counted in year - 3..year + 5 {
+      date = counted_date(season.begins, church, counted)
+      if season.begins_by is some(limit)
+          and 100 * date.month + date.day > 100 * limit.month + limit.day {
+        continue
+      }
+
+      beginnings[date] = season.name
     }
   }
 

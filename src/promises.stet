@@ -2,6 +2,16 @@
 // `days` and `year` each claim `gives` of their answers. Nothing has to call these.
 part of calendar
 
+// A season never begins after its `begins_by`. A Day only names its season, and seasons may share
+// a name, so this says that one of that name is in time.
+pub proof fn no_season_begins_late(calendar: Calendar, today: Day, tomorrow: Day) {
+  require calendar.gives(today), calendar.gives(tomorrow)
+  require time.days_between(today.date, tomorrow.date) == 1
+  claim tomorrow.season == today.season or any season in calendar.tradition.seasons {
+    season.name == tomorrow.season and is_in_time(season, tomorrow.date)
+  }
+}
+
 // An evening is settled between the principals that the two days really have, for a true reason.
 pub proof fn an_evening_goes_by_the_traditions_rule(calendar: Calendar, today: Day, tomorrow: Day) {
   require calendar.gives(today), calendar.gives(tomorrow)
