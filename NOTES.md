@@ -11,10 +11,6 @@
   feast is added on a date that has passed, today can get yesterday's intention again. She can avoid
   that by moving `begin` to today and putting the intention that's due first. The alternative is to
   save the turns that were printed.
-- Should a season be able to vanish when its end comes before its beginning? On the New Calendar,
-  the Apostles' Fast runs from 57 days after Easter until June 29, and in 2024 there was none. Here
-  it begins on July 1 and lasts until the next season does, with no warning. The alternative is to
-  give a season an end, or to refuse seasons that change their order.
 - Should an impossible Easter be refused? Any Sunday is taken, so 2027-02-28, typed for 2027-03-28,
   moves Lent and Easter by four weeks with no warning. The alternative is to refuse Easters that
   aren't 50 to 55 weeks apart.
@@ -32,6 +28,7 @@
 5. No intention repeats until all have had a turn.
 6. A date's sheet is the same whether I print it alone or with its year, and nothing is lost or
    started again at the turn of the year.
+7. Each date has exactly one season, and no season begins after its `begins_by`.
 
 ## Other rules
 - Each Easter has to be a Sunday, but it isn't checked against any way of computing Easter.
@@ -40,7 +37,7 @@
 - A yearly date counts less than 50 weeks from its anchor, so that it can't pass the next Easter.
 - `year_begins` has to fall exactly once between each Easter and the next.
 - February 29 means February 28 in a common year. The sheet says so for a feast of that date.
-- If two seasons begin on the same date, the later in the list holds.
+- If two seasons begin on the same date, the later in the list holds, unless it's skipped.
 - The Easter before the first that's given is taken to be 50 to 55 weeks earlier. If the season in
   which the first year begins depends on which, that year isn't covered.
 - A season's Sunday or weekday is never transferred. Where its rank says to, it's mentioned.

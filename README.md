@@ -35,13 +35,29 @@ church's official calendar.
 | `easter` | Easter for several years in a row. **Include the year before and the year after** those that you want, since seasons, transfers and eves cross from one year to the next. |
 | `year_begins` | When the church year begins, or January 1 if it's left out. The year 2027 is the one that holds Easter 2027. |
 | `ranks` | The ranks, highest first. See below. |
-| `seasons` | Each has a `name`, the date that it `begins`, and the ranks of its `sundays` and `weekdays`. It lasts until another begins. |
+| `seasons` | Each has a `name`, the date that it `begins`, and the ranks of its `sundays` and `weekdays`. It lasts until another begins. It may have a `begins_by`: see below. |
 | `feasts` | Each has a `name`, a `date` and a `rank`, and may have its own `on_collision`. |
 | `evenings` | Who keeps the evening before a day that has an eve: `higher_or_today` (the default), `higher_or_tomorrow` or `always_tomorrow`. The first two differ only in a tie. |
 | `intentions` | The date on which they `begin`, and their `cycle`, which runs on from year to year. This is optional. |
 
 A yearly date is written in words: `March 25`, `25 March`, `Easter`, `46 days before Easter`,
 `Sunday after January 6`, `4th Sunday before December 25` or `4th Thursday on or after November 1`.
+
+Some seasons don't happen every year. On the New Calendar, the Apostles' Fast runs from 57 days after
+Easter until June 29, so after a late Easter there's none:
+
+```json
+{"name": "Pascha", "begins": "Easter", "sundays": "Sunday", "weekdays": "weekday"},
+{"name": "the Apostles' Fast", "begins": "57 days after Easter", "begins_by": "June 28", "sundays": "Sunday", "weekdays": "fast day"},
+{"name": "Summer", "begins": "June 29", "sundays": "Sunday", "weekdays": "weekday"}
+```
+
+`begins_by` is a month and a day, such as `June 28` or `28 June`, and no other form of date. The
+season still begins on that very date. A beginning that falls later in its calendar year is skipped,
+with no sentence, and whichever season was running runs on. At least one season has to be without it.
+
+**Without `begins_by`, a season always begins, however late, and there's no warning.** Easter 2024
+was May 5, so this fast would begin on July 1, after Summer had, and last until the next Pascha.
 
 | A rank's field | Meaning | Default |
 |-|-|-|
@@ -93,6 +109,7 @@ all that you can use. Only src/main.stet reads or prints.
 These are proved for every tradition, of each `Day` that `day`, `days` or `year` returns:
 - Exactly one observance keeps each day. Nothing gives way to a lower rank, and a transferred feast
   never displaces one of equal rank.
+- A season never begins after its `begins_by`. If seasons share a name, that's proved of one of them.
 - Each of the tradition's feasts is on each date that its rule gives, as the principal or with an
   outcome that's true. It's on no other date, unless it was transferred there. It's only omitted by
   its own rule, or because the day allows no mentions.
@@ -122,7 +139,7 @@ Where the proofs stop:
 A tradition is checked for mistakes each time that a calendar is built.
 
 The rest is only tested: all that the proofs leave out above, reading a tradition, where a church
-year begins and ends, each day's season and its rank, ties, which of two waiting feasts of one rank
+year begins and ends, which season each day has and its rank, ties, which of two waiting feasts of one rank
 chooses first, when a sentence asks for another Easter, the note on February 29, and the command.
 The tests compare every `Day` and every printed line of whole years with a separate model. Its
 traditions vary in their Easters (Western and Eastern), the start of the year, the date rules, the

@@ -210,7 +210,9 @@ fn season_beginnings(
 
   var beginnings = List<(Date, Size)>()
   for index, season in tradition.seasons {
-    for date in season.begins.dates(anchors) { beginnings.push((date, index)) }
+    for date in season.begins.dates(anchors) {
+      if season.may_begin_on(date) { beginnings.push((date, index)) }
+    }
   }
 
   beginnings.sorted()

@@ -72,6 +72,38 @@ test "each day's season is the one that really began last" (
   }
 }
 
+test "a limit goes by the calendar year in which a beginning falls" {
+  // This falls on 2027-01-03 and 2028-01-02, though it's counted from the December before.
+  rules = ["Easter", "2nd Sunday after December 25"].map(rule)
+  var tradition = with_seasons(rules, "January 1", small_tradition().easter)
+  tradition.seasons[1].begins_by = MonthDay { month: 1, day: 2 }
+  calendar = Calendar(tradition)
+  expect calendar.day(on("2027-01-03")).season == "Easter"
+  expect calendar.day(on("2028-01-02")).season == "2nd Sunday after December 25"
+}
+
+test "a limit of February 29 doesn't reach into March in a common year" {
+  rules = ["Easter", "1 day after February 28"].map(rule)
+  var tradition = with_seasons(rules, "January 1", small_tradition().easter)
+  tradition.seasons[1].begins_by = MonthDay { month: 2, day: 29 }
+  calendar = Calendar(tradition)
+  expect calendar.day(on("2027-03-01")).season == "Easter"
+  expect calendar.day(on("2028-02-29")).season == "1 day after February 28"
+}
+
+test "a year isn't guessed if only the Easter before the first can say whether a season began" {
+  rules = ["May 10", "57 days after Easter"].map(rule)
+  var tradition = with_seasons(rules, "May 1", small_tradition().easter)
+  expect Calendar(tradition).day(on("2026-05-01")).season == "57 days after Easter"
+
+  // In 2025 it would have begun on June 16.
+  tradition.seasons[1].begins_by = MonthDay { month: 6, day: 10 }
+  expect Calendar(tradition).covered.first == on("2027-05-01")
+
+  tradition.easter.push(on("2025-04-20"))
+  expect Calendar(tradition).day(on("2026-05-01")).season == "May 10"
+}
+
 type Leeway = Int where -20 <= it <= 20
 
 test "a season begins in just the years when it's in time, and otherwise the last runs on" (

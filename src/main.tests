@@ -203,3 +203,16 @@ test "a season can only begin by a month and a day" with scenarios {
     )
   })
 }
+
+test "one season has to begin in every year" with scenarios {
+  seasons = """
+    "seasons": [\{"name": "Eastertide", "begins": "Easter", "begins_by": "April 30",
+      "sundays": "Sunday", "weekdays": "weekday"}]
+    """
+  with_tool(() => {
+    expect_refusal(
+      run_on([western_easters, seasons], "year t.json 2027"),
+      "every season has begins_by",
+    )
+  })
+}

@@ -27,6 +27,11 @@ pub data Season {
   weekdays: Name,
 }
 
+pub fn Season.may_begin_on(self, date: Date) -> Bool {
+  limit = @begins_by else return true
+  (date.month, date.day) <= (limit.month, limit.day)
+}
+
 // `on_collision` overrides that of the feast's rank.
 pub data Feast { name: Name, date: DateRule, rank: Name, on_collision: Remedy? = none }
 
@@ -38,6 +43,7 @@ pub type Problem =
   | easters_are_not_yearly(Date, Date)
   | year_needs_one_easter(Date, Date)
   | no_seasons
+  | every_season_may_be_skipped
   | first_season_unknown(first_day: Date)
   | repeated_rank(Text)
   | unknown_rank(user: Text, rank: Text)
@@ -56,6 +62,8 @@ pub Problem is Shown {
       :year_needs_one_easter(one, next) =>
         "the year has to begin exactly once between the Easters of {one} and {next}"
       :no_seasons => "give at least one season"
+      :every_season_may_be_skipped =>
+        "every season has begins_by, so there might be none running: leave it out of at least one"
       :first_season_unknown(first_day) => "the season of {first_day} depends on the Easter before the first that's given: give that one too"
       :repeated_rank(name) => "the rank \"{name}\" is listed twice"
       :unknown_rank(user, rank) => "\"{user}\" has the rank \"{rank}\", which isn't listed"
@@ -81,6 +89,10 @@ pub fn Tradition.check(self) fails Problem {
 
   check_easters(@easter.sorted())
   if @seasons.is_empty() { fail Problem.no_seasons }
+  if @seasons.all(season => season.begins_by is not none) {
+    fail Problem.every_season_may_be_skipped
+  }
+
   if first_repeat(@ranks.map(rank => rank.name)) is some(name) { fail Problem.repeated_rank(name) }
   if @intentions is some(intentions) {
     if intentions.cycle.is_empty() { fail Problem.no_intentions }
