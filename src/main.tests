@@ -216,3 +216,22 @@ test "one season has to begin in every year" with scenarios {
     )
   })
 }
+
+const one_season = """
+  "seasons": [
+    \{"name": "Ordinary Time", "begins": "January 1", "sundays": "Sunday", "weekdays": "weekday"}
+  ]
+  """
+
+test "a mistyped Easter is refused, with the first pair that shows it" with scenarios {
+  (right, wrong, arguments, pair) = each(
+    ("2027-03-28", "2027-02-28", "sheet t.json 2027-02-28", "2026-04-05 is followed by 2027-02-28"),
+    ("2028-04-16", "2028-04-23", "year t.json 2027", "2027-03-28 is followed by 2028-04-23"),
+  )
+  with_tool(() => {
+    expect_refusal(
+      run_on([western_easters.replace(right, wrong), one_season], arguments),
+      "each Easter has to be 50 to 55 weeks after the one before, but {pair}",
+    )
+  })
+}
