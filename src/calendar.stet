@@ -11,7 +11,7 @@ import ./evening { EveningReason }
 import ./observance { Observance }
 import ./rotation { Turn }
 import ./settlement { Appointed, Omission, Place, Settlement }
-import ./tradition { Feast, Intentions, Problem, Season, Tradition, are_distinct }
+import ./tradition { Feast, Intentions, Problem, Season, Tradition, are_distinct, could_be_easters }
 
 pub data Day {
   date: Date,
@@ -96,6 +96,7 @@ pub type Calendar {
 
 pub fn Calendar.new(tradition: Tradition) -> Calendar fails Problem {
   claim if succeeds { result.tradition == tradition }
+  claim if succeeds { could_be_easters(tradition.easter.sorted()) }
 
   tradition.check()
   easters = tradition.easter.sorted()

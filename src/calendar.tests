@@ -268,30 +268,46 @@ test "giving more Easters doesn't change the example's year" {
 // These are the first years that a date can have, ordinary ones and the last.
 type Era = first | modern | last
 
+type Gap = Int where 50 <= it <= 55
+
 // Easters aren't checked against any way of computing them, so one may be any Sunday of its year.
 test "odd Easters and rules are refused or settled, and never panic" (
   era: Era,
   months: [time.Month; 3],
   is_late: Bool,
+  gaps: [Gap; 2],
   year_begins: DateRule,
   season: DateRule,
   feast: DateRule,
 ) {
   first_year = [0, 2026, 9997][Int(era)]
-  easter = List.filled_by(3, i => {
+  var easter = List.filled_by(3, i => {
     from = Date { year: first_year + i, month: months[i], day: if is_late { 22 } else { 1 } }
     plus(from, 7 - from.weekday())
   })
 
+  // Few of those are 50 to 55 weeks apart, so the middle one is also tried with neighbors that are.
+  if each(false, true) {
+    easter = [-gaps[0], 0, gaps[1]].filter_map(weeks => easter[1].plus_days(7 * weeks))
+    if easter.map(date => date.year - first_year) != [0, 1, 2] { return }
+  }
+
+  is_spaced = [1, 2].all(i => time.days_between(easter[i - 1], easter[i]) is 350..=385)
   var tradition = small_tradition([("A", "{feast}", "great"), ("B", "{feast}", "great")])
   tradition.easter = easter
   tradition.year_begins = year_begins
   tradition.seasons[1].begins = season
   calendar = Calendar(tradition) catch problem {
-    expect problem is :year_needs_one_easter(_, _) | :first_season_unknown(_)
+    if is_spaced {
+      expect problem is :year_needs_one_easter(_, _) | :first_season_unknown(_)
+    } else {
+      expect problem is :easters_are_misspaced(_, _)
+    }
+
     return
   }
 
+  expect is_spaced
   days = calendar.year(first_year + 1)
   expect days.any(day => day.date == easter[1])
   for day in days {

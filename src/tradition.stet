@@ -41,6 +41,7 @@ pub type Problem =
   | too_few_easters
   | easter_is_not_sunday(Date)
   | easters_are_not_yearly(Date, Date)
+  | easters_are_misspaced(Date, Date)
   | year_needs_one_easter(Date, Date)
   | no_seasons
   | every_season_may_be_skipped
@@ -59,6 +60,8 @@ pub Problem is Shown {
       :easter_is_not_sunday(date) => "Easter is given as {date}, which isn't a Sunday"
       :easters_are_not_yearly(one, next) =>
         "give one Easter for each year, but {one} is followed by {next}"
+      :easters_are_misspaced(one, next) =>
+        "each Easter has to be 50 to 55 weeks after the one before, but {one} is followed by {next}"
       :year_needs_one_easter(one, next) =>
         "the year has to begin exactly once between the Easters of {one} and {next}"
       :no_seasons => "give at least one season"
@@ -82,7 +85,7 @@ pub fn Tradition.from_json(text: [u8]) -> Tradition fails json.Error {
 
 // Rank names are checked as they're looked up, by `feast_observance` and `season_observance`.
 pub fn Tradition.check(self) fails Problem {
-  claim if succeeds { are_yearly(@easter.sorted()) }
+  claim if succeeds { could_be_easters(@easter.sorted()) }
   claim if succeeds and @intentions is some(intentions) {
     intentions.cycle.size > 0 and are_distinct(intentions.cycle)
   }
@@ -107,8 +110,15 @@ pub spec fn are_yearly(easters: [Date]) -> Bool {
   easters.size >= 3 and every i, easter in easters { easter.year == easters[0].year + i }
 }
 
+// They're Sundays of years in a row, and each is 50 to 55 weeks after the one before.
+pub spec fn could_be_easters(easters: [Date]) -> Bool {
+  are_yearly(easters)
+    and (every easter in easters { easter.weekday() == sunday })
+    and every i in 1..easters.size { 350 <= time.days_between(easters[i - 1], easters[i]) <= 385 }
+}
+
 fn check_easters(easters: [Date]) {
-  claim if succeeds { are_yearly(easters) }
+  claim succeeds == could_be_easters(easters)
 
   if easters.size < 3 { fail Problem.too_few_easters }
   for i, easter in easters {

@@ -1,4 +1,4 @@
-import ./samples { on, small_tradition }
+import ./samples { Church, SampleYear, on, plus, small_tradition }
 
 fn check_with_easters(dates: [Str]) {
   Tradition { ..small_tradition(), easter: dates.map(on) }.check()
@@ -23,6 +23,39 @@ test "Easters are Sundays of years in a row, in any order" {
     "2027-03-28",
     each("2027-05-02", "2029-04-01"),
   ]) fails :easters_are_not_yearly(_, _)
+}
+
+test "real Easters are never refused" {
+  church = each(Church.all)
+  Tradition {
+    ..small_tradition(),
+    easter: List.filled_by(10_000, year => church.easter(year)),
+  }.check()
+}
+
+type Gap = Int where 48 <= it <= 57
+
+test "Easters are refused for the earliest pair that isn't 50 to 55 weeks apart" (
+  year: SampleYear,
+  gaps: [Gap; 3],
+) {
+  var easters: List<Date> = [Church.eastern.easter(year)]
+  for i, weeks in gaps { easters.push(plus(easters[i], 7 * weeks)) }
+
+  tradition = Tradition { ..small_tradition(), easter: easters.reversed() }
+  wrong = gaps.find_where(weeks => weeks is not 50..=55)
+  tradition.check() catch problem {
+    expect wrong is some(i) and problem == :easters_are_misspaced(easters[i], easters[i + 1])
+    return
+  }
+
+  expect wrong is none
+}
+
+test "an Easter that isn't a Sunday, or a missing year, is named before an earlier gap" {
+  mistyped: List<Str> = ["2026-04-05", "2027-02-28", "2028-04-16"]
+  expect check_with_easters(mistyped + ["2029-04-02"]) fails :easter_is_not_sunday(_)
+  expect check_with_easters(mistyped + ["2030-04-21"]) fails :easters_are_not_yearly(_, _)
 }
 
 test "there has to be a season" {
