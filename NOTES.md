@@ -11,9 +11,6 @@
   feast is added on a date that has passed, today can get yesterday's intention again. She can avoid
   that by moving `begin` to today and putting the intention that's due first. The alternative is to
   save the turns that were printed.
-- Should an impossible Easter be refused? Any Sunday is taken, so 2027-02-28, typed for 2027-03-28,
-  moves Lent and Easter by four weeks with no warning. The alternative is to refuse Easters that
-  aren't 50 to 55 weeks apart.
 - Should a feast that's listed twice, word for word, be refused, as a rank or an intention is? Here
   it's two feasts, so one gives way to the other and may be kept again on the next open day.
 - Should a year be refused if a transfer or a wait in it depends on an Easter that wasn't given?
@@ -29,9 +26,11 @@
 6. A date's sheet is the same whether I print it alone or with its year, and nothing is lost or
    started again at the turn of the year.
 7. Each date has exactly one season, and no season begins after its `begins_by`.
+8. Real Western and Eastern Easters are never refused.
 
 ## Other rules
-- Each Easter has to be a Sunday, but it isn't checked against any way of computing Easter.
+- Easters aren't checked against any way of computing them. Of the pairs that aren't 50 to 55 weeks
+  apart, the earliest is named. One that isn't a Sunday, or a missing year, is named before any pair.
 - All dates are Gregorian, in the years 0 to 9999. An Old Calendar church gives its civil dates.
   No yearly date is counted from an anchor outside those years.
 - A yearly date counts less than 50 weeks from its anchor, so that it can't pass the next Easter.

@@ -40,6 +40,9 @@ church's official calendar.
 | `evenings` | Who keeps the evening before a day that has an eve: `higher_or_today` (the default), `higher_or_tomorrow` or `always_tomorrow`. The first two differ only in a tie. |
 | `intentions` | The date on which they `begin`, and their `cycle`, which runs on from year to year. This is optional. |
 
+Each Easter has to be a Sunday, 50 to 55 weeks after the one before, as real ones always are. **A
+smaller slip can still pass,** such as 2027-04-04 for 2027-03-28, so check the dates that you type.
+
 A yearly date is written in words: `March 25`, `25 March`, `Easter`, `46 days before Easter`,
 `Sunday after January 6`, `4th Sunday before December 25` or `4th Thursday on or after November 1`.
 
@@ -136,7 +139,10 @@ Where the proofs stop:
 - The list of mentions is proved to hold just what's mentioned, but printing that list and the
   sheet's other labeled lines isn't proved, and nor is the rest of a sentence's wording.
 
-A tradition is checked for mistakes each time that a calendar is built.
+A tradition is checked for mistakes each time that a calendar is built. It's proved that none is
+built unless its Easters are Sundays of years in a row, 50 to 55 weeks apart, and that the check on
+Easters passes any three or more that are. That real Western and Eastern Easters are like that is
+tested, for every year from 0 to 9999.
 
 The rest is only tested: all that the proofs leave out above, reading a tradition, where a church
 year begins and ends, which season each day has and its rank, ties, which of two waiting feasts of one rank

@@ -127,6 +127,13 @@ fn check_easters(easters: [Date]) {
       fail Problem.easters_are_not_yearly(easters[i - 1], easter)
     }
   }
+
+  // This comes last, since the mistakes above can also make a gap wrong, and say more.
+  for i in 1..easters.size {
+    if time.days_between(easters[i - 1], easters[i]) / 7 is not 50..=55 {
+      fail Problem.easters_are_misspaced(easters[i - 1], easters[i])
+    }
+  }
 }
 
 pub spec fn are_distinct(names: [Name]) -> Bool {
