@@ -235,3 +235,44 @@ test "a mistyped Easter is refused, with the first pair that shows it" with scen
     )
   })
 }
+
+const st_luke = `{"name": "St Luke", "date": "October 18", "rank": "feast"}`
+
+test "a feast that's listed twice is refused" with scenarios {
+  (again, message) = each(
+    (st_luke, `the feast "St Luke" is listed twice`),
+    (
+      `{"name": "st luke ", "date": "18 October", "rank": "fast day"}`,
+      `the feast "st luke " is listed twice`,
+    ),
+  )
+  feasts = "\"feasts\": [{st_luke}, {again}]"
+  with_tool(() => {
+    expect_refusal(
+      run_on([western_easters, one_season, feasts], "sheet t.json 2027-10-18"),
+      message,
+    )
+  })
+}
+
+test "feasts of one name with different rules are two feasts, even when they meet" with scenarios {
+  feasts = "\"feasts\": [{st_luke}, {st_luke.replace("October 18", "Monday after October 17")}]"
+  stdout = """
+    Monday 18 October 2027
+      Season:    Ordinary Time
+      Day:       St Luke (feast)
+      Evening:   St Luke
+      - St Luke (feast) gives way to St Luke, which has the same rank but is listed first, and is transferred to the next open day, Tuesday 19 October 2027.
+
+    Tuesday 19 October 2027
+      Season:    Ordinary Time
+      Day:       St Luke (feast)
+      Evening:   St Luke
+      - St Luke is transferred from Monday 18 October 2027, where it gave way to St Luke (feast).
+
+    """
+  with_tool(() => {
+    expect run_on([western_easters, one_season, feasts], "sheet t.json 2027-10-18 2027-10-19")
+      == CommandResult { stdout }
+  })
+}
