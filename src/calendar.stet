@@ -11,7 +11,9 @@ import ./evening { EveningReason }
 import ./observance { Observance }
 import ./rotation { Turn }
 import ./settlement { Appointed, Omission, Place, Settlement }
-import ./tradition { Feast, Intentions, Problem, Season, Tradition, are_distinct, could_be_easters }
+import ./tradition {
+  Feast, Intentions, Problem, Season, Tradition, are_distinct, are_listed_once, could_be_easters,
+}
 
 pub data Day {
   date: Date,
@@ -96,7 +98,9 @@ pub type Calendar {
 
 pub fn Calendar.new(tradition: Tradition) -> Calendar fails Problem {
   claim if succeeds { result.tradition == tradition }
-  claim if succeeds { could_be_easters(tradition.easter.sorted()) }
+  claim if succeeds {
+    could_be_easters(tradition.easter.sorted()) and are_listed_once(tradition.feasts)
+  }
 
   tradition.check()
   easters = tradition.easter.sorted()

@@ -48,6 +48,7 @@ pub type Problem =
   | first_season_unknown(first_day: Date)
   | repeated_rank(Text)
   | unknown_rank(user: Text, rank: Text)
+  | repeated_feast(Text)
   | no_intentions
   | repeated_intention(Text)
   | no_ordinary_rank
@@ -70,6 +71,7 @@ pub Problem is Shown {
       :first_season_unknown(first_day) => "the season of {first_day} depends on the Easter before the first that's given: give that one too"
       :repeated_rank(name) => "the rank \"{name}\" is listed twice"
       :unknown_rank(user, rank) => "\"{user}\" has the rank \"{rank}\", which isn't listed"
+      :repeated_feast(name) => "the feast \"{name}\" is listed twice"
       :no_intentions => "the cycle of intentions is empty"
       :repeated_intention(name) => "the intention \"{name}\" is listed twice"
       :no_ordinary_rank => "no rank has is_ordinary, so no day could take an intention"
@@ -85,7 +87,10 @@ pub fn Tradition.from_json(text: [u8]) -> Tradition fails json.Error {
 
 // Rank names are checked as they're looked up, by `feast_observance` and `season_observance`.
 pub fn Tradition.check(self) fails Problem {
-  claim if succeeds { could_be_easters(@easter.sorted()) }
+  claim if succeeds {
+    could_be_easters(@easter.sorted()) and are_listed_once(@feasts)
+  }
+
   claim if succeeds and @intentions is some(intentions) {
     intentions.cycle.size > 0 and are_distinct(intentions.cycle)
   }
@@ -153,6 +158,16 @@ fn first_repeat(names: [Name]) -> Text? {
   }
 
   none
+}
+
+// No two have both the same name and the same yearly date.
+pub spec fn are_listed_once(feasts: [Feast]) -> Bool {
+  every later in 0..feasts.size {
+    every earlier in 0..later {
+      unicode.name_key(feasts[earlier].name) != unicode.name_key(feasts[later].name)
+        or feasts[earlier].date != feasts[later].date
+    }
+  }
 }
 
 // It has the feast's name, the rank that the feast names, and the feast's own rule if it has one.

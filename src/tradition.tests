@@ -74,6 +74,38 @@ test "an intention is listed once, however it's capitalized" {
   expect check_with_cycle(["Émile", "Peace", " émile"]) fails :repeated_intention(" émile")
 }
 
+// Rows with the same number are ways to write one name, or one yearly date.
+table Spelling | written: Str | number: Int {
+  plain        | "Émile"      | 0
+  loose        | " éMILE "    | 0
+  unaccented   | "Emile"      | 1
+}
+
+table Wording         | written: Str               | number: Int {
+  month_first         | "October 18"               | 0
+  day_first           | "18 october"               | 0
+  sunday_before       | "Sunday before Easter"     | 1
+  first_sunday_before | "1st Sunday before Easter" | 1
+  week_before         | "7 days before Easter"     | 2
+}
+
+data Listing { name: Spelling, date: Wording, is_great: Bool }
+
+test "feasts are refused just when two share a name and a yearly date" (listings: [Listing; 4]) {
+  tradition = small_tradition(listings.map(listing => {
+    (listing.name.written, listing.date.written, if listing.is_great { "great" } else { "feast" })
+  }))
+
+  feasts = listings.map(listing => (listing.name.number, listing.date.number))
+  repeat = [1, 2, 3].first_where(i => feasts[..i].has(feasts[i]))
+  tradition.check() catch problem {
+    expect repeat is some(i) and problem == :repeated_feast(listings[i].name.written)
+    return
+  }
+
+  expect repeat is none
+}
+
 test "a feast follows its rank's rule unless it has its own" {
   tradition = small_tradition([("Joseph", "March 19", "Feast")])
   joseph = tradition.feasts[0]
