@@ -11,8 +11,6 @@
   feast is added on a date that has passed, today can get yesterday's intention again. She can avoid
   that by moving `begin` to today and putting the intention that's due first. The alternative is to
   save the turns that were printed.
-- Should a feast that's listed twice, word for word, be refused, as a rank or an intention is? Here
-  it's two feasts, so one gives way to the other and may be kept again on the next open day.
 - Should a year be refused if a transfer or a wait in it depends on an Easter that wasn't given?
   Here it's answered from those that were, and another Easter can change it (see the last rule
   below). That takes a transfer or a wait of months, or seasons that are very few and change order.
@@ -46,7 +44,9 @@
 - A transferred feast takes its eve with it. One that's mentioned or omitted has no eve.
 - A season's weekday that's omitted by its own rule is in the `Day`, but gets no sentence.
 - Names of ranks and intentions are compared without regard to case or surrounding space, and one
-  that's listed twice is refused. Feasts and seasons may share names.
+  that's listed twice is refused. Seasons may share names, with each other or with feasts.
+- A feast that's listed twice is named as it was typed the second time. "Sunday after" and "1st
+  Sunday after" are one rule, and so are "0 days after Easter" and "Easter". "0 days before" differs.
 - Intentions are refused if they begin before the first year that's covered, since their turns
   couldn't be counted, or if no rank is ordinary.
 - Nothing is saved. Every turn is counted afresh from `begin`, so editing the feasts or the cycle

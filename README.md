@@ -46,6 +46,11 @@ smaller slip can still pass,** such as 2027-04-04 for 2027-03-28, so check the d
 A yearly date is written in words: `March 25`, `25 March`, `Easter`, `46 days before Easter`,
 `Sunday after January 6`, `4th Sunday before December 25` or `4th Thursday on or after November 1`.
 
+Two feasts with the same name and the same yearly date are refused, whatever their ranks. Case and
+surrounding space don't count in a name, and `October 18` is `18 October`. But **feasts with different
+rules stay two feasts, even if they share a name and always meet,** as `Sunday before Easter` and
+`7 days before Easter` do. One then gives way to the other, and may be kept on another day.
+
 Some seasons don't happen every year. On the New Calendar, the Apostles' Fast runs from 57 days after
 Easter until June 29, so after a late Easter there's none:
 
@@ -140,9 +145,9 @@ Where the proofs stop:
   sheet's other labeled lines isn't proved, and nor is the rest of a sentence's wording.
 
 A tradition is checked for mistakes each time that a calendar is built. It's proved that none is
-built unless its Easters are Sundays of years in a row, 50 to 55 weeks apart, and that the check on
-Easters passes any three or more that are. That real Western and Eastern Easters are like that is
-tested, for every year from 0 to 9999.
+built if a feast is listed twice, or unless the Easters are Sundays of years in a row, 50 to 55 weeks
+apart. The check on Easters is proved to pass any three or more that are like that. That real Western
+and Eastern Easters are is tested, for every year from 0 to 9999.
 
 The rest is only tested: all that the proofs leave out above, reading a tradition, where a church
 year begins and ends, which season each day has and its rank, ties, which of two waiting feasts of one rank

@@ -102,6 +102,7 @@ pub fn Tradition.check(self) fails Problem {
   }
 
   if first_repeat(@ranks.map(rank => rank.name)) is some(name) { fail Problem.repeated_rank(name) }
+  if first_repeated_feast(@feasts) is some(name) { fail Problem.repeated_feast(name) }
   if @intentions is some(intentions) {
     if intentions.cycle.is_empty() { fail Problem.no_intentions }
     if not @ranks.any(rank => rank.is_ordinary) { fail Problem.no_ordinary_rank }
@@ -168,6 +169,21 @@ pub spec fn are_listed_once(feasts: [Feast]) -> Bool {
         or feasts[earlier].date != feasts[later].date
     }
   }
+}
+
+fn first_repeated_feast(feasts: [Feast]) -> Text? {
+  claim if result is none { are_listed_once(feasts) }
+
+  var seen = Set<(Text, DateRule)>()
+  for at, feast in feasts {
+    invariant every earlier in 0..at {
+      seen.has((unicode.name_key(feasts[earlier].name), feasts[earlier].date))
+    }
+
+    if not seen.add((unicode.name_key(feast.name), feast.date)) { return feast.name }
+  }
+
+  none
 }
 
 // It has the feast's name, the rank that the feast names, and the feast's own rule if it has one.
