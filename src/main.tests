@@ -276,3 +276,38 @@ test "feasts of one name with different rules are two feasts, even when they mee
       == CommandResult { stdout }
   })
 }
+
+// Which of these was running on 2026-05-01 depends on the Easter of 2025.
+const may_year = """
+  "year_begins": "May 1",
+  "seasons": [
+    \{"name": "Summer", "begins": "June 29", "sundays": "Sunday", "weekdays": "weekday"},
+    \{"name": "Harvest", "begins": "14th Sunday after Easter", "sundays": "Sunday", "weekdays": "weekday"}
+  ]
+  """
+
+const four_easters = `"easter": ["2026-04-05", "2027-03-28", "2028-04-16", "2029-04-01"]`
+
+const unknown_season =
+  "the season of 2026-05-01 depends on the Easter before the first that's given: give that one too"
+
+test "a year whose first season is unknown is refused for that reason" with scenarios {
+  easters = each(western_easters, four_easters)
+  arguments = each(
+    "year t.json 2027",
+    "moves t.json 2027",
+    "sheet t.json 2026-05-01",
+    "sheet t.json 2027-04-30",
+    "sheet t.json 2027-04-30 2027-05-01",
+  )
+  with_tool(() => expect_refusal(run_on([easters, may_year], arguments), unknown_season))
+}
+
+test "so are intentions that begin in that year" with scenarios {
+  intentions = `"intentions": {"begin": "2026-12-01", "cycle": ["Peace"]}`
+  with_tool(() => {
+    ran = run_on([four_easters, may_year, intentions], "year t.json 2027")
+    expect_refusal(ran, "the intentions begin before the calendar does, on 2027-05-01")
+    expect_refusal(ran, unknown_season)
+  })
+}
