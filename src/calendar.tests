@@ -104,6 +104,62 @@ test "a year isn't guessed if only the Easter before the first can say whether a
   expect Calendar(tradition).day(on("2026-05-01")).season == "May 10"
 }
 
+// Why a calendar refuses a request, or none if it answers.
+fn refusal(tradition: Tradition, ask: fn(Calendar) fails NotCovered) -> Text? {
+  calendar = Calendar(tradition) catch problem { return "{problem}" }
+  ask(calendar) catch outside { return "{outside}" }
+  none
+}
+
+type NearEaster = Int where 75 <= it <= 110
+
+test "a refusal asks for the Easter that's really missing" (
+  church: Church,
+  year: SampleYear,
+  days_after_easter: NearEaster,
+) {
+  // These seasons may begin in either order, so the first year's is often unknown.
+  rules = ["June 29", "{days_after_easter} days after Easter"].map(rule)
+  count = each(3, 4)
+  tradition = with_seasons(rules, "June 1", List.filled_by(count, i => church.easter(year + i)))
+  first = Date { year, month: 6, day: 1 }
+  june_29 = Date { year: year - 1, month: 6, day: 29 }
+  movable = plus(church.easter(year), days_after_easter)
+  is_unknown = plus(movable, -55 * 7) < june_29 <= plus(movable, -50 * 7)
+  reason =
+    "the season of {first} depends on the Easter before the first that's given: give that one too"
+  if is_unknown and count == 3 {
+    expect refusal(tradition, _ => {}) == reason
+    return
+  }
+
+  for asked in year..=year + count {
+    begins = Date { year: asked - 1, month: 6, day: 1 }
+    ends = Date { year: asked, month: 5, day: 31 }
+    refusals = [
+      refusal(tradition, calendar => _ = calendar.year(asked)),
+      refusal(tradition, calendar => _ = calendar.day(begins)),
+      refusal(tradition, calendar => _ = calendar.day(ends)),
+      refusal(tradition, calendar => _ = calendar.days(Span { first: begins, last: ends })),
+    ]
+    has_its_easters = year < asked < year + count - 1
+    for told in refusals {
+      if not has_its_easters {
+        expect told is some(text)
+          and text.ends_with("its own Easter, the one before and the one after")
+      } else if is_unknown and asked == year + 1 {
+        expect told == reason
+      } else {
+        expect told is none
+      }
+    }
+  }
+
+  // Doing as she's told is enough.
+  earlier = Tradition { ..tradition, easter: tradition.easter + [church.easter(year - 1)] }
+  expect refusal(earlier, calendar => _ = calendar.year(year + 1)) is none
+}
+
 type Leeway = Int where -20 <= it <= 20
 
 test "a season begins in just the years when it's in time, and otherwise the last runs on" (
