@@ -36,7 +36,9 @@
 - February 29 means February 28 in a common year. The sheet says so for a feast of that date.
 - If two seasons begin on the same date, the later in the list holds, unless it's skipped.
 - The Easter before the first that's given is taken to be 50 to 55 weeks earlier. If the season in
-  which the first year begins depends on which, that year isn't covered.
+  which the first year begins depends on which, that year isn't covered. That's the reason given
+  for refusing the year, a date in it, or intentions that begin in it. A run of dates is refused for
+  the first that isn't covered.
 - A season's Sunday or weekday is never transferred. Where its rank says to, it's mentioned.
 - Sundays aren't numbered. To name one, list it as a feast.
 - If a feast finds no open day, but its limit reaches days that depend on an Easter that wasn't

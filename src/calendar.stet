@@ -66,10 +66,14 @@ fn Span.date_of(self, number: Size) -> Date {
   @first.plus_days(number) else panic("a day's number lies within its span")
 }
 
-pub data NotCovered { covered: Span }
+pub data NotCovered {
+  covered: Span,
+  unknown_season: Date? = none,  // the year's first day, if it's refused for want of that season
+}
 
 pub NotCovered is Shown {
   fn text(self) -> Text {
+    if @unknown_season is some(first_day) { return "{Problem.first_season_unknown(first_day)}" }
     "the calendar only runs from {@covered.first} to {@covered.last}: a year needs its own Easter, the one before and the one after"
   }
 }
@@ -77,9 +81,9 @@ pub NotCovered is Shown {
 pub type Calendar {
   pub readonly tradition: Tradition,
   pub readonly covered: Span,  // the dates that can be asked for
-  known: Span,                 // the dates whose seasons and feasts follow from the given Easters
-  settled: Span,               // the dates that were worked out, by which days are numbered
-  years: Map<Int, Span>,
+  known: Span,  // the dates whose seasons and feasts follow from the given Easters
+  settled: Span,  // the dates that were worked out, by which days are numbered
+  years: Map<Int, Span>,  // each year that has the Easters on both sides, even if it isn't covered
   seasons: List<Size>,  // each day's season
   settlement: Settlement,
   leap_day_feasts: List<Text>,
@@ -106,12 +110,11 @@ pub fn Calendar.new(tradition: Tradition) -> Calendar fails Problem {
   easters = tradition.easter.sorted()
   first_year = easters[0].year
   last_year = easters[easters.size - 1].year
-  var years = church_years(tradition, easters)
+  years = church_years(tradition, easters)
   var covered = Span { first: years[first_year + 1].first, last: years[last_year - 1].last }
   if not is_season_known(tradition, easters, covered.first) {
     second = years.get(first_year + 2) else fail Problem.first_season_unknown(covered.first)
     covered.first = second.first
-    _ = years.swap_remove(first_year + 1)
   }
 
   known = Span {
@@ -128,7 +131,12 @@ pub fn Calendar.new(tradition: Tradition) -> Calendar fails Problem {
   settlement = Settlement(appoint(tradition, easters, settled, seasons))
   var turns = List<Turn>()
   if tradition.intentions is some(intentions) {
-    if intentions.begin < covered.first { fail Problem.intentions_begin_too_early(covered.first) }
+    if intentions.begin < covered.first {
+      unknown = start_of_year(years, intentions.begin)
+        else fail Problem.intentions_begin_too_early(covered.first)
+      fail Problem.intentions_begin_in_unknown_year(covered.first, unknown)
+    }
+
     turns = fit_intentions(intentions, settlement, settled)
   }
 
@@ -159,6 +167,12 @@ fn church_years(tradition: Tradition, easters: [Date]) -> Map<Int, Span> {
   }
 
   years
+}
+
+// A date that's in one of these years has the three Easters that it needs. So if it isn't covered,
+// that's because the season of this day is unknown.
+fn start_of_year(years: Map<Int, Span>, date: Date) -> Date? {
+  years.values().first_where(year => year.has(date))?.first
 }
 
 fn beginning_between(beginnings: [Date], one: Date, next: Date) -> Date {
@@ -273,7 +287,10 @@ pub fn Calendar.day(self, date: Date) -> Day fails NotCovered {
     every other in result.yielded { @bears_out(other, result.principal) }
   }
 
-  if not @covered.has(date) { fail NotCovered { covered: @covered } }
+  if not @covered.has(date) {
+    fail NotCovered { covered: @covered, unknown_season: start_of_year(@years, date) }
+  }
+
   number = @settled.number_of(date)
   principal = @principal(number)
   tomorrow = @principal(number + 1)

@@ -53,6 +53,7 @@ pub type Problem =
   | repeated_intention(Text)
   | no_ordinary_rank
   | intentions_begin_too_early(first_day: Date)
+  | intentions_begin_in_unknown_year(first_day: Date, unknown_season: Date)
 
 pub Problem is Shown {
   fn text(self) -> Text {
@@ -76,6 +77,7 @@ pub Problem is Shown {
       :repeated_intention(name) => "the intention \"{name}\" is listed twice"
       :no_ordinary_rank => "no rank has is_ordinary, so no day could take an intention"
       :intentions_begin_too_early(first_day) => "the intentions begin before the calendar does, on {first_day}: give earlier Easters, so that their turns can be counted"
+      :intentions_begin_in_unknown_year(first_day, unknown_season) => "the intentions begin before the calendar does, on {first_day}, since {Problem.first_season_unknown(unknown_season)}"
     }
   }
 }
