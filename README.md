@@ -153,6 +153,6 @@ The rest is only tested: all that the proofs leave out above, reading a traditio
 year begins and ends, which season each day has and its rank, ties, which of two waiting feasts of one rank
 chooses first, when a sentence asks for another Easter, the note on February 29, and the command.
 The tests compare every `Day` and every printed line of whole years with a separate model. Its
-traditions vary in their Easters (Western and Eastern), the start of the year, the date rules, the
-ranks and the intentions. Other tests try odd Easters and seasons, and repeat transfers that really
+traditions vary in their Easters (Western and Eastern), the start of the year, the date rules, a
+season's `begins_by`, the ranks and the intentions. Other tests try odd Easters and seasons, and repeat transfers that really
 happened.

@@ -2,7 +2,7 @@
 // model uses the library's records, but none of its logic.
 import time { Date }
 import ./calendar { Calendar, Day, Outcome, Prayer, Span }
-import ./date_rule { DateRule, Direction, NthWeekday, Weekday }
+import ./date_rule { DateRule, Direction, MonthDay, NthWeekday, Weekday }
 import ./evening { EveningReason, EveningRule }
 import ./observance { Name, Rank, Remedy }
 import ./samples { Church, SampleYear, counted_date, plus, rule }
@@ -58,6 +58,7 @@ table YearStart | written: Str                    | years_before: Int {
 }
 
 type Delay = Int where 0 <= it <= 400
+type AprilDay = Int where 1 <= it <= 30
 
 data World {
   church: Church,
@@ -69,6 +70,7 @@ data World {
   sundays: Level,
   easter_weekdays: Level,
   winter_begins: Step,  // counted back from December 30
+  green_begins_by: AprilDay?,
   are_weekdays_ordinary: Bool,
   evenings: EveningRule,
   intentions_delay: Delay,  // the days from the start of the first church year
@@ -144,7 +146,7 @@ fn World.tradition(self) -> Tradition {
         sundays: "0",
         weekdays: "{@easter_weekdays}",
       },
-      green,
+      Season { ..green, begins_by: @green_begins_by.map(day => MonthDay { month: 4, day }) },
     ],
     feasts: List.filled_by(@feasts.size, i => {
       drawn = @feasts[i]
@@ -183,7 +185,11 @@ fn World.entries(self, tradition: Tradition) -> List<Entry> {
 
   var beginnings = Map<Date, Season>()
   for season in tradition.seasons {
-    for date in @dates(season.begins) { beginnings[date] = season }
+    for date in @dates(season.begins) {
+      is_late = season.begins_by is some(limit)
+        and date > Date { year: date.year, month: limit.month, day: limit.day }
+      if not is_late { beginnings[date] = season }
+    }
   }
 
   var season = tradition.seasons[0]
@@ -481,6 +487,7 @@ test "a backlog of transfers from the Easter before reaches into the year" {
     sundays: 0,
     easter_weekdays: 0,
     winter_begins: :days(0),
+    green_begins_by: none,
     are_weekdays_ordinary: true,
     evenings: :higher_or_tomorrow,
     intentions_delay: 0,
