@@ -1,19 +1,7 @@
 # Notes
 
 ## Open questions
-- Is it acceptable to ask for the Easters on both sides of a year? Without them its first and last
-  days would be a guess, so the year is refused.
-- Does a tradition need a collision rule that depends on the winner? Here the rule belongs to the
-  loser's rank or to the feast. So Rome's St Joseph, who moves earlier from Holy Week but later from
-  a Sunday of Lent, can be given only one of those directions.
-- Which days are "ordinary"? Here the leader says, by marking ranks. It isn't tied to a season.
-- Should an edit be able to make an intention repeat? Turns are counted afresh from `begin`, so if a
-  feast is added on a date that has passed, today can get yesterday's intention again. She can avoid
-  that by moving `begin` to today and putting the intention that's due first. The alternative is to
-  save the turns that were printed.
-- Should a year be refused if a transfer or a wait in it depends on an Easter that wasn't given?
-  Here it's answered from those that were, and another Easter can change it (see the last rule
-  below). That takes a transfer or a wait of months, or seasons that are very few and change order.
+None.
 
 ## Rules that must always hold
 1. Each date has exactly one principal observance.
@@ -39,6 +27,7 @@
   which the first year begins depends on which, that year isn't covered. That's the reason given
   for refusing the year, a date in it, or intentions that begin in it. A run of dates is refused for
   the first that isn't covered.
+- A feast has one collision rule, whatever it loses to.
 - A season's Sunday or weekday is never transferred. Where its rank says to, it's mentioned.
 - Sundays aren't numbered. To name one, list it as a feast.
 - If a feast finds no open day, but its limit reaches days that depend on an Easter that wasn't
@@ -51,7 +40,7 @@
   Sunday after" are one rule, and so are "0 days after Easter" and "Easter". "0 days before" differs.
 - Intentions are refused if they begin before the first year that's covered, since their turns
   couldn't be counted, or if no rank is ordinary.
-- Nothing is saved. Every turn is counted afresh from `begin`, so editing the feasts or the cycle
-  can change sheets that were already printed. So can adding an Easter, but only where a transfer or
-  an intention's wait comes from or reaches a day that depends on it: one before the first Easter
-  that was given, after the last, or in a season that may have been counted from an earlier one.
+- A long transfer or wait is answered from the Easters that were given. So adding an Easter can
+  change sheets that were already printed, but only where a transfer or an intention's wait comes
+  from or reaches a day that depends on it: one before the first Easter that was given, after the
+  last, or in a season that may have been counted from an earlier one.

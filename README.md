@@ -32,7 +32,7 @@ church's official calendar.
 
 | Field | Meaning |
 |-|-|
-| `easter` | Easter for several years in a row. **Include the year before and the year after** those that you want, since seasons, transfers and eves cross from one year to the next. |
+| `easter` | Easter for several years in a row. **Include the year before and the year after** those that you want, since seasons, transfers and eves cross from one year to the next. If the first year's season depends on one before those, you're asked for it. |
 | `year_begins` | When the church year begins, or January 1 if it's left out. The year 2027 is the one that holds Easter 2027. |
 | `ranks` | The ranks, highest first. See below. |
 | `seasons` | Each has a `name`, the date that it `begins`, and the ranks of its `sundays` and `weekdays`. It lasts until another begins. It may have a `begins_by`: see below. |
@@ -82,6 +82,12 @@ that's listed after it. A transferred feast goes to the nearest *open* day in it
 where everything ranks lower, nothing blocks transfers, and no other feast has been transferred.
 Higher ranks choose first, and then earlier dates. What a feast displaces follows its own rule, and
 may be transferred in its turn. A feast with no open day is mentioned, if its date allows that.
+
+**An edit can repeat an intention, or skip one.** Nothing is saved, and turns are counted afresh from
+`begin`. So if you add a feast on a date that has passed, today may get yesterday's intention again,
+and any change to the seasons, the ranks or the cycle can do the like. To avoid that, look up which
+intention is due before you edit. Then move `begin` to today, and turn the `cycle` round so that it
+starts with that one and keeps its order. Sheets for earlier dates then have no intention.
 
 ## The library
 
@@ -144,15 +150,15 @@ Where the proofs stop:
 - The list of mentions is proved to hold just what's mentioned, but printing that list and the
   sheet's other labeled lines isn't proved, and nor is the rest of a sentence's wording.
 
-A tradition is checked for mistakes each time that a calendar is built. It's proved that none is
-built if a feast is listed twice, or unless the Easters are Sundays of years in a row, 50 to 55 weeks
-apart. The check on Easters is proved to pass any three or more that are like that. That real Western
-and Eastern Easters are is tested, for every year from 0 to 9999.
+A tradition is checked for mistakes each time that a calendar is built. It's proved that no calendar
+is built unless each feast is listed once, and the Easters are Sundays of years in a row, 50 to 55
+weeks apart. The check on Easters is also proved to pass any three or more that are like that. A test
+gives it the real Western and Eastern Easters of every year from 0 to 9999.
 
 The rest is only tested: all that the proofs leave out above, reading a tradition, where a church
-year begins and ends, which season each day has and its rank, ties, which of two waiting feasts of one rank
-chooses first, when a sentence asks for another Easter, the note on February 29, and the command.
-The tests compare every `Day` and every printed line of whole years with a separate model. Its
-traditions vary in their Easters (Western and Eastern), the start of the year, the date rules, a
-season's `begins_by`, the ranks and the intentions. Other tests try odd Easters and seasons, and repeat transfers that really
-happened.
+year begins and ends, which season each day has and its rank, ties, which of two waiting feasts of
+one rank chooses first, when a sentence asks for another Easter, the reason that's given for a
+refusal, the note on February 29, and the command. The tests compare every `Day` and every printed
+line of whole years with a separate model. Its traditions vary in their Easters (Western and
+Eastern), the start of the year, the date rules, a season's `begins_by`, the ranks and the
+intentions. Other tests try odd Easters and seasons, and repeat transfers that really happened.

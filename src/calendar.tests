@@ -266,6 +266,19 @@ test "intentions wait over feasts and Sundays, and carry on into the new year" {
   ]
 }
 
+test "an edit repeats an intention, unless the cycle is begun again as README.md says" {
+  today = on("2027-06-04")
+  before = Calendar(praying_from("2027-06-01", small_tradition()))
+  expect before.day(plus(today, -1)).prayer == :offered("c")
+
+  var edited = praying_from("2027-06-01", small_tradition([("A", "June 2", "feast")]))
+  expect Calendar(edited).day(today).prayer == :offered("c")
+
+  edited.intentions = Intentions { begin: today, cycle: ["a", "b", "c"] }
+  month = Span { first: today, last: plus(today, 30) }
+  expect Calendar(edited).days(month) == before.days(month)
+}
+
 test "intentions can't be counted from before the calendar" {
   expect Calendar(praying_from("2026-12-31", small_tradition())) fails :intentions_begin_too_early(
     _
