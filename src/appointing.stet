@@ -101,8 +101,6 @@ fn put_on_dates(
   }
 
   for date in dates {
-    invariant days.size == old days.size
-
     if span.has(date) { days[span.number_of(date)].push(feast) }
   }
 }

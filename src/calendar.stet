@@ -49,8 +49,6 @@ pub data Span { first: Date, last: Date }
 pub fn Span.has(self, date: Date) -> Bool {
   claim result == (0 <= @offset(date) <= @offset(@last))
 
-  proof time.epoch_day_is_monotonic(date, @first)
-  proof time.epoch_day_is_monotonic(@last, date)
   @first <= date <= @last
 }
 
@@ -203,9 +201,6 @@ fn season_of_each_day(tradition: Tradition, easters: [Date], span: Span) -> List
     }
   } by {
     spec at = span.offset(date)
-    time.epoch_day_round_trip(date)
-    time.epoch_day_round_trip(dates[at])
-    prove dates[at] == date
     a_new_season_has_a_beginning(beginnings, dates[at - 1], date)
   }
 

@@ -155,11 +155,9 @@ pub proof fn intentions_keep_their_order(
 
   claim is_due(tomorrow, intentions.cycle[next])
 
-  spec size = intentions.cycle.size
   spec turn = calendar.turn_of(today)
   spec next_turn = calendar.turn_of(tomorrow)
   the_turn_is_due(calendar, intentions, today)
-  prove position == turn % size
   prove next_turn == turn + if today.prayer is some(:offered(_)) { 1 } else { 0 }
 }
 
