@@ -289,6 +289,13 @@ pub fn Calendar.day(self, date: Date) -> Day fails NotCovered {
   number = @settled.number_of(date)
   principal = @principal(number)
   tomorrow = @principal(number + 1)
+
+  // Without this step, `respects_ranks` takes a long search.
+  prove every other in @settlement.days[number].observances {
+    principal.level < other.level
+      or (principal.level == other.level and @settlement.principal(number).day == number)
+  }
+
   Day {
     date,
     season: @tradition.seasons[@seasons[number]].name,
