@@ -6,13 +6,17 @@ None.
 ## Rules that must always hold
 1. Each date has exactly one principal observance.
 2. A transferred feast never displaces one of equal or higher rank.
-3. No feast disappears without a stated reason, and the reason is true.
-4. Prayer intentions keep their order, and fall only on ordinary days.
-5. No intention repeats until all have had a turn.
+3. No feast disappears without a stated reason, and the reason is true. Outside its `from` and
+   `until`, a feast doesn't exist.
+4. Prayer intentions keep their order, and fall only on ordinary days within their own dates.
+5. Between two turns of an intention, every other that was on the list all that time has a turn, in
+   order.
 6. A date's sheet is the same whether I print it alone or with its year, and nothing is lost or
    started again at the turn of the year.
 7. Each date has exactly one season, and no season begins after its `begins_by`.
 8. Real Western and Eastern Easters are never refused.
+9. Adding an intention `from` a date, or ending one `until` a date, never changes which intention an
+   earlier day offers.
 
 ## Other rules
 - Easters aren't checked against any way of computing them. Of the pairs that aren't 50 to 55 weeks
@@ -21,7 +25,8 @@ None.
   No yearly date is counted from an anchor outside those years.
 - A yearly date counts less than 50 weeks from its anchor, so that it can't pass the next Easter.
 - `year_begins` has to fall exactly once between each Easter and the next.
-- February 29 means February 28 in a common year. The sheet says so for a feast of that date.
+- February 29 means February 28 in a common year. The sheet says so for a feast of that date, if
+  February 28 is within its `from` and `until`.
 - If two seasons begin on the same date, the later in the list holds, unless it's skipped.
 - The Easter before the first that's given is taken to be 50 to 55 weeks earlier. If the season in
   which the first year begins depends on which, that year isn't covered. That's the reason given
@@ -38,6 +43,10 @@ None.
   that's listed twice is refused. Seasons may share names, with each other or with feasts.
 - A feast that's listed twice is named as it was typed the second time. "Sunday after" and "1st
   Sunday after" are one rule, and so are "0 days after Easter" and "Easter". "0 days before" differs.
+- A feast or an intention that ends before it begins is refused for that, even if it's also listed
+  twice or has a full date.
+- An intention that's due, but gets no turn by December 31 of the last Easter's year, misses its turn
+  if its `until` is no later than that. Otherwise it waits "beyond the end of the calendar".
 - Intentions are refused if they begin before the first year that's covered, since their turns
   couldn't be counted, or if no rank is ordinary.
 - A long transfer or wait is answered from the Easters that were given. So adding an Easter can
