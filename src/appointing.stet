@@ -59,7 +59,7 @@ fn feasts_of_each_day(tradition: Tradition, easters: [Date], span: Span) -> List
     }
 
     observance = Frozen.of(tradition.feast_observance(feast))
-    dates = feast.date.dates(easters)
+    dates = feast.dates(easters)
     spec before = days
     put_on_dates(edit days, observance, dates, span)
     prove every date: Date {
@@ -69,8 +69,8 @@ fn feasts_of_each_day(tradition: Tradition, easters: [Date], span: Span) -> List
     } by {
       time.epoch_day_is_monotonic(date, span.first)
       time.epoch_day_is_monotonic(span.last, date)
-      prove feast.date.falls_on(date, easters) == feast.date.falls_on(date, tradition.easter)
-      prove dates.has(date) == feast.date.falls_on(date, tradition.easter)
+      prove feast.falls_on(date, easters) == feast.falls_on(date, tradition.easter)
+      prove dates.has(date) == feast.falls_on(date, tradition.easter)
       one_more_feast(
         before[span.offset(date)],
         days[span.offset(date)],
@@ -125,7 +125,7 @@ spec fn are_first_feasts_of(
   count: Int,
 ) -> Bool {
   (every i, feast in tradition.feasts {
-    if i < count and feast.date.falls_on(date, tradition.easter) {
+    if i < count and feast.falls_on(date, tradition.easter) {
       any observance in observances { tradition.is_observance_of(observance, feast) }
     }
   }) and every observance in observances { belongs_on(observance, date, tradition) }
@@ -134,7 +134,7 @@ spec fn are_first_feasts_of(
 // It's a season's day, or one of the tradition's feasts that falls on this date.
 spec fn belongs_on(observance: Observance, date: Date, tradition: Tradition) -> Bool {
   observance.is_seasonal or any feast in tradition.feasts {
-    tradition.is_observance_of(observance, feast) and feast.date.falls_on(date, tradition.easter)
+    tradition.is_observance_of(observance, feast) and feast.falls_on(date, tradition.easter)
   }
 }
 
@@ -167,12 +167,7 @@ proof fn one_more_feast(
 ) {
   require done < tradition.feasts.size, are_first_feasts_of(before, date, tradition, done)
   require tradition.is_observance_of(observance, tradition.feasts[done])
-  require gains(
-    before,
-    now,
-    observance,
-    tradition.feasts[done].date.falls_on(date, tradition.easter),
-  )
+  require gains(before, now, observance, tradition.feasts[done].falls_on(date, tradition.easter))
   claim are_first_feasts_of(now, date, tradition, done + 1)
 
   prove if now.size > before.size {

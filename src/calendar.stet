@@ -84,7 +84,7 @@ pub type Calendar {
   years: Map<Int, Span>,  // each year that has the Easters on both sides, even if it isn't covered
   seasons: List<Size>,  // each day's season
   settlement: Settlement,
-  leap_day_feasts: List<Text>,
+  leap_day_feasts: List<Feast>,
   turns: List<Turn>,
 }
   claim has_each_days_feasts(@settlement.days, @tradition, @settled)
@@ -146,9 +146,7 @@ pub fn Calendar.new(tradition: Tradition) -> Calendar fails Problem {
     years,
     seasons,
     settlement,
-    leap_day_feasts: tradition.feasts
-      .filter(feast => feast.date.is_leap_day())
-      .map(feast => feast.name),
+    leap_day_feasts: tradition.feasts.filter(feast => feast.date.is_leap_day()),
     turns,
   }
 }
@@ -302,7 +300,7 @@ pub fn Calendar.day(self, date: Date) -> Day fails NotCovered {
     principal,
     arrival: @arrival(number),
     yielded: @yielded(number),
-    leap_day_feasts: if date_rule.stands_in_for_leap_day(date) { @leap_day_feasts } else { [] },
+    leap_day_feasts: @leap_day_feasts_on(date),
     evening: Evening { reason: evening.decide(@tradition.evenings, principal, tomorrow), tomorrow },
     prayer: @prayer(number),
   }
@@ -362,6 +360,11 @@ fn Calendar.reaches_unknown_days(self, feast: Observance, number: Size) -> Bool 
     :transfer_earlier => number - limit < @settled.number_of(@known.first)
     :mention | :omit => false
   }
+}
+
+fn Calendar.leap_day_feasts_on(self, date: Date) -> List<Text> {
+  if not date_rule.stands_in_for_leap_day(date) { return [] }
+  @leap_day_feasts.filter(feast => feast.period().has(date)).map(feast => feast.name)
 }
 
 fn Calendar.prayer(self, number: Size) -> Prayer? {

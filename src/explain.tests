@@ -189,3 +189,12 @@ test "a feast of February 29 is explained only in a common year" {
     == "Cassian falls here, since 2027 has no February 29."
   expect not moves_on(each("2028-02-28", "2028-02-29"), tradition).join(" ").contains("falls here")
 }
+
+test "in a common year, it's February 28 that has to be within a leap day feast's dates" {
+  var tradition = small_tradition([("Cassian", "February 29", "great")])
+  tradition.feasts[0].until = on("2027-02-28")
+  expect moves_on("2027-02-28", tradition)[0].starts_with("Cassian falls here")
+
+  tradition.feasts[0].until = on("2027-02-27")
+  expect moves_on("2027-02-28", tradition).is_empty()
+}

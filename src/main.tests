@@ -311,3 +311,76 @@ test "so are intentions that begin in that year" with scenarios {
     expect_refusal(ran, unknown_season)
   })
 }
+
+const parish_ranks = """
+  "ranks": [
+    \{"name": "solemnity", "on_collision": "transfer_later", "has_eve": true},
+    \{"name": "Sunday", "on_collision": "mention"},
+    \{"name": "feast", "on_collision": "transfer_later", "blocks_transfers": true},
+    \{"name": "memorial", "on_collision": "mention", "is_ordinary": true},
+    \{"name": "weekday", "on_collision": "omit", "is_ordinary": true}
+  ]
+  """
+
+// Prints sheets of 2027, for a tradition with these fields, one season and the ranks above.
+fn parish_sheets(fields: [Str], dates: Str) -> CommandResult {
+  write_file("t.json", "\{{western_easters}, {parish_ranks}, {one_season}, {fields.join(", ")}}")
+  run_command("sheet t.json {dates}")
+}
+
+fn feasts_field(entries: [Str]) -> Text { "\"feasts\": [{entries.join(", ")}]" }
+
+test "a feast only exists within its dates, but may be transferred out of them" with scenarios {
+  feasts = feasts_field([
+    `{"name": "St Oswald", "date": "February 29", "rank": "memorial", "from": "2027-03-01"}`,
+    `{"name": "Our Dedication", "date": "February 28", "rank": "feast", "until": "2027-02-28"}`,
+    `{"name": "St David", "date": "March 1", "rank": "feast", "until": "2027-02-28"}`,
+    `{"name": "St Chad", "date": "March 2", "rank": "memorial", "until": "2027-03-01"}`,
+    `{"name": "St Chad", "date": "2 March", "rank": "feast", "from": "2027-03-02"}`,
+  ])
+  stdout = """
+    Sunday 28 February 2027
+      Season:    Ordinary Time
+      Day:       Sunday in Ordinary Time (Sunday)
+      Evening:   Sunday in Ordinary Time
+      - Our Dedication (feast) gives way to Sunday in Ordinary Time, which ranks higher, and is transferred to the next open day, Monday 1 March 2027.
+
+    Monday 1 March 2027
+      Season:    Ordinary Time
+      Day:       Our Dedication (feast)
+      Evening:   Our Dedication
+      - Our Dedication is transferred from Sunday 28 February 2027, where it gave way to Sunday in Ordinary Time (Sunday).
+
+    Tuesday 2 March 2027
+      Season:    Ordinary Time
+      Day:       St Chad (feast)
+      Evening:   St Chad
+
+    """
+  with_tool(() => {
+    expect parish_sheets([feasts], "2027-02-28 2027-03-02") == CommandResult { stdout }
+  })
+}
+
+test "a feast is listed twice if its periods share a day" with scenarios {
+  feasts = feasts_field([
+    `{"name": "St Chad", "date": "March 2", "rank": "memorial", "until": "2027-06-01"}`,
+    `{"name": "St Chad", "date": "March 2", "rank": "feast", "from": "2027-06-01"}`,
+  ])
+  with_tool(() => {
+    expect_refusal(parish_sheets([feasts], "2027-06-01"), `the feast "St Chad" is listed twice`)
+  })
+}
+
+test "a mistake in a feast's dates is refused" with scenarios {
+  (dates, message) = each(
+    (
+      `"date": "June 10", "from": "2027-06-10", "until": "2027-06-09"`,
+      `"Confirmation" ends before it begins`,
+    ),
+    (`"date": "June 10", "from": "2027-02-29"`, `"feasts[0].from": must be`),
+    (`"date": "June 10", "until": "June 30"`, `"feasts[0].until": must be`),
+  )
+  feasts = feasts_field(["\{\"name\": \"Confirmation\", \"rank\": \"feast\", {dates}}"])
+  with_tool(() => expect_refusal(parish_sheets([feasts], "2027-06-01"), message))
+}

@@ -45,7 +45,15 @@ fn DrawnDate.rule(self) -> DateRule {
   }
 }
 
-data DrawnFeast { date: DrawnDate, level: Level, remedy: Remedy? }
+// A full date among the crowds, in one of the years of the Easters or the next.
+data DrawnDay { date: DrawnDate, years_later: Few }
+
+data DrawnFeast {
+  date: DrawnDate,
+  level: Level,
+  remedy: Remedy?,
+  limits: (DrawnDay?, DrawnDay?)? = none,
+}
 
 // `years_before` is 1 if a church year begins in the civil year before its Easter.
 table YearStart | written: Str                    | years_before: Int {
@@ -92,6 +100,18 @@ fn World.dates(self, written: DateRule) -> List<Date> {
   List.filled_by(@last_year() - @first_year + 3, i => {
     counted_date(written, @church, @first_year - 1 + i)
   })
+}
+
+fn World.full_date(self, drawn: DrawnDay) -> Date {
+  counted_date(drawn.date.rule(), @church, @first_year + drawn.years_later)
+}
+
+fn earlier_first(one: Date?, other: Date?) -> (Date?, Date?) {
+  if one is some(a) and other is some(b) and b < a { (other, one) } else { (one, other) }
+}
+
+fn is_outside(date: Date, from: Date?, until: Date?) -> Bool {
+  (from is some(first) and date < first) or (until is some(last) and date > last)
 }
 
 const weekday_level = 4
@@ -150,11 +170,16 @@ fn World.tradition(self) -> Tradition {
     ],
     feasts: List.filled_by(@feasts.size, i => {
       drawn = @feasts[i]
+      (one, other) = drawn.limits else (none, none)
+      (from, until) =
+        earlier_first(one.map(day => @full_date(day)), other.map(day => @full_date(day)))
       Feast {
         name: "Feast {i}",
         date: drawn.date.rule(),
         rank: "{drawn.level}",
         on_collision: drawn.remedy,
+        from,
+        until,
       }
     }),
     intentions,
@@ -179,6 +204,7 @@ fn World.entries(self, tradition: Tradition) -> List<Entry> {
     level = level_named(feast.rank)
     remedy = feast.on_collision else tradition.ranks[level].on_collision
     for date in @dates(feast.date) {
+      if is_outside(date, feast.from, feast.until) { continue }
       entries.push(Entry { name: feast.name, level, remedy, date })
     }
   }

@@ -215,7 +215,7 @@ pub proof fn no_feast_disappears(calendar: Calendar, feast: Feast, day: Day) {
 
   require calendar.gives(day),
     tradition.feasts.has(feast),
-    feast.date.falls_on(day.date, tradition.easter)
+    feast.falls_on(day.date, tradition.easter)
 
   claim (day.arrival is none and tradition.is_observance_of(day.principal, feast))
     or any other in day.yielded { tradition.is_observance_of(other.observance, feast) }

@@ -5,6 +5,7 @@ import unicode
 import ./date_rule { DateRule, MonthDay, Weekday, sunday, weekday_names }
 import ./evening { EveningRule }
 import ./observance { Name, Observance, Rank, Remedy }
+import ./period { Period, is_within }
 
 pub data Tradition {
   easter: List<Date>,  // one for each of several years in a row
@@ -32,8 +33,33 @@ pub fn Season.may_begin_on(self, date: Date) -> Bool {
   (date.month, date.day) <= (limit.month, limit.day)
 }
 
-// `on_collision` overrides that of the feast's rank.
-pub data Feast { name: Name, date: DateRule, rank: Name, on_collision: Remedy? = none }
+// `from` and `until` limit the feast's own dates, and not the days that it's transferred to.
+pub data Feast {
+  name: Name,
+  date: DateRule,
+  rank: Name,
+  on_collision: Remedy? = none,  // This overrides that of the feast's rank.
+  from: Date? = none,
+  until: Date? = none,
+}
+
+internal fn Feast.period(self) -> Period { Period { from: @from, until: @until } }
+
+pub spec fn Feast.falls_on(self, date: Date, easters: [Date]) -> Bool {
+  is_within(date, @from, @until) and @date.falls_on(date, easters)
+}
+
+// Lists the feast's own dates. The Easters are those of consecutive years.
+pub fn Feast.dates(self, easters: [Date]) -> List<Date> {
+  require easters.size > 0
+  claim every date: Date {
+    if 0 <= date.year - easters[0].year < easters.size {
+      result.has(date) == @falls_on(date, easters)
+    }
+  }
+
+  @date.dates(easters).filter(date => @period().has(date))
+}
 
 pub data Intentions { begin: Date, cycle: List<Name> }
 
@@ -49,6 +75,7 @@ pub type Problem =
   | repeated_rank(Text)
   | unknown_rank(user: Text, rank: Text)
   | repeated_feast(Text)
+  | ends_before_it_begins(Text)
   | no_intentions
   | repeated_intention(Text)
   | no_ordinary_rank
@@ -73,6 +100,7 @@ pub Problem is Shown {
       :repeated_rank(name) => "the rank \"{name}\" is listed twice"
       :unknown_rank(user, rank) => "\"{user}\" has the rank \"{rank}\", which isn't listed"
       :repeated_feast(name) => "the feast \"{name}\" is listed twice"
+      :ends_before_it_begins(name) => "\"{name}\" ends before it begins"
       :no_intentions => "the cycle of intentions is empty"
       :repeated_intention(name) => "the intention \"{name}\" is listed twice"
       :no_ordinary_rank => "no rank has is_ordinary, so no day could take an intention"
@@ -104,6 +132,7 @@ pub fn Tradition.check(self) fails Problem {
   }
 
   if first_repeat(@ranks.map(rank => rank.name)) is some(name) { fail Problem.repeated_rank(name) }
+  for feast in @feasts { feast.check_period() }
   if first_repeated_feast(@feasts) is some(name) { fail Problem.repeated_feast(name) }
   if @intentions is some(intentions) {
     if intentions.cycle.is_empty() { fail Problem.no_intentions }
@@ -112,6 +141,10 @@ pub fn Tradition.check(self) fails Problem {
     // Its second turn would come before the others had all had their first.
     if first_repeat(intentions.cycle) is some(name) { fail Problem.repeated_intention(name) }
   }
+}
+
+fn Feast.check_period(self) {
+  if @period().ends_before_it_begins() { fail Problem.ends_before_it_begins(@name) }
 }
 
 pub spec fn are_yearly(easters: [Date]) -> Bool {
@@ -163,26 +196,36 @@ fn first_repeat(names: [Name]) -> Text? {
   none
 }
 
-// No two have both the same name and the same yearly date.
+// No two with the same name and the same date exist on the same day.
 pub spec fn are_listed_once(feasts: [Feast]) -> Bool {
   every later in 0..feasts.size {
     every earlier in 0..later {
       unicode.name_key(feasts[earlier].name) != unicode.name_key(feasts[later].name)
         or feasts[earlier].date != feasts[later].date
+        or never_coexist(feasts[earlier], feasts[later])
     }
+  }
+}
+
+spec fn never_coexist(one: Feast, other: Feast) -> Bool {
+  every date: Date {
+    not (is_within(date, one.from, one.until) and is_within(date, other.from, other.until))
   }
 }
 
 fn first_repeated_feast(feasts: [Feast]) -> Text? {
   claim if result is none { are_listed_once(feasts) }
 
-  var seen = Set<(Text, DateRule)>()
+  var seen = Map<(Text, DateRule), List<Period>>()
   for at, feast in feasts {
     invariant every earlier in 0..at {
-      seen.has((unicode.name_key(feasts[earlier].name), feasts[earlier].date))
+      seen.get((unicode.name_key(feasts[earlier].name), feasts[earlier].date)) is some(periods)
+        and periods.has(feasts[earlier].period())
     }
 
-    if not seen.add((unicode.name_key(feast.name), feast.date)) { return feast.name }
+    edit periods = seen.get_or_insert((unicode.name_key(feast.name), feast.date), [])
+    if periods.any(other => other.shares_a_day_with(feast.period())) { return feast.name }
+    periods.push(feast.period())
   }
 
   none

@@ -106,6 +106,32 @@ test "feasts are refused just when two share a name and a yearly date" (listings
   expect repeat is none
 }
 
+type JuneDay = Int where 1 <= it <= 7
+
+// June 1 stands for no `from`, and June 7 for no `until`.
+test "a feast may be listed again just when the periods share no day" (
+  ends: [(JuneDay, JuneDay); 3],
+) {
+  var tradition = small_tradition(["chad", "Chad", "CHAD"].map(name => (name, "March 2", "feast")))
+  var taken = Set<Int>(), repeats = List<Text>()
+  for i, (one, other) in ends {
+    edit feast = tradition.feasts[i]
+    (first, last) = (min(one, other), max(one, other))
+    if first > 1 { feast.from = on("2027-06-0{first}") }
+    if last < 7 { feast.until = on("2027-06-0{last}") }
+    for day in first..=last {
+      if not taken.add(day) { repeats.push(feast.name) }
+    }
+  }
+
+  tradition.check() catch problem {
+    expect repeats.first() is some(name) and problem == :repeated_feast(name)
+    return
+  }
+
+  expect repeats.is_empty()
+}
+
 test "a feast follows its rank's rule unless it has its own" {
   tradition = small_tradition([("Joseph", "March 19", "Feast")])
   joseph = tradition.feasts[0]
