@@ -6,6 +6,7 @@ import ./src/calendar
 import ./src/date_rule
 import ./src/evening
 import ./src/explain
+import ./src/feast_date
 import ./src/observance
 import ./src/settlement
 import ./src/sheet
@@ -15,6 +16,7 @@ import ./src/tradition
 pub type Tradition = tradition.Tradition
 pub type Season = tradition.Season
 pub type Feast = tradition.Feast
+pub type FeastDate = feast_date.FeastDate
 pub type Intentions = tradition.Intentions
 pub type Rank = observance.Rank
 pub type Remedy = observance.Remedy

@@ -146,7 +146,7 @@ pub fn Calendar.new(tradition: Tradition) -> Calendar fails Problem {
     years,
     seasons,
     settlement,
-    leap_day_feasts: tradition.feasts.filter(feast => feast.date.is_leap_day()),
+    leap_day_feasts: tradition.feasts.filter(feast => feast.date.is_yearly_leap_day()),
     turns,
   }
 }

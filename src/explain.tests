@@ -99,7 +99,7 @@ test "the days that a feast is told are closed really are, whatever Easters lie 
   tradition.ranks[2].transfer_within_days = limit
   tradition.feasts = List.filled_by(12, i => {
     date = rule("{time.month_names[i]} 1")
-    Feast { name: "Feast {i}", date, rank: "feast", on_collision: remedy }
+    Feast { name: "Feast {i}", date: :yearly(date), rank: "feast", on_collision: remedy }
   })
 
   season_rule = each("after Easter", "before Easter", "after January 1")
@@ -197,4 +197,8 @@ test "in a common year, it's February 28 that has to be within a leap day feast'
 
   tradition.feasts[0].until = on("2027-02-27")
   expect moves_on("2027-02-28", tradition).is_empty()
+}
+
+test "a single feast of February 29 has no stand-in in another year" {
+  expect moves_on("2027-02-28", small_tradition([("A", "2028-02-29", "great")])).is_empty()
 }

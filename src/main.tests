@@ -380,7 +380,60 @@ test "a mistake in a feast's dates is refused" with scenarios {
     ),
     (`"date": "June 10", "from": "2027-02-29"`, `"feasts[0].from": must be`),
     (`"date": "June 10", "until": "June 30"`, `"feasts[0].until": must be`),
+    (`"date": "2027-06-10", "until": "2027-06-30"`, `the feast "Confirmation" has a full date`),
+    (`"date": "2027-06-10", "from": "2027-06-10"`, `the feast "Confirmation" has a full date`),
+    (`"date": "2027-02-29"`, `or be a real date like "2027-06-10"`),
   )
   feasts = feasts_field(["\{\"name\": \"Confirmation\", \"rank\": \"feast\", {dates}}"])
   with_tool(() => expect_refusal(parish_sheets([feasts], "2027-06-01"), message))
+}
+
+test "a feast with a full date falls just once, like any other" with scenarios {
+  feasts = feasts_field([
+    st_luke,
+    `{"name": "The Bishop's Visit", "date": "2027-10-18", "rank": "solemnity"}`,
+    `{"name": "The Bishop's Visit", "date": "2026-10-20", "rank": "solemnity"}`,
+    `{"name": "Our Centenary", "date": "2040-10-19", "rank": "solemnity"}`,
+  ])
+  intentions = `"intentions": {"begin": "2027-10-16", "cycle": ["The sick", "Peace"]}`
+  stdout = """
+    Sunday 17 October 2027
+      Season:    Ordinary Time
+      Day:       Sunday in Ordinary Time (Sunday)
+      Evening:   Eve of The Bishop's Visit
+      - The evening goes to the eve of The Bishop's Visit (solemnity), which ranks higher.
+      - This isn't an ordinary day, so "Peace" waits until Wednesday 20 October 2027.
+
+    Monday 18 October 2027
+      Season:    Ordinary Time
+      Day:       The Bishop's Visit (solemnity)
+      Evening:   The Bishop's Visit
+      - St Luke (feast) gives way to The Bishop's Visit, which ranks higher, and is transferred to the next open day, Tuesday 19 October 2027.
+      - This isn't an ordinary day, so "Peace" waits until Wednesday 20 October 2027.
+
+    Tuesday 19 October 2027
+      Season:    Ordinary Time
+      Day:       St Luke (feast)
+      Evening:   St Luke
+      - St Luke is transferred from Monday 18 October 2027, where it gave way to The Bishop's Visit (solemnity).
+      - This isn't an ordinary day, so "Peace" waits until Wednesday 20 October 2027.
+
+    Wednesday 20 October 2027
+      Season:    Ordinary Time
+      Day:       Wednesday in Ordinary Time (weekday)
+      Evening:   Wednesday in Ordinary Time
+      Intention: Peace
+
+    """
+  with_tool(() => {
+    expect parish_sheets([feasts, intentions], "2027-10-17 2027-10-20") == CommandResult { stdout }
+  })
+}
+
+test "a season or a year can't begin on a full date" with scenarios {
+  (fields, message) = each(
+    (one_season.replace("January 1", "2027-01-01"), `"seasons[0].begins": must be like`),
+    ("{one_season}, \"year_begins\": \"2027-01-01\"", `"year_begins": must be like`),
+  )
+  with_tool(() => expect_refusal(run_on([western_easters, fields], "year t.json 2027"), message))
 }

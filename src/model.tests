@@ -48,12 +48,9 @@ fn DrawnDate.rule(self) -> DateRule {
 // A full date among the crowds, in one of the years of the Easters or the next.
 data DrawnDay { date: DrawnDate, years_later: Few }
 
-data DrawnFeast {
-  date: DrawnDate,
-  level: Level,
-  remedy: Remedy?,
-  limits: (DrawnDay?, DrawnDay?)? = none,
-}
+type Lifetime = always | between(DrawnDay?, DrawnDay?) | once(years_later: Few)
+
+data DrawnFeast { date: DrawnDate, level: Level, remedy: Remedy?, lifetime: Lifetime = :always }
 
 // `years_before` is 1 if a church year begins in the civil year before its Easter.
 table YearStart | written: Str                    | years_before: Int {
@@ -114,6 +111,28 @@ fn is_outside(date: Date, from: Date?, until: Date?) -> Bool {
   (from is some(first) and date < first) or (until is some(last) and date > last)
 }
 
+fn World.feast(self, name: Str, drawn: DrawnFeast) -> Feast {
+  yearly = Feast {
+    name,
+    date: :yearly(drawn.date.rule()),
+    rank: "{drawn.level}",
+    on_collision: drawn.remedy,
+  }
+
+  match drawn.lifetime {
+    :always => yearly
+    :between(one, other) => {
+      (from, until) =
+        earlier_first(one.map(day => @full_date(day)), other.map(day => @full_date(day)))
+      Feast { ..yearly, from, until }
+    }
+    :once(years_later) => Feast {
+      ..yearly,
+      date: :once(@full_date(DrawnDay { date: drawn.date, years_later })),
+    }
+  }
+}
+
 const weekday_level = 4
 
 fn World.tradition(self) -> Tradition {
@@ -168,20 +187,7 @@ fn World.tradition(self) -> Tradition {
       },
       Season { ..green, begins_by: @green_begins_by.map(day => MonthDay { month: 4, day }) },
     ],
-    feasts: List.filled_by(@feasts.size, i => {
-      drawn = @feasts[i]
-      (one, other) = drawn.limits else (none, none)
-      (from, until) =
-        earlier_first(one.map(day => @full_date(day)), other.map(day => @full_date(day)))
-      Feast {
-        name: "Feast {i}",
-        date: drawn.date.rule(),
-        rank: "{drawn.level}",
-        on_collision: drawn.remedy,
-        from,
-        until,
-      }
-    }),
+    feasts: List.filled_by(@feasts.size, i => @feast("Feast {i}", @feasts[i])),
     intentions,
   }
 }
@@ -203,7 +209,12 @@ fn World.entries(self, tradition: Tradition) -> List<Entry> {
   for feast in tradition.feasts {
     level = level_named(feast.rank)
     remedy = feast.on_collision else tradition.ranks[level].on_collision
-    for date in @dates(feast.date) {
+    dates: List<Date> = match feast.date {
+      :yearly(written) => @dates(written)
+      :once(date) => [date]
+    }
+
+    for date in dates {
       if is_outside(date, feast.from, feast.until) { continue }
       entries.push(Entry { name: feast.name, level, remedy, date })
     }
@@ -314,9 +325,12 @@ fn Model.needs_more_easters(self, loser: Entry) -> Bool {
 fn Model.leap_day_feasts(self, date: Date) -> List<Text> {
   if date.month != 2 or date.day != 28 or plus(date, 1).month == 2 { return [] }
   @tradition.feasts
-    .filter(
-      feast => feast.date.anchor == rule("February 29").anchor and feast.date.distance == :days(0)
-    )
+    .filter(feast => {
+      feast.date is :yearly(written)
+        and written.anchor == rule("February 29").anchor
+        and written.distance == :days(0)
+        and not is_outside(date, feast.from, feast.until)
+    })
     .map(feast => feast.name)
 }
 

@@ -1,6 +1,7 @@
 // Helpers that several modules' tests share.
 import time { Date }
 import ./date_rule { DateRule }
+import ./feast_date { FeastDate }
 import ./observance { Observance, Rank, Remedy }
 import ./tradition { Feast, Tradition }
 
@@ -12,6 +13,8 @@ pub fn ranked(level: Size, remedy: Remedy = :omit) -> Observance {
 pub fn on(text: Str) -> Date { Date.parse(text) else panic("a test's date is valid") }
 
 pub fn rule(text: Str) -> DateRule { DateRule.read(text) else panic("a test's rule is valid") }
+
+fn falling(text: Str) -> FeastDate { FeastDate.read(text) else panic("a test's date is valid") }
 
 pub fn plus(date: Date, days: Int) -> Date {
   date.plus_days(days) else panic("a test's date is far from the years 0 and 9999")
@@ -87,6 +90,6 @@ const small_json = """
 pub fn small_tradition(feasts: [(Str, Str, Str)] = []) -> Tradition {
   Tradition {
     ..Tradition.from_json(small_json),
-    feasts: feasts.map(((name, date, rank)) => Feast { name, date: rule(date), rank }),
+    feasts: feasts.map(((name, date, rank)) => Feast { name, date: falling(date), rank }),
   }
 }

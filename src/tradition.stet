@@ -4,6 +4,7 @@ import time { Date }
 import unicode
 import ./date_rule { DateRule, MonthDay, Weekday, sunday, weekday_names }
 import ./evening { EveningRule }
+import ./feast_date { FeastDate }
 import ./observance { Name, Observance, Rank, Remedy }
 import ./period { Period, is_within }
 
@@ -36,7 +37,7 @@ pub fn Season.may_begin_on(self, date: Date) -> Bool {
 // `from` and `until` limit the feast's own dates, and not the days that it's transferred to.
 pub data Feast {
   name: Name,
-  date: DateRule,
+  date: FeastDate,
   rank: Name,
   on_collision: Remedy? = none,  // This overrides that of the feast's rank.
   from: Date? = none,
@@ -46,7 +47,10 @@ pub data Feast {
 internal fn Feast.period(self) -> Period { Period { from: @from, until: @until } }
 
 pub spec fn Feast.falls_on(self, date: Date, easters: [Date]) -> Bool {
-  is_within(date, @from, @until) and @date.falls_on(date, easters)
+  is_within(date, @from, @until) and match @date {
+    :yearly(rule) => rule.falls_on(date, easters)
+    :once(only) => date == only
+  }
 }
 
 // Lists the feast's own dates. The Easters are those of consecutive years.
@@ -58,7 +62,12 @@ pub fn Feast.dates(self, easters: [Date]) -> List<Date> {
     }
   }
 
-  @date.dates(easters).filter(date => @period().has(date))
+  dates: List<Date> = match @date {
+    :yearly(rule) => rule.dates(easters)
+    :once(only) => [only]
+  }
+
+  dates.filter(date => @period().has(date))
 }
 
 pub data Intentions { begin: Date, cycle: List<Name> }
@@ -76,6 +85,7 @@ pub type Problem =
   | unknown_rank(user: Text, rank: Text)
   | repeated_feast(Text)
   | ends_before_it_begins(Text)
+  | single_feast_has_period(Text)
   | no_intentions
   | repeated_intention(Text)
   | no_ordinary_rank
@@ -101,6 +111,8 @@ pub Problem is Shown {
       :unknown_rank(user, rank) => "\"{user}\" has the rank \"{rank}\", which isn't listed"
       :repeated_feast(name) => "the feast \"{name}\" is listed twice"
       :ends_before_it_begins(name) => "\"{name}\" ends before it begins"
+      :single_feast_has_period(name) =>
+        "the feast \"{name}\" has a full date, so it can't have from or until"
       :no_intentions => "the cycle of intentions is empty"
       :repeated_intention(name) => "the intention \"{name}\" is listed twice"
       :no_ordinary_rank => "no rank has is_ordinary, so no day could take an intention"
@@ -145,6 +157,9 @@ pub fn Tradition.check(self) fails Problem {
 
 fn Feast.check_period(self) {
   if @period().ends_before_it_begins() { fail Problem.ends_before_it_begins(@name) }
+  if @date is :once(_) and (@from is not none or @until is not none) {
+    fail Problem.single_feast_has_period(@name)
+  }
 }
 
 pub spec fn are_yearly(easters: [Date]) -> Bool {
@@ -216,7 +231,7 @@ spec fn never_coexist(one: Feast, other: Feast) -> Bool {
 fn first_repeated_feast(feasts: [Feast]) -> Text? {
   claim if result is none { are_listed_once(feasts) }
 
-  var seen = Map<(Text, DateRule), List<Period>>()
+  var seen = Map<(Text, FeastDate), List<Period>>()
   for at, feast in feasts {
     invariant every earlier in 0..at {
       seen.get((unicode.name_key(feasts[earlier].name), feasts[earlier].date)) is some(periods)

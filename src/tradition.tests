@@ -74,7 +74,7 @@ test "an intention is listed once, however it's capitalized" {
   expect check_with_cycle(["Émile", "Peace", " émile"]) fails :repeated_intention(" émile")
 }
 
-// Rows with the same number are ways to write one name, or one yearly date.
+// Rows with the same number are ways to write one name, or one date.
 table Spelling | written: Str | number: Int {
   plain        | "Émile"      | 0
   loose        | " éMILE "    | 0
@@ -87,11 +87,13 @@ table Wording         | written: Str               | number: Int {
   sunday_before       | "Sunday before Easter"     | 1
   first_sunday_before | "1st Sunday before Easter" | 1
   week_before         | "7 days before Easter"     | 2
+  this_year           | "2027-10-18"               | 3
+  next_year           | "2028-10-18"               | 4
 }
 
 data Listing { name: Spelling, date: Wording, is_great: Bool }
 
-test "feasts are refused just when two share a name and a yearly date" (listings: [Listing; 4]) {
+test "feasts are refused just when two share a name and a date" (listings: [Listing; 4]) {
   tradition = small_tradition(listings.map(listing => {
     (listing.name.written, listing.date.written, if listing.is_great { "great" } else { "feast" })
   }))
