@@ -7,6 +7,7 @@ import ./src/date_rule
 import ./src/evening
 import ./src/explain
 import ./src/feast_date
+import ./src/intention
 import ./src/observance
 import ./src/settlement
 import ./src/sheet
@@ -18,6 +19,7 @@ pub type Season = tradition.Season
 pub type Feast = tradition.Feast
 pub type FeastDate = feast_date.FeastDate
 pub type Intentions = tradition.Intentions
+pub type Intention = intention.Intention
 pub type Rank = observance.Rank
 pub type Remedy = observance.Remedy
 pub type Name = observance.Name

@@ -94,7 +94,7 @@ pub type Calendar {
   }
   claim if @tradition.intentions is some(intentions) {
     intentions.cycle.size > 0
-      and are_distinct(intentions.cycle)
+      and are_distinct(intentions.names())
       and are_fitted(@turns, intentions, @settlement, @settled)
   }
 
@@ -374,8 +374,8 @@ fn Calendar.prayer(self, number: Size) -> Prayer? {
   if number < @settled.number_of(intentions.begin) { return none }
   cycle = intentions.cycle
   match rotation.next_turn(@turns, number) {
-    some(turn) if turn.day == number => :offered(cycle[turn.intention])
-    some(turn) => :waits(cycle[turn.intention], @settled.date_of(turn.day))
-    none => :waits(cycle[@turns.size % cycle.size], none)
+    some(turn) if turn.day == number => :offered(cycle[turn.intention].name)
+    some(turn) => :waits(cycle[turn.intention].name, @settled.date_of(turn.day))
+    none => :waits(cycle[@turns.size % cycle.size].name, none)
   }
 }

@@ -1,6 +1,5 @@
 import ./date_rule { DateRule, MonthDay }
-import ./observance { Name }
-import ./samples { Church, SampleYear, counted_date, on, plus, rule, small_tradition }
+import ./samples { Church, SampleYear, counted_date, on, plus, rule, small_tradition, undated }
 import ./sheet
 
 fn Day.outcomes(self) -> List<(Text, Outcome)> {
@@ -247,7 +246,7 @@ test "a year isn't guessed without the Easters on both sides" {
 }
 
 fn praying_from(begin: Str, tradition: Tradition) -> Tradition {
-  cycle: List<Name> = ["a", "b", "c"]
+  cycle = undated(["a", "b", "c"])
   Tradition { ..tradition, intentions: Intentions { begin: on(begin), cycle } }
 }
 
@@ -274,7 +273,7 @@ test "an edit repeats an intention, unless the cycle is begun again as README.md
   var edited = praying_from("2027-06-01", small_tradition([("A", "June 2", "feast")]))
   expect Calendar(edited).day(today).prayer == :offered("c")
 
-  edited.intentions = Intentions { begin: today, cycle: ["a", "b", "c"] }
+  edited.intentions = Intentions { begin: today, cycle: undated(["a", "b", "c"]) }
   month = Span { first: today, last: plus(today, 30) }
   expect Calendar(edited).days(month) == before.days(month)
 }

@@ -1,6 +1,6 @@
 // These tests run the real main on a simulated machine.
 import server/scenarios { CommandResult, run_command, write_file }
-import ./samples { on, small_tradition }
+import ./samples { on, small_tradition, undated }
 import ./tradition { Intentions }
 
 fn circle() -> Text {
@@ -9,7 +9,7 @@ fn circle() -> Text {
     ("Petronilla", "May 31", "memorial"),
     ("Joan", "May 30", "feast"),
   ]
-  intentions = Intentions { begin: on("2027-05-31"), cycle: ["The sick", "Peace"] }
+  intentions = Intentions { begin: on("2027-05-31"), cycle: undated(["The sick", "Peace"]) }
   json.encode(Tradition { ..small_tradition(feasts), intentions })
 }
 
@@ -436,4 +436,31 @@ test "a season or a year can't begin on a full date" with scenarios {
     ("{one_season}, \"year_begins\": \"2027-01-01\"", `"year_begins": must be like`),
   )
   with_tool(() => expect_refusal(run_on([western_easters, fields], "year t.json 2027"), message))
+}
+
+fn intentions_field(begin: Str, cycle: [Str]) -> Text {
+  "\"intentions\": \{\"begin\": \"{begin}\", \"cycle\": [{cycle.join(", ")}]}"
+}
+
+test "a mistake in a cycle's entry is refused" with scenarios {
+  (entry, message) = each(
+    (
+      `{"name": "Anna", "from": "2027-06-10", "until": "2027-06-09"}`,
+      `"Anna" ends before it begins`,
+    ),
+    (
+      `{"name": "Anna", "until": "2027-06-09"}, {"name": "anna", "from": "2027-07-01"}`,
+      `the intention "anna" is listed twice`,
+    ),
+    (`{"name": "Anna", "from": "2027-06-31"}`, `"intentions.cycle[1].from": must be`),
+    (
+      `{"name": "Anna", "till": "2027-06-30"}`,
+      `"intentions.cycle[1]": line 9: the name at column 78 isn't allowed here`,
+    ),
+    (`{"from": "2027-06-01"}`, `"intentions.cycle[1].name": `),
+    (`{"name": " "}`, `"intentions.cycle[1].name": can't be blank`),
+    (`" "`, `"intentions.cycle[1]": can't be blank`),
+  )
+  intentions = intentions_field("2027-06-01", [`"Peace"`, entry])
+  with_tool(() => expect_refusal(parish_sheets([intentions], "2027-06-01"), message))
 }

@@ -4,7 +4,8 @@ import time { Date }
 import ./calendar { Calendar, Day, Outcome, Prayer, Span }
 import ./date_rule { DateRule, Direction, MonthDay, NthWeekday, Weekday }
 import ./evening { EveningReason, EveningRule }
-import ./observance { Name, Rank, Remedy }
+import ./intention { Intention }
+import ./observance { Rank, Remedy }
 import ./samples { Church, SampleYear, counted_date, plus, rule }
 import ./sheet
 import ./tradition { Feast, Intentions, Season, Tradition }
@@ -159,7 +160,7 @@ fn World.tradition(self) -> Tradition {
   if @intention_count > 0 and (weekday.is_ordinary or ranks.any(rank => rank.is_ordinary)) {
     intentions = Intentions {
       begin: plus(@first_day(@first_year + 1), @intentions_delay),
-      cycle: List.filled_by(@intention_count, i => Name("Intention {i}")),
+      cycle: List.filled_by(@intention_count, i => Intention { name: "Intention {i}" }),
     }
   }
 
@@ -351,7 +352,7 @@ fn Model.prayer(self, date: Date) -> Prayer? {
   intentions = try @tradition.intentions
   if date < intentions.begin { return none }
   turn = @prayer_days.count(other => other < date)
-  intention = intentions.cycle[turn % intentions.cycle.size]
+  intention = intentions.cycle[turn % intentions.cycle.size].name
   next = @prayer_days.get(turn)
   if next == date { :offered(intention) } else { :waits(intention, next) }
 }

@@ -121,7 +121,7 @@ proof fn the_turn_is_due(calendar: Calendar, intentions: Intentions, day: Day) {
   require calendar.tradition.intentions == intentions, calendar.gives(day)
 
   spec turn = calendar.turn_of(day)
-  claim day.prayer is none or is_due(day, intentions.cycle[turn % intentions.cycle.size])
+  claim day.prayer is none or is_due(day, intentions.cycle[turn % intentions.cycle.size].name)
   claim (day.prayer is some(:offered(_)))
     == (turn < calendar.turns.size
       and calendar.turns[turn].day == calendar.settled.offset(day.date))
@@ -130,7 +130,7 @@ proof fn the_turn_is_due(calendar: Calendar, intentions: Intentions, day: Day) {
 pub proof fn the_first_intention_comes_first(calendar: Calendar, intentions: Intentions, day: Day) {
   require calendar.tradition.intentions == intentions, calendar.gives(day)
   require day.date == intentions.begin
-  claim is_due(day, intentions.cycle[0])
+  claim is_due(day, intentions.cycle[0].name)
 }
 
 // An intention is due until it's offered, and then the next in the cycle is, whatever the date.
@@ -145,7 +145,7 @@ pub proof fn intentions_keep_their_order(
     calendar.gives(today),
     calendar.gives(tomorrow)
   require time.days_between(today.date, tomorrow.date) == 1
-  require position < intentions.cycle.size, is_due(today, intentions.cycle[position])
+  require position < intentions.cycle.size, is_due(today, intentions.cycle[position].name)
 
   spec next = if today.prayer is some(:offered(_)) {
     (position + 1) % intentions.cycle.size
@@ -153,7 +153,7 @@ pub proof fn intentions_keep_their_order(
     position
   }
 
-  claim is_due(tomorrow, intentions.cycle[next])
+  claim is_due(tomorrow, intentions.cycle[next].name)
 
   spec turn = calendar.turn_of(today)
   spec next_turn = calendar.turn_of(tomorrow)
@@ -188,7 +188,7 @@ pub proof fn none_repeats_until_all_have_had_a_turn(
   require days[0].prayer is some(:offered(_)), days[days.size - 1].prayer == days[0].prayer
   require position < intentions.cycle.size
   claim any day in days {
-    day.prayer is some(:offered(intention)) and intention == intentions.cycle[position]
+    day.prayer is some(:offered(intention)) and intention == intentions.cycle[position].name
   }
 
   spec turns = calendar.turns
@@ -204,7 +204,7 @@ pub proof fn none_repeats_until_all_have_had_a_turn(
     if turns[between].intention == position {
       start <= turns[between].day < start + days.size
         and days[turns[between].day - start].prayer is some(:offered(intention))
-        and intention == intentions.cycle[position]
+        and intention == intentions.cycle[position].name
     }
   }
 }

@@ -2,6 +2,7 @@
 import time { Date }
 import ./date_rule { DateRule }
 import ./feast_date { FeastDate }
+import ./intention { Intention }
 import ./observance { Observance, Rank, Remedy }
 import ./tradition { Feast, Tradition }
 
@@ -19,6 +20,8 @@ fn falling(text: Str) -> FeastDate { FeastDate.read(text) else panic("a test's d
 pub fn plus(date: Date, days: Int) -> Date {
   date.plus_days(days) else panic("a test's date is far from the years 0 and 9999")
 }
+
+pub fn undated(names: [Str]) -> List<Intention> { names.map(name => Intention { name }) }
 
 pub type Church = western | eastern
 

@@ -23,7 +23,7 @@ spec fn Calendar.is_prayer(self, prayer: Prayer?, number: Size) -> Bool {
   if number < @settled.offset(intentions.begin) { return prayer is none }
 
   turn = rotation.turns_before(@turns, number)
-  due = intentions.cycle[turn % intentions.cycle.size]
+  due = intentions.cycle[turn % intentions.cycle.size].name
   match prayer {
     some(:offered(intention)) =>
       intention == due and turn < @turns.size and @turns[turn].day == number

@@ -5,6 +5,7 @@ import unicode
 import ./date_rule { DateRule, MonthDay, Weekday, sunday, weekday_names }
 import ./evening { EveningRule }
 import ./feast_date { FeastDate }
+import ./intention { Intention }
 import ./observance { Name, Observance, Rank, Remedy }
 import ./period { Period, is_within }
 
@@ -70,7 +71,9 @@ pub fn Feast.dates(self, easters: [Date]) -> List<Date> {
   dates.filter(date => @period().has(date))
 }
 
-pub data Intentions { begin: Date, cycle: List<Name> }
+pub data Intentions { begin: Date, cycle: List<Intention> }
+
+internal fn Intentions.names(self) -> List<Name> { @cycle.map(intention => intention.name) }
 
 pub type Problem =
   | too_few_easters
@@ -134,7 +137,7 @@ pub fn Tradition.check(self) fails Problem {
   }
 
   claim if succeeds and @intentions is some(intentions) {
-    intentions.cycle.size > 0 and are_distinct(intentions.cycle)
+    intentions.cycle.size > 0 and are_distinct(intentions.names())
   }
 
   check_easters(@easter.sorted())
@@ -149,9 +152,14 @@ pub fn Tradition.check(self) fails Problem {
   if @intentions is some(intentions) {
     if intentions.cycle.is_empty() { fail Problem.no_intentions }
     if not @ranks.any(rank => rank.is_ordinary) { fail Problem.no_ordinary_rank }
+    for intention in intentions.cycle {
+      if intention.period().ends_before_it_begins() {
+        fail Problem.ends_before_it_begins(intention.name)
+      }
+    }
 
     // Its second turn would come before the others had all had their first.
-    if first_repeat(intentions.cycle) is some(name) { fail Problem.repeated_intention(name) }
+    if first_repeat(intentions.names()) is some(name) { fail Problem.repeated_intention(name) }
   }
 }
 

@@ -1,13 +1,13 @@
-import ./samples { Church, SampleYear, on, plus, small_tradition }
+import ./samples { Church, SampleYear, on, plus, small_tradition, undated }
 
 fn check_with_easters(dates: [Str]) {
   Tradition { ..small_tradition(), easter: dates.map(on) }.check()
 }
 
-fn check_with_cycle(take cycle: List<Name>) {
+fn check_with_cycle(names: [Str]) {
   Tradition {
     ..small_tradition(),
-    intentions: Intentions { begin: on("2027-01-01"), cycle },
+    intentions: Intentions { begin: on("2027-01-01"), cycle: undated(names) },
   }.check()
 }
 
@@ -170,4 +170,17 @@ test "a mistake in the file is refused" {
     (":365", ":0"),
   )
   expect Tradition.from_json(written.replace(right, wrong)) fails json.Error { .. }
+}
+
+test "the dates of feasts and intentions read back" (date: FeastDate, from: Date?, until: Date?) {
+  tradition = Tradition {
+    ..small_tradition(),
+    feasts: [Feast { name: "A", date, rank: "feast", from, until }],
+    intentions: Intentions {
+      begin: on("2027-01-01"),
+      cycle: [Intention { name: "a", from, until }],
+    },
+  }
+
+  expect Tradition.from_json(json.encode(tradition)) == tradition
 }
