@@ -8,8 +8,10 @@ part appointing, promises, terms
 import time { Date }
 import ./date_rule
 import ./evening { EveningReason }
+import ./intention { Intention }
 import ./observance { Observance }
-import ./rotation { Turn }
+import ./period { is_within }
+import ./rotation { Stay, Turn }
 import ./settlement { Appointed, Omission, Place, Settlement }
 import ./tradition {
   Feast, Intentions, Problem, Season, Tradition, are_distinct, are_listed_once, could_be_easters,
@@ -39,9 +41,12 @@ pub type Outcome = transferred(to: Date) | mentioned | omitted(Omission)
 // The evening is tomorrow's if `reason.is_eve`, and otherwise today's principal keeps it.
 pub data Evening { reason: EveningReason, tomorrow: Frozen<Observance> }
 
-// The intention whose turn it is. It waits if the day isn't ordinary, and `until` is none if no
-// ordinary day is left in the calendar.
-pub type Prayer = offered(Text) | waits(intention: Text, until: Date?)
+// What becomes of the intention that's due. It's offered if the day is ordinary.
+pub type Prayer =
+  | offered(Text)
+  | waits(intention: Text, until: Date?)  // `until` is none if the calendar ends first.
+  | misses(Text)                          // It leaves the list before its turn comes.
+  | list_is_empty
 
 // A run of dates, including both ends.
 pub data Span { first: Date, last: Date }
@@ -85,6 +90,7 @@ pub type Calendar {
   seasons: List<Size>,  // each day's season
   settlement: Settlement,
   leap_day_feasts: List<Feast>,
+  stays: List<Stay>,  // one for each intention
   turns: List<Turn>,
 }
   claim has_each_days_feasts(@settlement.days, @tradition, @settled)
@@ -95,7 +101,8 @@ pub type Calendar {
   claim if @tradition.intentions is some(intentions) {
     intentions.cycle.size > 0
       and are_distinct(intentions.names())
-      and are_fitted(@turns, intentions, @settlement, @settled)
+      and are_stays_of(@stays, intentions.cycle, @settled)
+      and are_fitted(@turns, @stays, intentions.begin, @settlement, @settled)
   }
 
 pub fn Calendar.new(tradition: Tradition) -> Calendar fails Problem {
@@ -127,7 +134,7 @@ pub fn Calendar.new(tradition: Tradition) -> Calendar fails Problem {
 
   seasons = season_of_each_day(tradition, easters, settled)
   settlement = Settlement(appoint(tradition, easters, settled, seasons))
-  var turns = List<Turn>()
+  var stays = List<Stay>(), turns = List<Turn>()
   if tradition.intentions is some(intentions) {
     if intentions.begin < covered.first {
       unknown = start_of_year(years, intentions.begin)
@@ -135,7 +142,8 @@ pub fn Calendar.new(tradition: Tradition) -> Calendar fails Problem {
       fail Problem.intentions_begin_in_unknown_year(covered.first, unknown)
     }
 
-    turns = fit_intentions(intentions, settlement, settled)
+    stays = stays_of(intentions.cycle, settled)
+    turns = fit_intentions(stays, intentions.begin, settlement, settled)
   }
 
   Calendar {
@@ -147,6 +155,7 @@ pub fn Calendar.new(tradition: Tradition) -> Calendar fails Problem {
     seasons,
     settlement,
     leap_day_feasts: tradition.feasts.filter(feast => feast.date.is_yearly_leap_day()),
+    stays,
     turns,
   }
 }
@@ -238,15 +247,24 @@ fn season_on(date: Date, beginnings: [(Date, Size)]) -> Size {
   season
 }
 
-fn fit_intentions(intentions: Intentions, settlement: Settlement, span: Span) -> List<Turn> {
-  claim are_fitted(result, intentions, settlement, span)
+fn stays_of(cycle: [Intention], span: Span) -> List<Stay> {
+  claim are_stays_of(result, cycle, span)
 
-  first = span.number_of(intentions.begin)
+  cycle.map(intention => Stay {
+    first: intention.from.map(date => time.days_between(span.first, date)) else Int.min_value(),
+    last: intention.until.map(date => time.days_between(span.first, date)) else Int.max_value(),
+  })
+}
+
+fn fit_intentions(stays: [Stay], begin: Date, settlement: Settlement, span: Span) -> List<Turn> {
+  claim are_fitted(result, stays, begin, settlement, span)
+
+  first = span.number_of(begin)
   is_open = List.filled_by(settlement.days.size, number => {
     number >= first and settlement.at(settlement.principal(number)).rank.is_ordinary
   })
 
-  rotation.fit(is_open, intentions.cycle.size)
+  rotation.fit(is_open, stays)
 }
 
 // Lists the days of the church year that holds this year's Easter.
@@ -372,10 +390,14 @@ fn Calendar.prayer(self, number: Size) -> Prayer? {
 
   intentions = try @tradition.intentions
   if number < @settled.number_of(intentions.begin) { return none }
-  cycle = intentions.cycle
-  match rotation.next_turn(@turns, number) {
-    some(turn) if turn.day == number => :offered(cycle[turn.intention].name)
-    some(turn) => :waits(cycle[turn.intention].name, @settled.date_of(turn.day))
-    none => :waits(cycle[@turns.size % cycle.size].name, none)
+
+  taken = rotation.count_before(@turns, number)
+  due = rotation.due(@stays, rotation.place_after(@turns, taken), number) else return :list_is_empty
+  name = intentions.cycle[due].name
+  match rotation.next_day_of(@turns, taken, due, @stays[due]) {
+    some(day) if day == number => :offered(name)
+    some(day) => :waits(name, @settled.date_of(day))
+    none if @stays[due].last < @settled.size() => :misses(name)
+    none => :waits(name, none)
   }
 }

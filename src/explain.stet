@@ -25,11 +25,7 @@ pub fn moves(day: Day) -> List<Text> {
   }
 
   if evening(day) is some(sentence) { sentences.push(sentence) }
-  if day.prayer is some(:waits(intention, until)) {
-    wait = until.map(date => "until {long_date(date)}") else "beyond the end of the calendar"
-    sentences.push("This isn't an ordinary day, so \"{intention}\" waits {wait}.")
-  }
-
+  if prayer(day) is some(sentence) { sentences.push(sentence) }
   sentences
 }
 
@@ -95,5 +91,17 @@ fn evening(day: Day) -> Text? {
     :tie_goes_to_tomorrow => "{taken}, since a tie goes to the day that's coming."
     :tomorrow_is_higher => "{taken}, which ranks higher."
     :eves_always_win => "{taken}, since an eve is always kept."
+  }
+}
+
+fn prayer(day: Day) -> Text? {
+  match try day.prayer {
+    :waits(intention, until) => {
+      wait = until.map(date => "until {long_date(date)}") else "beyond the end of the calendar"
+      "This isn't an ordinary day, so \"{intention}\" waits {wait}."
+    }
+    :misses(intention) => "This isn't an ordinary day, so \"{intention}\" misses its turn."
+    :list_is_empty if day.principal.rank.is_ordinary => "No intention is on the list today."
+    :list_is_empty | :offered(_) => none
   }
 }

@@ -1,6 +1,7 @@
 import ./calendar { Calendar }
 import ./date_rule { DateRule }
 import ./evening { EveningRule }
+import ./intention { Intention }
 import ./observance { Remedy, TransferDays }
 import ./samples { Church, SampleYear, on, plus, rule, small_tradition, undated }
 import ./tradition { Feast, Intentions, Season, Tradition }
@@ -181,6 +182,19 @@ test "when no ordinary day is left, the intention that waits is the one whose tu
   tradition.intentions = Intentions { begin: on("2027-01-01"), cycle: undated(["a", "b", "c"]) }
   expect moves_on("2028-06-01", tradition)
     == [`This isn't an ordinary day, so "c" waits beyond the end of the calendar.`]
+}
+
+test "an intention only misses its turn if it leaves the list before the calendar ends" {
+  (until, fate) =
+    each(("2029-12-31", "misses its turn"), ("2030-01-01", "waits beyond the end of the calendar"))
+  var tradition = small_tradition()
+  tradition.ranks[4].is_ordinary = false
+  tradition.intentions = Intentions {
+    begin: on("2027-01-01"),
+    cycle: [Intention { name: "a", until: on(until) }],
+  }
+
+  expect moves_on("2028-06-01", tradition) == ["This isn't an ordinary day, so \"a\" {fate}."]
 }
 
 test "a feast of February 29 is explained only in a common year" {

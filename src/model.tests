@@ -65,6 +65,10 @@ table YearStart | written: Str                    | years_before: Int {
 
 type Delay = Int where 0 <= it <= 400
 type AprilDay = Int where 1 <= it <= 30
+type Nearby = Int where -2 <= it <= 9
+
+// An intention joins or leaves soon after they all begin, or among the feasts.
+type DrawnChange = near_begin(Nearby) | near_feasts(DrawnDay)
 
 data World {
   church: Church,
@@ -80,7 +84,8 @@ data World {
   are_weekdays_ordinary: Bool,
   evenings: EveningRule,
   intentions_delay: Delay,  // the days from the start of the first church year
-  intention_count: Few,
+  cycle: List<(DrawnChange?, DrawnChange?)>,
+  has_dated_intentions: Bool,
 }
 
 fn World.last_year(self) -> Int {
@@ -134,6 +139,21 @@ fn World.feast(self, name: Str, drawn: DrawnFeast) -> Feast {
   }
 }
 
+fn World.intentions_begin(self) -> Date { plus(@first_day(@first_year + 1), @intentions_delay) }
+
+fn World.date_of_change(self, change: DrawnChange?) -> Date? {
+  match try change {
+    :near_begin(days) => plus(@intentions_begin(), days)
+    :near_feasts(day) => @full_date(day)
+  }
+}
+
+fn World.intention(self, position: Size) -> Intention {
+  (one, other) = if @has_dated_intentions { @cycle[position] } else { (none, none) }
+  (from, until) = earlier_first(@date_of_change(one), @date_of_change(other))
+  Intention { name: "Intention {position}", from, until }
+}
+
 const weekday_level = 4
 
 fn World.tradition(self) -> Tradition {
@@ -157,10 +177,10 @@ fn World.tradition(self) -> Tradition {
   }
 
   var intentions: Intentions? = none
-  if @intention_count > 0 and (weekday.is_ordinary or ranks.any(rank => rank.is_ordinary)) {
+  if @cycle.size > 0 and (weekday.is_ordinary or ranks.any(rank => rank.is_ordinary)) {
     intentions = Intentions {
-      begin: plus(@first_day(@first_year + 1), @intentions_delay),
-      cycle: List.filled_by(@intention_count, i => Intention { name: "Intention {i}" }),
+      begin: @intentions_begin(),
+      cycle: List.filled_by(@cycle.size, i => @intention(i)),
     }
   }
 
@@ -284,7 +304,7 @@ data Model {
   tradition: Tradition,
   fallen: Map<Date, List<Entry>>,
   keepers: Map<Date, Entry>,
-  prayer_days: List<Date>,
+  offers: List<(Date, Text)>,
 }
 
 fn World.model(self) -> Model {
@@ -297,7 +317,18 @@ fn World.model(self) -> Model {
       and tradition.ranks[keepers[date].level].is_ordinary
   })
 
-  Model { tradition, fallen: entries.group_by(entry => entry.date), keepers, prayer_days }
+  var model = Model {
+    tradition,
+    fallen: entries.group_by(entry => entry.date),
+    keepers,
+    offers: [],
+  }
+
+  for date in prayer_days {
+    if model.due(date) is some(due) { model.offers.push((date, due.name)) }
+  }
+
+  model
 }
 
 fn Model.season(self, date: Date) -> Text { @fallen[date].filter_map(entry => entry.season)[0] }
@@ -348,13 +379,22 @@ fn Model.evening(self, date: Date) -> EveningReason {
   }
 }
 
+fn Model.due(self, date: Date) -> Intention? {
+  var queue = (try @tradition.intentions).cycle
+  if @offers.last_where(offer => offer.0 < date) is some((_, last)) {
+    while queue[queue.size - 1].name != last { queue.push(queue.remove(0)) }
+  }
+
+  queue.first_where(intention => not is_outside(date, intention.from, intention.until))
+}
+
 fn Model.prayer(self, date: Date) -> Prayer? {
-  intentions = try @tradition.intentions
-  if date < intentions.begin { return none }
-  turn = @prayer_days.count(other => other < date)
-  intention = intentions.cycle[turn % intentions.cycle.size].name
-  next = @prayer_days.get(turn)
-  if next == date { :offered(intention) } else { :waits(intention, next) }
+  if date < (try @tradition.intentions).begin { return none }
+  due = @due(date) else return :list_is_empty
+  next = @offers.first_where(offer => offer.0 >= date and offer.1 == due.name)?.0
+  if @tradition.ranks[@keepers[date].level].is_ordinary { return :offered(due.name) }
+  leaves = due.until is some(last) and @keepers.has(last)
+  if next is none and leaves { :misses(due.name) } else { :waits(due.name, next) }
 }
 
 fn Model.expect_day(self, day: Day) {
@@ -441,6 +481,14 @@ fn Model.reasons(self, date: Date) -> List<Text> {
   if @prayer(date) is some(:waits(intention, until)) {
     wait = until.map(next => "until {long_date(next)}") else "beyond the end of the calendar"
     reasons.push("This isn't an ordinary day, so \"{intention}\" waits {wait}.")
+  }
+
+  if @prayer(date) is some(:misses(intention)) {
+    reasons.push("This isn't an ordinary day, so \"{intention}\" misses its turn.")
+  }
+
+  if @prayer(date) is some(:list_is_empty) and @tradition.ranks[keeper.level].is_ordinary {
+    reasons.push("No intention is on the list today.")
   }
 
   reasons
@@ -532,6 +580,7 @@ test "a backlog of transfers from the Easter before reaches into the year" {
     are_weekdays_ordinary: true,
     evenings: :higher_or_tomorrow,
     intentions_delay: 0,
-    intention_count: 1,
+    cycle: [(none, none)],
+    has_dated_intentions: false,
   })
 }

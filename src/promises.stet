@@ -97,116 +97,120 @@ pub proof fn a_transfer_takes_the_nearest_open_day(
   }
 }
 
-// From when the intentions begin, each ordinary day takes one, and on any other day one waits.
+spec fn is_listed(intention: Intention, day: Day) -> Bool {
+  is_within(day.date, intention.from, intention.until)
+}
+
+spec fn offers(day: Day, intention: Intention) -> Bool {
+  day.prayer is some(:offered(name)) and name == intention.name
+}
+
+// These are the calendar's days for some dates in a row.
+spec fn Calendar.gives_run(self, days: [Day]) -> Bool {
+  days.size > 0 and every i, day in days {
+    @gives(day) and time.days_between(days[0].date, day.date) == i
+  }
+}
+
+// From when the intentions begin, each ordinary day takes one unless the list is empty, and no
+// other day does. None is offered outside its own dates.
 pub proof fn intentions_fall_on_just_the_ordinary_days(calendar: Calendar, day: Day) {
   require calendar.gives(day)
 
   spec has_begun = calendar.tradition.intentions is some(intentions)
     and time.days_between(intentions.begin, day.date) >= 0
+  spec has_list = calendar.tradition.intentions is some(intentions)
+    and any intention in intentions.cycle { is_listed(intention, day) }
   claim (day.prayer is not none) == has_begun
-  claim (day.prayer is some(:offered(_))) == (has_begun and day.principal.rank.is_ordinary)
-}
-
-// The day offers this intention, or says that it waits.
-spec fn is_due(day: Day, intention: Str) -> Bool {
-  day.prayer is some(:offered(named) | :waits(named, _)) and named == intention
-}
-
-// The number of turns that were taken before this day.
-spec fn Calendar.turn_of(self, day: Day) -> Int {
-  rotation.turns_before(@turns, @settled.offset(day.date))
-}
-
-proof fn the_turn_is_due(calendar: Calendar, intentions: Intentions, day: Day) {
-  require calendar.tradition.intentions == intentions, calendar.gives(day)
-
-  spec turn = calendar.turn_of(day)
-  claim day.prayer is none or is_due(day, intentions.cycle[turn % intentions.cycle.size].name)
+  claim (day.prayer is some(:list_is_empty)) == (has_begun and not has_list)
   claim (day.prayer is some(:offered(_)))
-    == (turn < calendar.turns.size
-      and calendar.turns[turn].day == calendar.settled.offset(day.date))
-}
-
-pub proof fn the_first_intention_comes_first(calendar: Calendar, intentions: Intentions, day: Day) {
-  require calendar.tradition.intentions == intentions, calendar.gives(day)
-  require day.date == intentions.begin
-  claim is_due(day, intentions.cycle[0].name)
-}
-
-// An intention is due until it's offered, and then the next in the cycle is, whatever the date.
-pub proof fn intentions_keep_their_order(
-  calendar: Calendar,
-  intentions: Intentions,
-  today: Day,
-  tomorrow: Day,
-  position: Size,
-) {
-  require calendar.tradition.intentions == intentions,
-    calendar.gives(today),
-    calendar.gives(tomorrow)
-  require time.days_between(today.date, tomorrow.date) == 1
-  require position < intentions.cycle.size, is_due(today, intentions.cycle[position].name)
-
-  spec next = if today.prayer is some(:offered(_)) {
-    (position + 1) % intentions.cycle.size
-  } else {
-    position
-  }
-
-  claim is_due(tomorrow, intentions.cycle[next].name)
-
-  spec turn = calendar.turn_of(today)
-  spec next_turn = calendar.turn_of(tomorrow)
-  the_turn_is_due(calendar, intentions, today)
-  prove next_turn == turn + if today.prayer is some(:offered(_)) { 1 } else { 0 }
-}
-
-// An intention that waits is offered on the date that's given for it, and nothing is before then.
-pub proof fn a_wait_ends_when_it_says(calendar: Calendar, day: Day, later: Day) {
-  require calendar.gives(day), calendar.gives(later), time.days_between(day.date, later.date) >= 0
-  claim if day.prayer is some(:waits(intention, until)) {
-    match until {
-      some(date) if date == later.date => later.prayer == :offered(intention)
-      some(date) if time.days_between(date, later.date) > 0 => true
-      else => later.prayer == day.prayer
+    == (has_begun and has_list and day.principal.rank.is_ordinary)
+  claim if calendar.tradition.intentions is some(intentions) {
+    every intention in intentions.cycle {
+      if offers(day, intention) { is_listed(intention, day) }
     }
   }
 }
 
-// In a run of days that begins and ends by offering the same intention, every one is offered.
+// The day offers this intention, or says that it waits or misses its turn.
+spec fn is_due(day: Day, intention: Intention) -> Bool {
+  day.prayer is some(prayer) and is_about(prayer, intention.name)
+}
+
+// Going round the cycle from `place`, the first that's on the day's list is at `position`.
+spec fn is_first_listed(cycle: [Intention], place: Int, position: Int, day: Day) -> Bool {
+  0 <= position < cycle.size and is_listed(cycle[position], day) and every other, passed in cycle {
+    if rotation.steps(place, other, cycle.size) < rotation.steps(place, position, cycle.size) {
+      not is_listed(passed, day)
+    }
+  }
+}
+
+// Until one has been offered, the first that's on the list is due.
+pub proof fn the_first_intention_comes_first(
+  calendar: Calendar,
+  intentions: Intentions,
+  days: [Day],
+  position: Size,
+) {
+  require calendar.tradition.intentions == intentions, calendar.gives_run(days)
+  require days[0].date == intentions.begin, position < intentions.cycle.size
+  require every i in 0..days.size - 1 { days[i].prayer is not some(:offered(_)) }
+
+  spec today = days[days.size - 1]
+  claim is_due(today, intentions.cycle[position])
+    == is_first_listed(intentions.cycle, 0, position, today)
+}
+
+// After that, it's the next on the list after the last that was offered, however long ago that was.
+pub proof fn intentions_keep_their_order(
+  calendar: Calendar,
+  intentions: Intentions,
+  days: [Day],
+  last: Size,
+  position: Size,
+) {
+  require calendar.tradition.intentions == intentions, calendar.gives_run(days), days.size > 1
+  require last < intentions.cycle.size, position < intentions.cycle.size
+  require offers(days[0], intentions.cycle[last])
+  require every i in 1..days.size - 1 { days[i].prayer is not some(:offered(_)) }
+
+  spec today = days[days.size - 1]
+  claim is_due(today, intentions.cycle[position])
+    == is_first_listed(intentions.cycle, last + 1, position, today)
+}
+
+// An intention that waits is offered on the date that's given for it, and not before. Unless
+// another joins the list, nothing is before then. One that misses its turn is never offered again.
+pub proof fn a_wait_ends_when_it_says(calendar: Calendar, day: Day, later: Day) {
+  require calendar.gives(day), calendar.gives(later), time.days_between(day.date, later.date) >= 0
+
+  spec has_newcomer = calendar.tradition.intentions is some(intentions)
+    and any other in intentions.cycle { is_listed(other, later) and not is_listed(other, day) }
+  claim if day.prayer is some(:waits(intention, until)) {
+    match until {
+      some(date) if date == later.date => later.prayer == :offered(intention)
+      some(date) if time.days_between(date, later.date) > 0 => true
+      else => later.prayer == day.prayer or (has_newcomer and later.prayer != :offered(intention))
+    }
+  }
+
+  claim if day.prayer is some(:misses(intention)) { later.prayer != :offered(intention) }
+}
+
+// In a run of days that begins and ends by offering the same intention, every one that's on the
+// list all that time is offered.
 pub proof fn none_repeats_until_all_have_had_a_turn(
   calendar: Calendar,
   intentions: Intentions,
   days: [Day],
   position: Size,
 ) {
-  require calendar.tradition.intentions == intentions, days.size > 1
-  require every i, day in days {
-    calendar.gives(day) and time.days_between(days[0].date, day.date) == i
-  }
-
+  require calendar.tradition.intentions == intentions, calendar.gives_run(days), days.size > 1
   require days[0].prayer is some(:offered(_)), days[days.size - 1].prayer == days[0].prayer
   require position < intentions.cycle.size
-  claim any day in days {
-    day.prayer is some(:offered(intention)) and intention == intentions.cycle[position].name
-  }
-
-  spec turns = calendar.turns
-  spec size = intentions.cycle.size
-  spec start = calendar.settled.offset(days[0].date)
-  spec first = calendar.turn_of(days[0])
-  spec again = calendar.turn_of(days[days.size - 1])
-  the_turn_is_due(calendar, intentions, days[0])
-  the_turn_is_due(calendar, intentions, days[days.size - 1])
-  prove turns[first].day == start and turns[again].day == start + days.size - 1
-  rotation.none_repeats_until_all_have_had_a_turn(turns, size, first, again, position)
-  prove every between in first..again {
-    if turns[between].intention == position {
-      start <= turns[between].day < start + days.size
-        and days[turns[between].day - start].prayer is some(:offered(intention))
-        and intention == intentions.cycle[position].name
-    }
-  }
+  require every day in days { is_listed(intentions.cycle[position], day) }
+  claim any day in days { offers(day, intentions.cycle[position]) }
 }
 
 // Each of the tradition's feasts keeps each of its dates, or is listed there with its outcome.

@@ -1,42 +1,74 @@
 // Fits a cycle of intentions into the ordinary days. Days and intentions are both numbered from 0.
 
-pub type CycleSize = Size where it > 0
+// The days on which an intention is on the list. Either end may lie outside the calendar.
+pub data Stay { first: Int, last: Int }
+
+pub fn Stay.has(self, day: Size) -> Bool { @first <= day <= @last }
 
 pub data Turn { day: Size, intention: Size }
 
-// Lists a turn for each day that's open to one.
-pub fn fit(is_open: [Bool], cycle_size: CycleSize) -> List<Turn> {
+// Lists a turn for each day that's open to one, unless the list is empty then.
+pub fn fit(is_open: [Bool], stays: [Stay]) -> List<Turn> {
   claim every turn in result { turn.day < is_open.size and is_open[turn.day] }
   claim every day in 0..is_open.size {
-    if is_open[day] {
+    if is_open[day] and not is_empty_on(stays, day) {
       any turn in result { turn.day == day }
     }
   }
 
   claim is_by_day(result)
-  claim is_in_order(result, cycle_size)
+  claim is_in_order(result, stays)
 
   var turns = List<Turn>()
   for day, open in is_open {
-    if open { turns.push(Turn { day, intention: turns.size % cycle_size }) }
+    if open and due(stays, place_after(turns, turns.size), day) is some(intention) {
+      turns.push(Turn { day, intention })
+    }
   }
 
   turns
 }
 
-// Returns the turn on this day, or else the one that has to wait for a later day.
-pub fn next_turn(turns: [Turn], day: Size) -> Turn? {
-  claim if is_by_day(turns) { result == turns.get(turns_before(turns, day)) }
+// The place in the cycle once `count` turns have been taken, which is just after the last of them.
+pub fn place_after(turns: [Turn], count: Size) -> Int {
+  if count == 0 { 0 } else { turns[count - 1].intention + 1 }
+}
+
+// Goes round the cycle from `place`, to the first intention that's on the list.
+pub fn due(stays: [Stay], place: Size, day: Size) -> Size? {
+  claim match result {
+    some(intention) => is_next(stays, place, day, intention)
+    none => is_empty_on(stays, day)
+  }
+
+  if stays[place..].find_where(stay => stay.has(day)) is some(passed) { return place + passed }
+  stays[..place].find_where(stay => stay.has(day))
+}
+
+pub fn count_before(turns: [Turn], day: Size) -> Size {
+  claim if is_by_day(turns) { result == turns_before(turns, day) }
+
+  turns.partition_point(turn => turn.day < day)
+}
+
+// The day of the intention's own next turn, once `count` turns have been taken.
+pub fn next_day_of(turns: [Turn], count: Size, intention: Size, stay: Stay) -> Size? {
+  spec later = turns[count..]
+  claim if result is some(day) { later.has(Turn { day, intention }) }
   claim if is_by_day(turns) {
-    match result {
-      some(next) => turns.has(next)
-        and next.day >= day
-        and every turn in turns { turn.day < day or turn.day >= next.day }
-      none => every turn in turns { turn.day < day }
+    every turn in later {
+      if turn.intention == intention and turn.day <= stay.last {
+        result is some(day) and day <= turn.day
+      }
     }
   }
 
-  turns.get(turns.partition_point(turn => turn.day < day))
+  for turn in turns[count..] {
+    if turn.day > stay.last { return none }
+    if turn.intention == intention { return turn.day }
+  }
+
+  none
 }
 
 pub spec fn turns_before(turns: [Turn], day: Int) -> Int {
@@ -55,26 +87,41 @@ pub spec fn is_by_day(turns: [Turn]) -> Bool {
   }
 }
 
-pub spec fn is_in_order(turns: [Turn], cycle_size: CycleSize) -> Bool {
-  every number, turn in turns { turn.intention == number % cycle_size }
+pub spec fn is_empty_on(stays: [Stay], day: Int) -> Bool {
+  every stay in stays { not (stay.first <= day <= stay.last) }
 }
 
-// Between two turns of one intention, every intention has had a turn.
+// How many intentions are passed in going round a cycle of this size, from `place` to `intention`.
+pub spec fn steps(place: Int, intention: Int, size: Int) -> Int {
+  if place <= intention { intention - place } else { size - place + intention }
+}
+
+// The intention is on the list, and no other that's on it is nearer to `place`.
+pub spec fn is_next(stays: [Stay], place: Int, day: Size, intention: Int) -> Bool {
+  0 <= intention < stays.size and stays[intention].has(day) and every other, stay in stays {
+    if stay.has(day) {
+      steps(place, intention, stays.size) <= steps(place, other, stays.size)
+    }
+  }
+}
+
+pub spec fn is_in_order(turns: [Turn], stays: [Stay]) -> Bool {
+  every number, turn in turns {
+    place = if number == 0 { 0 } else { turns[number - 1].intention + 1 }
+    is_next(stays, place, turn.day, turn.intention)
+  }
+}
+
+// Between two turns of one intention, each that was on the list at both has had a turn.
 pub proof fn none_repeats_until_all_have_had_a_turn(
   turns: [Turn],
-  cycle_size: CycleSize,
+  stays: [Stay],
   first: Size,
   again: Size,
   other: Size,
 ) {
-  require is_in_order(turns, cycle_size), other < cycle_size
+  require is_in_order(turns, stays), is_by_day(turns), other < stays.size
   require first < again < turns.size, turns[first].intention == turns[again].intention
+  require stays[other].has(turns[first].day), stays[other].has(turns[again].day)
   claim any between in first..again { turns[between].intention == other }
-
-  // The two turns are at least a whole round apart, so the other's next turn comes between them.
-  prove again >= first + cycle_size
-
-  spec round = first / cycle_size + if other < first % cycle_size { 1 } else { 0 }
-  spec own = round * cycle_size + other
-  prove turns[own].intention == other
 }

@@ -22,18 +22,44 @@ spec fn Calendar.is_prayer(self, prayer: Prayer?, number: Size) -> Bool {
   intentions = @tradition.intentions else return prayer is none
   if number < @settled.offset(intentions.begin) { return prayer is none }
 
-  turn = rotation.turns_before(@turns, number)
-  due = intentions.cycle[turn % intentions.cycle.size].name
-  match prayer {
-    some(:offered(intention)) =>
-      intention == due and turn < @turns.size and @turns[turn].day == number
-    some(:waits(intention, some(until))) => intention == due
-      and turn < @turns.size
-      and number < @turns[turn].day
-      and @turns[turn].day == @settled.offset(until)
-    some(:waits(intention, none)) => intention == due and turn == @turns.size
-    none => false
+  told = prayer else return false
+  if told is :list_is_empty { return rotation.is_empty_on(@stays, number) }
+  any due, intention in intentions.cycle {
+    is_about(told, intention.name)
+      and rotation.is_next(@stays, @place_on(number), number, due)
+      and @tells_next_turn(told, due, number)
   }
+}
+
+spec fn is_about(prayer: Prayer, intention: Str) -> Bool {
+  prayer is :offered(named) | :waits(named, _) | :misses(named) and named == intention
+}
+
+// The place in the cycle as this day begins.
+spec fn Calendar.place_on(self, number: Int) -> Int {
+  taken = rotation.turns_before(@turns, number)
+  if taken == 0 { 0 } else { @turns[taken - 1].intention + 1 }
+}
+
+spec fn Calendar.tells_next_turn(self, prayer: Prayer, due: Int, number: Size) -> Bool {
+  leaves = @stays.get(due) is some(stay) and stay.last <= @settled.offset(@settled.last)
+  match prayer {
+    :offered(_) => @is_next_turn(due, number, number)
+    :waits(_, some(until)) =>
+      number < @settled.offset(until) and @is_next_turn(due, number, @settled.offset(until))
+    :waits(_, none) => @has_no_turn_left(due, number) and not leaves
+    :misses(_) => @has_no_turn_left(due, number) and leaves
+    :list_is_empty => false
+  }
+}
+
+spec fn Calendar.is_next_turn(self, intention: Int, from: Int, day: Int) -> Bool {
+  (any turn in @turns { turn.intention == intention and turn.day == day })
+    and every turn in @turns { turn.intention != intention or not (from <= turn.day < day) }
+}
+
+spec fn Calendar.has_no_turn_left(self, intention: Int, from: Int) -> Bool {
+  every turn in @turns { turn.intention != intention or turn.day < from }
 }
 
 spec fn Calendar.is_arrival(self, arrival: Arrival?, number: Size) -> Bool {
@@ -128,23 +154,32 @@ proof fn a_new_season_has_a_beginning(beginnings: [(Date, Size)], today: Date, t
   }
 }
 
-// The turns go round the cycle, on just the ordinary days from when the intentions begin.
+// Each stay is its intention's dates, as numbers of days. A missing date is as far off as can be.
+spec fn are_stays_of(stays: [Stay], cycle: [Intention], span: Span) -> Bool {
+  stays.size == cycle.size and every i, stay in stays {
+    stay.first == (if cycle[i].from is some(date) { span.offset(date) } else { Int.min_value() })
+      and stay.last
+        == if cycle[i].until is some(date) { span.offset(date) } else { Int.max_value() }
+  }
+}
+
+// The turns go round the cycle, on just the ordinary days from `begin` whose list isn't empty.
 spec fn are_fitted(
   turns: [Turn],
-  intentions: Intentions,
+  stays: [Stay],
+  begin: Date,
   settlement: Settlement,
   span: Span,
 ) -> Bool {
-  first = span.offset(intentions.begin)
-  intentions.cycle.size > 0
-    and first >= 0
+  first = span.offset(begin)
+  first >= 0
     and rotation.is_by_day(turns)
-    and rotation.is_in_order(turns, intentions.cycle.size)
+    and rotation.is_in_order(turns, stays)
     and (every turn in turns {
       first <= turn.day < settlement.days.size and is_ordinary(settlement, turn.day)
     })
     and every number in first..settlement.days.size {
-      if is_ordinary(settlement, number) {
+      if is_ordinary(settlement, number) and not rotation.is_empty_on(stays, number) {
         any turn in turns { turn.day == number }
       }
     }
