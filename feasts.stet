@@ -49,6 +49,8 @@ pub type Omission = settlement.Omission
 pub type Evening = calendar.Evening
 pub type EveningReason = evening.EveningReason
 pub type Prayer = calendar.Prayer
+pub type ListChanges = calendar.ListChanges
+pub type Leaving = calendar.Leaving
 
 // Why a tradition or a date is refused.
 pub type Problem = tradition.Problem

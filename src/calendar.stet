@@ -25,7 +25,8 @@ pub data Day {
   yielded: List<Yielded>,       // all else that fell on this date, in order of precedence
   leap_day_feasts: List<Text>,  // the feasts that fell here because the year has no February 29
   evening: Evening,
-  prayer: Prayer?,  // This is none until the intentions begin.
+  prayer: Prayer?,                             // This is none until the intentions begin.
+  list_changes: ListChanges = ListChanges {},  // These are empty until then.
 }
 
 pub data Arrival { from: Date, gave_way_to: Frozen<Observance> }
@@ -47,6 +48,11 @@ pub type Prayer =
   | waits(intention: Text, until: Date?)  // `until` is none if the calendar ends first.
   | misses(Text)                          // It leaves the list before its turn comes.
   | list_is_empty
+
+// The intentions whose `from` is today, and those whose `until` is, each in the cycle's order.
+pub data ListChanges { joining: List<Text> = [], leaving: List<Leaving> = [] }
+
+pub data Leaving { intention: Text, had_a_turn: Bool }
 
 // A run of dates, including both ends.
 pub data Span { first: Date, last: Date }
@@ -92,6 +98,7 @@ pub type Calendar {
   leap_day_feasts: List<Feast>,
   stays: List<Stay>,  // one for each intention
   turns: List<Turn>,
+  list_changes: Map<Date, ListChanges>,
 }
   claim has_each_days_feasts(@settlement.days, @tradition, @settled)
   claim begin_in_time(@seasons, @tradition, @settled)
@@ -134,7 +141,7 @@ pub fn Calendar.new(tradition: Tradition) -> Calendar fails Problem {
 
   seasons = season_of_each_day(tradition, easters, settled)
   settlement = Settlement(appoint(tradition, easters, settled, seasons))
-  var stays = List<Stay>(), turns = List<Turn>()
+  var stays = List<Stay>(), turns = List<Turn>(), list_changes = Map<Date, ListChanges>()
   if tradition.intentions is some(intentions) {
     if intentions.begin < covered.first {
       unknown = start_of_year(years, intentions.begin)
@@ -144,6 +151,7 @@ pub fn Calendar.new(tradition: Tradition) -> Calendar fails Problem {
 
     stays = stays_of(intentions.cycle, settled)
     turns = fit_intentions(stays, intentions.begin, settlement, settled)
+    list_changes = list_changes_by_date(intentions, turns)
   }
 
   Calendar {
@@ -157,6 +165,7 @@ pub fn Calendar.new(tradition: Tradition) -> Calendar fails Problem {
     leap_day_feasts: tradition.feasts.filter(feast => feast.date.is_yearly_leap_day()),
     stays,
     turns,
+    list_changes,
   }
 }
 
@@ -267,6 +276,26 @@ fn fit_intentions(stays: [Stay], begin: Date, settlement: Settlement, span: Span
   rotation.fit(is_open, stays)
 }
 
+fn list_changes_by_date(intentions: Intentions, turns: [Turn]) -> Map<Date, ListChanges> {
+  // No turn comes after its intention's `until`, so all of them count.
+  var had_a_turn = List.filled(intentions.cycle.size, false)
+  for turn in turns { had_a_turn[turn.intention] = true }
+
+  var changes = Map<Date, ListChanges>()
+  for position, intention in intentions.cycle {
+    if intention.from is some(date) and date >= intentions.begin {
+      changes.get_or_insert(date, ListChanges {}).joining.push(intention.name)
+    }
+
+    if intention.until is some(date) and date >= intentions.begin {
+      leaving = Leaving { intention: intention.name, had_a_turn: had_a_turn[position] }
+      changes.get_or_insert(date, ListChanges {}).leaving.push(leaving)
+    }
+  }
+
+  changes
+}
+
 // Lists the days of the church year that holds this year's Easter.
 pub fn Calendar.year(self, year: Int) -> List<Day> fails NotCovered {
   claim if succeeds {
@@ -321,6 +350,7 @@ pub fn Calendar.day(self, date: Date) -> Day fails NotCovered {
     leap_day_feasts: @leap_day_feasts_on(date),
     evening: Evening { reason: evening.decide(@tradition.evenings, principal, tomorrow), tomorrow },
     prayer: @prayer(number),
+    list_changes: @list_changes.get(date) else ListChanges {},
   }
 }
 

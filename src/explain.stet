@@ -1,6 +1,6 @@
 // Puts each of a day's decisions into a sentence.
 import time { Date }
-import ./calendar { Arrival, Day, Yielded }
+import ./calendar { Arrival, Day, Leaving, Yielded }
 import ./date_rule { sunday, weekday_names }
 import ./observance { Observance }
 
@@ -26,6 +26,8 @@ pub fn moves(day: Day) -> List<Text> {
 
   if evening(day) is some(sentence) { sentences.push(sentence) }
   if prayer(day) is some(sentence) { sentences.push(sentence) }
+  for name in day.list_changes.joining { sentences.push("\"{name}\" joins the list today.") }
+  for leaving in day.list_changes.leaving { sentences.push(farewell(leaving)) }
   sentences
 }
 
@@ -104,4 +106,9 @@ fn prayer(day: Day) -> Text? {
     :list_is_empty if day.principal.rank.is_ordinary => "No intention is on the list today."
     :list_is_empty | :offered(_) => none
   }
+}
+
+fn farewell(leaving: Leaving) -> Text {
+  ending = if leaving.had_a_turn { "." } else { ", without having had a turn." }
+  "\"{leaving.intention}\" leaves the list after today{ending}"
 }

@@ -464,3 +464,182 @@ test "a mistake in a cycle's entry is refused" with scenarios {
   intentions = intentions_field("2027-06-01", [`"Peace"`, entry])
   with_tool(() => expect_refusal(parish_sheets([intentions], "2027-06-01"), message))
 }
+
+test "intentions join and leave the list on their dates" with scenarios {
+  intentions = intentions_field("2027-05-28", [
+    `"The sick"`,
+    `{"name": "Travelers", "until": "2027-06-02"}`,
+    `"Peace"`,
+    `{"name": "Anna", "from": "2027-06-01"}`,
+  ])
+  stdout = """
+    Tuesday 1 June 2027
+      Season:    Ordinary Time
+      Day:       Tuesday in Ordinary Time (weekday)
+      Evening:   Tuesday in Ordinary Time
+      Intention: Anna
+      - "Anna" joins the list today.
+
+    Wednesday 2 June 2027
+      Season:    Ordinary Time
+      Day:       Wednesday in Ordinary Time (weekday)
+      Evening:   Wednesday in Ordinary Time
+      Intention: The sick
+      - "Travelers" leaves the list after today.
+
+    Thursday 3 June 2027
+      Season:    Ordinary Time
+      Day:       Thursday in Ordinary Time (weekday)
+      Evening:   Thursday in Ordinary Time
+      Intention: Peace
+
+    Friday 4 June 2027
+      Season:    Ordinary Time
+      Day:       Friday in Ordinary Time (weekday)
+      Evening:   Friday in Ordinary Time
+      Intention: Anna
+
+    Saturday 5 June 2027
+      Season:    Ordinary Time
+      Day:       Saturday in Ordinary Time (weekday)
+      Evening:   Saturday in Ordinary Time
+      Intention: The sick
+
+    Sunday 6 June 2027
+      Season:    Ordinary Time
+      Day:       Sunday in Ordinary Time (Sunday)
+      Evening:   Sunday in Ordinary Time
+      - This isn't an ordinary day, so "Peace" waits until Monday 7 June 2027.
+
+    Monday 7 June 2027
+      Season:    Ordinary Time
+      Day:       Monday in Ordinary Time (weekday)
+      Evening:   Monday in Ordinary Time
+      Intention: Peace
+
+    Tuesday 8 June 2027
+      Season:    Ordinary Time
+      Day:       Tuesday in Ordinary Time (weekday)
+      Evening:   Tuesday in Ordinary Time
+      Intention: Anna
+
+    """
+  with_tool(() => {
+    expect parish_sheets([intentions], "2027-06-01 2027-06-08") == CommandResult { stdout }
+    moves = run_command("moves t.json 2027").stdout
+    expect moves.contains("Tuesday 1 June 2027\n  - \"Anna\" joins the list today.\n")
+  })
+}
+
+test "an intention waits for its own turn, even if a newcomer's is first" with scenarios {
+  intentions = intentions_field("2027-06-05", [
+    `"The sick"`,
+    `{"name": "Anna", "from": "2027-06-07"}`,
+    `"Peace"`,
+    `{"name": "Ben", "from": "2027-06-07", "until": "2027-06-07"}`,
+  ])
+  stdout = """
+    Saturday 5 June 2027
+      Season:    Ordinary Time
+      Day:       Saturday in Ordinary Time (weekday)
+      Evening:   Saturday in Ordinary Time
+      Intention: The sick
+
+    Sunday 6 June 2027
+      Season:    Ordinary Time
+      Day:       Sunday in Ordinary Time (Sunday)
+      Evening:   Sunday in Ordinary Time
+      - This isn't an ordinary day, so "Peace" waits until Tuesday 8 June 2027.
+
+    Monday 7 June 2027
+      Season:    Ordinary Time
+      Day:       Monday in Ordinary Time (weekday)
+      Evening:   Monday in Ordinary Time
+      Intention: Anna
+      - "Anna" joins the list today.
+      - "Ben" joins the list today.
+      - "Ben" leaves the list after today, without having had a turn.
+
+    Tuesday 8 June 2027
+      Season:    Ordinary Time
+      Day:       Tuesday in Ordinary Time (weekday)
+      Evening:   Tuesday in Ordinary Time
+      Intention: Peace
+
+    Wednesday 9 June 2027
+      Season:    Ordinary Time
+      Day:       Wednesday in Ordinary Time (weekday)
+      Evening:   Wednesday in Ordinary Time
+      Intention: The sick
+
+    """
+  with_tool(() => {
+    expect parish_sheets([intentions], "2027-06-05 2027-06-09") == CommandResult { stdout }
+  })
+}
+
+test "a missed turn and an empty list are explained, but nothing before begin" with scenarios {
+  intentions = intentions_field("2027-06-04", [
+    `{"name": "Dora", "from": "2027-06-08"}`,
+    `{"name": "Anna", "from": "2027-06-03", "until": "2027-06-05"}`,
+    `{"name": "Ben", "from": "2027-06-06", "until": "2027-06-06"}`,
+    `{"name": "Carl", "from": "2027-06-08"}`,
+  ])
+  stdout = """
+    Thursday 3 June 2027
+      Season:    Ordinary Time
+      Day:       Thursday in Ordinary Time (weekday)
+      Evening:   Thursday in Ordinary Time
+
+    Friday 4 June 2027
+      Season:    Ordinary Time
+      Day:       Friday in Ordinary Time (weekday)
+      Evening:   Friday in Ordinary Time
+      Intention: Anna
+
+    Saturday 5 June 2027
+      Season:    Ordinary Time
+      Day:       Saturday in Ordinary Time (weekday)
+      Evening:   Saturday in Ordinary Time
+      Intention: Anna
+      - "Anna" leaves the list after today.
+
+    Sunday 6 June 2027
+      Season:    Ordinary Time
+      Day:       Sunday in Ordinary Time (Sunday)
+      Evening:   Sunday in Ordinary Time
+      - This isn't an ordinary day, so "Ben" misses its turn.
+      - "Ben" joins the list today.
+      - "Ben" leaves the list after today, without having had a turn.
+
+    Monday 7 June 2027
+      Season:    Ordinary Time
+      Day:       Monday in Ordinary Time (weekday)
+      Evening:   Monday in Ordinary Time
+      - No intention is on the list today.
+
+    Tuesday 8 June 2027
+      Season:    Ordinary Time
+      Day:       Tuesday in Ordinary Time (weekday)
+      Evening:   Tuesday in Ordinary Time
+      Intention: Carl
+      - "Dora" joins the list today.
+      - "Carl" joins the list today.
+
+    Wednesday 9 June 2027
+      Season:    Ordinary Time
+      Day:       Wednesday in Ordinary Time (weekday)
+      Evening:   Wednesday in Ordinary Time
+      Intention: Dora
+
+    Thursday 10 June 2027
+      Season:    Ordinary Time
+      Day:       Thursday in Ordinary Time (weekday)
+      Evening:   Thursday in Ordinary Time
+      Intention: Carl
+
+    """
+  with_tool(() => {
+    expect parish_sheets([intentions], "2027-06-03 2027-06-10") == CommandResult { stdout }
+  })
+}

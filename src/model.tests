@@ -1,7 +1,7 @@
 // Compares the library with a slow model of the rules in README.md, on generated traditions. The
 // model uses the library's records, but none of its logic.
 import time { Date }
-import ./calendar { Calendar, Day, Outcome, Prayer, Span }
+import ./calendar { Calendar, Day, Leaving, ListChanges, Outcome, Prayer, Span }
 import ./date_rule { DateRule, Direction, MonthDay, NthWeekday, Weekday }
 import ./evening { EveningReason, EveningRule }
 import ./intention { Intention }
@@ -397,6 +397,18 @@ fn Model.prayer(self, date: Date) -> Prayer? {
   if next is none and leaves { :misses(due.name) } else { :waits(due.name, next) }
 }
 
+fn Model.list_changes(self, date: Date) -> ListChanges {
+  intentions = @tradition.intentions else return ListChanges {}
+  if date < intentions.begin { return ListChanges {} }
+  ListChanges {
+    joining: intentions.cycle.filter(entry => entry.from == date).map(entry => entry.name),
+    leaving: intentions.cycle.filter(entry => entry.until == date).map(entry => Leaving {
+      intention: entry.name,
+      had_a_turn: @offers.any(offer => offer.0 <= date and offer.1 == entry.name),
+    }),
+  }
+}
+
 fn Model.expect_day(self, day: Day) {
   date = day.date
   keeper = @keepers[date]
@@ -412,6 +424,7 @@ fn Model.expect_day(self, day: Day) {
   expect day.evening.reason.is_eve
     == (@evening(date) is :tomorrow_is_higher | :tie_goes_to_tomorrow | :eves_always_win)
   expect day.prayer == @prayer(date)
+  expect day.list_changes == @list_changes(date)
 }
 
 fn long_date(date: Date) -> Text {
@@ -489,6 +502,15 @@ fn Model.reasons(self, date: Date) -> List<Text> {
 
   if @prayer(date) is some(:list_is_empty) and @tradition.ranks[keeper.level].is_ordinary {
     reasons.push("No intention is on the list today.")
+  }
+
+  changes = @list_changes(date)
+  for name in changes.joining { reasons.push("\"{name}\" joins the list today.") }
+  for leaving in changes.leaving {
+    opening = "\"{leaving.intention}\" leaves the list after today"
+    reasons.push(
+      if leaving.had_a_turn { "{opening}." } else { "{opening}, without having had a turn." }
+    )
   }
 
   reasons
