@@ -3,7 +3,7 @@
 // All the years whose Easters are given are settled together, so a date's answer doesn't depend on
 // what else is asked for. The first and the last year are only there for what crosses into their
 // neighbors, such as a season, a transfer or an eve.
-part appointing, promises, terms
+part appointing, promises, terms, turn_lemmas
 
 import time { Date }
 import ./date_rule
@@ -427,7 +427,7 @@ fn Calendar.prayer(self, number: Size) -> Prayer? {
   match rotation.next_day_of(@turns, taken, due, @stays[due]) {
     some(day) if day == number => :offered(name)
     some(day) => :waits(name, @settled.date_of(day))
-    none if @stays[due].last < @settled.size() => :misses(name)
+    none if @stays[due].last < @settlement.days.size => :misses(name)
     none => :waits(name, none)
   }
 }

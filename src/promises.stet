@@ -160,6 +160,10 @@ pub proof fn the_first_intention_comes_first(
   spec today = days[days.size - 1]
   claim is_due(today, intentions.cycle[position])
     == is_first_listed(intentions.cycle, 0, position, today)
+
+  prove calendar.place_of(days[0]) == 0
+  the_place_is_kept(calendar, intentions, days, 0, days.size - 1)
+  the_turn_is_due(calendar, intentions, today, position)
 }
 
 // After that, it's the next on the list after the last that was offered, however long ago that was.
@@ -178,6 +182,12 @@ pub proof fn intentions_keep_their_order(
   spec today = days[days.size - 1]
   claim is_due(today, intentions.cycle[position])
     == is_first_listed(intentions.cycle, last + 1, position, today)
+
+  a_name_has_one_position(calendar, intentions)
+  only_an_offer_moves_the_place(calendar, intentions, days[0], days[1])
+  the_place_is_kept(calendar, intentions, days, 1, days.size - 1)
+  prove calendar.place_of(today) == last + 1
+  the_turn_is_due(calendar, intentions, today, position)
 }
 
 // An intention that waits is offered on the date that's given for it, and not before. Unless
@@ -196,6 +206,15 @@ pub proof fn a_wait_ends_when_it_says(calendar: Calendar, day: Day, later: Day) 
   }
 
   claim if day.prayer is some(:misses(intention)) { later.prayer != :offered(intention) }
+
+  if calendar.tradition.intentions is some(intentions)
+      and still_waits(day, later)
+      and not has_newcomer {
+    prove any intention in intentions.cycle { is_due(day, intention) }
+    if intentions.cycle.find_where(intention => is_due(day, intention)) is some(waiting) {
+      only_a_newcomer_goes_first(calendar, intentions, day, later, waiting)
+    }
+  }
 }
 
 // In a run of days that begins and ends by offering the same intention, every one that's on the
@@ -211,6 +230,26 @@ pub proof fn none_repeats_until_all_have_had_a_turn(
   require position < intentions.cycle.size
   require every day in days { is_listed(intentions.cycle[position], day) }
   claim any day in days { offers(day, intentions.cycle[position]) }
+
+  spec turns = calendar.turns
+  spec start = calendar.settled.offset(days[0].date)
+  spec first = calendar.turn_of(days[0])
+  spec again = calendar.turn_of(days[days.size - 1])
+  a_name_has_one_position(calendar, intentions)
+  an_offer_is_a_turn(calendar, intentions, days[0])
+  an_offer_is_a_turn(calendar, intentions, days[days.size - 1])
+  stays_are_the_list(calendar, intentions, days[0])
+  stays_are_the_list(calendar, intentions, days[days.size - 1])
+  prove turns[first].day == start and turns[again].day == start + days.size - 1
+  rotation.none_repeats_until_all_have_had_a_turn(turns, calendar.stays, first, again, position)
+  prove every between in first..again {
+    if turns[between].intention == position {
+      start <= turns[between].day < start + days.size
+        and offers(days[turns[between].day - start], intentions.cycle[position])
+    }
+  } by {
+    an_offer_is_a_turn(calendar, intentions, days[turns[between].day - start])
+  }
 }
 
 // Each of the tradition's feasts keeps each of its dates, or is listed there with its outcome.

@@ -124,4 +124,39 @@ pub proof fn none_repeats_until_all_have_had_a_turn(
   require first < again < turns.size, turns[first].intention == turns[again].intention
   require stays[other].has(turns[first].day), stays[other].has(turns[again].day)
   claim any between in first..again { turns[between].intention == other }
+
+  none_is_passed_over(turns, stays, first, again, other)
+}
+
+// An intention that has stayed on the list has had a turn since `first`, or is still ahead.
+proof fn none_is_passed_over(turns: [Turn], stays: [Stay], first: Size, last: Size, other: Size) {
+  require is_in_order(turns, stays), is_by_day(turns), other < stays.size
+  require first < last < turns.size
+  require stays[other].has(turns[first].day), stays[other].has(turns[last].day)
+
+  spec place = turns[first].intention + 1
+  claim (any between in first + 1..last + 1 { turns[between].intention == other })
+    or steps(place, turns[last].intention, stays.size) < steps(place, other, stays.size)
+
+  prove is_next(stays, turns[last - 1].intention + 1, turns[last].day, turns[last].intention)
+  if last > first + 1 { none_is_passed_over(turns, stays, first, last - 1, other) }
+}
+
+// While an intention is on the list and waiting, the turns of others only bring it nearer.
+pub proof fn a_turn_comes_nearer(
+  turns: [Turn],
+  stays: [Stay],
+  from: Size,
+  to: Size,
+  waiting: Size,
+) {
+  require is_in_order(turns, stays), from <= to <= turns.size, waiting < stays.size
+  require every i in from..to {
+    turns[i].intention != waiting and stays[waiting].has(turns[i].day)
+  }
+
+  claim steps(place_after(turns, to), waiting, stays.size)
+    <= steps(place_after(turns, from), waiting, stays.size)
+
+  if to > from { a_turn_comes_nearer(turns, stays, from, to - 1, waiting) }
 }

@@ -42,7 +42,7 @@ spec fn Calendar.place_on(self, number: Int) -> Int {
 }
 
 spec fn Calendar.tells_next_turn(self, prayer: Prayer, due: Int, number: Size) -> Bool {
-  leaves = @stays.get(due) is some(stay) and stay.last <= @settled.offset(@settled.last)
+  leaves = @stays.get(due) is some(stay) and stay.last < @settlement.days.size
   match prayer {
     :offered(_) => @is_next_turn(due, number, number)
     :waits(_, some(until)) =>
