@@ -217,6 +217,18 @@ pub proof fn a_wait_ends_when_it_says(calendar: Calendar, day: Day, later: Day) 
   }
 }
 
+// An intention is only said to miss its turn if it has an `until`.
+pub proof fn only_one_that_leaves_misses_its_turn(
+  calendar: Calendar,
+  intentions: Intentions,
+  day: Day,
+) {
+  require calendar.tradition.intentions == intentions, calendar.gives(day)
+  claim if day.prayer is some(:misses(name)) {
+    any intention in intentions.cycle { intention.name == name and intention.until is not none }
+  }
+}
+
 // In a run of days that begins and ends by offering the same intention, every one that's on the
 // list all that time is offered.
 pub proof fn none_repeats_until_all_have_had_a_turn(
@@ -249,6 +261,54 @@ pub proof fn none_repeats_until_all_have_had_a_turn(
     }
   } by {
     an_offer_is_a_turn(calendar, intentions, days[turns[between].day - start])
+  }
+}
+
+// Those that are offered between one turn of an intention and its next are in the cycle's order.
+pub proof fn a_round_is_in_order(
+  calendar: Calendar,
+  intentions: Intentions,
+  days: [Day],
+  repeated: Size,
+  earlier: Size,
+  later: Size,
+) {
+  spec cycle = intentions.cycle
+
+  require calendar.tradition.intentions == intentions, calendar.gives_run(days)
+  require repeated < cycle.size, 0 < earlier < later < days.size
+  require every i, day in days {
+    offers(day, cycle[repeated]) == (i == 0 or i == days.size - 1)
+  }
+
+  claim every i, one in cycle {
+    every j, other in cycle {
+      if offers(days[earlier], one) and offers(days[later], other) {
+        rotation.steps(repeated + 1, i, cycle.size) < rotation.steps(repeated + 1, j, cycle.size)
+      }
+    }
+  }
+
+  if days[earlier].prayer is some(:offered(_)) and days[later].prayer is some(:offered(_)) {
+    spec turns = calendar.turns
+    spec start = calendar.settled.offset(days[0].date)
+    spec first = calendar.turn_of(days[0])
+    spec one_turn = calendar.turn_of(days[earlier])
+    spec other_turn = calendar.turn_of(days[later])
+    spec again = calendar.turn_of(days[days.size - 1])
+    a_name_has_one_position(calendar, intentions)
+    an_offer_is_a_turn(calendar, intentions, days[0])
+    an_offer_is_a_turn(calendar, intentions, days[earlier])
+    an_offer_is_a_turn(calendar, intentions, days[later])
+    an_offer_is_a_turn(calendar, intentions, days[days.size - 1])
+    prove turns[first].day == start and turns[again].day == start + days.size - 1
+    prove first < one_turn < other_turn <= again
+    prove turns[first].intention == repeated and turns[again].intention == repeated
+    prove every between in first + 1..again { turns[between].intention != repeated } by {
+      an_offer_is_a_turn(calendar, intentions, days[turns[between].day - start])
+    }
+
+    rotation.a_round_is_in_order(turns, calendar.stays, first, again, one_turn, other_turn)
   }
 }
 

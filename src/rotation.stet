@@ -160,3 +160,29 @@ pub proof fn a_turn_comes_nearer(
 
   if to > from { a_turn_comes_nearer(turns, stays, from, to - 1, waiting) }
 }
+
+// Between one turn of an intention and its next, the later of two turns is further round the cycle.
+pub proof fn a_round_is_in_order(
+  turns: [Turn],
+  stays: [Stay],
+  first: Size,
+  again: Size,
+  earlier: Size,
+  later: Size,
+) {
+  require is_in_order(turns, stays), is_by_day(turns), first < earlier < later <= again < turns.size
+
+  spec repeated = turns[first].intention
+
+  require turns[again].intention == repeated
+  require every between in first + 1..again { turns[between].intention != repeated }
+
+  claim steps(repeated + 1, turns[earlier].intention, stays.size)
+    < steps(repeated + 1, turns[later].intention, stays.size)
+
+  prove stays[repeated].has(turns[later].day)
+  prove is_next(stays, turns[later - 1].intention + 1, turns[later].day, turns[later].intention)
+  if later > earlier + 1 {
+    a_round_is_in_order(turns, stays, first, again, earlier, later - 1)
+  }
+}
