@@ -278,6 +278,65 @@ test "an edit repeats an intention, unless the cycle is begun again as README.md
   expect Calendar(edited).days(month) == before.days(month)
 }
 
+fn offers_in(span: Span, tradition: Tradition) -> List<(Date, Text)> {
+  Calendar(tradition).days(span).filter_map(day => {
+    :offered(intention) = try day.prayer else return none
+    some((day.date, intention))
+  })
+}
+
+type Soon = Int where 0 <= it <= 15
+
+test "adding or ending an intention from a date changes no earlier turn" (
+  stays: [(Soon?, Soon?); 4],
+  position: u8,
+  days_later: Soon,
+) {
+  begin = on("2027-12-24")
+  var cycle = List.filled_by(4, i => {
+    (delay, length) = stays[i]
+    from = delay.map(days => plus(begin, days - 2))
+    Intention { name: "{i}", from, until: length.map(days => plus(from else begin, days)) }
+  })
+
+  feasts = [("A", "December 26", "feast"), ("B", "January 1", "great")]
+  before = Tradition { ..small_tradition(feasts), intentions: Intentions { begin, cycle } }
+  last = plus(begin, days_later)
+  if each(true, false) {
+    cycle.insert(position % 5, Intention { name: "Anna", from: plus(last, 1) })
+  } else {
+    edit ended = cycle[position % 4]
+    if not ended.period().has(last) { return }
+    ended.until = last
+  }
+
+  earlier = Span { first: begin, last }
+  after = Tradition { ..before, intentions: Intentions { begin, cycle } }
+  expect offers_in(earlier, after) == offers_in(earlier, before)
+}
+
+test "a new feast can change an earlier wait or eve, and a turn if it's transferred earlier" {
+  (saturday, sunday, monday) = (on("2027-06-05"), on("2027-06-06"), on("2027-06-07"))
+  var tradition = praying_from("2027-06-04", small_tradition())
+  was = Calendar(tradition).day(sunday)
+  expect was.prayer == :waits("c", monday) and not was.evening.reason.is_eve
+
+  visit = Feast { name: "A", date: :once(monday), rank: "great" }
+  tradition.feasts.push(visit)
+  now = Calendar(tradition).day(sunday)
+  expect now.prayer == :waits("c", plus(monday, 1)) and now.evening.reason.is_eve
+  expect Calendar(tradition).day(saturday).prayer == :offered("b")
+
+  tradition.feasts.push(Feast {
+    ..visit,
+    name: "B",
+    rank: "feast",
+    on_collision: :transfer_earlier,
+  })
+
+  expect Calendar(tradition).day(saturday).prayer == :waits("b", plus(monday, 1))
+}
+
 test "intentions can't be counted from before the calendar" {
   expect Calendar(praying_from("2026-12-31", small_tradition())) fails :intentions_begin_too_early(
     _
@@ -307,6 +366,20 @@ test "the example repeats transfers that really happened" {
   expect calendar.day(on("2023-03-20")).principal.name == "St Joseph"
   expect calendar.day(on("2024-04-08")).principal.name == "The Annunciation"
   expect calendar.day(on("2024-12-09")).principal.name == "The Immaculate Conception"
+}
+
+test "adding Anna to the example from June 1 leaves each earlier turn alone" {
+  tradition = Tradition.from_json(western)
+  var edited = copy tradition
+  edit intentions = edited.intentions else panic("the example has intentions")
+  intentions.cycle.insert(each(0..8), Intention { name: "Anna", from: on("2027-06-01") })
+
+  earlier = Span { first: on("2026-11-29"), last: on("2027-05-31") }
+  expect offers_in(earlier, tradition).size == 129
+  expect offers_in(earlier, edited) == offers_in(earlier, tradition)
+
+  june = Span { first: on("2027-06-01"), last: on("2027-06-30") }
+  expect Set.of(offers_in(june, edited)[..8].map(offer => offer.1)).size == 8
 }
 
 test "each of the example's feasts is accounted for once in each year" {
