@@ -67,8 +67,6 @@ fn feasts_of_each_day(tradition: Tradition, easters: [Date], span: Span) -> List
         are_first_feasts_of(days[span.offset(date)], date, tradition, done + 1)
       }
     } by {
-      time.epoch_day_is_monotonic(date, span.first)
-      time.epoch_day_is_monotonic(span.last, date)
       prove feast.falls_on(date, easters) == feast.falls_on(date, tradition.easter)
       prove dates.has(date) == feast.falls_on(date, tradition.easter)
       one_more_feast(

@@ -161,7 +161,6 @@ pub proof fn the_first_intention_comes_first(
   claim is_due(today, intentions.cycle[position])
     == is_first_listed(intentions.cycle, 0, position, today)
 
-  prove calendar.place_of(days[0]) == 0
   the_place_is_kept(calendar, intentions, days, 0, days.size - 1)
   the_turn_is_due(calendar, intentions, today, position)
 }
@@ -186,7 +185,6 @@ pub proof fn intentions_keep_their_order(
   a_name_has_one_position(calendar, intentions)
   only_an_offer_moves_the_place(calendar, intentions, days[0], days[1])
   the_place_is_kept(calendar, intentions, days, 1, days.size - 1)
-  prove calendar.place_of(today) == last + 1
   the_turn_is_due(calendar, intentions, today, position)
 }
 
@@ -302,7 +300,6 @@ pub proof fn a_round_is_in_order(
     an_offer_is_a_turn(calendar, intentions, days[later])
     an_offer_is_a_turn(calendar, intentions, days[days.size - 1])
     prove turns[first].day == start and turns[again].day == start + days.size - 1
-    prove first < one_turn < other_turn <= again
     prove turns[first].intention == repeated and turns[again].intention == repeated
     prove every between in first + 1..again { turns[between].intention != repeated } by {
       an_offer_is_a_turn(calendar, intentions, days[turns[between].day - start])

@@ -138,7 +138,6 @@ proof fn none_is_passed_over(turns: [Turn], stays: [Stay], first: Size, last: Si
   claim (any between in first + 1..last + 1 { turns[between].intention == other })
     or steps(place, turns[last].intention, stays.size) < steps(place, other, stays.size)
 
-  prove is_next(stays, turns[last - 1].intention + 1, turns[last].day, turns[last].intention)
   if last > first + 1 { none_is_passed_over(turns, stays, first, last - 1, other) }
 }
 
@@ -180,8 +179,6 @@ pub proof fn a_round_is_in_order(
   claim steps(repeated + 1, turns[earlier].intention, stays.size)
     < steps(repeated + 1, turns[later].intention, stays.size)
 
-  prove stays[repeated].has(turns[later].day)
-  prove is_next(stays, turns[later - 1].intention + 1, turns[later].day, turns[later].intention)
   if later > earlier + 1 {
     a_round_is_in_order(turns, stays, first, again, earlier, later - 1)
   }

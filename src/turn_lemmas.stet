@@ -20,8 +20,6 @@ proof fn a_name_has_one_position(calendar: Calendar, intentions: Intentions) {
   claim every i, one in intentions.cycle {
     every j, other in intentions.cycle { one.name != other.name or i == j }
   }
-
-  prove every i, one in intentions.cycle { intentions.names()[i] == one.name }
 }
 
 proof fn the_turn_is_due(calendar: Calendar, intentions: Intentions, day: Day, position: Size) {
@@ -40,8 +38,6 @@ proof fn the_turn_is_due(calendar: Calendar, intentions: Intentions, day: Day, p
 
   stays_are_the_list(calendar, intentions, day)
   a_name_has_one_position(calendar, intentions)
-  prove 0 <= place <= intentions.cycle.size
-  prove is_its_turn == rotation.is_next(calendar.stays, place, number, position)
 }
 
 proof fn an_offer_is_a_turn(calendar: Calendar, intentions: Intentions, day: Day) {
@@ -73,8 +69,6 @@ proof fn only_an_offer_moves_the_place(
   }
 
   an_offer_is_a_turn(calendar, intentions, today)
-  prove calendar.turn_of(tomorrow)
-    == calendar.turn_of(today) + if today.prayer is some(:offered(_)) { 1 } else { 0 }
 }
 
 proof fn the_place_is_kept(
