@@ -571,6 +571,35 @@ test "a whole year matches the model" (world: World) {
   expect_the_models_years(world)
 }
 
+// Few of the worlds above have a list that changes while its intentions are being offered.
+test "a list that changes from day to day matches the model" (
+  drawn: World,
+  cycle: [(Nearby, Nearby); 4],
+) {
+  set_time_limit(120s)
+  var world = World {
+    ..drawn,
+    has_two_years: false,
+    are_weekdays_ordinary: true,
+    intentions_delay: 2 + drawn.intentions_delay % 300,
+    cycle: cycle.map(((one, other)) => {
+      (some(DrawnChange.near_begin(one)), some(DrawnChange.near_begin(other)))
+    }),
+    has_dated_intentions: true,
+  }
+
+  world.ranks[world.sundays].is_ordinary = false
+  if each(false, true) { world.cycle.insert(2, (none, none)) }
+
+  model = world.model()
+  begin = world.intentions_begin()
+  for day in Calendar(model.tradition)
+      .days(Span { first: plus(begin, -2), last: plus(begin, 12) }) {
+    model.expect_day(day)
+    model.expect_printed(day)
+  }
+}
+
 test "a backlog of transfers from the Easter before reaches into the year" {
   rank = DrawnRank {
     remedy: :transfer_later,
