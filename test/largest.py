@@ -29,3 +29,15 @@ cycle = tradition["intentions"]["cycle"]
 turns = [cycle.index(line.split(" | ")[1]) for line in lines if " | " in line]
 assert len(turns) > 200
 assert all(after == (before + 1) % len(cycle) for before, after in zip(turns, turns[1:]))
+
+# Someone joins the list for four weeks, in each week of the last 20 years.
+last_week = datetime.date(9998, 10, 1)
+for week in range(20 * 52):
+    joins = last_week - datetime.timedelta(weeks=week)
+    leaves = joins + datetime.timedelta(days=27)
+    cycle.append({"name": f"Guest {week}", "from": str(joins), "until": str(leaves)})
+pathlib.Path("long.json").write_text(json.dumps(tradition))
+
+moves = subprocess.check_output([os.environ["PROGRAM"], "moves", "long.json", "9998"], text=True)
+assert '"Guest 0" joins the list today.' in moves
+assert '"Guest 0" leaves the list after today.' in moves
