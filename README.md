@@ -36,9 +36,9 @@ church's official calendar.
 | `year_begins` | When the church year begins, or January 1 if it's left out. The year 2027 is the one that holds Easter 2027. |
 | `ranks` | The ranks, highest first. See below. |
 | `seasons` | Each has a `name`, the date that it `begins`, and the ranks of its `sundays` and `weekdays`. It lasts until another begins. It may have a `begins_by`: see below. |
-| `feasts` | Each has a `name`, a `date` and a `rank`, and may have its own `on_collision`. |
+| `feasts` | Each has a `name`, a `date` and a `rank`, and may have its own `on_collision`, a `from` and an `until`. The `date` is yearly, or a full date. |
 | `evenings` | Who keeps the evening before a day that has an eve: `higher_or_today` (the default), `higher_or_tomorrow` or `always_tomorrow`. The first two differ only in a tie. |
-| `intentions` | The date on which they `begin`, and their `cycle`, which runs on from year to year. This is optional. |
+| `intentions` | The date on which they `begin`, and their `cycle`, which runs on from year to year. An entry is a name, or has a `name` and may have `from` and `until`. This is optional. |
 
 Each Easter has to be a Sunday, 50 to 55 weeks after the one before, as real ones always are. **A
 smaller slip can still pass,** such as 2027-04-04 for 2027-03-28, so check the dates that you type.
@@ -46,7 +46,8 @@ smaller slip can still pass,** such as 2027-04-04 for 2027-03-28, so check the d
 A yearly date is written in words: `March 25`, `25 March`, `Easter`, `46 days before Easter`,
 `Sunday after January 6`, `4th Sunday before December 25` or `4th Thursday on or after November 1`.
 
-Two feasts with the same name and the same yearly date are refused, whatever their ranks. Case and
+Two feasts with the same name and the same date are refused, whatever their ranks, unless their
+periods share no day. A yearly feast and one with a full date are always two feasts. Case and
 surrounding space don't count in a name, and `October 18` is `18 October`. But **feasts with different
 rules stay two feasts, even if they share a name and always meet,** as `Sunday before Easter` and
 `7 days before Easter` do. One then gives way to the other, and may be kept on another day.
@@ -83,11 +84,48 @@ where everything ranks lower, nothing blocks transfers, and no other feast has b
 Higher ranks choose first, and then earlier dates. What a feast displaces follows its own rule, and
 may be transferred in its turn. A feast with no open day is mentioned, if its date allows that.
 
-**An edit can repeat an intention, or skip one.** Nothing is saved, and turns are counted afresh from
-`begin`. So if you add a feast on a date that has passed, today may get yesterday's intention again,
-and any change to the seasons, the ranks or the cycle can do the like. To avoid that, look up which
-intention is due before you edit. Then move `begin` to today, and turn the `cycle` round so that it
-starts with that one and keeps its order. Sheets for earlier dates then have no intention.
+## Changing the list or the feasts
+
+Make each change from a date, so that the past stays as it was. A feast or an intention may have
+`from` and `until`. Each is an optional full date, is inclusive, and may lie outside the calendar.
+One that ends before it begins is refused.
+
+```json
+"cycle": ["The sick", {"name": "Travelers", "until": "2027-06-02"}, {"name": "Anna", "from": "2027-06-01"}]
+```
+
+To add an intention, put it anywhere in the cycle with a `from`. To end one, give it an `until`, and
+**leave its entry where it is.** Neither changes which intention an earlier day offers. A name can
+only be listed once, whatever its dates, so someone who comes back needs another, such as `Anna again`.
+
+An intention is *on the list* within its dates. The one that's *due* is the next on the list after the
+last that was offered, or the first on the list if none has been. An ordinary day offers it. On any
+other day it waits for its own next turn, or misses its turn if it leaves the list first. While the
+list is empty, no day has an intention, and the place in the cycle is kept. From `begin` on, a sheet
+also says who joins the list, who leaves it, and if they leave without having had a turn.
+
+```json
+{"name": "St Chad", "date": "March 2", "rank": "memorial", "until": "2027-12-31"},
+{"name": "St Chad", "date": "March 2", "rank": "feast", "from": "2028-01-01"},
+{"name": "The Bishop's Visit", "date": "2027-06-10", "rank": "solemnity"}
+```
+
+To change a feast's rank, end it and list it again, with periods that share no day. Outside its period
+a feast doesn't exist, though it may still be transferred to a day there. A feast with a full date
+falls just once, and can't have `from` or `until`. Seasons and `year_begins` are always yearly.
+
+**These can still change on earlier sheets:**
+- Waits. An intention that was waiting may get another date, or miss its turn.
+- Eves. A feast that comes, goes or changes its rank can change the evening before it.
+- Transfers. An earlier feast that's transferred past the date may get another day, or none.
+- Turns, after a feast that's transferred earlier. It can take an ordinary day before the date, or
+  give one back, and that moves each turn after it.
+
+**An edit without a date can repeat an intention, or skip one,** and so can one whose date has passed.
+Nothing is saved, and turns are counted afresh from `begin`. So before you change the seasons or the
+ranks, or reorder the cycle or delete from it, look up which intention is due. Then move `begin` to
+today, and turn the `cycle` round so that it starts with that one and keeps its order. Sheets for
+earlier dates then have no intention.
 
 ## The library
 
@@ -107,15 +145,18 @@ fn main() {
 ```
 
 A `Tradition` is a plain record, so code can build one too. A `Calendar` also has `day(date)` and
-`days(span)`, and each `Day` holds all of its decisions as data. [feasts.stet](feasts.stet) lists
-all that you can use. Only src/main.stet reads or prints.
+`days(span)`, and each `Day` holds all of its decisions as data. A feast's `date` is `:yearly(rule)` or
+`:once(date)`, and a cycle is a list of `Intention`. A day's `prayer` is `:offered`, `:waits`, `:misses`
+or `:list_is_empty`, and its `list_changes` say who joins and who leaves. [feasts.stet](feasts.stet)
+lists all that you can use. Only src/main.stet reads or prints.
 
 | In src/ | Job |
 |-|-|
-| tradition, date_rule, observance | What you supply, and the checks on it |
+| tradition, date_rule, feast_date, period, intention, observance | What you supply, and the checks on it |
 | settlement, evening, rotation | The rules for days, evenings and intentions |
 | calendar, appointing | Applies those rules to dates |
-| promises, terms | What's proved of a calendar's days, and the terms that those claims use |
+| promises, editing | What's proved of a calendar's days, and of an edit to the list |
+| terms, turn_lemmas | The terms and the steps that those claims use |
 | explain, sheet | Sentences and layout |
 
 ## What's proved, and what's tested
@@ -124,18 +165,23 @@ These are proved for every tradition, of each `Day` that `day`, `days` or `year`
 - Exactly one observance keeps each day. Nothing gives way to a lower rank, and a transferred feast
   never displaces one of equal rank.
 - A season never begins after its `begins_by`. If seasons share a name, that's proved of one of them.
-- Each of the tradition's feasts is on each date that its rule gives, as the principal or with an
-  outcome that's true. It's on no other date, unless it was transferred there. It's only omitted by
-  its own rule, or because the day allows no mentions.
+- Each of the tradition's feasts is on its full date, or on each date within its period that its rule
+  gives, as the principal or with an outcome that's true. It's on no other date, unless it was
+  transferred there. It's only omitted by its own rule, or because the day allows no mentions.
 - Both ends of a transfer agree on the feast, the two dates and what it gave way to.
 - A transfer stays within its limit, and only passes over days that block transfers or are kept by
   an equal or higher rank. A feast that should be transferred only goes without a day if all the
   days within its limit are like that.
 - An evening goes by the tradition's rule, between the principals that the two days really have,
   and its reason is true.
-- From the date that the intentions begin, each ordinary day takes one and no other day does. They
-  start with the first and keep their order, and none repeats until all have had a turn. One that
-  waits is offered on the date that's given for it.
+- From the date that the intentions begin, each ordinary day takes one unless the list is empty, and
+  no other day does. The one that's due is the next on the list after the last that was offered, or
+  the first on the list if none has been.
+- Between two turns of an intention, every other that was on the list all that time has a turn, in order.
+- An intention that waits is offered on the date that's given for it, and not before. One that misses
+  its turn has an `until`, and is never offered again.
+- Adding an intention `from` a date, or ending one `until` a date, never changes which intention an
+  earlier day offers, given that the same days are ordinary. That they stay so is only tested.
 - A date's `Day` is the same alone, in a run of days or in its year.
 - Each feast that gave way has a sentence that names it and the winner, and one that was transferred
   has a sentence on its new date too. The daily sheet and the moves end with all of a day's sentences.
@@ -151,14 +197,16 @@ Where the proofs stop:
   sheet's other labeled lines isn't proved, and nor is the rest of a sentence's wording.
 
 A tradition is checked for mistakes each time that a calendar is built. It's proved that no calendar
-is built unless each feast is listed once, and the Easters are Sundays of years in a row, 50 to 55
-weeks apart. The check on Easters is also proved to pass any three or more that are like that. A test
-gives it the real Western and Eastern Easters of every year from 0 to 9999.
+is built unless each feast is listed once for any day, and the Easters are Sundays of years in a row,
+50 to 55 weeks apart. The check on Easters is also proved to pass any three or more that are like
+that. A test gives it the real Western and Eastern Easters of every year from 0 to 9999.
 
 The rest is only tested: all that the proofs leave out above, reading a tradition, where a church
 year begins and ends, which season each day has and its rank, ties, which of two waiting feasts of
 one rank chooses first, when a sentence asks for another Easter, the reason that's given for a
-refusal, the note on February 29, and the command. The tests compare every `Day` and every printed
+refusal, the other checks on `from` and `until`, who joins and leaves the list, the sentences about
+intentions, the note on February 29, and the command. The tests compare every `Day` and every printed
 line of whole years with a separate model. Its traditions vary in their Easters (Western and
-Eastern), the start of the year, the date rules, a season's `begins_by`, the ranks and the
-intentions. Other tests try odd Easters and seasons, and repeat transfers that really happened.
+Eastern), the start of the year, the date rules, a season's `begins_by`, the ranks, the intentions,
+and the dates of feasts and intentions. Other tests try odd Easters and seasons, and repeat transfers
+that really happened.
