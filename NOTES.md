@@ -1,7 +1,11 @@
 # Notes
 
 ## Open questions
-None.
+- Should someone who comes back within one round, at another place in the cycle, take that place at
+  once? The ticket says that she takes her turns at her entry's place, but that can break rule 5:
+  she'd repeat before another's turn, or another before hers. Rule 5 is kept, as README.md describes
+  under "Bringing someone back". It fixes the order of those who stay on the list, so she can be out
+  of her entry's place for her whole period.
 
 ## Rules that must always hold
 1. Each date has exactly one principal observance.
@@ -10,13 +14,15 @@ None.
    `until`, a feast doesn't exist.
 4. Prayer intentions keep their order, and fall only on ordinary days within their own dates.
 5. Between two turns of an intention, every other that was on the list all that time has a turn, in
-   order.
+   order. Entries with one name are one intention, and periods with no day between them are one time
+   on the list.
 6. A date's sheet is the same whether I print it alone or with its year, and nothing is lost or
    started again at the turn of the year.
 7. Each date has exactly one season, and no season begins after its `begins_by`.
 8. Real Western and Eastern Easters are never refused.
 9. Adding an intention `from` a date, or ending one `until` a date, never changes which intention an
    earlier day offers.
+10. No name is on the list twice on any day.
 
 ## Other rules
 - Easters aren't checked against any way of computing them. Of the pairs that aren't 50 to 55 weeks
@@ -39,10 +45,16 @@ None.
   given, its sentence only speaks of the days that are covered, and asks for that Easter.
 - A transferred feast takes its eve with it. One that's mentioned or omitted has no eve.
 - A season's weekday that's omitted by its own rule is in the `Day`, but gets no sentence.
-- Names of ranks and intentions are compared without regard to case or surrounding space, and one
+- Names of ranks and intentions are compared without regard to case or surrounding space. A rank
   that's listed twice is refused. Seasons may share names, with each other or with feasts.
-- A feast that's listed twice is named as it was typed the second time. "Sunday after" and "1st
-  Sunday after" are one rule, and so are "0 days after Easter" and "Easter". "0 days before" differs.
+- A feast or an intention that's listed twice is named as it's typed in the first entry that shares
+  a day with one listed before it.
+- "Sunday after" and "1st Sunday after" are one rule, and so are "0 days after Easter" and "Easter".
+  "0 days before" differs.
+- An intention leaves and joins the list even if its two periods have no day between them.
+- If several who came back are owed a turn at once, the one whose last turn was earliest goes first.
+  Those who have had none go before that, as they're listed. No sentence says that someone is passed
+  over, or goes out of her place.
 - A feast or an intention that ends before it begins is refused for that, even if it's also listed
   twice or has a full date.
 - An intention that's due, but gets no turn by December 31 of the last Easter's year, misses its turn
