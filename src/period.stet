@@ -17,7 +17,33 @@ pub fn Period.shares_a_day_with(self, other: Period) -> Bool {
     if is_within(date, @from, @until) and is_within(date, other.from, other.until) { result }
   }
 
+  claim result == not (ends_before(self, other) or ends_before(other, self))
+
   are_in_order(@from, other.until) and are_in_order(other.from, @until)
+}
+
+// Finds the first entry that shares a day with an earlier one of the same key.
+pub fn find_overlap<K: Key + Copy + Owned>(entries: [(K, Period)]) -> Size? {
+  claim if result is none {
+    every later, (key, period) in entries {
+      every (other_key, other) in entries[..later] {
+        other_key != key or ends_before(other, period) or ends_before(period, other)
+      }
+    }
+  }
+
+  var seen = Map<K, List<Period>>()
+  for at, (key, period) in entries {
+    invariant every earlier in 0..at {
+      seen.get(entries[earlier].0) is some(periods) and periods.has(entries[earlier].1)
+    }
+
+    edit periods = seen.get_or_insert(key, [])
+    if periods.any(other => other.shares_a_day_with(period)) { return at }
+    periods.push(period)
+  }
+
+  none
 }
 
 fn are_in_order(earlier: Date?, later: Date?) -> Bool {
@@ -31,4 +57,8 @@ fn are_in_order(earlier: Date?, later: Date?) -> Bool {
 
 pub spec fn is_within(date: Date, from: Date?, until: Date?) -> Bool {
   (from else date).day_number() <= date.day_number() <= (until else date).day_number()
+}
+
+pub spec fn ends_before(one: Period, other: Period) -> Bool {
+  one.until is some(last) and other.from is some(first) and last.day_number() < first.day_number()
 }

@@ -7,7 +7,7 @@ import ./evening { EveningRule }
 import ./feast_date { FeastDate }
 import ./intention { Intention }
 import ./observance { Name, Observance, Rank, Remedy }
-import ./period { Period, is_within }
+import ./period { Period, find_overlap, is_within }
 
 pub data Tradition {
   easter: List<Date>,  // one for each of several years in a row
@@ -239,19 +239,8 @@ spec fn never_coexist(one: Feast, other: Feast) -> Bool {
 fn first_repeated_feast(feasts: [Feast]) -> Text? {
   claim if result is none { are_listed_once(feasts) }
 
-  var seen = Map<(Text, FeastDate), List<Period>>()
-  for at, feast in feasts {
-    invariant every earlier in 0..at {
-      seen.get((unicode.name_key(feasts[earlier].name), feasts[earlier].date)) is some(periods)
-        and periods.has(feasts[earlier].period())
-    }
-
-    edit periods = seen.get_or_insert((unicode.name_key(feast.name), feast.date), [])
-    if periods.any(other => other.shares_a_day_with(feast.period())) { return feast.name }
-    periods.push(feast.period())
-  }
-
-  none
+  entries = feasts.map(feast => ((unicode.name_key(feast.name), feast.date), feast.period()))
+  feasts[try find_overlap(entries)].name
 }
 
 // It has the feast's name, the rank that the feast names, and the feast's own rule if it has one.
