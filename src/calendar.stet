@@ -14,7 +14,8 @@ import ./period { is_within }
 import ./rotation { Stay, Turn }
 import ./settlement { Appointed, Omission, Place, Settlement }
 import ./tradition {
-  Feast, Intentions, Problem, Season, Tradition, are_distinct, are_listed_once, could_be_easters,
+  Feast, Intentions, Problem, Season, Tradition, are_listed_once, could_be_easters,
+  has_separate_periods,
 }
 
 pub data Day {
@@ -107,7 +108,7 @@ pub type Calendar {
   }
   claim if @tradition.intentions is some(intentions) {
     intentions.cycle.size > 0
-      and are_distinct(intentions.names())
+      and has_separate_periods(intentions.cycle)
       and are_stays_of(@stays, intentions.cycle, @settled)
       and are_fitted(@turns, @stays, intentions.begin, @settlement, @settled)
   }
@@ -277,7 +278,7 @@ fn fit_intentions(stays: [Stay], begin: Date, settlement: Settlement, span: Span
 }
 
 fn list_changes_by_date(intentions: Intentions, turns: [Turn]) -> Map<Date, ListChanges> {
-  // No turn comes after its intention's `until`, so all of them count.
+  // An entry's turns are those of its own period, so all of them count, and no other entry's do.
   var had_a_turn = List.filled(intentions.cycle.size, false)
   for turn in turns { had_a_turn[turn.intention] = true }
 

@@ -1,6 +1,7 @@
 // An entry in the cycle of prayer intentions, and how it's written.
 import json { Json }
 import time { Date }
+import unicode
 import ./observance { Name }
 import ./period { Period }
 
@@ -8,6 +9,9 @@ import ./period { Period }
 pub data Intention { name: Name, from: Date? = none, until: Date? = none }
 
 internal fn Intention.period(self) -> Period { Period { from: @from, until: @until } }
+
+// Entries with the same key are one intention.
+internal fn Intention.key(self) -> Text { unicode.name_key(@name) }
 
 // An intention without dates may be written as just its name.
 type Written = plain(Name) | dated(Dated)

@@ -1,6 +1,7 @@
 // These tests run the real main on a simulated machine.
 import server/scenarios { CommandResult, run_command, write_file }
-import ./samples { on, small_tradition, undated }
+import ./explain
+import ./samples { on, plus, small_tradition, undated }
 import ./tradition { Intentions }
 
 fn circle() -> Text {
@@ -449,7 +450,7 @@ test "a mistake in a cycle's entry is refused" with scenarios {
       `"Anna" ends before it begins`,
     ),
     (
-      `{"name": "Anna", "until": "2027-06-09"}, {"name": "anna", "from": "2027-07-01"}`,
+      `{"name": "Anna", "until": "2027-06-09"}, {"name": "anna", "from": "2027-06-09"}`,
       `the intention "anna" is listed twice`,
     ),
     (`{"name": "Anna", "from": "2027-06-31"}`, `"intentions.cycle[1].from": must be`),
@@ -642,4 +643,130 @@ test "a missed turn and an empty list are explained, but nothing before begin" w
   with_tool(() => {
     expect parish_sheets([intentions], "2027-06-03 2027-06-10") == CommandResult { stdout }
   })
+}
+
+// Expects the whole sheets of some days without feasts, given the lines that end each of them.
+fn expect_prayers(cycle: [Str], first: Str, endings: [List<Text>]) {
+  sheets = List.filled_by(endings.size, i => {
+    heading = explain.long_date(plus(on(first), i))
+    (weekday, _) = heading.cut(' ')
+    rank = if weekday == "Sunday" { "Sunday" } else { "weekday" }
+    lines: List<Text> = [
+      heading,
+      "Season:    Ordinary Time",
+      "Day:       {weekday} in Ordinary Time ({rank})",
+      "Evening:   {weekday} in Ordinary Time",
+    ]
+    (lines + endings[i]).join("\n  ") + "\n"
+  })
+
+  dates = "{first} {plus(on(first), endings.size - 1)}"
+  expect parish_sheets([intentions_field("2027-06-01", cycle)], dates)
+    == CommandResult { stdout: sheets.join("\n") }
+}
+
+test "someone who comes back takes her turns at her new entry's place" with scenarios {
+  cycle = [
+    `"The sick"`,
+    `{"name": "Anna", "from": "2027-06-01", "until": "2027-06-30"}`,
+    `"Peace"`,
+    `"Travelers"`,
+    `{"name": "Anna", "from": "2027-09-01"}`,
+  ]
+  with_tool(() => expect_prayers(cycle, "2027-08-31", [
+    ["Intention: Travelers"],
+    ["Intention: Anna", `- "Anna" joins the list today.`],
+    ["Intention: The sick"],
+    ["Intention: Peace"],
+    ["Intention: Travelers"],
+    [`- This isn't an ordinary day, so "Anna" waits until Monday 6 September 2027.`],
+    ["Intention: Anna"],
+    ["Intention: The sick"],
+  ]))
+}
+
+test "entries may be in any order of dates, and each has its own spelling" with scenarios {
+  cycle = [
+    `{"name": "ANNA", "from": "2027-11-01", "until": "2027-11-04"}`,
+    `"The sick"`,
+    `{"name": "Anna", "until": "2027-06-10"}`,
+    `"Peace"`,
+    `{"name": "Anna", "from": "2027-08-01", "until": "2027-08-31"}`,
+  ]
+  with_tool(() => expect_prayers(cycle, "2027-11-01", [
+    ["Intention: Peace", `- "ANNA" joins the list today.`],
+    ["Intention: ANNA"],
+    ["Intention: The sick"],
+    ["Intention: Peace", `- "ANNA" leaves the list after today.`],
+    ["Intention: The sick"],
+  ]))
+}
+
+test "she misses her turn if her period ends first, even if she comes back" with scenarios {
+  cycle = [
+    `"The sick"`,
+    `{"name": "Anna", "from": "2027-06-01", "until": "2027-06-30"}`,
+    `"Peace"`,
+    `{"name": "Anna", "from": "2027-09-05", "until": "2027-09-05"}`,
+    `{"name": "Anna", "from": "2027-11-01"}`,
+  ]
+  with_tool(() => expect_prayers(cycle, "2027-09-04", [
+    ["Intention: Peace"],
+    [
+      `- This isn't an ordinary day, so "Anna" misses its turn.`,
+      `- "Anna" joins the list today.`,
+      `- "Anna" leaves the list after today, without having had a turn.`,
+    ],
+    ["Intention: The sick"],
+  ]))
+}
+
+test "a turn in a later period doesn't count as she leaves" with scenarios {
+  cycle = [
+    `"The sick"`,
+    `"Peace"`,
+    `{"name": "Anna", "from": "2027-06-01", "until": "2027-06-02"}`,
+    `{"name": "Anna", "from": "2027-07-01"}`,
+  ]
+  with_tool(() => expect_prayers(cycle, "2027-06-01", [
+    ["Intention: The sick", `- "Anna" joins the list today.`],
+    ["Intention: Peace", `- "Anna" leaves the list after today, without having had a turn.`],
+    ["Intention: The sick"],
+  ]))
+}
+
+test "she's off the list between her periods" with scenarios {
+  cycle = [`{"name": "Anna", "until": "2027-06-01"}`, `{"name": "Anna", "from": "2027-06-03"}`]
+  with_tool(() => expect_prayers(cycle, "2027-06-01", [
+    ["Intention: Anna", `- "Anna" leaves the list after today.`],
+    ["- No intention is on the list today."],
+    ["Intention: Anna", `- "Anna" joins the list today.`],
+  ]))
+}
+
+test "an intention is listed twice if any two of its periods share a day" with scenarios {
+  intentions = intentions_field("2027-06-01", [
+    `{"name": "Anna", "from": "2027-06-01", "until": "2027-06-30"}`,
+    `"Peace"`,
+    `{"name": "Anna", "from": "2027-10-01"}`,
+    `{"name": "Anna", "from": "2027-06-30", "until": "2027-07-31"}`,
+  ])
+  with_tool(() => {
+    expect_refusal(
+      parish_sheets([intentions], "2027-06-01"),
+      `the intention "Anna" is listed twice`,
+    )
+  })
+}
+
+test "a plain name can't be listed again, but a backward period is named first" with scenarios {
+  (again, message) = each(
+    (`{"name": "anna", "from": "2027-09-01"}`, `the intention "anna" is listed twice`),
+    (
+      `"anna", {"name": "ANNA", "from": "2027-09-01", "until": "2027-08-31"}`,
+      `"ANNA" ends before it begins`,
+    ),
+  )
+  intentions = intentions_field("2027-06-01", [`"Anna"`, `"Peace"`, again])
+  with_tool(() => expect_refusal(parish_sheets([intentions], "2027-06-01"), message))
 }

@@ -7,7 +7,7 @@ import ./evening { EveningRule }
 import ./feast_date { FeastDate }
 import ./intention { Intention }
 import ./observance { Name, Observance, Rank, Remedy }
-import ./period { Period, find_overlap, is_within }
+import ./period { Period, ends_before, find_overlap, is_within }
 
 pub data Tradition {
   easter: List<Date>,  // one for each of several years in a row
@@ -73,8 +73,6 @@ pub fn Feast.dates(self, easters: [Date]) -> List<Date> {
 
 pub data Intentions { begin: Date, cycle: List<Intention> }
 
-internal fn Intentions.names(self) -> List<Name> { @cycle.map(intention => intention.name) }
-
 pub type Problem =
   | too_few_easters
   | easter_is_not_sunday(Date)
@@ -137,7 +135,7 @@ pub fn Tradition.check(self) fails Problem {
   }
 
   claim if succeeds and @intentions is some(intentions) {
-    intentions.cycle.size > 0 and are_distinct(intentions.names())
+    intentions.cycle.size > 0 and has_separate_periods(intentions.cycle)
   }
 
   check_easters(@easter.sorted())
@@ -159,7 +157,10 @@ pub fn Tradition.check(self) fails Problem {
     }
 
     // Its second turn would come before the others had all had their first.
-    if first_repeat(intentions.names()) is some(name) { fail Problem.repeated_intention(name) }
+    entries = intentions.cycle.map(intention => (intention.key(), intention.period()))
+    if find_overlap(entries) is some(at) {
+      fail Problem.repeated_intention(intentions.cycle[at].name)
+    }
   }
 }
 
@@ -217,6 +218,17 @@ fn first_repeat(names: [Name]) -> Text? {
   }
 
   none
+}
+
+// No period ends before it begins, and of two with the same name, one ends before the other begins.
+pub spec fn has_separate_periods(cycle: [Intention]) -> Bool {
+  every i, one in cycle {
+    not ends_before(one.period(), one.period()) and every j, other in cycle {
+      if i != j and one.key() == other.key() {
+        ends_before(one.period(), other.period()) or ends_before(other.period(), one.period())
+      }
+    }
+  }
 }
 
 // No two with the same name and the same date exist on the same day.

@@ -134,6 +134,28 @@ test "a feast may be listed again just when the periods share no day" (
   expect repeats.is_empty()
 }
 
+test "so may an intention" (ends: [(JuneDay, JuneDay); 3]) {
+  var cycle = undated(["anna", "Anna ", "ANNA", "Peace"])
+  var taken = Set<Int>(), repeats = List<Text>()
+  for i, (one, other) in ends {
+    (first, last) = (min(one, other), max(one, other))
+    if first > 1 { cycle[i].from = on("2027-06-0{first}") }
+    if last < 7 { cycle[i].until = on("2027-06-0{last}") }
+    for day in first..=last {
+      if not taken.add(day) { repeats.push(cycle[i].name) }
+    }
+  }
+
+  intentions = Intentions { begin: on("2027-01-01"), cycle }
+  tradition = Tradition { ..small_tradition(), intentions }
+  tradition.check() catch problem {
+    expect repeats.first() is some(name) and problem == :repeated_intention(name)
+    return
+  }
+
+  expect repeats.is_empty()
+}
+
 test "a feast follows its rank's rule unless it has its own" {
   tradition = small_tradition([("Joseph", "March 19", "Feast")])
   joseph = tradition.feasts[0]
