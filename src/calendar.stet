@@ -11,7 +11,8 @@ import ./evening { EveningReason }
 import ./intention { Intention }
 import ./observance { Observance }
 import ./period { is_within }
-import ./rotation { Stay, Turn }
+import ./roster { Roster, Stay }
+import ./rotation { Rota, Turn }
 import ./settlement { Appointed, Omission, Place, Settlement }
 import ./tradition {
   Feast, Intentions, Problem, Season, Tradition, are_listed_once, could_be_easters,
@@ -97,8 +98,7 @@ pub type Calendar {
   seasons: List<Size>,  // each day's season
   settlement: Settlement,
   leap_day_feasts: List<Feast>,
-  stays: List<Stay>,  // one for each intention
-  turns: List<Turn>,
+  rota: Rota,
   list_changes: Map<Date, ListChanges>,
 }
   claim has_each_days_feasts(@settlement.days, @tradition, @settled)
@@ -109,8 +109,8 @@ pub type Calendar {
   claim if @tradition.intentions is some(intentions) {
     intentions.cycle.size > 0
       and has_separate_periods(intentions.cycle)
-      and are_stays_of(@stays, intentions.cycle, @settled)
-      and are_fitted(@turns, @stays, intentions.begin, @settlement, @settled)
+      and are_stays_of(@rota.roster.stays, intentions.cycle, @settled)
+      and are_fitted(@rota.turns, @rota.roster.stays, intentions.begin, @settlement, @settled)
   }
 
 pub fn Calendar.new(tradition: Tradition) -> Calendar fails Problem {
@@ -142,7 +142,7 @@ pub fn Calendar.new(tradition: Tradition) -> Calendar fails Problem {
 
   seasons = season_of_each_day(tradition, easters, settled)
   settlement = Settlement(appoint(tradition, easters, settled, seasons))
-  var stays = List<Stay>(), turns = List<Turn>(), list_changes = Map<Date, ListChanges>()
+  var rota = rotation.fit([], Roster([], [])), list_changes = Map<Date, ListChanges>()
   if tradition.intentions is some(intentions) {
     if intentions.begin < covered.first {
       unknown = start_of_year(years, intentions.begin)
@@ -150,9 +150,9 @@ pub fn Calendar.new(tradition: Tradition) -> Calendar fails Problem {
       fail Problem.intentions_begin_in_unknown_year(covered.first, unknown)
     }
 
-    stays = stays_of(intentions.cycle, settled)
-    turns = fit_intentions(stays, intentions.begin, settlement, settled)
-    list_changes = list_changes_by_date(intentions, turns)
+    rota =
+      fit_intentions(roster_of(intentions.cycle, settled), intentions.begin, settlement, settled)
+    list_changes = list_changes_by_date(intentions, rota.turns)
   }
 
   Calendar {
@@ -164,8 +164,7 @@ pub fn Calendar.new(tradition: Tradition) -> Calendar fails Problem {
     seasons,
     settlement,
     leap_day_feasts: tradition.feasts.filter(feast => feast.date.is_yearly_leap_day()),
-    stays,
-    turns,
+    rota,
     list_changes,
   }
 }
@@ -257,24 +256,26 @@ fn season_on(date: Date, beginnings: [(Date, Size)]) -> Size {
   season
 }
 
-fn stays_of(cycle: [Intention], span: Span) -> List<Stay> {
-  claim are_stays_of(result, cycle, span)
+fn roster_of(cycle: [Intention], span: Span) -> Roster {
+  claim are_stays_of(result.stays, cycle, span)
 
-  cycle.map(intention => Stay {
+  stays = cycle.map(intention => Stay {
     first: intention.from.map(date => time.days_between(span.first, date)) else Int.min_value(),
     last: intention.until.map(date => time.days_between(span.first, date)) else Int.max_value(),
   })
+
+  Roster(cycle.map(intention => intention.key()), stays)
 }
 
-fn fit_intentions(stays: [Stay], begin: Date, settlement: Settlement, span: Span) -> List<Turn> {
-  claim are_fitted(result, stays, begin, settlement, span)
+fn fit_intentions(take roster: Roster, begin: Date, settlement: Settlement, span: Span) -> Rota {
+  claim are_fitted(result.turns, roster.stays, begin, settlement, span)
 
   first = span.number_of(begin)
   is_open = List.filled_by(settlement.days.size, number => {
     number >= first and settlement.at(settlement.principal(number)).rank.is_ordinary
   })
 
-  rotation.fit(is_open, stays)
+  rotation.fit(is_open, roster)
 }
 
 fn list_changes_by_date(intentions: Intentions, turns: [Turn]) -> Map<Date, ListChanges> {
@@ -422,13 +423,13 @@ fn Calendar.prayer(self, number: Size) -> Prayer? {
   intentions = try @tradition.intentions
   if number < @settled.number_of(intentions.begin) { return none }
 
-  taken = rotation.count_before(@turns, number)
-  due = rotation.due(@stays, rotation.place_after(@turns, taken), number) else return :list_is_empty
+  taken = rotation.count_before(@rota.turns, number)
+  due = @rota.due(taken, number)?.intention else return :list_is_empty
   name = intentions.cycle[due].name
-  match rotation.next_day_of(@turns, taken, due, @stays[due]) {
+  match rotation.next_day_of(@rota.turns, taken, due, @rota.roster.stays[due]) {
     some(day) if day == number => :offered(name)
     some(day) => :waits(name, @settled.date_of(day))
-    none if @stays[due].last < @settlement.days.size => :misses(name)
+    none if @rota.roster.stays[due].last < @settlement.days.size => :misses(name)
     none => :waits(name, none)
   }
 }

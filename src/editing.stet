@@ -120,7 +120,7 @@ proof fn one_day_is_the_same(
   the_list_is_the_same(change, was, last)
   an_offer_is_a_turn(before, change.before, was)
   if was.prayer is some(:offered(_)) {
-    spec due = before.turns[before.turn_of(was)].intention
+    spec due = before.rota.turns[before.turn_of(was)].intention
     the_turn_is_due(before, change.before, was, due)
     the_turn_is_due(after, change.after, now, change.new_position(due))
     prove is_first_listed(change.after.cycle, after.place_of(now), change.new_position(due), now)

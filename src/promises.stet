@@ -241,7 +241,7 @@ pub proof fn none_repeats_until_all_have_had_a_turn(
   require every day in days { is_listed(intentions.cycle[position], day) }
   claim any day in days { offers(day, intentions.cycle[position]) }
 
-  spec turns = calendar.turns
+  spec turns = calendar.rota.turns
   spec start = calendar.settled.offset(days[0].date)
   spec first = calendar.turn_of(days[0])
   spec again = calendar.turn_of(days[days.size - 1])
@@ -251,7 +251,9 @@ pub proof fn none_repeats_until_all_have_had_a_turn(
   stays_are_the_list(calendar, intentions, days[0])
   stays_are_the_list(calendar, intentions, days[days.size - 1])
   prove turns[first].day == start and turns[again].day == start + days.size - 1
-  rotation.none_repeats_until_all_have_had_a_turn(turns, calendar.stays, first, again, position)
+  rotation.none_repeats_until_all_have_had_a_turn(
+    turns, calendar.rota.roster.stays, first, again, position,
+  )
   prove every between in first..again {
     if turns[between].intention == position {
       start <= turns[between].day < start + days.size
@@ -288,7 +290,7 @@ pub proof fn a_round_is_in_order(
   }
 
   if days[earlier].prayer is some(:offered(_)) and days[later].prayer is some(:offered(_)) {
-    spec turns = calendar.turns
+    spec turns = calendar.rota.turns
     spec start = calendar.settled.offset(days[0].date)
     spec first = calendar.turn_of(days[0])
     spec one_turn = calendar.turn_of(days[earlier])
@@ -305,7 +307,9 @@ pub proof fn a_round_is_in_order(
       an_offer_is_a_turn(calendar, intentions, days[turns[between].day - start])
     }
 
-    rotation.a_round_is_in_order(turns, calendar.stays, first, again, one_turn, other_turn)
+    rotation.a_round_is_in_order(
+      turns, calendar.rota.roster.stays, first, again, one_turn, other_turn,
+    )
   }
 }
 

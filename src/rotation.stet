@@ -1,48 +1,101 @@
 // Fits a cycle of intentions into the ordinary days. Days and intentions are both numbered from 0.
+import ./roster { Roster, Stay }
 
-// The days on which an intention is on the list. Either end may lie outside the calendar.
-pub data Stay { first: Int, last: Int }
+// `intention` is the entry that's offered, and `place` is where the cycle goes on from. That's just
+// after the entry, unless it was offered out of its place.
+pub data Turn { day: Size, intention: Size, place: Size }
 
-pub fn Stay.has(self, day: Size) -> Bool { @first <= day <= @last }
+pub type Rota {
+  pub readonly roster: Roster,
+  pub readonly turns: List<Turn>,
+  turns_by_origin: List<List<Size>>,  // the numbers of each intention's turns
+}
 
-pub data Turn { day: Size, intention: Size }
-
-// Lists a turn for each day that's open to one, unless the list is empty then.
-pub fn fit(is_open: [Bool], stays: [Stay]) -> List<Turn> {
-  claim every turn in result { turn.day < is_open.size and is_open[turn.day] }
+// Gives a turn to each day that's open to one, unless the list is empty then.
+pub fn fit(is_open: [Bool], take roster: Roster) -> Rota {
+  claim every turn in result.turns { turn.day < is_open.size and is_open[turn.day] }
   claim every day in 0..is_open.size {
-    if is_open[day] and not is_empty_on(stays, day) {
-      any turn in result { turn.day == day }
+    if is_open[day] and not is_empty_on(roster.stays, day) {
+      any turn in result.turns { turn.day == day }
     }
   }
 
-  claim is_by_day(result)
-  claim is_in_order(result, stays)
+  claim is_by_day(result.turns)
+  claim is_in_order(result.turns, roster.stays)
 
-  var turns = List<Turn>()
+  turns_by_origin = List.filled(roster.stays.size, List<Size>())
+  var rota = Rota { roster, turns: [], turns_by_origin }
   for day, open in is_open {
-    if open and due(stays, place_after(turns, turns.size), day) is some(intention) {
-      turns.push(Turn { day, intention })
+    if open and rota.due(rota.turns.size, day) is some(turn) {
+      rota.turns_by_origin[rota.roster.origins[turn.intention]].push(rota.turns.size)
+      rota.turns.push(turn)
     }
   }
 
-  turns
+  rota
 }
 
-// The place in the cycle once `count` turns have been taken, which is just after the last of them.
-pub fn place_after(turns: [Turn], count: Size) -> Int {
-  if count == 0 { 0 } else { turns[count - 1].intention + 1 }
+// The place in the cycle once `count` turns have been taken.
+pub fn place_after(turns: [Turn], count: Size) -> Size {
+  if count == 0 { 0 } else { turns[count - 1].place }
 }
 
-// Goes round the cycle from `place`, to the first intention that's on the list.
-pub fn due(stays: [Stay], place: Size, day: Size) -> Size? {
-  claim match result {
-    some(intention) => is_next(stays, place, day, intention)
-    none => is_empty_on(stays, day)
+// The turn that this day would take, once `count` have been taken.
+//
+// Going round the cycle is fair to those who keep one place. One who comes back at another can be
+// reached too soon, and is then passed over, or too late, and then goes out of her place.
+pub fn Rota.due(self, count: Size, day: Size) -> Turn? {
+  next = try @next_in_line(count, day)
+  match @longest_owed(count, day, next) {
+    some(owed) => Turn { day, intention: owed, place: place_after(@turns, count) }
+    none => Turn { day, intention: next, place: next + 1 }
+  }
+}
+
+// Goes round the cycle, to the first entry that's on the list and isn't back too soon.
+fn Rota.next_in_line(self, count: Size, day: Size) -> Size? {
+  place = place_after(@turns, count)
+  @first_ready(count, day, place, @roster.stays.size) else @first_ready(count, day, 0, place)
+}
+
+fn Rota.first_ready(self, count: Size, day: Size, from: Size, to: Size) -> Size? {
+  for passed, stay in @roster.stays[from..to] {
+    if stay.has(day) and not @is_too_soon(count, day, from + passed) { return from + passed }
   }
 
-  if stays[place..].find_where(stay => stay.has(day)) is some(passed) { return place + passed }
-  stays[..place].find_where(stay => stay.has(day))
+  none
+}
+
+fn Rota.is_too_soon(self, count: Size, day: Size, entry: Size) -> Bool {
+  if @roster.origins[entry] == entry { return false }
+  last = @last_turn(count, entry)
+  if last < 0 or @turns[last].place == entry + 1 { return false }
+  for other in 0..@roster.stays.size {
+    if @is_owed(count, day, other, entry) { return true }
+  }
+
+  false
+}
+
+// Of those who have come back and are owed a turn before `next`, the one whose last was earliest.
+fn Rota.longest_owed(self, count: Size, day: Size, next: Size) -> Size? {
+  owed = @roster.returns.filter(entry => @is_owed(count, day, entry, next))
+  owed.min_by(entry => @last_turn(count, entry))
+}
+
+// `entry` has been on the list ever since the last turn of `next`, and has had no turn in that
+// time.
+fn Rota.is_owed(self, count: Size, day: Size, entry: Size, next: Size) -> Bool {
+  if not @roster.stays[entry].has(day) { return false }
+  last = @last_turn(count, next)
+  @last_turn(count, entry) < last and @roster.unbroken_since[entry] <= @turns[last].day
+}
+
+// The number of the intention's last turn among the first `count`, in any period, or else -1.
+fn Rota.last_turn(self, count: Size, entry: Size) -> Int {
+  numbers = @turns_by_origin[@roster.origins[entry]]
+  taken = numbers.partition_point(number => number < count)
+  if taken == 0 { -1 } else { numbers[taken - 1] }
 }
 
 pub fn count_before(turns: [Turn], day: Size) -> Size {
@@ -54,7 +107,10 @@ pub fn count_before(turns: [Turn], day: Size) -> Size {
 // The day of the intention's own next turn, once `count` turns have been taken.
 pub fn next_day_of(turns: [Turn], count: Size, intention: Size, stay: Stay) -> Size? {
   spec later = turns[count..]
-  claim if result is some(day) { later.has(Turn { day, intention }) }
+  claim if result is some(day) {
+    any turn in later { turn.day == day and turn.intention == intention }
+  }
+
   claim if is_by_day(turns) {
     every turn in later {
       if turn.intention == intention and turn.day <= stay.last {

@@ -23,10 +23,10 @@ spec fn Calendar.is_prayer(self, prayer: Prayer?, number: Size) -> Bool {
   if number < @settled.offset(intentions.begin) { return prayer is none }
 
   told = prayer else return false
-  if told is :list_is_empty { return rotation.is_empty_on(@stays, number) }
+  if told is :list_is_empty { return rotation.is_empty_on(@rota.roster.stays, number) }
   any due, intention in intentions.cycle {
     is_about(told, intention.name)
-      and rotation.is_next(@stays, @place_on(number), number, due)
+      and rotation.is_next(@rota.roster.stays, @place_on(number), number, due)
       and @tells_next_turn(told, due, number)
   }
 }
@@ -37,12 +37,12 @@ spec fn is_about(prayer: Prayer, intention: Str) -> Bool {
 
 // The place in the cycle as this day begins.
 spec fn Calendar.place_on(self, number: Int) -> Int {
-  taken = rotation.turns_before(@turns, number)
-  if taken == 0 { 0 } else { @turns[taken - 1].intention + 1 }
+  taken = rotation.turns_before(@rota.turns, number)
+  if taken == 0 { 0 } else { @rota.turns[taken - 1].intention + 1 }
 }
 
 spec fn Calendar.tells_next_turn(self, prayer: Prayer, due: Int, number: Size) -> Bool {
-  leaves = @stays.get(due) is some(stay) and stay.last < @settlement.days.size
+  leaves = @rota.roster.stays.get(due) is some(stay) and stay.last < @settlement.days.size
   match prayer {
     :offered(_) => @is_next_turn(due, number, number)
     :waits(_, some(until)) =>
@@ -54,12 +54,12 @@ spec fn Calendar.tells_next_turn(self, prayer: Prayer, due: Int, number: Size) -
 }
 
 spec fn Calendar.is_next_turn(self, intention: Int, from: Int, day: Int) -> Bool {
-  (any turn in @turns { turn.intention == intention and turn.day == day })
-    and every turn in @turns { turn.intention != intention or not (from <= turn.day < day) }
+  (any turn in @rota.turns { turn.intention == intention and turn.day == day })
+    and every turn in @rota.turns { turn.intention != intention or not (from <= turn.day < day) }
 }
 
 spec fn Calendar.has_no_turn_left(self, intention: Int, from: Int) -> Bool {
-  every turn in @turns { turn.intention != intention or turn.day < from }
+  every turn in @rota.turns { turn.intention != intention or turn.day < from }
 }
 
 spec fn Calendar.is_arrival(self, arrival: Arrival?, number: Size) -> Bool {

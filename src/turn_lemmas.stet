@@ -3,7 +3,7 @@ part of calendar
 
 // The number of turns that were taken before this day.
 spec fn Calendar.turn_of(self, day: Day) -> Int {
-  rotation.turns_before(@turns, @settled.offset(day.date))
+  rotation.turns_before(@rota.turns, @settled.offset(day.date))
 }
 
 spec fn Calendar.place_of(self, day: Day) -> Int { @place_on(@settled.offset(day.date)) }
@@ -11,7 +11,8 @@ spec fn Calendar.place_of(self, day: Day) -> Int { @place_on(@settled.offset(day
 proof fn stays_are_the_list(calendar: Calendar, intentions: Intentions, day: Day) {
   require calendar.tradition.intentions == intentions, calendar.gives(day)
   claim every i, intention in intentions.cycle {
-    is_listed(intention, day) == calendar.stays[i].has(calendar.settled.offset(day.date))
+    is_listed(intention, day)
+      == calendar.rota.roster.stays[i].has(calendar.settled.offset(day.date))
   }
 }
 
@@ -30,7 +31,7 @@ proof fn the_turn_is_due(calendar: Calendar, intentions: Intentions, day: Day, p
   spec place = calendar.place_of(day)
   spec is_its_turn = is_due(day, intentions.cycle[position])
   claim 0 <= place <= intentions.cycle.size
-  claim is_its_turn == rotation.is_next(calendar.stays, place, number, position)
+  claim is_its_turn == rotation.is_next(calendar.rota.roster.stays, place, number, position)
   claim is_its_turn == is_first_listed(intentions.cycle, place, position, day)
   claim if is_its_turn and day.prayer is some(prayer) {
     calendar.tells_next_turn(prayer, position, number)
@@ -44,11 +45,11 @@ proof fn an_offer_is_a_turn(calendar: Calendar, intentions: Intentions, day: Day
   require calendar.tradition.intentions == intentions, calendar.gives(day)
 
   spec turn = calendar.turn_of(day)
-  spec is_taken =
-    turn < calendar.turns.size and calendar.turns[turn].day == calendar.settled.offset(day.date)
+  spec is_taken = turn < calendar.rota.turns.size
+    and calendar.rota.turns[turn].day == calendar.settled.offset(day.date)
   claim (day.prayer is some(:offered(_))) == is_taken
   claim if is_taken {
-    offers(day, intentions.cycle[calendar.turns[turn].intention])
+    offers(day, intentions.cycle[calendar.rota.turns[turn].intention])
   }
 }
 
@@ -102,7 +103,7 @@ proof fn only_a_newcomer_goes_first(
   require every other in intentions.cycle { is_listed(other, day) or not is_listed(other, later) }
   claim later.prayer == day.prayer
 
-  spec stays = calendar.stays
+  spec stays = calendar.rota.roster.stays
   spec number = calendar.settled.offset(later.date)
   stays_are_the_list(calendar, intentions, day)
   stays_are_the_list(calendar, intentions, later)
@@ -110,7 +111,7 @@ proof fn only_a_newcomer_goes_first(
   the_turn_is_due(calendar, intentions, later, waiting)
   prove stays[waiting].has(number)
   rotation.a_turn_comes_nearer(
-    calendar.turns,
+    calendar.rota.turns,
     stays,
     calendar.turn_of(day),
     calendar.turn_of(later),
