@@ -315,6 +315,23 @@ test "adding or ending an intention from a date changes no earlier turn" (
   expect offers_in(earlier, after) == offers_in(earlier, before)
 }
 
+test "bringing someone back changes no earlier turn, and gives nobody a turn too soon" {
+  (begin, last) =
+    (on("2027-06-01"), on(each("2027-06-01", "2027-06-04", "2027-06-05", "2027-06-07")))
+  var cycle = undated(["Anna", "The sick", "Peace"])
+  cycle[0].until = last
+  before = Tradition { ..small_tradition(), intentions: Intentions { begin, cycle } }
+  cycle.insert(each(0..4), Intention { name: "Anna", from: plus(last, 1) })
+  after = Tradition { ..before, intentions: Intentions { begin, cycle } }
+  expect offers_in(Span { first: begin, last }, after)
+    == offers_in(Span { first: begin, last }, before)
+
+  // She's never off the list, so wherever she's put, only one order is fair.
+  for i, (_, name) in offers_in(Span { first: begin, last: on("2027-06-30") }, after) {
+    expect name == ["Anna", "The sick", "Peace"][i % 3]
+  }
+}
+
 test "a new feast can change an earlier wait or eve, and a turn if it's transferred earlier" {
   (saturday, sunday, monday) = (on("2027-06-05"), on("2027-06-06"), on("2027-06-07"))
   var tradition = praying_from("2027-06-04", small_tradition())

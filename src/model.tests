@@ -1,5 +1,6 @@
 // Compares the library with a slow model of the rules in README.md, on generated traditions. The
 // model uses the library's records, but none of its logic.
+import arrays
 import time { Date }
 import ./calendar { Calendar, Day, Leaving, ListChanges, Outcome, Prayer, Span }
 import ./date_rule { DateRule, Direction, MonthDay, NthWeekday, Weekday }
@@ -86,6 +87,7 @@ data World {
   intentions_delay: Delay,  // the days from the start of the first church year
   cycle: List<(DrawnChange?, DrawnChange?)>,
   has_dated_intentions: Bool,
+  people: [Few; 8] = [0; 8],  // whom the entries name, in rotation, where their periods allow it
 }
 
 fn World.last_year(self) -> Int {
@@ -148,10 +150,29 @@ fn World.date_of_change(self, change: DrawnChange?) -> Date? {
   }
 }
 
-fn World.intention(self, position: Size) -> Intention {
-  (one, other) = if @has_dated_intentions { @cycle[position] } else { (none, none) }
-  (from, until) = earlier_first(@date_of_change(one), @date_of_change(other))
-  Intention { name: "Intention {position}", from, until }
+fn person(entry: Intention) -> Text { entry.name.trim().lower_ascii() }
+
+fn is_over_before(one: Intention, other: Intention) -> Bool {
+  one.until is some(last) and other.from is some(first) and last < first
+}
+
+fn World.intentions(self) -> List<Intention> {
+  var cycle = List<Intention>()
+  for position, changes in @cycle {
+    (one, other) = if @has_dated_intentions { changes } else { (none, none) }
+    (from, until) = earlier_first(@date_of_change(one), @date_of_change(other))
+    name = "{["Person", " PERSON"][position % 2]} {@people[position % 8]}"
+    entry = Intention { name, from, until }
+    is_free = cycle.all(listed => {
+      person(listed) != person(entry)
+        or is_over_before(listed, entry)
+        or is_over_before(entry, listed)
+    })
+
+    cycle.push(if is_free { entry } else { Intention { ..entry, name: "Intention {position}" } })
+  }
+
+  cycle
 }
 
 const weekday_level = 4
@@ -178,10 +199,7 @@ fn World.tradition(self) -> Tradition {
 
   var intentions: Intentions? = none
   if @cycle.size > 0 and (weekday.is_ordinary or ranks.any(rank => rank.is_ordinary)) {
-    intentions = Intentions {
-      begin: @intentions_begin(),
-      cycle: List.filled_by(@cycle.size, i => @intention(i)),
-    }
+    intentions = Intentions { begin: @intentions_begin(), cycle: @intentions() }
   }
 
   green = Season {
@@ -299,12 +317,15 @@ fn World.hand_out_dates(self, edit entries: List<Entry>, ranks: [Rank]) -> Map<D
   keepers
 }
 
+// `after` is the last entry that was offered in its own place, which is usually this one.
+data Offer { date: Date, entry: Intention, after: Intention }
+
 // All that the model has decided.
 data Model {
   tradition: Tradition,
   fallen: Map<Date, List<Entry>>,
   keepers: Map<Date, Entry>,
-  offers: List<(Date, Text)>,
+  offers: List<Offer>,
 }
 
 fn World.model(self) -> Model {
@@ -325,7 +346,7 @@ fn World.model(self) -> Model {
   }
 
   for date in prayer_days {
-    if model.due(date) is some(due) { model.offers.push((date, due.name)) }
+    if model.due(date) is some(due) { model.offers.push(due) }
   }
 
   model
@@ -379,19 +400,49 @@ fn Model.evening(self, date: Date) -> EveningReason {
   }
 }
 
-fn Model.due(self, date: Date) -> Intention? {
-  var queue = (try @tradition.intentions).cycle
-  if @offers.last_where(offer => offer.0 < date) is some((_, last)) {
-    while queue[queue.size - 1].name != last { queue.push(queue.remove(0)) }
+fn Model.last_offer(self, entry: Intention, date: Date) -> Offer? {
+  name = person(entry)
+  @offers.last_where(offer => offer.date < date and person(offer.entry) == name)
+}
+
+// Those who have been on the list on each day since this one's last turn, and have had none.
+fn Model.owed_before(self, cycle: [Intention], entry: Intention, date: Date) -> List<Intention> {
+  last = @last_offer(entry, date) else return []
+  cycle.filter(other => {
+    not is_outside(date, other.from, other.until)
+      and not (@last_offer(other, date) is some(offer) and offer.date >= last.date)
+      and last.date.through(date).all(day => {
+        cycle.any(
+          then => not is_outside(day, then.from, then.until) and person(then) == person(other)
+        )
+      })
+  })
+}
+
+fn Model.due(self, date: Date) -> Offer? {
+  cycle = (try @tradition.intentions).cycle
+  var queue = copy cycle
+  after = @offers.last_where(offer => offer.date < date)?.after else cycle[cycle.size - 1]
+  while queue[queue.size - 1] != after { queue.push(queue.remove(0)) }
+
+  for entry in queue {
+    if is_outside(date, entry.from, entry.until) { continue }
+    owed = @owed_before(cycle, entry, date)
+    if owed.is_empty() { return Offer { date, entry, after: entry } }
+    if @last_offer(entry, date)?.after != entry { continue }
+
+    by_wait = owed.sorted_by(other => @last_offer(other, date)?.date
+      else Date { year: 0, month: 1, day: 1 })
+    return Offer { date, entry: by_wait[0], after }
   }
 
-  queue.first_where(intention => not is_outside(date, intention.from, intention.until))
+  none
 }
 
 fn Model.prayer(self, date: Date) -> Prayer? {
   if date < (try @tradition.intentions).begin { return none }
-  due = @due(date) else return :list_is_empty
-  next = @offers.first_where(offer => offer.0 >= date and offer.1 == due.name)?.0
+  due = @due(date)?.entry else return :list_is_empty
+  next = @offers.first_where(offer => offer.date >= date and offer.entry == due)?.date
   if @tradition.ranks[@keepers[date].level].is_ordinary { return :offered(due.name) }
   leaves = due.until is some(last) and @keepers.has(last)
   if next is none and leaves { :misses(due.name) } else { :waits(due.name, next) }
@@ -404,7 +455,7 @@ fn Model.list_changes(self, date: Date) -> ListChanges {
     joining: intentions.cycle.filter(entry => entry.from == date).map(entry => entry.name),
     leaving: intentions.cycle.filter(entry => entry.until == date).map(entry => Leaving {
       intention: entry.name,
-      had_a_turn: @offers.any(offer => offer.0 <= date and offer.1 == entry.name),
+      had_a_turn: @offers.any(offer => offer.date <= date and offer.entry == entry),
     }),
   }
 }
@@ -577,6 +628,20 @@ test "a list that changes from day to day matches the model" (
   cycle: [(Nearby, Nearby); 4],
 ) {
   set_time_limit(120s)
+  expect_the_models_fortnight(drawn, cycle, undated: each(0, 1))
+}
+
+test "so does one that people leave and soon come back to" (
+  drawn: World,
+  cycle: [(Nearby, Few); 8],
+) {
+  set_time_limit(120s)
+  periods: List<(Nearby, Nearby)> = cycle.map(((from, days)) => (from, Nearby(min(from + days, 9))))
+  people: [Few; 8] = arrays.map(drawn.people, person => Few(person / 2))
+  expect_the_models_fortnight(World { ..drawn, people }, periods, undated: 2)
+}
+
+fn expect_the_models_fortnight(drawn: World, cycle: [(Nearby, Nearby)], undated: Few) {
   var world = World {
     ..drawn,
     has_two_years: false,
@@ -589,7 +654,7 @@ test "a list that changes from day to day matches the model" (
   }
 
   world.ranks[world.sundays].is_ordinary = false
-  if each(false, true) { world.cycle.insert(2, (none, none)) }
+  for i in 0..undated { world.cycle.insert(2 + 4 * i, (none, none)) }
 
   model = world.model()
   begin = world.intentions_begin()

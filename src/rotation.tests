@@ -56,3 +56,55 @@ test "a newcomer keeps his place while another is out of hers" {
 test "she isn't passed over for one who has left" {
   expect offered("AbAc", [until(0), always, from(2), until(1)]) == "AbAbAbAbAb"
 }
+
+type Few = Int where 0 <= it <= 3
+
+data DrawnEntry { name: Few, gap: Few, length: Few, place: u8 }
+
+// Each name's stays follow one another closely, and its last never ends.
+fn crowded_roster(drawn: [DrawnEntry]) -> Roster {
+  var free_from = [0; 4], entries = List<(u8, Text, Stay)>()
+  for i, entry in drawn {
+    first = free_from[entry.name] + [0, 0, 1, 3][entry.gap]
+    free_from[entry.name] = first + entry.length + 1
+    comes_back = drawn[i + 1..].any(other => other.name == entry.name)
+    stay = if comes_back { Stay { first, last: first + entry.length } } else { from(first) }
+    entries.push((entry.place, "{entry.name}", stay))
+  }
+
+  entries.sort_by(entry => entry.0)
+  Roster(entries.map(entry => entry.1), entries.map(entry => entry.2))
+}
+
+// The last of these turns is a repeat, and another who stayed on the list has had none in between.
+fn ends_unfairly(roster: Roster, turns: [Turn]) -> Bool {
+  names = turns.map(turn => roster.names[turn.intention])
+  again = turns.size - 1
+  first = names[..again].find_last_where(name => name == names[again]) else return false
+  roster.names.any(name => {
+    for day in turns[first].day..=turns[again].day {
+      is_listed =
+        List.filled_by(roster.names.size, i => roster.names[i] == name and roster.stays[i].has(day))
+      if not is_listed.has(true) { return false }
+    }
+
+    not names[first..].has(name)
+  })
+}
+
+test "turns are fair, and go by the entries' places until that would be unfair" (
+  drawn: [DrawnEntry; 9],
+  closed: [Few; 24],
+) {
+  roster = crowded_roster(drawn)
+  is_open = closed.map(number => number != 3)
+  turns = fit(is_open, roster).turns
+  for count in 1..=turns.size { expect not ends_unfairly(roster, turns[..count]) }
+
+  by_place = turns_of(is_open, "abcdefghi", roster.stays)
+  expect turns.size == by_place.size
+  for i, turn in turns {
+    if ends_unfairly(roster, by_place[..i + 1]) { return }
+    expect turn == by_place[i]
+  }
+}
