@@ -12,18 +12,15 @@ pub fn Period.has(self, date: Date) -> Bool {
 
 pub fn Period.ends_before_it_begins(self) -> Bool { not are_in_order(@from, @until) }
 
-pub fn Period.shares_a_day_with(self, other: Period) -> Bool {
-  claim every date: Date {
-    if is_within(date, @from, @until) and is_within(date, other.from, other.until) { result }
-  }
+fn Period.is_over_before(self, other: Period) -> Bool {
+  claim result == ends_before(self, other)
 
-  claim result == not (ends_before(self, other) or ends_before(other, self))
-
-  are_in_order(@from, other.until) and are_in_order(other.from, @until)
+  not are_in_order(other.from, @until)
 }
 
 // Finds the first entry that shares a day with an earlier one of the same key.
 pub fn find_overlap<K: Key + Copy + Owned>(entries: [(K, Period)]) -> Size? {
+  require entries.all(entry => not entry.1.ends_before_it_begins())
   claim if result is none {
     every later, (key, period) in entries {
       every (other_key, other) in entries[..later] {
@@ -34,13 +31,15 @@ pub fn find_overlap<K: Key + Copy + Owned>(entries: [(K, Period)]) -> Size? {
 
   var seen = Map<K, List<Period>>()
   for at, (key, period) in entries {
+    invariant every _, periods in seen { follow_one_another(periods) }
     invariant every earlier in 0..at {
       seen.get(entries[earlier].0) is some(periods) and periods.has(entries[earlier].1)
     }
 
     edit periods = seen.get_or_insert(key, [])
-    if periods.any(other => other.shares_a_day_with(period)) { return at }
-    periods.push(period)
+    over = periods.partition_point(other => other.is_over_before(period))
+    if periods.get(over) is some(next) and not period.is_over_before(next) { return at }
+    periods.insert(over, period)
   }
 
   none
@@ -61,4 +60,10 @@ pub spec fn is_within(date: Date, from: Date?, until: Date?) -> Bool {
 
 pub spec fn ends_before(one: Period, other: Period) -> Bool {
   one.until is some(last) and other.from is some(first) and last.day_number() < first.day_number()
+}
+
+spec fn follow_one_another(periods: [Period]) -> Bool {
+  every i, one in periods {
+    not ends_before(one, one) and every j in i + 1..periods.size { ends_before(one, periods[j]) }
+  }
 }

@@ -70,8 +70,8 @@ fn Rota.is_too_soon(self, count: Size, day: Size, entry: Size) -> Bool {
   if @roster.origins[entry] == entry { return false }
   last = @last_turn(count, entry)
   if last < 0 or @turns[last].place == entry + 1 { return false }
-  for other in 0..@roster.stays.size {
-    if @is_owed(count, day, other, entry) { return true }
+  for other, stay in @roster.stays {
+    if stay.has(day) and @is_owed(count, other, entry) { return true }
   }
 
   false
@@ -79,14 +79,13 @@ fn Rota.is_too_soon(self, count: Size, day: Size, entry: Size) -> Bool {
 
 // Of those who have come back and are owed a turn before `next`, the one whose last was earliest.
 fn Rota.longest_owed(self, count: Size, day: Size, next: Size) -> Size? {
-  owed = @roster.returns.filter(entry => @is_owed(count, day, entry, next))
+  owed =
+    @roster.returns.filter(entry => @roster.stays[entry].has(day) and @is_owed(count, entry, next))
   owed.min_by(entry => @last_turn(count, entry))
 }
 
-// `entry` has been on the list ever since the last turn of `next`, and has had no turn in that
-// time.
-fn Rota.is_owed(self, count: Size, day: Size, entry: Size, next: Size) -> Bool {
-  if not @roster.stays[entry].has(day) { return false }
+// `entry`, which is on the list, has been on it without a turn ever since the last turn of `next`.
+fn Rota.is_owed(self, count: Size, entry: Size, next: Size) -> Bool {
   last = @last_turn(count, next)
   @last_turn(count, entry) < last and @roster.unbroken_since[entry] <= @turns[last].day
 }

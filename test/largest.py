@@ -41,3 +41,18 @@ pathlib.Path("long.json").write_text(json.dumps(tradition))
 moves = subprocess.check_output([os.environ["PROGRAM"], "moves", "long.json", "9998"], text=True)
 assert '"Guest 0" joins the list today.' in moves
 assert '"Guest 0" leaves the list after today.' in moves
+
+# Anna is listed for each of 100,000 days, all over the cycle. She's never away, so each round of
+# turns has to be the same.
+first = datetime.date(2027, 1, 1)
+days = [str(first + datetime.timedelta(n * 7919 % 100_000)) for n in range(100_000)]
+cycle = [{"name": "Anna", "from": day, "until": day} for day in days]
+for n, name in enumerate(["The sick", "Peace", "Travelers"]):
+    cycle.insert(30_000 * n, name)
+tradition["easter"] = tradition["easter"][2026:2030]
+tradition["intentions"] = {"begin": str(first), "cycle": cycle}
+pathlib.Path("long.json").write_text(json.dumps(tradition))
+
+year = subprocess.check_output([os.environ["PROGRAM"], "year", "long.json", "2028"], text=True)
+names = [line.split(" | ")[1] for line in year.splitlines() if " | " in line]
+assert len(names) > 200 and len(set(names[:4])) == 4 and names[4:] == names[:-4]
