@@ -53,6 +53,15 @@ test "a newcomer keeps his place while another is out of hers" {
   expect offered("bAcndA", [always, from(3), always, from(4), always, until(2)]) == "bcdAbcndAb"
 }
 
+test "one who came back long ago keeps his place like any other" {
+  stays = [from(-2), from(3), always, from(4), always, until(2), until(-9)]
+  expect offered("bAcndAb", stays) == "bcdAbcndAb"
+}
+
+test "of two who are owed a first turn, the one who's listed first goes first" {
+  expect offered("bDAcAD", [always, from(2), from(2), always, until(1), until(1)]) == "bcDAbcDAbc"
+}
+
 test "she isn't passed over for one who has left" {
   expect offered("AbAc", [until(0), always, from(2), until(1)]) == "AbAbAbAbAb"
 }
