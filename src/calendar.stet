@@ -6,13 +6,14 @@
 part appointing, editing, promises, terms, turn_lemmas
 
 import time { Date }
+import unicode
 import ./date_rule
 import ./evening { EveningReason }
 import ./intention { Intention }
 import ./observance { Observance }
-import ./period { is_within }
-import ./roster { Roster, Stay }
-import ./rotation { Rota, Turn }
+import ./period { ends_before, is_within }
+import ./roster { Roster, Stay, is_named_on }
+import ./rotation { RosterEdit, Rota, Turn }
 import ./settlement { Appointed, Omission, Place, Settlement }
 import ./tradition {
   Feast, Intentions, Problem, Season, Tradition, are_listed_once, could_be_easters,
@@ -109,8 +110,8 @@ pub type Calendar {
   claim if @tradition.intentions is some(intentions) {
     intentions.cycle.size > 0
       and has_separate_periods(intentions.cycle)
-      and are_stays_of(@rota.roster.stays, intentions.cycle, @settled)
-      and are_fitted(@rota.turns, @rota.roster.stays, intentions.begin, @settlement, @settled)
+      and is_roster_of(@rota.roster, intentions.cycle, @settled)
+      and are_fitted(@rota.turns, @rota.roster, intentions.begin, @settlement, @settled)
   }
 
 pub fn Calendar.new(tradition: Tradition) -> Calendar fails Problem {
@@ -257,7 +258,8 @@ fn season_on(date: Date, beginnings: [(Date, Size)]) -> Size {
 }
 
 fn roster_of(cycle: [Intention], span: Span) -> Roster {
-  claim are_stays_of(result.stays, cycle, span)
+  proved require has_separate_periods(cycle)
+  claim is_roster_of(result, cycle, span)
 
   stays = cycle.map(intention => Stay {
     first: intention.from.map(date => time.days_between(span.first, date)) else Int.min_value(),
@@ -268,7 +270,7 @@ fn roster_of(cycle: [Intention], span: Span) -> Roster {
 }
 
 fn fit_intentions(take roster: Roster, begin: Date, settlement: Settlement, span: Span) -> Rota {
-  claim are_fitted(result.turns, roster.stays, begin, settlement, span)
+  claim result.roster == roster and are_fitted(result.turns, roster, begin, settlement, span)
 
   first = span.number_of(begin)
   is_open = List.filled_by(settlement.days.size, number => {

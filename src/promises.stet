@@ -102,7 +102,29 @@ spec fn is_listed(intention: Intention, day: Day) -> Bool {
 }
 
 spec fn offers(day: Day, intention: Intention) -> Bool {
-  day.prayer is some(:offered(name)) and name == intention.name
+  day.prayer is some(:offered(name)) and name == intention.name and is_listed(intention, day)
+}
+
+// The entry brings back a name that had an earlier period.
+spec fn is_return(intention: Intention, cycle: [Intention]) -> Bool {
+  opaque
+  any earlier in cycle {
+    earlier.key() == intention.key() and ends_before(earlier.period(), intention.period())
+  }
+}
+
+// No name is on the list twice on any day, however it's spelled.
+pub proof fn no_name_is_listed_twice(calendar: Calendar, intentions: Intentions, date: Date) {
+  require calendar.tradition.intentions == intentions
+  claim every i, one in intentions.cycle {
+    every j, other in intentions.cycle {
+      if i != j
+          and is_within(date, one.from, one.until)
+          and is_within(date, other.from, other.until) {
+        unicode.name_key(one.name) != unicode.name_key(other.name)
+      }
+    }
+  }
 }
 
 // These are the calendar's days for some dates in a row.
@@ -113,7 +135,7 @@ spec fn Calendar.gives_run(self, days: [Day]) -> Bool {
 }
 
 // From when the intentions begin, each ordinary day takes one unless the list is empty, and no
-// other day does. None is offered outside its own dates.
+// other day does. A day only names one that's on its list, as the entry for that day spells it.
 pub proof fn intentions_fall_on_just_the_ordinary_days(calendar: Calendar, day: Day) {
   require calendar.gives(day)
 
@@ -125,16 +147,21 @@ pub proof fn intentions_fall_on_just_the_ordinary_days(calendar: Calendar, day: 
   claim (day.prayer is some(:list_is_empty)) == (has_begun and not has_list)
   claim (day.prayer is some(:offered(_)))
     == (has_begun and has_list and day.principal.rank.is_ordinary)
-  claim if calendar.tradition.intentions is some(intentions) {
-    every intention in intentions.cycle {
-      if offers(day, intention) { is_listed(intention, day) }
-    }
+  claim if calendar.tradition.intentions is some(intentions) and has_begun and has_list {
+    any intention in intentions.cycle { is_due(day, intention) }
+  }
+
+  if calendar.tradition.intentions is some(intentions) {
+    stays_are_the_list(calendar, intentions, day)
+    an_offer_is_a_turn(calendar, intentions, day)
+    prove day.principal.rank.is_ordinary
+      == is_ordinary(calendar.settlement, calendar.settled.offset(day.date))
   }
 }
 
 // The day offers this intention, or says that it waits or misses its turn.
 spec fn is_due(day: Day, intention: Intention) -> Bool {
-  day.prayer is some(prayer) and is_about(prayer, intention.name)
+  day.prayer is some(prayer) and is_about(prayer, intention.name) and is_listed(intention, day)
 }
 
 // Going round the cycle from `place`, the first that's on the day's list is at `position`.
@@ -144,6 +171,10 @@ spec fn is_first_listed(cycle: [Intention], place: Int, position: Int, day: Day)
       not is_listed(passed, day)
     }
   }
+}
+
+spec fn lists_a_return(cycle: [Intention], day: Day) -> Bool {
+  any intention in cycle { is_listed(intention, day) and is_return(intention, cycle) }
 }
 
 // Until one has been offered, the first that's on the list is due.
@@ -162,10 +193,11 @@ pub proof fn the_first_intention_comes_first(
     == is_first_listed(intentions.cycle, 0, position, today)
 
   the_place_is_kept(calendar, intentions, days, 0, days.size - 1)
-  the_turn_is_due(calendar, intentions, today, position)
+  the_first_listed_is_due(calendar, intentions, today, position)
 }
 
 // After that, it's the next on the list after the last that was offered, however long ago that was.
+// Only one who has come back can make an exception, as `rotation.is_due` says.
 pub proof fn intentions_keep_their_order(
   calendar: Calendar,
   intentions: Intentions,
@@ -179,22 +211,27 @@ pub proof fn intentions_keep_their_order(
   require every i in 1..days.size - 1 { days[i].prayer is not some(:offered(_)) }
 
   spec today = days[days.size - 1]
+
+  require not is_return(intentions.cycle[last], intentions.cycle),
+    not lists_a_return(intentions.cycle, today)
+
   claim is_due(today, intentions.cycle[position])
     == is_first_listed(intentions.cycle, last + 1, position, today)
 
-  a_name_has_one_position(calendar, intentions)
-  only_an_offer_moves_the_place(calendar, intentions, days[0], days[1])
+  a_first_period_sets_the_place(calendar, intentions, days[0], days[1], last)
   the_place_is_kept(calendar, intentions, days, 1, days.size - 1)
-  the_turn_is_due(calendar, intentions, today, position)
+  the_first_listed_is_due(calendar, intentions, today, position)
 }
 
 // An intention that waits is offered on the date that's given for it, and not before. Unless
-// another joins the list, nothing is before then. One that misses its turn is never offered again.
+// another joins the list or has come back to it, nothing is before then. One that misses its turn
+// isn't offered again in that period.
 pub proof fn a_wait_ends_when_it_says(calendar: Calendar, day: Day, later: Day) {
   require calendar.gives(day), calendar.gives(later), time.days_between(day.date, later.date) >= 0
 
   spec has_newcomer = calendar.tradition.intentions is some(intentions)
-    and any other in intentions.cycle { is_listed(other, later) and not is_listed(other, day) }
+    and (lists_a_return(intentions.cycle, later)
+      or any other in intentions.cycle { is_listed(other, later) and not is_listed(other, day) })
   claim if day.prayer is some(:waits(intention, until)) {
     match until {
       some(date) if date == later.date => later.prayer == :offered(intention)
@@ -203,19 +240,26 @@ pub proof fn a_wait_ends_when_it_says(calendar: Calendar, day: Day, later: Day) 
     }
   }
 
-  claim if day.prayer is some(:misses(intention)) { later.prayer != :offered(intention) }
+  claim if day.prayer is some(:misses(_)) and calendar.tradition.intentions is some(intentions) {
+    every intention in intentions.cycle {
+      not (is_due(day, intention) and offers(later, intention))
+    }
+  }
 
   if calendar.tradition.intentions is some(intentions)
-      and still_waits(day, later)
-      and not has_newcomer {
-    prove any intention in intentions.cycle { is_due(day, intention) }
+      and day.prayer is some(:waits(_, _) | :misses(_)) {
+    intentions_fall_on_just_the_ordinary_days(calendar, day)
+    no_name_is_listed_twice(calendar, intentions, day.date)
     if intentions.cycle.find_where(intention => is_due(day, intention)) is some(waiting) {
-      only_a_newcomer_goes_first(calendar, intentions, day, later, waiting)
+      the_next_turn_is_as_told(calendar, intentions, day, later, waiting)
+      if still_waits(day, later) and not has_newcomer {
+        only_a_newcomer_goes_first(calendar, intentions, day, later, waiting)
+      }
     }
   }
 }
 
-// An intention is only said to miss its turn if it has an `until`.
+// An intention is only said to miss its turn if its present period has an `until`.
 pub proof fn only_one_that_leaves_misses_its_turn(
   calendar: Calendar,
   intentions: Intentions,
@@ -223,48 +267,76 @@ pub proof fn only_one_that_leaves_misses_its_turn(
 ) {
   require calendar.tradition.intentions == intentions, calendar.gives(day)
   claim if day.prayer is some(:misses(name)) {
-    any intention in intentions.cycle { intention.name == name and intention.until is not none }
+    any intention in intentions.cycle {
+      intention.name == name and is_listed(intention, day) and intention.until is not none
+    }
   }
 }
 
-// In a run of days that begins and ends by offering the same intention, every one that's on the
-// list all that time is offered.
+spec fn is_offered_in(days: [Day], intention: Intention) -> Bool {
+  opaque
+  any day in days { offers(day, intention) }
+}
+
+// In a run of days that begins and ends by offering the same name, every name that's on the list
+// all that time is offered. Each name is given by its key, and may pass from one entry to another.
 pub proof fn none_repeats_until_all_have_had_a_turn(
   calendar: Calendar,
   intentions: Intentions,
   days: [Day],
-  position: Size,
+  repeated: Text,
+  other: Text,
 ) {
   require calendar.tradition.intentions == intentions, calendar.gives_run(days), days.size > 1
-  require days[0].prayer is some(:offered(_)), days[days.size - 1].prayer == days[0].prayer
-  require position < intentions.cycle.size
-  require every day in days { is_listed(intentions.cycle[position], day) }
-  claim any day in days { offers(day, intentions.cycle[position]) }
+  require any entry in intentions.cycle { entry.key() == repeated and offers(days[0], entry) }
+  require any entry in intentions.cycle {
+    entry.key() == repeated and offers(days[days.size - 1], entry)
+  }
+
+  require every day in days {
+    any entry in intentions.cycle { entry.key() == other and is_listed(entry, day) }
+  }
+
+  // A Calendar claims that its roster's names are its entries' keys.
+  claim any i, entry in intentions.cycle {
+    calendar.rota.roster.names[i] == other and is_offered_in(days, entry)
+  }
 
   spec turns = calendar.rota.turns
+  spec roster = calendar.rota.roster
+  spec last = days[days.size - 1]
   spec start = calendar.settled.offset(days[0].date)
   spec first = calendar.turn_of(days[0])
-  spec again = calendar.turn_of(days[days.size - 1])
-  a_name_has_one_position(calendar, intentions)
+  spec again = calendar.turn_of(last)
   an_offer_is_a_turn(calendar, intentions, days[0])
-  an_offer_is_a_turn(calendar, intentions, days[days.size - 1])
-  stays_are_the_list(calendar, intentions, days[0])
-  stays_are_the_list(calendar, intentions, days[days.size - 1])
+  an_offer_is_a_turn(calendar, intentions, last)
+  stays_are_the_list(calendar, intentions, last)
   prove turns[first].day == start and turns[again].day == start + days.size - 1
-  rotation.none_repeats_until_all_have_had_a_turn(
-    turns, calendar.rota.roster.stays, first, again, position,
-  )
-  prove every between in first..again {
-    if turns[between].intention == position {
-      start <= turns[between].day < start + days.size
-        and offers(days[turns[between].day - start], intentions.cycle[position])
-    }
+  prove every number in start..start + days.size {
+    is_named_on(roster.names, roster.stays, other, number)
   } by {
-    an_offer_is_a_turn(calendar, intentions, days[turns[between].day - start])
+    stays_are_the_list(calendar, intentions, days[number - start])
+  }
+
+  if intentions.cycle.find_where(entry => entry.key() == other and is_listed(entry, last))
+      is some(position) {
+    rotation.none_repeats_until_all_have_had_a_turn(turns, roster, first, again, position)
+    spec between = rotation.last_turn_of(roster, turns[..again], position)
+    prove between >= first
+    spec at = turns[between].day - start
+    spec offered = turns[between].intention
+    prove 0 <= at < days.size
+    prove offered < intentions.cycle.size
+    an_offer_is_a_turn(calendar, intentions, days[at])
+    prove calendar.turn_of(days[at]) == between
+    prove offers(days[at], intentions.cycle[offered])
+    prove is_offered_in(days, intentions.cycle[offered])
+    prove roster.names[offered] == other
   }
 }
 
 // Those that are offered between one turn of an intention and its next are in the cycle's order.
+// This leaves out those who have come back, who may be out of their places.
 pub proof fn a_round_is_in_order(
   calendar: Calendar,
   intentions: Intentions,
@@ -276,14 +348,19 @@ pub proof fn a_round_is_in_order(
   spec cycle = intentions.cycle
 
   require calendar.tradition.intentions == intentions, calendar.gives_run(days)
-  require repeated < cycle.size, 0 < earlier < later < days.size
+  require repeated < cycle.size,
+    not is_return(cycle[repeated], cycle),
+    0 < earlier < later < days.size
   require every i, day in days {
     offers(day, cycle[repeated]) == (i == 0 or i == days.size - 1)
   }
 
   claim every i, one in cycle {
     every j, other in cycle {
-      if offers(days[earlier], one) and offers(days[later], other) {
+      if offers(days[earlier], one)
+          and offers(days[later], other)
+          and not is_return(one, cycle)
+          and not is_return(other, cycle) {
         rotation.steps(repeated + 1, i, cycle.size) < rotation.steps(repeated + 1, j, cycle.size)
       }
     }
@@ -296,20 +373,23 @@ pub proof fn a_round_is_in_order(
     spec one_turn = calendar.turn_of(days[earlier])
     spec other_turn = calendar.turn_of(days[later])
     spec again = calendar.turn_of(days[days.size - 1])
-    a_name_has_one_position(calendar, intentions)
+    returns_are_the_rosters(calendar, intentions)
     an_offer_is_a_turn(calendar, intentions, days[0])
     an_offer_is_a_turn(calendar, intentions, days[earlier])
     an_offer_is_a_turn(calendar, intentions, days[later])
     an_offer_is_a_turn(calendar, intentions, days[days.size - 1])
     prove turns[first].day == start and turns[again].day == start + days.size - 1
+    prove not calendar.rota.roster.is_return(repeated)
     prove turns[first].intention == repeated and turns[again].intention == repeated
     prove every between in first + 1..again { turns[between].intention != repeated } by {
       an_offer_is_a_turn(calendar, intentions, days[turns[between].day - start])
     }
 
-    rotation.a_round_is_in_order(
-      turns, calendar.rota.roster.stays, first, again, one_turn, other_turn,
-    )
+    spec roster = calendar.rota.roster
+    if not roster.is_return(turns[one_turn].intention)
+        and not roster.is_return(turns[other_turn].intention) {
+      rotation.a_round_is_in_order(turns, roster, first, again, one_turn, other_turn)
+    }
   }
 }
 

@@ -1,5 +1,7 @@
 // Fits a cycle of intentions into the ordinary days. Days and intentions are both numbered from 0.
-import ./roster { Roster, Stay }
+part fairness, roster_edits, rotation_terms
+
+import ./roster { Roster, Stay, is_named_on }
 
 // `intention` is the entry that's offered, and `place` is where the cycle goes on from. That's just
 // after the entry, unless it was offered out of its place.
@@ -10,9 +12,11 @@ pub type Rota {
   pub readonly turns: List<Turn>,
   turns_by_origin: List<List<Size>>,  // the numbers of each intention's turns
 }
+  claim is_index_of(@turns_by_origin, @turns, @roster.origins)
 
 // Gives a turn to each day that's open to one, unless the list is empty then.
 pub fn fit(is_open: [Bool], take roster: Roster) -> Rota {
+  claim result.roster == roster
   claim every turn in result.turns { turn.day < is_open.size and is_open[turn.day] }
   claim every day in 0..is_open.size {
     if is_open[day] and not is_empty_on(roster.stays, day) {
@@ -21,18 +25,36 @@ pub fn fit(is_open: [Bool], take roster: Roster) -> Rota {
   }
 
   claim is_by_day(result.turns)
-  claim is_in_order(result.turns, roster.stays)
+  claim is_in_order(result.turns, roster)
 
   turns_by_origin = List.filled(roster.stays.size, List<Size>())
   var rota = Rota { roster, turns: [], turns_by_origin }
   for day, open in is_open {
+    invariant rota.roster == old roster
+    invariant every turn in rota.turns { turn.day < day and is_open[turn.day] }
+    invariant every done in 0..day {
+      if is_open[done] and not is_empty_on(rota.roster.stays, done) {
+        any turn in rota.turns { turn.day == done }
+      }
+    }
+
+    invariant is_by_day(rota.turns)
+    invariant is_in_order(rota.turns, rota.roster)
+
     if open and rota.due(rota.turns.size, day) is some(turn) {
-      rota.turns_by_origin[rota.roster.origins[turn.intention]].push(rota.turns.size)
-      rota.turns.push(turn)
+      proof one_more_is_in_order(rota.turns, rota.roster, turn)
+      rota.add(turn)
     }
   }
 
   rota
+}
+
+fn Rota.add(edit self, turn: Turn) {
+  claim @roster == old @roster and @turns == old @turns + [turn]
+
+  @turns_by_origin[@roster.origins[turn.intention]].push(@turns.size)
+  @turns.push(turn)
 }
 
 // The place in the cycle once `count` turns have been taken.
@@ -45,6 +67,13 @@ pub fn place_after(turns: [Turn], count: Size) -> Size {
 // Going round the cycle is fair to those who keep one place. One who comes back at another can be
 // reached too soon, and is then passed over, or too late, and then goes out of her place.
 pub fn Rota.due(self, count: Size, day: Size) -> Turn? {
+  require count <= @turns.size
+  claim match result {
+    some(turn) => turn.day == day and follows(@roster, @turns[..count], turn)
+    none => is_empty_on(@roster.stays, day)
+  }
+
+  proof someone_is_ready(@roster, @turns[..count], day)
   next = try @next_in_line(count, day)
   match @longest_owed(count, day, next) {
     some(owed) => Turn { day, intention: owed, place: place_after(@turns, count) }
@@ -54,12 +83,31 @@ pub fn Rota.due(self, count: Size, day: Size) -> Turn? {
 
 // Goes round the cycle, to the first entry that's on the list and isn't back too soon.
 fn Rota.next_in_line(self, count: Size, day: Size) -> Size? {
+  require count <= @turns.size
+  claim match result {
+    some(next) => is_next(@roster, @turns[..count], day, next)
+    none => every entry in 0..@roster.stays.size {
+      not is_ready(@roster, @turns[..count], day, entry)
+    }
+  }
+
   place = place_after(@turns, count)
   @first_ready(count, day, place, @roster.stays.size) else @first_ready(count, day, 0, place)
 }
 
 fn Rota.first_ready(self, count: Size, day: Size, from: Size, to: Size) -> Size? {
+  require count <= @turns.size
+  claim if result is some(entry) {
+    from <= entry < to and is_ready(@roster, @turns[..count], day, entry)
+  }
+
+  claim every entry in from..(result else to) { not is_ready(@roster, @turns[..count], day, entry) }
+
   for passed, stay in @roster.stays[from..to] {
+    invariant every entry in from..from + passed {
+      not is_ready(@roster, @turns[..count], day, entry)
+    }
+
     if stay.has(day) and not @is_too_soon(count, day, from + passed) { return from + passed }
   }
 
@@ -67,10 +115,17 @@ fn Rota.first_ready(self, count: Size, day: Size, from: Size, to: Size) -> Size?
 }
 
 fn Rota.is_too_soon(self, count: Size, day: Size, entry: Size) -> Bool {
+  require count <= @turns.size
+  claim result == is_back_too_soon(@roster, @turns[..count], day, entry)
+
   if @roster.origins[entry] == entry { return false }
   last = @last_turn(count, entry)
   if last < 0 or @turns[last].place == entry + 1 { return false }
   for other, stay in @roster.stays {
+    invariant every done in 0..other {
+      not is_owed_before(@roster, @turns[..count], day, done, entry)
+    }
+
     if stay.has(day) and @is_owed(count, other, entry) { return true }
   }
 
@@ -79,9 +134,12 @@ fn Rota.is_too_soon(self, count: Size, day: Size, entry: Size) -> Bool {
 
 // Of those who have come back and are owed a turn before `next`, the one whose last was earliest.
 fn Rota.longest_owed(self, count: Size, day: Size, next: Size) -> Size? {
+  require count <= @turns.size
+  claim result != next and goes_first(@roster, @turns[..count], day, result else next, next)
+
   owed =
     @roster.returns.filter(entry => @roster.stays[entry].has(day) and @is_owed(count, entry, next))
-  owed.min_by(entry => @last_turn(count, entry))
+  owed.min_by(entry => (@last_turn(count, entry), entry))
 }
 
 // `entry`, which is on the list, has been on it without a turn ever since the last turn of `next`.
@@ -92,6 +150,9 @@ fn Rota.is_owed(self, count: Size, entry: Size, next: Size) -> Bool {
 
 // The number of the intention's last turn among the first `count`, in any period, or else -1.
 fn Rota.last_turn(self, count: Size, entry: Size) -> Int {
+  require count <= @turns.size
+  claim result == last_turn_of(@roster, @turns[..count], entry)
+
   numbers = @turns_by_origin[@roster.origins[entry]]
   taken = numbers.partition_point(number => number < count)
   if taken == 0 { -1 } else { numbers[taken - 1] }
@@ -124,117 +185,4 @@ pub fn next_day_of(turns: [Turn], count: Size, intention: Size, stay: Stay) -> S
   }
 
   none
-}
-
-pub spec fn turns_before(turns: [Turn], day: Int) -> Int {
-  claim 0 <= result <= turns.size
-  claim if is_by_day(turns) {
-    every i, turn in turns { (turn.day < day) == (i < result) }
-  }
-
-  last = turns.last() else return 0
-  if last.day < day { turns.size } else { turns_before(turns[..turns.size - 1], day) }
-}
-
-pub spec fn is_by_day(turns: [Turn]) -> Bool {
-  every later in 0..turns.size {
-    every earlier in 0..later { turns[earlier].day < turns[later].day }
-  }
-}
-
-pub spec fn is_empty_on(stays: [Stay], day: Int) -> Bool {
-  every stay in stays { not (stay.first <= day <= stay.last) }
-}
-
-// How many intentions are passed in going round a cycle of this size, from `place` to `intention`.
-pub spec fn steps(place: Int, intention: Int, size: Int) -> Int {
-  if place <= intention { intention - place } else { size - place + intention }
-}
-
-// The intention is on the list, and no other that's on it is nearer to `place`.
-pub spec fn is_next(stays: [Stay], place: Int, day: Size, intention: Int) -> Bool {
-  0 <= intention < stays.size and stays[intention].has(day) and every other, stay in stays {
-    if stay.has(day) {
-      steps(place, intention, stays.size) <= steps(place, other, stays.size)
-    }
-  }
-}
-
-pub spec fn is_in_order(turns: [Turn], stays: [Stay]) -> Bool {
-  every number, turn in turns {
-    place = if number == 0 { 0 } else { turns[number - 1].intention + 1 }
-    is_next(stays, place, turn.day, turn.intention)
-  }
-}
-
-// Between two turns of one intention, each that was on the list at both has had a turn.
-pub proof fn none_repeats_until_all_have_had_a_turn(
-  turns: [Turn],
-  stays: [Stay],
-  first: Size,
-  again: Size,
-  other: Size,
-) {
-  require is_in_order(turns, stays), is_by_day(turns), other < stays.size
-  require first < again < turns.size, turns[first].intention == turns[again].intention
-  require stays[other].has(turns[first].day), stays[other].has(turns[again].day)
-  claim any between in first..again { turns[between].intention == other }
-
-  none_is_passed_over(turns, stays, first, again, other)
-}
-
-// An intention that has stayed on the list has had a turn since `first`, or is still ahead.
-proof fn none_is_passed_over(turns: [Turn], stays: [Stay], first: Size, last: Size, other: Size) {
-  require is_in_order(turns, stays), is_by_day(turns), other < stays.size
-  require first < last < turns.size
-  require stays[other].has(turns[first].day), stays[other].has(turns[last].day)
-
-  spec place = turns[first].intention + 1
-  claim (any between in first + 1..last + 1 { turns[between].intention == other })
-    or steps(place, turns[last].intention, stays.size) < steps(place, other, stays.size)
-
-  if last > first + 1 { none_is_passed_over(turns, stays, first, last - 1, other) }
-}
-
-// While an intention is on the list and waiting, the turns of others only bring it nearer.
-pub proof fn a_turn_comes_nearer(
-  turns: [Turn],
-  stays: [Stay],
-  from: Size,
-  to: Size,
-  waiting: Size,
-) {
-  require is_in_order(turns, stays), from <= to <= turns.size, waiting < stays.size
-  require every i in from..to {
-    turns[i].intention != waiting and stays[waiting].has(turns[i].day)
-  }
-
-  claim steps(place_after(turns, to), waiting, stays.size)
-    <= steps(place_after(turns, from), waiting, stays.size)
-
-  if to > from { a_turn_comes_nearer(turns, stays, from, to - 1, waiting) }
-}
-
-// Between one turn of an intention and its next, the later of two turns is further round the cycle.
-pub proof fn a_round_is_in_order(
-  turns: [Turn],
-  stays: [Stay],
-  first: Size,
-  again: Size,
-  earlier: Size,
-  later: Size,
-) {
-  require is_in_order(turns, stays), is_by_day(turns), first < earlier < later <= again < turns.size
-
-  spec repeated = turns[first].intention
-
-  require turns[again].intention == repeated
-  require every between in first + 1..again { turns[between].intention != repeated }
-
-  claim steps(repeated + 1, turns[earlier].intention, stays.size)
-    < steps(repeated + 1, turns[later].intention, stays.size)
-
-  if later > earlier + 1 {
-    a_round_is_in_order(turns, stays, first, again, earlier, later - 1)
-  }
 }

@@ -26,7 +26,7 @@ spec fn Calendar.is_prayer(self, prayer: Prayer?, number: Size) -> Bool {
   if told is :list_is_empty { return rotation.is_empty_on(@rota.roster.stays, number) }
   any due, intention in intentions.cycle {
     is_about(told, intention.name)
-      and rotation.is_next(@rota.roster.stays, @place_on(number), number, due)
+      and rotation.is_due(@rota.roster, @turns_before(number), number, due)
       and @tells_next_turn(told, due, number)
   }
 }
@@ -35,10 +35,8 @@ spec fn is_about(prayer: Prayer, intention: Str) -> Bool {
   prayer is :offered(named) | :waits(named, _) | :misses(named) and named == intention
 }
 
-// The place in the cycle as this day begins.
-spec fn Calendar.place_on(self, number: Int) -> Int {
-  taken = rotation.turns_before(@rota.turns, number)
-  if taken == 0 { 0 } else { @rota.turns[taken - 1].intention + 1 }
+spec fn Calendar.turns_before(self, number: Int) -> [Turn] {
+  @rota.turns[..rotation.turns_before(@rota.turns, number)]
 }
 
 spec fn Calendar.tells_next_turn(self, prayer: Prayer, due: Int, number: Size) -> Bool {
@@ -155,9 +153,11 @@ proof fn a_new_season_has_a_beginning(beginnings: [(Date, Size)], today: Date, t
 }
 
 // Each stay is its intention's dates, as numbers of days. A missing date is as far off as can be.
-spec fn are_stays_of(stays: [Stay], cycle: [Intention], span: Span) -> Bool {
-  stays.size == cycle.size and every i, stay in stays {
-    stay.first == (if cycle[i].from is some(date) { span.offset(date) } else { Int.min_value() })
+spec fn is_roster_of(roster: Roster, cycle: [Intention], span: Span) -> Bool {
+  roster.stays.size == cycle.size and every i, stay in roster.stays {
+    roster.names[i] == cycle[i].key()
+      and stay.first
+        == (if cycle[i].from is some(date) { span.offset(date) } else { Int.min_value() })
       and stay.last
         == if cycle[i].until is some(date) { span.offset(date) } else { Int.max_value() }
   }
@@ -166,7 +166,7 @@ spec fn are_stays_of(stays: [Stay], cycle: [Intention], span: Span) -> Bool {
 // The turns go round the cycle, on just the ordinary days from `begin` whose list isn't empty.
 spec fn are_fitted(
   turns: [Turn],
-  stays: [Stay],
+  roster: Roster,
   begin: Date,
   settlement: Settlement,
   span: Span,
@@ -174,12 +174,12 @@ spec fn are_fitted(
   first = span.offset(begin)
   first >= 0
     and rotation.is_by_day(turns)
-    and rotation.is_in_order(turns, stays)
+    and rotation.is_in_order(turns, roster)
     and (every turn in turns {
       first <= turn.day < settlement.days.size and is_ordinary(settlement, turn.day)
     })
     and every number in first..settlement.days.size {
-      if is_ordinary(settlement, number) and not rotation.is_empty_on(stays, number) {
+      if is_ordinary(settlement, number) and not rotation.is_empty_on(roster.stays, number) {
         any turn in turns { turn.day == number }
       }
     }
