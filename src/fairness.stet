@@ -1,13 +1,6 @@
 // Why the turns are fair and in order, wherever an intention's entries are.
 part of rotation
 
-proof fn one_more_is_in_order(turns: [Turn], roster: Roster, turn: Turn) {
-  require is_in_order(turns, roster), follows(roster, turns, turn)
-  claim is_in_order(turns + [turn], roster)
-
-  prove every number in 0..=turns.size { (turns + [turn])[..number] == turns[..number] }
-}
-
 // They can't all be passed over, since nobody is owed a turn before the one who has waited longest.
 proof fn someone_is_ready(roster: Roster, past: [Turn], day: Int) {
   claim is_empty_on(roster.stays, day)
@@ -64,10 +57,7 @@ pub proof fn the_place_is_in_the_cycle(turns: [Turn], roster: Roster, count: Siz
   require is_in_order(turns, roster), count <= turns.size
   claim 0 <= place_of(turns[..count]) <= roster.stays.size
 
-  if count > 0 {
-    the_place_is_in_the_cycle(turns, roster, count - 1)
-    a_first_period_is_never_passed(turns, roster, count - 1, 0)
-  }
+  if count > 0 { the_place_is_in_the_cycle(turns, roster, count - 1) }
 }
 
 // While an intention is in its first period and waiting, the turns of others only bring it nearer.
@@ -90,7 +80,6 @@ pub proof fn a_turn_comes_nearer(
 
   if to > from {
     a_turn_comes_nearer(turns, roster, from, to - 1, waiting)
-    a_first_period_is_never_passed(turns, roster, to - 1, waiting)
     the_place_is_in_the_cycle(turns, roster, to - 1)
   }
 }
@@ -108,13 +97,6 @@ pub proof fn the_nearest_is_due(roster: Roster, past: [Turn], day: Int, entry: S
         steps(place_of(past), entry, size) <= steps(place_of(past), other, size)
       }
     })
-
-  prove every other in 0..size {
-    is_ready(roster, past, day, other) == roster.lists(other, day)
-  }
-
-  prove goes_first(roster, past, day, entry, entry)
-  prove is_due(roster, past, day, entry) == is_next(roster, past, day, entry)
 }
 
 pub proof fn one_who_waits_stays_due(
@@ -139,8 +121,6 @@ pub proof fn one_who_waits_stays_due(
   prove is_next(roster, turns[..from], day, waiting)
   a_turn_comes_nearer(turns, roster, from, to, waiting)
   the_place_is_in_the_cycle(turns, roster, from)
-  the_place_is_in_the_cycle(turns, roster, to)
-  the_nearest_is_due(roster, turns[..to], later, waiting)
 }
 
 // This is why `longest_owed` needn't look at the other entries.
@@ -159,12 +139,12 @@ proof fn only_a_return_is_owed(
   if not roster.is_return(owed) {
     spec last = last_turn_of(roster, turns[..number], next)
     a_first_period_is_never_passed(turns, roster, last, owed)
-    prove roster.is_return(next) or turns[last].intention == next
+
+    // So the cycle has gone right round since then, and would have stopped at `owed`.
     prove turns[last].place == next + 1
     roster.a_first_period_adjoins_none(owed)
     a_turn_comes_nearer(turns, roster, last + 1, number, owed)
     the_place_is_in_the_cycle(turns, roster, number)
-    prove is_ready(roster, turns[..number], turns[number].day, owed)
   }
 }
 
@@ -203,9 +183,6 @@ pub proof fn none_repeats_until_all_have_had_a_turn(
   claim last_turn_of(roster, turns[..again], other) >= first
 
   nobody_is_owed(turns, roster, again, other)
-  prove roster.unbroken_since[other] <= turns[first].day
-  prove turns[..again][first] == turns[first]
-  prove last_turn_of(roster, turns[..again], turns[again].intention) >= first
 }
 
 // Between one turn of an intention and its next, the later of two turns is further round the cycle,
@@ -233,9 +210,6 @@ pub proof fn a_round_is_in_order(
   claim steps(repeated + 1, turns[earlier].intention, size)
     < steps(repeated + 1, turns[later].intention, size)
 
-  a_first_period_is_never_passed(turns, roster, first, repeated)
-  a_first_period_is_never_passed(turns, roster, again, repeated)
-  a_first_period_is_never_passed(turns, roster, earlier, repeated)
   a_first_period_is_never_passed(turns, roster, later, repeated)
   a_turn_comes_nearer(turns, roster, earlier + 1, later, repeated)
   the_place_is_in_the_cycle(turns, roster, later)

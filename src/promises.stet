@@ -379,7 +379,6 @@ pub proof fn a_round_is_in_order(
     an_offer_is_a_turn(calendar, intentions, days[later])
     an_offer_is_a_turn(calendar, intentions, days[days.size - 1])
     prove turns[first].day == start and turns[again].day == start + days.size - 1
-    prove not calendar.rota.roster.is_return(repeated)
     prove turns[first].intention == repeated and turns[again].intention == repeated
     prove every between in first + 1..again { turns[between].intention != repeated } by {
       an_offer_is_a_turn(calendar, intentions, days[turns[between].day - start])

@@ -29,10 +29,6 @@ pub fn Roster.new(take names: List<Text>, take stays: List<Stay>) -> Roster {
   unbroken_since = starts_of_runs(names, stays)
   var returns = List<Size>()
   for entry, origin in origins {
-    invariant every done: Size {
-      returns.has(done) == (done < entry and origins[done] != done)
-    }
-
     if origin != entry { returns.push(entry) }
   }
 
@@ -85,11 +81,10 @@ fn starts_of_runs(names: [Text], stays: [Stay]) -> List<Int> {
 
     first = stays[entry].first
     if first > 0 and by_end.get((names[entry], first - 1)) is some(adjoining) {
-      prove stays[adjoining].first < first
-      prove every later in at..by_date.size { first <= stays[by_date[later]].first }
       prove by_date.has(adjoining)
+
+      // That stay begins earlier, so its own start has been found.
       prove by_date[..at].has(adjoining)
-      prove is_start_of_run(starts[adjoining], entry, names, stays)
       starts[entry] = starts[adjoining]
     }
   }
@@ -147,6 +142,4 @@ pub spec fn is_start_of_run(start: Int, entry: Size, names: [Text], stays: [Stay
 pub proof fn Roster.a_first_period_adjoins_none(self, entry: Size) {
   require entry < @stays.size, not @is_return(entry)
   claim @unbroken_since[entry] == @stays[entry].first
-
-  prove is_named_on(@names, @stays, @names[entry], @unbroken_since[entry])
 }

@@ -77,11 +77,6 @@ proof fn the_last_turn_is_the_same(
   require change.is_unfelt(were, are, day), entry < change.before.stays.size
   claim last_turn_of(change.before, were, entry)
     == last_turn_of(change.after, are, change.moved(entry))
-
-  prove every i in 0..were.size {
-    is_turn_of(change.before, were[i], entry)
-      == is_turn_of(change.after, are[i], change.moved(entry))
-  }
 }
 
 proof fn the_same_is_owed(
@@ -101,7 +96,6 @@ proof fn the_same_is_owed(
     == is_owed_before(after, are, day + change.shift, change.moved(entry), change.moved(next))
 
   the_last_turn_is_the_same(change, were, are, day, entry)
-  the_last_turn_is_the_same(change, were, are, day, next)
   spec last = last_turn_of(before, were, next)
   if before.lists(entry, day) and last >= 0 {
     spec since =
@@ -187,9 +181,6 @@ pub proof fn the_same_turn_follows(
   require place_of(were) <= change.before.stays.size
   claim change.keeps_turn(was, now)
 
-  prove place_of(are) - 1 == change.moved(place_of(were) - 1)
-
-  only_one_is_due(change.after, are, now.day)
   prove every next in 0..change.before.stays.size {
     if is_next(change.before, were, was.day, next)
         and goes_first(change.before, were, was.day, was.intention, next) {
@@ -198,6 +189,5 @@ pub proof fn the_same_turn_follows(
   } by {
     the_same_is_next(change, were, are, was.day, next)
     the_same_goes_first(change, were, are, was.day, was.intention, next)
-    prove is_due(change.after, are, now.day, change.moved(was.intention))
   }
 }

@@ -30,21 +30,9 @@ pub fn fit(is_open: [Bool], take roster: Roster) -> Rota {
   turns_by_origin = List.filled(roster.stays.size, List<Size>())
   var rota = Rota { roster, turns: [], turns_by_origin }
   for day, open in is_open {
-    invariant rota.roster == old roster
     invariant every turn in rota.turns { turn.day < day and is_open[turn.day] }
-    invariant every done in 0..day {
-      if is_open[done] and not is_empty_on(rota.roster.stays, done) {
-        any turn in rota.turns { turn.day == done }
-      }
-    }
 
-    invariant is_by_day(rota.turns)
-    invariant is_in_order(rota.turns, rota.roster)
-
-    if open and rota.due(rota.turns.size, day) is some(turn) {
-      proof one_more_is_in_order(rota.turns, rota.roster, turn)
-      rota.add(turn)
-    }
+    if open and rota.due(rota.turns.size, day) is some(turn) { rota.add(turn) }
   }
 
   rota
@@ -104,10 +92,6 @@ fn Rota.first_ready(self, count: Size, day: Size, from: Size, to: Size) -> Size?
   claim every entry in from..(result else to) { not is_ready(@roster, @turns[..count], day, entry) }
 
   for passed, stay in @roster.stays[from..to] {
-    invariant every entry in from..from + passed {
-      not is_ready(@roster, @turns[..count], day, entry)
-    }
-
     if stay.has(day) and not @is_too_soon(count, day, from + passed) { return from + passed }
   }
 
@@ -122,10 +106,6 @@ fn Rota.is_too_soon(self, count: Size, day: Size, entry: Size) -> Bool {
   last = @last_turn(count, entry)
   if last < 0 or @turns[last].place == entry + 1 { return false }
   for other, stay in @roster.stays {
-    invariant every done in 0..other {
-      not is_owed_before(@roster, @turns[..count], day, done, entry)
-    }
-
     if stay.has(day) and @is_owed(count, other, entry) { return true }
   }
 

@@ -113,7 +113,6 @@ proof fn a_first_period_sets_the_place(
     calendar.turn_of(today),
     position,
   )
-  only_an_offer_moves_the_place(calendar, intentions, today, tomorrow)
 }
 
 proof fn the_place_is_kept(
