@@ -95,8 +95,7 @@ One that ends before it begins is refused.
 ```
 
 To add an intention, put it anywhere in the cycle with a `from`. To end one, give it an `until`, and
-**leave its entry where it is.** Neither changes which intention an earlier day offers. A name can
-only be listed once, whatever its dates, so someone who comes back needs another, such as `Anna again`.
+**leave its entry where it is.** Neither changes which intention an earlier day offers.
 
 An intention is *on the list* within its dates. The one that's *due* is the next on the list after the
 last that was offered, or the first on the list if none has been. An ordinary day offers it. On any
@@ -127,6 +126,35 @@ ranks, or reorder the cycle or delete from it, look up which intention is due. T
 today, and turn the `cycle` round so that it starts with that one and keeps its order. Sheets for
 earlier dates then have no intention.
 
+### Bringing someone back
+
+Leave her old entry as it is, and list her again under her own name, with a `from`:
+
+```json
+"cycle": [
+  "The sick",
+  {"name": "Anna", "from": "2027-06-01", "until": "2027-06-30"},
+  "Peace",
+  {"name": "Anna", "from": "2027-09-01"}
+]
+```
+
+Entries with one name are one intention, whatever their case or surrounding space. There may be any
+number, anywhere in the cycle, but two whose periods share a day are refused. A plain name covers
+every day. In each period she takes her turns at that entry's place, and is printed as it spells her.
+The sentences speak of that period alone: she joins and leaves each time, and can miss her turn, or
+leave without having had one, whatever she has in another.
+
+**None repeats until all have had a turn, and that comes before her new place.** It only matters if
+she's back within a round:
+- If her new place comes up while someone who has stayed on the list hasn't had a turn since her last,
+  she's passed over.
+- If someone would repeat while she has been on the list since his last turn without one of her own,
+  she goes first. The cycle then goes on from where it was.
+
+That can happen in every round, so that she stays out of her new place. To keep her old one, put
+the new entry next to the old.
+
 ## The library
 
 In your own project, run `stet add DIR circle/feasts`, where DIR is this folder.
@@ -153,10 +181,10 @@ lists all that you can use. Only src/main.stet reads or prints.
 | In src/ | Job |
 |-|-|
 | tradition, date_rule, feast_date, period, intention, observance | What you supply, and the checks on it |
-| settlement, evening, rotation | The rules for days, evenings and intentions |
+| settlement, evening, roster, rotation | The rules for days, evenings and intentions |
 | calendar, appointing | Applies those rules to dates |
 | promises, editing | What's proved of a calendar's days, and of an edit to the list |
-| terms, turn_lemmas | The terms and the steps that those claims use |
+| terms, turn_lemmas, rotation_terms, fairness, roster_edits | The terms and the steps that those claims use |
 | explain, sheet | Sentences and layout |
 
 ## What's proved, and what's tested
@@ -176,12 +204,15 @@ These are proved for every tradition, of each `Day` that `day`, `days` or `year`
   and its reason is true.
 - From the date that the intentions begin, each ordinary day takes one unless the list is empty, and
   no other day does. The one that's due is the next on the list after the last that was offered, or
-  the first on the list if none has been.
-- Between two turns of an intention, every other that was on the list all that time has a turn, in order.
+  the first on the list if none has been. The only exceptions are the two for someone who comes back.
+- No name is on the list twice on any day. The one that's due is spelled as in its entry for that day.
+- Between two turns of an intention, every other that was on the list all that time has a turn, even
+  if either passes from one entry to another. Those in their first periods are in the cycle's order.
 - An intention that waits is offered on the date that's given for it, and not before. One that misses
-  its turn has an `until`, and is never offered again.
-- Adding an intention `from` a date, or ending one `until` a date, never changes which intention an
-  earlier day offers, given that the same days are ordinary. That they stay so is only tested.
+  its turn has an `until`, and isn't offered again in that period.
+- Adding an intention or bringing one back `from` a date, or ending one `until` a date, never changes
+  which intention an earlier day offers, given that the same days are ordinary. That they stay so is
+  only tested.
 - A date's `Day` is the same alone, in a run of days or in its year.
 - Each feast that gave way has a sentence that names it and the winner, and one that was transferred
   has a sentence on its new date too. The daily sheet and the moves end with all of a day's sentences.
@@ -208,5 +239,5 @@ refusal, the other checks on `from` and `until`, who joins and leaves the list, 
 intentions, the note on February 29, and the command. The tests compare every `Day` and every printed
 line of whole years with a separate model. Its traditions vary in their Easters (Western and
 Eastern), the start of the year, the date rules, a season's `begins_by`, the ranks, the intentions,
-and the dates of feasts and intentions. Other tests try odd Easters and seasons, and repeat transfers
-that really happened.
+the dates of feasts and intentions, and who comes back. Other tests try odd Easters and seasons, and
+repeat transfers that really happened.
