@@ -1,6 +1,5 @@
 // Compares the library with a slow model of the rules in README.md, on generated traditions. The
 // model uses the library's records, but none of its logic.
-import arrays
 import time { Date }
 import ./calendar { Calendar, Day, Leaving, ListChanges, Outcome, Prayer, Span }
 import ./date_rule { DateRule, Direction, MonthDay, NthWeekday, Weekday }
@@ -637,7 +636,8 @@ test "so does one that people leave and soon come back to" (
 ) {
   set_time_limit(120s)
   periods: List<(Nearby, Nearby)> = cycle.map(((from, days)) => (from, Nearby(min(from + days, 9))))
-  people: [Few; 8] = arrays.map(drawn.people, person => Few(person / 2))
+  var people = drawn.people
+  for edit number in people { number /= 2 }  // With just two, they come back often.
   expect_the_models_fortnight(World { ..drawn, people }, periods, undated: 2)
 }
 
