@@ -203,23 +203,30 @@ These are proved for every tradition, of each `Day` that `day`, `days` or `year`
 - An evening goes by the tradition's rule, between the principals that the two days really have,
   and its reason is true.
 - From the date that the intentions begin, each ordinary day takes one unless the list is empty, and
-  no other day does. The one that's due is the next on the list after the last that was offered, or
-  the first on the list if none has been. The only exceptions are the two for someone who comes back.
+  no other day does.
+- The one that's due is the next on the list after the last that was offered, or the first on the list
+  if none has been. But someone who comes back may be passed over or go first, by the two rules under
+  [Bringing someone back](#bringing-someone-back).
 - No name is on the list twice on any day. The one that's due is spelled as in its entry for that day.
 - Between two turns of an intention, every other that was on the list all that time has a turn, even
-  if either passes from one entry to another. Those in their first periods are in the cycle's order.
+  if either passes from one entry to another. That those turns are in the cycle's order is proved
+  among intentions that haven't come back.
 - An intention that waits is offered on the date that's given for it, and not before. One that misses
   its turn has an `until`, and isn't offered again in that period.
 - Adding an intention or bringing one back `from` a date, or ending one `until` a date, never changes
-  which intention an earlier day offers, given that the same days are ordinary. That they stay so is
-  only tested.
+  which intention an earlier day offers, if the same days are still ordinary. That such an edit
+  leaves the same days ordinary is only tested.
 - A date's `Day` is the same alone, in a run of days or in its year.
-- Each feast that gave way has a sentence that names it and the winner, and one that was transferred
-  has a sentence on its new date too. The daily sheet and the moves end with all of a day's sentences.
+- Each feast that gave way has a sentence that names it and the winner. If it was transferred, the day
+  that it went to has a sentence too. The daily sheet and the moves end with all of a day's sentences.
 
 Where the proofs stop:
 - They start from a `Tradition` record, and cover the answers that are returned. They don't say that
   a sound tradition is accepted, or that nothing crashes.
+- Adding, ending or bringing back an intention from a date is the only edit that they cover. **Turns
+  aren't proved to stay fair when you move `begin` and turn the cycle round.** If someone who came
+  back is out of her place, that can repeat an intention: see [REVIEWS.md](REVIEWS.md).
+- They don't limit how long someone who comes back stays out of her new place.
 - They speak of the days that the calendar covers, as worked out from the Easters that were given.
   Another Easter can still change a very long transfer or wait, as NOTES.md says.
 - A feast is proved to be on each of its dates, but not to be there just once for each time that
@@ -228,11 +235,12 @@ Where the proofs stop:
   sheet's other labeled lines isn't proved, and nor is the rest of a sentence's wording.
 
 A tradition is checked for mistakes each time that a calendar is built. It's proved that no calendar
-is built unless each feast is listed once for any day, and the Easters are Sundays of years in a row,
-50 to 55 weeks apart. The check on Easters is also proved to pass any three or more that are like
-that. A test gives it the real Western and Eastern Easters of every year from 0 to 9999.
+is built if two feasts have the same name, the same `date` and periods that share a day. Nor is one
+built unless the Easters are Sundays of years in a row, 50 to 55 weeks apart. The check on Easters is
+also proved to pass any three or more that are like that. A test gives it the real Western and Eastern
+Easters of every year from 0 to 9999.
 
-The rest is only tested: all that the proofs leave out above, reading a tradition, where a church
+These are only tested: most of what the proofs leave out above, reading a tradition, where a church
 year begins and ends, which season each day has and its rank, ties, which of two waiting feasts of
 one rank chooses first, when a sentence asks for another Easter, the reason that's given for a
 refusal, the other checks on `from` and `until`, who joins and leaves the list, the sentences about
