@@ -61,3 +61,68 @@ I saw each of these. All but the first follow from a gap that README.md or NOTES
 6. **Ending a feast that's transferred earlier moves an earlier turn.** Give the Birth of John the
    Baptist `"until": "2033-06-23"`, and that day now offers Our parish, which moves each later turn. An
    earlier ticket accepted it.
+
+## 2027-01-08, second review, at fd76572
+One more bug was found, and the one above is still there. Each input below is examples/western.json,
+with just the change that's given.
+
+**What I tried,** looking where the first review didn't:
+- README.md's advice for keeping a place, on 2,000 random lists, against a model with one place for
+  each name. With each new entry just before the old, all agreed. With it just after, 35 didn't, and
+  each of those offered someone twice running. That's the bug.
+- README.md's steps for moving `begin`, on 2,000 lists that nobody comes back to. On an ordinary day
+  they never changed a turn. On other days they did so 16 times: see item 2.
+- 1,500 dated changes to feasts. Earlier sheets only changed in their waits, eves and transfers,
+  unless a feast was transferred earlier.
+- 3,000 random sets of seasons and date rules, in years from 1 to 9998, with three Easters and with
+  up to seven. The year was the same whenever both were accepted, and each refusal was one that
+  NOTES.md gives. The example's moves, without intentions, were the same for each of 200 years.
+- Unicode in dates and names, wrong shapes of entry, other encodings, a link, a pipe and a full disk.
+  The library wrote a tradition of 2,200 feasts as JSON, and read it back unchanged.
+- 3,000 names that are all listed again in another order (under 1 s), and 300 that are shuffled and
+  listed again each week for nine years (141,000 entries, 21 s).
+
+### Bug: after a break in the list, README.md's way to keep a place offers an intention twice running
+The circle stops for August. Each intention is listed again from September 1, as README.md says: "To
+keep her old one, put the new entry next to the old." Set the intentions to this, and run `year` 2027.
+
+```json
+{"begin": "2027-07-30", "cycle": [
+  {"name": "The sick", "until": "2027-07-31"}, {"name": "The sick", "from": "2027-09-01"},
+  {"name": "Peace", "until": "2027-07-31"}, {"name": "Peace", "from": "2027-09-01"},
+  {"name": "Children", "until": "2027-07-31"}, {"name": "Children", "from": "2027-09-01"}]}
+```
+
+| | Jul 30 | Jul 31 | August | Sep 1 | Sep 2 | Sep 3 |
+|-|-|-|-|-|-|-|
+| Right | The sick | Peace | none | Children | The sick | Peace |
+| Printed | The sick | Peace | none | **Peace** | Children | The sick |
+
+Peace has two turns running before Children has had any, with no warning, though the two are on the
+list on just the same days. SPEC.md says that none repeats until all have had a turn. README.md says
+so too, and that the place in the cycle is kept while the list is empty. NOTES.md's rule 5, which
+is what's proved, doesn't rule this out, since nobody was on the list through August.
+
+Swapping Peace's two entries gives the right row, though both orders are "next to the old". The
+example's own seven names repeat in the same way, even after a break of one day (2027-07-08).
+
+### For the owner to decide
+I saw each of these.
+1. **After a break, names that are listed again at the end start again from the top.** Put the bug's
+   three September entries after the July ones. September then offers The sick and Peace again before
+   Children has had a turn. Those are their entries' places, as the ticket asks, but SPEC.md has none
+   repeat. Should a round that was cut short be finished first?
+2. **Moving `begin` on a day that isn't ordinary can cost a newcomer her only turn.** Take `["The
+   sick", "Peace", {"name": "Anna", "from": "2027-07-12", "until": "2027-07-14"}, "Children",
+   "Travelers"]`, begun on 2027-07-05, which offers Anna on July 12. Follow README.md's steps on
+   Sunday the 11th, when Children is due. Anna then leaves without a turn. README.md says that those
+   steps aren't proved fair, but only warns of people who came back.
+3. **Reordering the list from a date does nothing, with no warning.** End the example's seven names
+   on 2027-07-31, and list them again alphabetically from August 1. They still have their old order in
+   2035. This is the open question in NOTES.md, for the whole list at once.
+4. **Names that look the same can count as two.** Paste St Luke's line again with a no-break space
+   after "St", as a web page might give. "St Luke (feast) gives way to St Luke" on 2027-10-18, and he's
+   kept again on the 19th. The cycle likewise takes both `O'Neil` and `O’Neil`, `Anna B` with one
+   space and with two, and the Turkish `Işık` and `IŞIK`.
+5. **A `begin` after the calendar's end passes with no warning.** With 2072-06-01 typed for
+   2027-06-01, the sheets just have no intentions. One before the calendar is refused.
