@@ -646,7 +646,7 @@ test "a missed turn and an empty list are explained, but nothing before begin" w
 }
 
 // Expects the whole sheets of some days without feasts, given the lines that end each of them.
-fn expect_prayers(cycle: [Str], first: Str, endings: [List<Text>]) {
+fn expect_prayers(cycle: [Str], first: Str, endings: [List<Text>], begin: Str = "2027-06-01") {
   sheets = List.filled_by(endings.size, i => {
     heading = explain.long_date(plus(on(first), i))
     (weekday, _) = heading.cut(' ')
@@ -661,7 +661,7 @@ fn expect_prayers(cycle: [Str], first: Str, endings: [List<Text>]) {
   })
 
   dates = "{first} {plus(on(first), endings.size - 1)}"
-  expect parish_sheets([intentions_field("2027-06-01", cycle)], dates)
+  expect parish_sheets([intentions_field(begin, cycle)], dates)
     == CommandResult { stdout: sheets.join("\n") }
 }
 
@@ -769,4 +769,26 @@ test "a plain name can't be listed again, but a backward period is named first" 
   )
   intentions = intentions_field("2027-06-01", [`"Anna"`, `"Peace"`, again])
   with_tool(() => expect_refusal(parish_sheets([intentions], "2027-06-01"), message))
+}
+
+test "after a break, the round goes on from where it stopped" with scenarios {
+  cycle = [
+    `{"name": "The sick", "until": "2027-07-31"}`,
+    `{"name": "The sick", "from": "2027-09-01"}`,
+    `{"name": "Peace", "until": "2027-07-31"}`,
+    `{"name": "Peace", "from": "2027-09-01"}`,
+    `{"name": "Children", "until": "2027-07-31"}`,
+    `{"name": "Children", "from": "2027-09-01"}`,
+  ]
+  endings: List<List<Text>> = [
+    [
+      "Intention: Children",
+      `- "The sick" joins the list today.`,
+      `- "Peace" joins the list today.`,
+      `- "Children" joins the list today.`,
+    ],
+    ["Intention: The sick"],
+    ["Intention: Peace"],
+  ]
+  with_tool(() => expect_prayers(cycle, "2027-09-01", endings, begin: "2027-07-30"))
 }
