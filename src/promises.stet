@@ -279,7 +279,8 @@ spec fn is_offered_in(days: [Day], intention: Intention) -> Bool {
 }
 
 // In a run of days that begins and ends by offering the same name, every name that's on the list
-// all that time is offered. Each name is given by its key, and may pass from one entry to another.
+// whenever one is offered has a turn, so a break in the list costs nobody hers. Each name is given
+// by its key, and may pass from one entry to another.
 pub proof fn none_repeats_until_all_have_had_a_turn(
   calendar: Calendar,
   intentions: Intentions,
@@ -294,7 +295,9 @@ pub proof fn none_repeats_until_all_have_had_a_turn(
   }
 
   require every day in days {
-    any entry in intentions.cycle { entry.key() == other and is_listed(entry, day) }
+    if day.prayer is some(:offered(_)) {
+      any entry in intentions.cycle { entry.key() == other and is_listed(entry, day) }
+    }
   }
 
   // A Calendar claims that its roster's names are its entries' keys.

@@ -1,0 +1,73 @@
+// Tests what the circle relies on, with lists that people keep leaving and coming back to.
+import time { Date }
+import ./calendar { Calendar, Day, Span }
+import ./intention { Intention }
+import ./samples { on, plus, small_tradition }
+import ./tradition { Intentions, Tradition }
+
+const july_5 = on("2027-07-05")
+
+type Few = Int where 0 <= it <= 3
+
+data DrawnEntry { name: Few, gap: Few, length: Few, is_open_ended: Bool, position: u8 }
+
+// Each name's periods follow one another closely, from just before `begin`, anywhere in the cycle.
+fn crowded_list(drawn: [DrawnEntry]) -> Intentions {
+  var free_from = [plus(july_5, -2); 4], entries = List<(u8, Intention)>()
+  for i, entry in drawn {
+    from = plus(free_from[entry.name], [0, 0, 1, 3][entry.gap])
+    until = plus(from, [0, 1, 2, 5][entry.length])
+    free_from[entry.name] = plus(until, 1)
+
+    var intention = Intention { name: "{entry.name}", from, until }
+    if entry.is_open_ended {
+      if drawn[..i].all(other => other.name != entry.name) { intention.from = none }
+      if drawn[i + 1..].all(other => other.name != entry.name) { intention.until = none }
+    }
+
+    entries.push((entry.position, intention))
+  }
+
+  Intentions { begin: july_5, cycle: entries.sorted_by(entry => entry.0).map(entry => entry.1) }
+}
+
+// The days from `begin` to the end of September.
+fn days_of(intentions: Intentions) -> List<Day> {
+  tradition = Tradition { ..small_tradition([("A", "July 22", "feast")]), intentions }
+  Calendar(tradition).days(Span { first: intentions.begin, last: on("2027-09-30") })
+}
+
+data Offer { date: Date, name: Text }
+
+fn offers_of(intentions: Intentions) -> List<Offer> {
+  days_of(intentions).filter_map(day => {
+    :offered(name) = try day.prayer else return none
+    some(Offer { date: day.date, name })
+  })
+}
+
+test "none repeats before another who could have had any of those turns" (drawn: [DrawnEntry; 12]) {
+  intentions = crowded_list(drawn)
+  offers = offers_of(intentions)
+  for again, repeat in offers {
+    first = offers[..again].find_last_where(offer => offer.name == repeat.name) else continue
+    round = offers[first..again + 1]
+    for name, entries in intentions.cycle.group_by(entry => entry.name) {
+      if round.all(offer => entries.any(entry => entry.period().has(offer.date))) {
+        expect round.any(offer => offer.name == name)
+      }
+    }
+  }
+}
+
+fn is_earliest(entry: Intention, cycle: [Intention]) -> Bool {
+  from = entry.from else return true
+  not cycle.any(other => other.name == entry.name and other.until is some(until) and until < from)
+}
+
+test "where a name is listed again makes no difference to any turn" (drawn: [DrawnEntry; 12]) {
+  intentions = crowded_list(drawn)
+  cycle = intentions.cycle.sorted_by(entry => not is_earliest(entry, intentions.cycle))
+  expect days_of(Intentions { ..intentions, cycle }).map(day => day.prayer)
+    == days_of(intentions).map(day => day.prayer)
+}
