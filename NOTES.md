@@ -1,21 +1,17 @@
 # Notes
 
 ## Open questions
-- Should someone who comes back within one round, at another place in the cycle, take that place at
-  once? The ticket says that she takes her turns at her entry's place, but that can break rule 5:
-  she'd repeat before another's turn, or another before hers. Rule 5 is kept, as README.md describes
-  under "Bringing someone back". It fixes the order of those who stay on the list, so she can be out
-  of her entry's place for her whole period.
+None.
 
 ## Rules that must always hold
 1. Each date has exactly one principal observance.
 2. A transferred feast never displaces one of equal or higher rank.
 3. No feast disappears without a stated reason, and the reason is true. Outside its `from` and
    `until`, a feast doesn't exist.
-4. Prayer intentions keep their order, and fall only on ordinary days within their own dates.
-5. Between two turns of an intention, every other that was on the list all that time has a turn, in
-   order. Entries with one name are one intention, and periods with no day between them are one time
-   on the list.
+4. Prayer intentions keep one order, whoever leaves and comes back: a name's place is that of its
+   entry with the earliest dates. They fall only on ordinary days within their own dates.
+5. Between two turns of an intention, every other that was on the list for each turn in that time has
+   one, in order. Entries with one name are one intention.
 6. A date's sheet is the same whether I print it alone or with its year, and nothing is lost or
    started again at the turn of the year.
 7. Each date has exactly one season, and no season begins after its `begins_by`.
@@ -52,9 +48,6 @@
 - "Sunday after" and "1st Sunday after" are one rule, and so are "0 days after Easter" and "Easter".
   "0 days before" differs.
 - An intention leaves and joins the list even if its two periods have no day between them.
-- If several who came back are owed a turn at once, the one whose last turn was earliest goes first.
-  Those who have had none go before that, as they're listed. No sentence says that someone is passed
-  over, or goes out of her place.
 - A feast or an intention that ends before it begins is refused for that, even if it's also listed
   twice or has a full date.
 - An intention that's due, but gets no turn by December 31 of the last Easter's year, misses its turn

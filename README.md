@@ -141,19 +141,15 @@ Leave her old entry as it is, and list her again under her own name, with a `fro
 
 Entries with one name are one intention, whatever their case or surrounding space. There may be any
 number, anywhere in the cycle, but two whose periods share a day are refused. A plain name covers
-every day. In each period she takes her turns at that entry's place, and is printed as it spells her.
-The sentences speak of that period alone: she joins and leaves each time, and can miss her turn, or
-leave without having had one, whatever she has in another.
+every day.
 
-**None repeats until all have had a turn, and that comes before her new place.** It only matters if
-she's back within a round:
-- If her new place comes up while someone who has stayed on the list hasn't had a turn since her last,
-  she's passed over.
-- If someone would repeat while she has been on the list since his last turn without one of her own,
-  she goes first. The cycle then goes on from where it was.
+**A name has one place in the cycle: that of its entry with the earliest dates,** even if that ended
+before `begin`. So in September, Anna still comes between The sick and Peace. Listing names again
+doesn't reorder them, and after a break the round goes on from where it stopped.
 
-That can happen in every round, so that she stays out of her new place. To keep her old one, put
-the new entry next to the old.
+In each period she's printed as that entry spells her. The sentences speak of that period alone: she
+joins and leaves each time, and can miss her turn, or leave without having had one, whatever she has
+in another.
 
 ## The library
 
@@ -184,7 +180,7 @@ lists all that you can use. Only src/main.stet reads or prints.
 | settlement, evening, roster, rotation | The rules for days, evenings and intentions |
 | calendar, appointing | Applies those rules to dates |
 | promises, editing | What's proved of a calendar's days, and of an edit to the list |
-| terms, turn_lemmas, rotation_terms, fairness, roster_edits | The terms and the steps that those claims use |
+| terms, turn_lemmas, rotation_terms, fairness | The terms and the steps that those claims use |
 | explain, sheet | Sentences and layout |
 
 ## What's proved, and what's tested

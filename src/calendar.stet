@@ -12,8 +12,8 @@ import ./evening { EveningReason }
 import ./intention { Intention }
 import ./observance { Observance }
 import ./period { ends_before, is_within }
-import ./roster { Roster, Stay, is_named_on }
-import ./rotation { RosterEdit, Rota, Turn }
+import ./roster { Roster, Stay, steps }
+import ./rotation { Rota, Turn }
 import ./settlement { Appointed, Omission, Place, Settlement }
 import ./tradition {
   Feast, Intentions, Problem, Season, Tradition, are_listed_once, could_be_easters,
@@ -426,7 +426,7 @@ fn Calendar.prayer(self, number: Size) -> Prayer? {
   if number < @settled.number_of(intentions.begin) { return none }
 
   taken = rotation.count_before(@rota.turns, number)
-  due = @rota.due(taken, number)?.intention else return :list_is_empty
+  due = @rota.due(taken, number) else return :list_is_empty
   name = intentions.cycle[due].name
   match rotation.next_day_of(@rota.turns, taken, due, @rota.roster.stays[due]) {
     some(day) if day == number => :offered(name)

@@ -39,7 +39,7 @@ pub proof fn a_dated_edit_changes_no_earlier_offer(
   require are_days_before(change, before, after, were, are), day < were.size
   claim offer_alike(were[day], are[day])
 
-  the_past_is_the_same(change, before, after, were, are, day)
+  the_place_is_the_same(change, before, after, were, are, day)
   one_day_is_the_same(change, before, after, were[day], are[day], were[were.size - 1].date)
 }
 
@@ -69,17 +69,12 @@ spec fn offer_alike(was: Day, now: Day) -> Bool {
   if was.prayer is some(:offered(_)) or now.prayer is some(:offered(_)) { now.prayer == was.prayer }
 }
 
-spec fn CycleEdit.of_rosters(self, before: Calendar, after: Calendar) -> RosterEdit {
-  RosterEdit {
-    before: before.rota.roster,
-    after: after.rota.roster,
-    at: @at,
-    added: @added,
-    shift: after.settled.offset(before.settled.first),
-  }
+// Both calendars have just offered the same name, or else neither has offered any.
+spec fn CycleEdit.keeps_place(self, was: Int, now: Int) -> Bool {
+  now - 1 == @new_position(was - 1)
 }
 
-proof fn the_past_is_the_same(
+proof fn the_place_is_the_same(
   change: CycleEdit,
   before: Calendar,
   after: Calendar,
@@ -88,11 +83,10 @@ proof fn the_past_is_the_same(
   day: Size,
 ) {
   require are_days_before(change, before, after, were, are), day < were.size
-  claim change.of_rosters(before, after)
-    .keeps_turns(before.past_of(were[day]), after.past_of(are[day]))
+  claim change.keeps_place(before.place_of(were[day]), after.place_of(are[day]))
 
   if day > 0 {
-    the_past_is_the_same(change, before, after, were, are, day - 1)
+    the_place_is_the_same(change, before, after, were, are, day - 1)
     one_day_is_the_same(
       change,
       before,
@@ -101,8 +95,6 @@ proof fn the_past_is_the_same(
       are[day - 1],
       were[were.size - 1].date,
     )
-    only_an_offer_moves_the_place(before, change.before, were[day - 1], were[day])
-    only_an_offer_moves_the_place(after, change.after, are[day - 1], are[day])
   }
 }
 
@@ -114,75 +106,83 @@ proof fn one_day_is_the_same(
   now: Day,
   last: Date,
 ) {
-  spec rosters = change.of_rosters(before, after)
-
   require before.tradition.intentions == change.before, after.tradition.intentions == change.after
   require before.gives(was), after.gives(now), are_kept_alike(was, now)
   require change.takes_effect_after(last), time.days_between(was.date, last) >= 0
-  require rosters.keeps_turns(before.past_of(was), after.past_of(now))
-
+  require change.keeps_place(before.place_of(was), after.place_of(now))
   claim offer_alike(was, now)
-  claim if was.prayer is some(:offered(_)) {
-    rosters.keeps_turn(before.rota.turns[before.turn_of(was)], after.rota.turns[after.turn_of(now)])
-  }
+  claim change.keeps_place(before.place_after(was), after.place_after(now))
 
   intentions_fall_on_just_the_ordinary_days(before, was)
   intentions_fall_on_just_the_ordinary_days(after, now)
   the_list_is_the_same(change, was, last)
   an_offer_is_a_turn(before, change.before, was)
-  an_offer_is_a_turn(after, change.after, now)
+  only_an_offer_moves_the_place(before, change.before, was)
+  only_an_offer_moves_the_place(after, change.after, now)
   prove (was.prayer is some(:offered(_))) == (now.prayer is some(:offered(_)))
   if was.prayer is some(:offered(_)) {
-    the_rosters_agree(change, before, after, was.date)
-    rotation.the_place_is_in_the_cycle(before.rota.turns, before.rota.roster, before.turn_of(was))
-    rotation.the_same_turn_follows(
-      rosters,
-      before.past_of(was),
-      after.past_of(now),
-      before.rota.turns[before.turn_of(was)],
-      after.rota.turns[after.turn_of(now)],
-    )
+    spec due = before.rota.turns[before.turn_of(was)].intention
+    the_turn_is_due(before, change.before, was, due)
+    the_same_is_next(change, before, after, was, now, due)
+    a_name_keeps_its_place(change, before, after, was.date, due)
+    the_turn_is_due(after, change.after, now, change.new_position(due))
   }
 }
 
-proof fn the_rosters_agree(change: CycleEdit, before: Calendar, after: Calendar, date: Date) {
+proof fn the_same_is_next(
+  change: CycleEdit,
+  before: Calendar,
+  after: Calendar,
+  was: Day,
+  now: Day,
+  due: Size,
+) {
   require before.tradition.intentions == change.before, after.tradition.intentions == change.after
-  require change.takes_effect_after(date)
-  claim change.of_rosters(before, after).takes_effect_after(before.settled.offset(date))
+  require before.gives(was), after.gives(now), was.date == now.date
+  require change.takes_effect_after(was.date), before.is_next(was, due)
+  require change.keeps_place(before.place_of(was), after.place_of(now))
+  claim after.is_next(now, change.new_position(due))
 
-  spec rosters = change.of_rosters(before, after)
-  spec day = before.settled.offset(date)
-  prove every position in 0..change.before.cycle.size { rosters.keeps_entry(position, day) } by {
-    spec moved = change.new_position(position)
-    spec was = change.before.cycle[position]
-    spec now = change.after.cycle[moved]
-    prove was.name == now.name and was.from == now.from
-    prove rosters.after.names[moved] == rosters.before.names[position]
-    prove if is_within(date, was.from, none) {
-      rosters.after.is_return(moved) == rosters.before.is_return(position)
-    } by {
-      returns_are_the_rosters(before, change.before)
-      returns_are_the_rosters(after, change.after)
-      the_returns_are_the_same(change, date)
+  the_list_is_the_same(change, was, was.date)
+  stays_are_the_list(before, change.before, was)
+  stays_are_the_list(after, change.after, now)
+  prove every position, entry in change.before.cycle {
+    if is_listed(entry, was) {
+      after.rota.roster.place_of(change.new_position(position))
+        == change.new_position(before.rota.roster.place_of(position))
     }
+  } by {
+    a_name_keeps_its_place(change, before, after, was.date, position)
   }
 }
 
-proof fn the_returns_are_the_same(change: CycleEdit, date: Date) {
-  require change.takes_effect_after(date), has_separate_periods(change.after.cycle)
-  claim every position, was in change.before.cycle {
-    if is_within(date, was.from, none) {
-      is_return(was, change.before.cycle)
-        == is_return(change.after.cycle[change.new_position(position)], change.after.cycle)
-    }
+// A new entry can't be the earliest of a name that has already been on the list.
+proof fn a_name_keeps_its_place(
+  change: CycleEdit,
+  before: Calendar,
+  after: Calendar,
+  date: Date,
+  position: Size,
+) {
+  require before.tradition.intentions == change.before, after.tradition.intentions == change.after
+  require change.takes_effect_after(date), position < change.before.cycle.size
+  require is_within(date, change.before.cycle[position].from, none)
+
+  spec was = before.rota.roster.place_of(position)
+  spec now = after.rota.roster.place_of(change.new_position(position))
+  claim now == change.new_position(was)
+
+  prove not (change.at <= now < change.at + change.added)
+  spec other = if now < change.at { now } else { now - change.added }
+  prove change.new_position(other) == now
+  prove every i in 0..change.before.cycle.size {
+    after.rota.roster.names[change.new_position(i)] == before.rota.roster.names[i]
   }
 
-  prove every position, now in change.after.cycle {
-    if not is_within(date, none, now.until) {
-      change.before.cycle.get(if position < change.at { position } else { position - change.added })
-        == now
-    }
-  }
+  prove before.rota.roster.names[other] == before.rota.roster.names[position]
+  prove after.rota.roster.stays[now].first
+    <= after.rota.roster.stays[change.new_position(was)].first
+  prove before.rota.roster.stays[other].first <= before.rota.roster.stays[was].first
 }
 
 proof fn the_list_is_the_same(change: CycleEdit, day: Day, last: Date) {

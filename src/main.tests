@@ -665,7 +665,7 @@ fn expect_prayers(cycle: [Str], first: Str, endings: [List<Text>], begin: Str = 
     == CommandResult { stdout: sheets.join("\n") }
 }
 
-test "someone who comes back takes her turns at her new entry's place" with scenarios {
+test "someone who comes back takes her turns at her earliest entry's place" with scenarios {
   cycle = [
     `"The sick"`,
     `{"name": "Anna", "from": "2027-06-01", "until": "2027-06-30"}`,
@@ -675,13 +675,13 @@ test "someone who comes back takes her turns at her new entry's place" with scen
   ]
   with_tool(() => expect_prayers(cycle, "2027-08-31", [
     ["Intention: Travelers"],
-    ["Intention: Anna", `- "Anna" joins the list today.`],
-    ["Intention: The sick"],
+    ["Intention: The sick", `- "Anna" joins the list today.`],
+    ["Intention: Anna"],
     ["Intention: Peace"],
     ["Intention: Travelers"],
-    [`- This isn't an ordinary day, so "Anna" waits until Monday 6 September 2027.`],
-    ["Intention: Anna"],
+    [`- This isn't an ordinary day, so "The sick" waits until Monday 6 September 2027.`],
     ["Intention: The sick"],
+    ["Intention: Anna"],
   ]))
 }
 
@@ -694,15 +694,41 @@ test "entries may be in any order of dates, and each has its own spelling" with 
     `{"name": "Anna", "from": "2027-08-01", "until": "2027-08-31"}`,
   ]
   with_tool(() => expect_prayers(cycle, "2027-11-01", [
-    ["Intention: Peace", `- "ANNA" joins the list today.`],
-    ["Intention: ANNA"],
+    ["Intention: ANNA", `- "ANNA" joins the list today.`],
+    ["Intention: Peace"],
     ["Intention: The sick"],
-    ["Intention: Peace", `- "ANNA" leaves the list after today.`],
-    ["Intention: The sick"],
+    ["Intention: ANNA", `- "ANNA" leaves the list after today.`],
+    ["Intention: Peace"],
   ]))
 }
 
 test "she misses her turn if her period ends first, even if she comes back" with scenarios {
+  cycle = [
+    `"The sick"`,
+    `{"name": "Anna", "until": "2027-07-06"}`,
+    `"Peace"`,
+    `"Children"`,
+    `{"name": "Anna", "from": "2027-07-11", "until": "2027-07-11"}`,
+    `"Prisoners"`,
+    `{"name": "Anna", "from": "2027-07-15"}`,
+  ]
+  endings: List<List<Text>> = [
+    ["Intention: The sick"],
+    [
+      `- This isn't an ordinary day, so "Anna" misses its turn.`,
+      `- "Anna" joins the list today.`,
+      `- "Anna" leaves the list after today, without having had a turn.`,
+    ],
+    ["Intention: Peace"],
+    ["Intention: Children"],
+    ["Intention: Prisoners"],
+    ["Intention: The sick", `- "Anna" joins the list today.`],
+    ["Intention: Anna"],
+  ]
+  with_tool(() => expect_prayers(cycle, "2027-07-10", endings, begin: "2027-07-05"))
+}
+
+test "she isn't due just because the cycle reaches a later entry of hers" with scenarios {
   cycle = [
     `"The sick"`,
     `{"name": "Anna", "from": "2027-06-01", "until": "2027-06-30"}`,
@@ -713,7 +739,7 @@ test "she misses her turn if her period ends first, even if she comes back" with
   with_tool(() => expect_prayers(cycle, "2027-09-04", [
     ["Intention: Peace"],
     [
-      `- This isn't an ordinary day, so "Anna" misses its turn.`,
+      `- This isn't an ordinary day, so "The sick" waits until Monday 6 September 2027.`,
       `- "Anna" joins the list today.`,
       `- "Anna" leaves the list after today, without having had a turn.`,
     ],

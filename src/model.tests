@@ -316,8 +316,7 @@ fn World.hand_out_dates(self, edit entries: List<Entry>, ranks: [Rank]) -> Map<D
   keepers
 }
 
-// `after` is the last entry that was offered in its own place, which is usually this one.
-data Offer { date: Date, entry: Intention, after: Intention }
+data Offer { date: Date, entry: Intention }
 
 // All that the model has decided.
 data Model {
@@ -345,7 +344,7 @@ fn World.model(self) -> Model {
   }
 
   for date in prayer_days {
-    if model.due(date) is some(due) { model.offers.push(due) }
+    if model.due(date) is some(entry) { model.offers.push(Offer { date, entry }) }
   }
 
   model
@@ -399,40 +398,20 @@ fn Model.evening(self, date: Date) -> EveningReason {
   }
 }
 
-fn Model.last_offer(self, entry: Intention, date: Date) -> Offer? {
-  name = person(entry)
-  @offers.last_where(offer => offer.date < date and person(offer.entry) == name)
-}
-
-// Those who have been on the list on each day since this one's last turn, and have had none.
-fn Model.owed_before(self, cycle: [Intention], entry: Intention, date: Date) -> List<Intention> {
-  last = @last_offer(entry, date) else return []
-  cycle.filter(other => {
-    not is_outside(date, other.from, other.until)
-      and not (@last_offer(other, date) is some(offer) and offer.date >= last.date)
-      and last.date.through(date).all(day => {
-        cycle.any(
-          then => not is_outside(day, then.from, then.until) and person(then) == person(other)
-        )
-      })
-  })
-}
-
-fn Model.due(self, date: Date) -> Offer? {
+fn Model.due(self, date: Date) -> Intention? {
   cycle = (try @tradition.intentions).cycle
-  var queue = copy cycle
-  after = @offers.last_where(offer => offer.date < date)?.after else cycle[cycle.size - 1]
-  while queue[queue.size - 1] != after { queue.push(queue.remove(0)) }
+  earliest = cycle.filter(entry => {
+    not cycle.any(other => is_over_before(other, entry) and person(other) == person(entry))
+  })
 
-  for entry in queue {
-    if is_outside(date, entry.from, entry.until) { continue }
-    owed = @owed_before(cycle, entry, date)
-    if owed.is_empty() { return Offer { date, entry, after: entry } }
-    if @last_offer(entry, date)?.after != entry { continue }
+  var queue = earliest.map(person)
+  if @offers.last_where(offer => offer.date < date) is some(last) {
+    while queue[queue.size - 1] != person(last.entry) { queue.push(queue.remove(0)) }
+  }
 
-    by_wait = owed.sorted_by(other => @last_offer(other, date)?.date
-      else Date { year: 0, month: 1, day: 1 })
-    return Offer { date, entry: by_wait[0], after }
+  listed = cycle.filter(entry => not is_outside(date, entry.from, entry.until))
+  for name in queue {
+    if listed.first_where(entry => person(entry) == name) is some(entry) { return entry }
   }
 
   none
@@ -440,7 +419,7 @@ fn Model.due(self, date: Date) -> Offer? {
 
 fn Model.prayer(self, date: Date) -> Prayer? {
   if date < (try @tradition.intentions).begin { return none }
-  due = @due(date)?.entry else return :list_is_empty
+  due = @due(date) else return :list_is_empty
   next = @offers.first_where(offer => offer.date >= date and offer.entry == due)?.date
   if @tradition.ranks[@keepers[date].level].is_ordinary { return :offered(due.name) }
   leaves = due.until is some(last) and @keepers.has(last)

@@ -105,12 +105,27 @@ spec fn offers(day: Day, intention: Intention) -> Bool {
   day.prayer is some(:offered(name)) and name == intention.name and is_listed(intention, day)
 }
 
+// The day lists the intention's name, by this entry or another.
+spec fn lists_name(day: Day, intention: Intention, cycle: [Intention]) -> Bool {
+  any entry in cycle { entry.key() == intention.key() and is_listed(entry, day) }
+}
+
+spec fn offers_name(day: Day, intention: Intention, cycle: [Intention]) -> Bool {
+  any entry in cycle { entry.key() == intention.key() and offers(day, entry) }
+}
+
 // The entry brings back a name that had an earlier period.
 spec fn is_return(intention: Intention, cycle: [Intention]) -> Bool {
   opaque
   any earlier in cycle {
     earlier.key() == intention.key() and ends_before(earlier.period(), intention.period())
   }
+}
+
+// A name's one place in the cycle is that of its entry with the earliest dates.
+spec fn place_of(intention: Intention, cycle: [Intention]) -> Int {
+  opaque
+  cycle.find_where(entry => entry.key() == intention.key() and not is_return(entry, cycle)) else -1
 }
 
 // No name is on the list twice on any day, however it's spelled.
@@ -164,17 +179,15 @@ spec fn is_due(day: Day, intention: Intention) -> Bool {
   day.prayer is some(prayer) and is_about(prayer, intention.name) and is_listed(intention, day)
 }
 
-// Going round the cycle from `place`, the first that's on the day's list is at `position`.
-spec fn is_first_listed(cycle: [Intention], place: Int, position: Int, day: Day) -> Bool {
-  0 <= position < cycle.size and is_listed(cycle[position], day) and every other, passed in cycle {
-    if rotation.steps(place, other, cycle.size) < rotation.steps(place, position, cycle.size) {
-      not is_listed(passed, day)
-    }
+// Going round the places from `start`, this is the first intention that's on the day's list.
+spec fn is_first_listed(cycle: [Intention], start: Int, intention: Intention, day: Day) -> Bool {
+  is_listed(intention, day) and every other in cycle {
+    if comes_before(cycle, start, other, intention) { not is_listed(other, day) }
   }
 }
 
-spec fn lists_a_return(cycle: [Intention], day: Day) -> Bool {
-  any intention in cycle { is_listed(intention, day) and is_return(intention, cycle) }
+spec fn comes_before(cycle: [Intention], start: Int, one: Intention, other: Intention) -> Bool {
+  steps(start, place_of(one, cycle), cycle.size) < steps(start, place_of(other, cycle), cycle.size)
 }
 
 // Until one has been offered, the first that's on the list is due.
@@ -190,14 +203,13 @@ pub proof fn the_first_intention_comes_first(
 
   spec today = days[days.size - 1]
   claim is_due(today, intentions.cycle[position])
-    == is_first_listed(intentions.cycle, 0, position, today)
+    == is_first_listed(intentions.cycle, 0, intentions.cycle[position], today)
 
   the_place_is_kept(calendar, intentions, days, 0, days.size - 1)
   the_first_listed_is_due(calendar, intentions, today, position)
 }
 
 // After that, it's the next on the list after the last that was offered, however long ago that was.
-// Only one who has come back can make an exception, as `rotation.is_due` says.
 pub proof fn intentions_keep_their_order(
   calendar: Calendar,
   intentions: Intentions,
@@ -211,32 +223,36 @@ pub proof fn intentions_keep_their_order(
   require every i in 1..days.size - 1 { days[i].prayer is not some(:offered(_)) }
 
   spec today = days[days.size - 1]
+  spec cycle = intentions.cycle
+  claim is_due(today, cycle[position])
+    == is_first_listed(cycle, place_of(cycle[last], cycle) + 1, cycle[position], today)
 
-  require not is_return(intentions.cycle[last], intentions.cycle),
-    not lists_a_return(intentions.cycle, today)
-
-  claim is_due(today, intentions.cycle[position])
-    == is_first_listed(intentions.cycle, last + 1, position, today)
-
-  a_first_period_sets_the_place(calendar, intentions, days[0], days[1], last)
+  places_are_the_rosters(calendar, intentions)
+  only_an_offer_moves_the_place(calendar, intentions, days[0])
   the_place_is_kept(calendar, intentions, days, 1, days.size - 1)
   the_first_listed_is_due(calendar, intentions, today, position)
 }
 
+// The later day's list has a name that this day's doesn't.
+spec fn has_newcomer(cycle: [Intention], day: Day, later: Day) -> Bool {
+  any other in cycle {
+    is_listed(other, later) and not lists_name(day, other, cycle)
+  }
+}
+
 // An intention that waits is offered on the date that's given for it, and not before. Unless
-// another joins the list or has come back to it, nothing is before then. One that misses its turn
-// isn't offered again in that period.
+// another name joins the list, nothing is before then. One that misses its turn isn't offered again
+// in that period.
 pub proof fn a_wait_ends_when_it_says(calendar: Calendar, day: Day, later: Day) {
   require calendar.gives(day), calendar.gives(later), time.days_between(day.date, later.date) >= 0
 
-  spec has_newcomer = calendar.tradition.intentions is some(intentions)
-    and (lists_a_return(intentions.cycle, later)
-      or any other in intentions.cycle { is_listed(other, later) and not is_listed(other, day) })
+  spec has_grown =
+    calendar.tradition.intentions is some(intentions) and has_newcomer(intentions.cycle, day, later)
   claim if day.prayer is some(:waits(intention, until)) {
     match until {
       some(date) if date == later.date => later.prayer == :offered(intention)
       some(date) if time.days_between(date, later.date) > 0 => true
-      else => later.prayer == day.prayer or (has_newcomer and later.prayer != :offered(intention))
+      else => later.prayer == day.prayer or (has_grown and later.prayer != :offered(intention))
     }
   }
 
@@ -252,7 +268,7 @@ pub proof fn a_wait_ends_when_it_says(calendar: Calendar, day: Day, later: Day) 
     no_name_is_listed_twice(calendar, intentions, day.date)
     if intentions.cycle.find_where(intention => is_due(day, intention)) is some(waiting) {
       the_next_turn_is_as_told(calendar, intentions, day, later, waiting)
-      if still_waits(day, later) and not has_newcomer {
+      if still_waits(day, later) and not has_grown {
         only_a_newcomer_goes_first(calendar, intentions, day, later, waiting)
       }
     }
@@ -273,73 +289,42 @@ pub proof fn only_one_that_leaves_misses_its_turn(
   }
 }
 
-spec fn is_offered_in(days: [Day], intention: Intention) -> Bool {
-  opaque
-  any day in days { offers(day, intention) }
+// The name is on the list whenever these days offer an intention. It may be away on the others.
+spec fn is_always_there(days: [Day], intention: Intention, cycle: [Intention]) -> Bool {
+  every day in days {
+    if day.prayer is some(:offered(_)) { lists_name(day, intention, cycle) }
+  }
 }
 
 // In a run of days that begins and ends by offering the same name, every name that's on the list
-// whenever one is offered has a turn, so a break in the list costs nobody hers. Each name is given
-// by its key, and may pass from one entry to another.
+// whenever one is offered has a turn, so a break in the list costs nobody hers.
 pub proof fn none_repeats_until_all_have_had_a_turn(
   calendar: Calendar,
   intentions: Intentions,
   days: [Day],
-  repeated: Text,
-  other: Text,
+  repeated: Size,
+  other: Size,
 ) {
+  spec cycle = intentions.cycle
+
   require calendar.tradition.intentions == intentions, calendar.gives_run(days), days.size > 1
-  require any entry in intentions.cycle { entry.key() == repeated and offers(days[0], entry) }
-  require any entry in intentions.cycle {
-    entry.key() == repeated and offers(days[days.size - 1], entry)
-  }
+  require repeated < cycle.size, other < cycle.size, is_always_there(days, cycle[other], cycle)
+  require offers_name(days[0], cycle[repeated], cycle)
+  require offers_name(days[days.size - 1], cycle[repeated], cycle)
 
-  require every day in days {
-    if day.prayer is some(:offered(_)) {
-      any entry in intentions.cycle { entry.key() == other and is_listed(entry, day) }
-    }
-  }
-
-  // A Calendar claims that its roster's names are its entries' keys.
-  claim any i, entry in intentions.cycle {
-    calendar.rota.roster.names[i] == other and is_offered_in(days, entry)
-  }
+  claim any day in days { offers_name(day, cycle[other], cycle) }
 
   spec turns = calendar.rota.turns
   spec roster = calendar.rota.roster
-  spec last = days[days.size - 1]
-  spec start = calendar.settled.offset(days[0].date)
   spec first = calendar.turn_of(days[0])
-  spec again = calendar.turn_of(last)
-  an_offer_is_a_turn(calendar, intentions, days[0])
-  an_offer_is_a_turn(calendar, intentions, last)
-  stays_are_the_list(calendar, intentions, last)
-  prove turns[first].day == start and turns[again].day == start + days.size - 1
-  prove every number in start..start + days.size {
-    is_named_on(roster.names, roster.stays, other, number)
-  } by {
-    stays_are_the_list(calendar, intentions, days[number - start])
-  }
-
-  if intentions.cycle.find_where(entry => entry.key() == other and is_listed(entry, last))
-      is some(position) {
-    rotation.none_repeats_until_all_have_had_a_turn(turns, roster, first, again, position)
-    spec between = rotation.last_turn_of(roster, turns[..again], position)
-    prove between >= first
-    spec at = turns[between].day - start
-    spec offered = turns[between].intention
-    prove 0 <= at < days.size
-    prove offered < intentions.cycle.size
-    an_offer_is_a_turn(calendar, intentions, days[at])
-    prove calendar.turn_of(days[at]) == between
-    prove offers(days[at], intentions.cycle[offered])
-    prove is_offered_in(days, intentions.cycle[offered])
-    prove roster.names[offered] == other
-  }
+  spec again = calendar.turn_of(days[days.size - 1])
+  the_turns_of_a_run(calendar, intentions, days, repeated)
+  the_turns_of_a_run(calendar, intentions, days, other)
+  rotation.none_repeats_until_all_have_had_a_turn(turns, roster, first, again, other)
 }
 
-// Those that are offered between one turn of an intention and its next are in the cycle's order.
-// This leaves out those who have come back, who may be out of their places.
+// Those that are offered between one turn of a name and its next are in the order of their places,
+// unless it was away for some of those turns, when more than one round may have passed.
 pub proof fn a_round_is_in_order(
   calendar: Calendar,
   intentions: Intentions,
@@ -351,47 +336,33 @@ pub proof fn a_round_is_in_order(
   spec cycle = intentions.cycle
 
   require calendar.tradition.intentions == intentions, calendar.gives_run(days)
-  require repeated < cycle.size,
-    not is_return(cycle[repeated], cycle),
-    0 < earlier < later < days.size
+  require repeated < cycle.size, 0 < earlier < later < days.size
+  require is_always_there(days, cycle[repeated], cycle)
   require every i, day in days {
-    offers(day, cycle[repeated]) == (i == 0 or i == days.size - 1)
+    offers_name(day, cycle[repeated], cycle) == (i == 0 or i == days.size - 1)
   }
 
-  claim every i, one in cycle {
-    every j, other in cycle {
-      if offers(days[earlier], one)
-          and offers(days[later], other)
-          and not is_return(one, cycle)
-          and not is_return(other, cycle) {
-        rotation.steps(repeated + 1, i, cycle.size) < rotation.steps(repeated + 1, j, cycle.size)
+  claim every one in cycle {
+    every other in cycle {
+      if offers(days[earlier], one) and offers(days[later], other) {
+        comes_before(cycle, place_of(cycle[repeated], cycle) + 1, one, other)
       }
     }
   }
 
   if days[earlier].prayer is some(:offered(_)) and days[later].prayer is some(:offered(_)) {
-    spec turns = calendar.rota.turns
-    spec start = calendar.settled.offset(days[0].date)
-    spec first = calendar.turn_of(days[0])
-    spec one_turn = calendar.turn_of(days[earlier])
-    spec other_turn = calendar.turn_of(days[later])
-    spec again = calendar.turn_of(days[days.size - 1])
-    returns_are_the_rosters(calendar, intentions)
-    an_offer_is_a_turn(calendar, intentions, days[0])
+    places_are_the_rosters(calendar, intentions)
+    the_turns_of_a_run(calendar, intentions, days, repeated)
     an_offer_is_a_turn(calendar, intentions, days[earlier])
     an_offer_is_a_turn(calendar, intentions, days[later])
-    an_offer_is_a_turn(calendar, intentions, days[days.size - 1])
-    prove turns[first].day == start and turns[again].day == start + days.size - 1
-    prove turns[first].intention == repeated and turns[again].intention == repeated
-    prove every between in first + 1..again { turns[between].intention != repeated } by {
-      an_offer_is_a_turn(calendar, intentions, days[turns[between].day - start])
-    }
-
-    spec roster = calendar.rota.roster
-    if not roster.is_return(turns[one_turn].intention)
-        and not roster.is_return(turns[other_turn].intention) {
-      rotation.a_round_is_in_order(turns, roster, first, again, one_turn, other_turn)
-    }
+    rotation.a_round_is_in_order(
+      calendar.rota.turns,
+      calendar.rota.roster,
+      calendar.turn_of(days[0]),
+      calendar.turn_of(days[days.size - 1]),
+      calendar.turn_of(days[earlier]),
+      calendar.turn_of(days[later]),
+    )
   }
 }
 

@@ -1,43 +1,34 @@
-// Who is on the prayer list on which days, and which of the cycle's entries are one intention. Days
-// and entries are both numbered from 0.
+// Who is on the prayer list on which days, and at which place in the cycle. Days and entries are
+// both numbered from 0.
 
 // The days on which an entry is on the list. Either end may lie outside the calendar.
 pub data Stay { first: Int, last: Int }
 
 pub fn Stay.has(self, day: Size) -> Bool { @first <= day <= @last }
 
-// An intention's *origin* is its entry with the earliest dates. Each of its others is a *return*.
+// A name has one *place* in the cycle, which is the number of its entry with the earliest dates.
 pub type Roster {
   pub readonly names: List<Text>,
   pub readonly stays: List<Stay>,
-  pub readonly origins: List<Size>,
-  // each stay's first day, or that of stays that it adjoins
-  pub readonly unbroken_since: List<Int>,
-  pub readonly returns: List<Size>,
+  pub readonly places: List<Size>,
+  by_place: List<Size>,  // all the entries, in the order of their places
 }
-  claim are_separate(@names, @stays) and are_origins(@origins, @names, @stays)
-  claim are_starts_of_runs(@unbroken_since, @names, @stays)
-  claim every entry: Size {
-    @returns.has(entry) == (entry < @origins.size and @origins[entry] != entry)
-  }
+  claim are_separate(@names, @stays) and are_places(@places, @names, @stays)
+  claim is_by_place(@by_place, @places)
 
 pub fn Roster.new(take names: List<Text>, take stays: List<Stay>) -> Roster {
   proved require are_separate(names, stays)
   claim result.names == names and result.stays == stays
 
-  origins = origins_of(names, stays)
-  unbroken_since = starts_of_runs(names, stays)
-  var returns = List<Size>()
-  for entry, origin in origins {
-    if origin != entry { returns.push(entry) }
-  }
-
-  Roster { names, stays, origins, unbroken_since, returns }
+  places = places_of(names, stays)
+  by_place = List.filled_by(places.size, entry => Size(entry)).sorted_by(entry => places[entry])
+  prove every entry in 0..places.size { by_place.has(entry) }
+  Roster { names, stays, places, by_place }
 }
 
-fn origins_of(names: [Text], stays: [Stay]) -> List<Size> {
+fn places_of(names: [Text], stays: [Stay]) -> List<Size> {
   proved require are_separate(names, stays)
-  claim are_origins(result, names, stays)
+  claim are_places(result, names, stays)
 
   var earliest = Map<Text, Size>()
   for entry, name in names {
@@ -53,51 +44,51 @@ fn origins_of(names: [Text], stays: [Stay]) -> List<Size> {
   names.map(name => earliest[name])
 }
 
-fn starts_of_runs(names: [Text], stays: [Stay]) -> List<Int> {
-  proved require are_separate(names, stays)
-  claim are_starts_of_runs(result, names, stays)
-
-  var by_end = Map<(Text, Int), Size>()
-  for entry, stay in stays {
-    invariant every (name, last), found in by_end {
-      found < entry and names[found] == name and stays[found].last == last
-    }
-
-    invariant every done in 0..entry { by_end.has((names[done], stays[done].last)) }
-
-    by_end[(names[entry], stay.last)] = entry
+// Goes round the cycle from `place`, to the first name that's on the list. Returns its entry for
+// that day.
+pub fn Roster.next_listed(self, place: Size, day: Size) -> Size? {
+  claim match result {
+    some(entry) => @is_next(place, day, entry)
+    none => @is_empty_on(day)
   }
 
-  var starts = stays.map(stay => stay.first)
-  by_date = List.filled_by(stays.size, entry => entry).sorted_by(entry => stays[entry].first)
-  prove every entry in 0..stays.size { by_date.has(entry) }
-  for at, entry in by_date {
-    invariant starts.size == stays.size
-    invariant every other, start in starts {
-      start == stays[other].first or is_start_of_run(start, other, names, stays)
-    }
+  passed = @by_place.partition_point(entry => @places[entry] < place)
+  @first_listed(@by_place[passed..], day) else @first_listed(@by_place[..passed], day)
+}
 
-    invariant every done in by_date[..at] { is_start_of_run(starts[done], done, names, stays) }
-
-    first = stays[entry].first
-    if first > 0 and by_end.get((names[entry], first - 1)) is some(adjoining) {
-      prove by_date.has(adjoining)
-
-      // That stay begins earlier, so its own start has been found.
-      prove by_date[..at].has(adjoining)
-      starts[entry] = starts[adjoining]
-    }
-  }
-
-  starts
+fn Roster.first_listed(self, entries: [Size], day: Size) -> Size? {
+  entries.first_where(entry => @stays[entry].has(day))
 }
 
 pub spec fn Roster.lists(self, entry: Int, day: Int) -> Bool {
   0 <= entry < @stays.size and @stays[entry].first <= day <= @stays[entry].last
 }
 
-pub spec fn Roster.is_return(self, entry: Int) -> Bool {
-  0 <= entry < @origins.size and @origins[entry] != entry
+// The entry's name is on the list, though perhaps by another of its entries.
+pub spec fn Roster.lists_name_of(self, entry: Int, day: Int) -> Bool {
+  any other in 0..@stays.size { @lists(other, day) and @place_of(other) == @place_of(entry) }
+}
+
+pub spec fn Roster.is_empty_on(self, day: Int) -> Bool {
+  every stay in @stays { not (stay.first <= day <= stay.last) }
+}
+
+pub spec fn Roster.place_of(self, entry: Int) -> Int { @places.get(entry) else -1 }
+
+// How many places are passed in going round a cycle of this size, from one to another.
+pub spec fn steps(from: Int, to: Int, size: Int) -> Int {
+  if from <= to { to - from } else { size - from + to }
+}
+
+pub spec fn Roster.distance(self, place: Int, entry: Int) -> Int {
+  steps(place, @place_of(entry), @stays.size)
+}
+
+// The entry is on the list, and no other that's on it is nearer to `place`.
+pub spec fn Roster.is_next(self, place: Int, day: Int, entry: Int) -> Bool {
+  @lists(entry, day) and every other in 0..@stays.size {
+    if @lists(other, day) { @distance(place, entry) <= @distance(place, other) }
+  }
 }
 
 // Each stay has a day, and no two of one name share any.
@@ -109,37 +100,20 @@ pub spec fn are_separate(names: [Text], stays: [Stay]) -> Bool {
   }
 }
 
-pub spec fn are_origins(origins: [Size], names: [Text], stays: [Stay]) -> Bool {
-  origins.size == names.size and names.size == stays.size and every entry, origin in origins {
-    origin < names.size and names[origin] == names[entry] and every other, name in names {
+pub spec fn are_places(places: [Size], names: [Text], stays: [Stay]) -> Bool {
+  places.size == names.size and names.size == stays.size and every entry, place in places {
+    place < names.size and names[place] == names[entry] and every other, name in names {
       if name == names[entry] {
-        origins[other] == origin and stays[origin].first <= stays[other].first
+        places[other] == place and stays[place].first <= stays[other].first
       }
     }
   }
 }
 
-pub spec fn is_named_on(names: [Text], stays: [Stay], name: Text, day: Int) -> Bool {
-  names.size == stays.size
-    and any entry, stay in stays { names[entry] == name and stay.first <= day <= stay.last }
-}
-
-pub spec fn are_starts_of_runs(starts: [Int], names: [Text], stays: [Stay]) -> Bool {
-  starts.size == stays.size
-    and every entry, start in starts { is_start_of_run(start, entry, names, stays) }
-}
-
-// The entry's name is on the list from `start` until the entry begins, but not on the day before,
-// unless that's before the calendar.
-pub spec fn is_start_of_run(start: Int, entry: Size, names: [Text], stays: [Stay]) -> Bool {
-  entry < names.size
-    and entry < stays.size
-    and start <= stays[entry].first
-    and (every day in start..stays[entry].first { is_named_on(names, stays, names[entry], day) })
-    and (start <= 0 or not is_named_on(names, stays, names[entry], start - 1))
-}
-
-pub proof fn Roster.a_first_period_adjoins_none(self, entry: Size) {
-  require entry < @stays.size, not @is_return(entry)
-  claim @unbroken_since[entry] == @stays[entry].first
+spec fn is_by_place(entries: [Size], places: [Size]) -> Bool {
+  (every entry in entries { entry < places.size })
+    and (every entry in 0..places.size { entries.has(entry) })
+    and every later in 0..entries.size {
+      every earlier in 0..later { places[entries[earlier]] <= places[entries[later]] }
+    }
 }

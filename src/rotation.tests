@@ -38,28 +38,28 @@ fn offered(names: Str, stays: [Stay]) -> Text {
 
 test "one who comes back further on doesn't get two turns in one round" {
   expect offered("AAbc", [until(0), from(1), always, always]) == "AbcAbcAbcA"
-  expect offered("AbAc", [until(0), always, from(2), always]) == "AbcbAcbAcb"
+  expect offered("AbAc", [until(0), always, from(2), always]) == "AbcAbcAbcA"
 }
 
-test "one who moves to a place that has been passed doesn't lose her turn" {
+test "one who is listed again at a place that has been passed doesn't lose her turn" {
   expect offered("bAcA", [always, from(2), always, until(1)]) == "bcAbcAbcAb"
 }
 
-test "one who was away for part of the round isn't owed a turn in it" {
-  expect offered("bAcA", [always, from(2), always, until(0)]) == "bcbAcbAcbA"
+test "one who left before her first turn comes back to her old place" {
+  expect offered("bAcA", [always, from(2), always, until(0)]) == "bcAbcAbcAb"
 }
 
-test "a newcomer keeps his place while another is out of hers" {
+test "a newcomer keeps his place while another is listed again" {
   expect offered("bAcndA", [always, from(3), always, from(4), always, until(2)]) == "bcdAbcndAb"
 }
 
-test "one who came back long ago keeps his place like any other" {
+test "an entry that ended before the first day still gives its name a place" {
   stays = [from(-2), from(3), always, from(4), always, until(2), until(-9)]
-  expect offered("bAcndAb", stays) == "bcdAbcndAb"
+  expect offered("bAcndAb", stays) == "cdAbcndAbc"
 }
 
-test "of two who are owed a first turn, the one who's listed first goes first" {
-  expect offered("bDAcAD", [always, from(2), from(2), always, until(1), until(1)]) == "bcDAbcDAbc"
+test "listing two names again in another order doesn't reorder them" {
+  expect offered("bDAcAD", [always, from(2), from(2), always, until(1), until(1)]) == "bcADbcADbc"
 }
 
 test "she isn't passed over for one who has left" {
@@ -101,7 +101,7 @@ fn ends_unfairly(roster: Roster, turns: [Turn]) -> Bool {
   })
 }
 
-test "turns are fair, and go by the entries' places until that would be unfair" (
+test "turns are fair, and go by the places of the names' earliest entries" (
   drawn: [DrawnEntry; 9],
   closed: [Few; 24],
 ) {
@@ -110,10 +110,21 @@ test "turns are fair, and go by the entries' places until that would be unfair" 
   turns = fit(is_open, roster).turns
   for count in 1..=turns.size { expect not ends_unfairly(roster, turns[..count]) }
 
-  by_place = turns_of(is_open, "abcdefghi", roster.stays)
-  expect turns.size == by_place.size
-  for i, turn in turns {
-    if ends_unfairly(roster, by_place[..i + 1]) { return }
-    expect turn == by_place[i]
+  entries = List.filled_by(drawn.size, i => (roster.names[i], roster.stays[i]))
+  var queue = entries
+    .filter(((name, stay)) => entries.all(other => other.0 != name or other.1.first >= stay.first))
+    .map(entry => entry.0)
+  var expected = List<Turn>()
+  for day, open in is_open {
+    if not open { continue }
+    for _ in 0..queue.size {
+      name = queue.remove(0)
+      queue.push(name)
+      intention = entries.find_where(entry => entry.0 == name and entry.1.has(day)) else continue
+      expected.push(Turn { day, intention })
+      break
+    }
   }
+
+  expect turns == expected
 }

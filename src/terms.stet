@@ -23,10 +23,10 @@ spec fn Calendar.is_prayer(self, prayer: Prayer?, number: Size) -> Bool {
   if number < @settled.offset(intentions.begin) { return prayer is none }
 
   told = prayer else return false
-  if told is :list_is_empty { return rotation.is_empty_on(@rota.roster.stays, number) }
+  if told is :list_is_empty { return @rota.roster.is_empty_on(number) }
   any due, intention in intentions.cycle {
     is_about(told, intention.name)
-      and rotation.is_due(@rota.roster, @turns_before(number), number, due)
+      and @rota.roster.is_next(@place_on(number), number, due)
       and @tells_next_turn(told, due, number)
   }
 }
@@ -35,8 +35,9 @@ spec fn is_about(prayer: Prayer, intention: Str) -> Bool {
   prayer is :offered(named) | :waits(named, _) | :misses(named) and named == intention
 }
 
-spec fn Calendar.turns_before(self, number: Int) -> [Turn] {
-  @rota.turns[..rotation.turns_before(@rota.turns, number)]
+// Where the cycle goes on from, on this day.
+spec fn Calendar.place_on(self, number: Int) -> Int {
+  rotation.place_after(@rota.turns, @rota.roster, rotation.turns_before(@rota.turns, number))
 }
 
 spec fn Calendar.tells_next_turn(self, prayer: Prayer, due: Int, number: Size) -> Bool {
@@ -179,7 +180,7 @@ spec fn are_fitted(
       first <= turn.day < settlement.days.size and is_ordinary(settlement, turn.day)
     })
     and every number in first..settlement.days.size {
-      if is_ordinary(settlement, number) and not rotation.is_empty_on(roster.stays, number) {
+      if is_ordinary(settlement, number) and not roster.is_empty_on(number) {
         any turn in turns { turn.day == number }
       }
     }

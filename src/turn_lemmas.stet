@@ -6,7 +6,13 @@ spec fn Calendar.turn_of(self, day: Day) -> Int {
   rotation.turns_before(@rota.turns, @settled.offset(day.date))
 }
 
-spec fn Calendar.past_of(self, day: Day) -> [Turn] { @rota.turns[..@turn_of(day)] }
+spec fn Calendar.place_of(self, day: Day) -> Int { @place_on(@settled.offset(day.date)) }
+
+spec fn Calendar.place_after(self, day: Day) -> Int { @place_on(@settled.offset(day.date) + 1) }
+
+spec fn Calendar.is_next(self, day: Day, position: Int) -> Bool {
+  @rota.roster.is_next(@place_of(day), @settled.offset(day.date), position)
+}
 
 proof fn stays_are_the_list(calendar: Calendar, intentions: Intentions, day: Day) {
   require calendar.tradition.intentions == intentions, calendar.gives(day)
@@ -16,10 +22,22 @@ proof fn stays_are_the_list(calendar: Calendar, intentions: Intentions, day: Day
   }
 }
 
-proof fn returns_are_the_rosters(calendar: Calendar, intentions: Intentions) {
+proof fn places_are_the_rosters(calendar: Calendar, intentions: Intentions) {
   require calendar.tradition.intentions == intentions
   claim every i, intention in intentions.cycle {
-    is_return(intention, intentions.cycle) == calendar.rota.roster.is_return(i)
+    place_of(intention, intentions.cycle) == calendar.rota.roster.place_of(i)
+  }
+
+  prove every i, intention in intentions.cycle {
+    is_return(intention, intentions.cycle) == (calendar.rota.roster.places[i] != i)
+  }
+
+  prove every i, intention in intentions.cycle {
+    place_of(intention, intentions.cycle) == calendar.rota.roster.places[i]
+  } by {
+    spec earliest = intentions.cycle[calendar.rota.roster.places[i]]
+    prove earliest.key() == intention.key() and not is_return(earliest, intentions.cycle)
+    unfold place_of(intention, intentions.cycle)
   }
 }
 
@@ -29,15 +47,14 @@ proof fn the_turn_is_due(calendar: Calendar, intentions: Intentions, day: Day, p
 
   spec number = calendar.settled.offset(day.date)
   spec is_its_turn = is_due(day, intentions.cycle[position])
-  claim is_its_turn
-    == rotation.is_due(calendar.rota.roster, calendar.past_of(day), number, position)
+  claim is_its_turn == calendar.is_next(day, position)
   claim if is_its_turn and day.prayer is some(prayer) {
     calendar.tells_next_turn(prayer, position, number)
   }
 
   stays_are_the_list(calendar, intentions, day)
   no_name_is_listed_twice(calendar, intentions, day.date)
-  rotation.only_one_is_due(calendar.rota.roster, calendar.past_of(day), number)
+  rotation.only_one_is_next(calendar.rota.roster, calendar.place_of(day), number)
 }
 
 proof fn the_first_listed_is_due(
@@ -48,17 +65,12 @@ proof fn the_first_listed_is_due(
 ) {
   require calendar.tradition.intentions == intentions, calendar.gives(day)
   require day.prayer is not none, position < intentions.cycle.size
-  require calendar.turn_of(day) == 0 or not lists_a_return(intentions.cycle, day)
-
-  spec past = calendar.past_of(day)
   claim is_due(day, intentions.cycle[position])
-    == is_first_listed(intentions.cycle, rotation.place_of(past), position, day)
+    == is_first_listed(intentions.cycle, calendar.place_of(day), intentions.cycle[position], day)
 
-  spec roster = calendar.rota.roster
   the_turn_is_due(calendar, intentions, day, position)
   stays_are_the_list(calendar, intentions, day)
-  returns_are_the_rosters(calendar, intentions)
-  rotation.the_nearest_is_due(roster, past, calendar.settled.offset(day.date), position)
+  places_are_the_rosters(calendar, intentions)
 }
 
 proof fn an_offer_is_a_turn(calendar: Calendar, intentions: Intentions, day: Day) {
@@ -76,43 +88,80 @@ proof fn an_offer_is_a_turn(calendar: Calendar, intentions: Intentions, day: Day
   no_name_is_listed_twice(calendar, intentions, day.date)
 }
 
-proof fn only_an_offer_moves_the_place(
+// Ties a turn that falls within a run of days to what its day says of a name.
+proof fn a_turn_is_an_offer(
   calendar: Calendar,
   intentions: Intentions,
-  today: Day,
-  tomorrow: Day,
-) {
-  require calendar.tradition.intentions == intentions, calendar.gives(today)
-  require time.days_between(today.date, tomorrow.date) == 1
-
-  claim calendar.turn_of(tomorrow)
-    == calendar.turn_of(today) + if today.prayer is some(:offered(_)) { 1 } else { 0 }
-
-  an_offer_is_a_turn(calendar, intentions, today)
-}
-
-proof fn a_first_period_sets_the_place(
-  calendar: Calendar,
-  intentions: Intentions,
-  today: Day,
-  tomorrow: Day,
+  days: [Day],
+  number: Size,
   position: Size,
 ) {
-  require calendar.tradition.intentions == intentions, calendar.gives(today)
-  require time.days_between(today.date, tomorrow.date) == 1, position < intentions.cycle.size
-  require offers(today, intentions.cycle[position])
-  require not is_return(intentions.cycle[position], intentions.cycle)
-  claim rotation.place_of(calendar.past_of(tomorrow)) == position + 1
+  spec cycle = intentions.cycle
+  spec roster = calendar.rota.roster
 
-  spec rota = calendar.rota
-  prove not rota.roster.is_return(position) by { returns_are_the_rosters(calendar, intentions) }
-  an_offer_is_a_turn(calendar, intentions, today)
-  rotation.a_first_period_is_never_passed(
-    rota.turns,
-    rota.roster,
-    calendar.turn_of(today),
-    position,
-  )
+  require calendar.tradition.intentions == intentions, calendar.gives_run(days)
+  require number < calendar.rota.turns.size, position < cycle.size
+
+  spec turn = calendar.rota.turns[number]
+  spec at = turn.day - calendar.settled.offset(days[0].date)
+
+  require 0 <= at < days.size
+
+  claim days[at].prayer is some(:offered(_))
+  claim offers_name(days[at], cycle[position], cycle) == rotation.is_turn_of(roster, turn, position)
+  claim lists_name(days[at], cycle[position], cycle) == roster.lists_name_of(position, turn.day)
+
+  prove calendar.turn_of(days[at]) == number
+  an_offer_is_a_turn(calendar, intentions, days[at])
+  stays_are_the_list(calendar, intentions, days[at])
+}
+
+// The same for all the turns of a run that begins and ends with an offer.
+proof fn the_turns_of_a_run(
+  calendar: Calendar,
+  intentions: Intentions,
+  days: [Day],
+  position: Size,
+) {
+  spec cycle = intentions.cycle
+
+  require calendar.tradition.intentions == intentions, calendar.gives_run(days)
+  require days.size > 1, position < cycle.size
+  require days[0].prayer is some(:offered(_)), days[days.size - 1].prayer is some(:offered(_))
+
+  spec turns = calendar.rota.turns
+  spec roster = calendar.rota.roster
+  spec start = calendar.settled.offset(days[0].date)
+  spec first = calendar.turn_of(days[0])
+  spec last = calendar.turn_of(days[days.size - 1])
+  claim 0 <= first < last < turns.size
+  claim turns[first].day == start and turns[last].day == start + days.size - 1
+  claim every number in first..last + 1 {
+    days.get(turns[number].day - start) is some(day)
+      and offers_name(day, cycle[position], cycle)
+        == rotation.is_turn_of(roster, turns[number], position)
+      and if is_always_there(days, cycle[position], cycle) {
+        roster.lists_name_of(position, turns[number].day)
+      }
+  } by {
+    a_turn_is_an_offer(calendar, intentions, days, number, position)
+  }
+
+  an_offer_is_a_turn(calendar, intentions, days[0])
+  an_offer_is_a_turn(calendar, intentions, days[days.size - 1])
+}
+
+proof fn only_an_offer_moves_the_place(calendar: Calendar, intentions: Intentions, day: Day) {
+  require calendar.tradition.intentions == intentions, calendar.gives(day)
+  claim day.prayer is some(:offered(_)) or calendar.place_after(day) == calendar.place_of(day)
+  claim every position, intention in intentions.cycle {
+    if offers(day, intention) {
+      calendar.place_after(day) == calendar.rota.roster.place_of(position) + 1
+    }
+  }
+
+  an_offer_is_a_turn(calendar, intentions, day)
+  rotation.a_day_has_at_most_one_turn(calendar.rota.turns, calendar.settled.offset(day.date))
 }
 
 proof fn the_place_is_kept(
@@ -124,11 +173,11 @@ proof fn the_place_is_kept(
 ) {
   require calendar.tradition.intentions == intentions, calendar.gives_run(days)
   require from <= to < days.size, every i in from..to { days[i].prayer is not some(:offered(_)) }
-  claim calendar.turn_of(days[to]) == calendar.turn_of(days[from])
+  claim calendar.place_of(days[to]) == calendar.place_of(days[from])
 
   if to > from {
     the_place_is_kept(calendar, intentions, days, from, to - 1)
-    only_an_offer_moves_the_place(calendar, intentions, days[to - 1], days[to])
+    only_an_offer_moves_the_place(calendar, intentions, days[to - 1])
   }
 }
 
@@ -142,8 +191,7 @@ proof fn only_a_newcomer_goes_first(
   require calendar.tradition.intentions == intentions, calendar.gives(day), calendar.gives(later)
   require time.days_between(day.date, later.date) >= 0
   require waiting < intentions.cycle.size, is_due(day, intentions.cycle[waiting])
-  require still_waits(day, later), not lists_a_return(intentions.cycle, later)
-  require every other in intentions.cycle { is_listed(other, day) or not is_listed(other, later) }
+  require still_waits(day, later), not has_newcomer(intentions.cycle, day, later)
   claim later.prayer == day.prayer
 
   spec turns = calendar.rota.turns
@@ -151,7 +199,6 @@ proof fn only_a_newcomer_goes_first(
   spec number = calendar.settled.offset(later.date)
   stays_are_the_list(calendar, intentions, day)
   stays_are_the_list(calendar, intentions, later)
-  returns_are_the_rosters(calendar, intentions)
   the_turn_is_due(calendar, intentions, day, waiting)
   the_turn_is_due(calendar, intentions, later, waiting)
   the_next_turn_is_as_told(calendar, intentions, day, later, waiting)
