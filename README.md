@@ -201,14 +201,14 @@ These are proved for every tradition, of each `Day` that `day`, `days` or `year`
 - From the date that the intentions begin, each ordinary day takes one unless the list is empty, and
   no other day does.
 - The one that's due is the next on the list after the last that was offered, or the first on the list
-  if none has been. But someone who comes back may be passed over or go first, by the two rules under
-  [Bringing someone back](#bringing-someone-back).
+  if none has been. That goes by the places of the names' earliest entries, whoever has come back.
 - No name is on the list twice on any day. The one that's due is spelled as in its entry for that day.
-- Between two turns of an intention, every other that was on the list all that time has a turn, even
-  if either passes from one entry to another. That those turns are in the cycle's order is proved
-  among intentions that haven't come back.
-- An intention that waits is offered on the date that's given for it, and not before. One that misses
-  its turn has an `until`, and isn't offered again in that period.
+- From one turn of a name to its next, every other that was on the list for all the turns in that
+  time has one, even across a break or from one entry to another. Those turns are in the order of
+  their places, if the first name was on the list for all of them too.
+- An intention that waits is offered on the date that's given for it, and not before. Nobody goes
+  ahead of it unless another name joins the list. One that misses its turn has an `until`, and isn't
+  offered again in that period.
 - Adding an intention or bringing one back `from` a date, or ending one `until` a date, never changes
   which intention an earlier day offers, if the same days are still ordinary. That such an edit
   leaves the same days ordinary is only tested.
@@ -222,7 +222,6 @@ Where the proofs stop:
 - Adding, ending or bringing back an intention from a date is the only edit that they cover. **Turns
   aren't proved to stay fair when you move `begin` and turn the cycle round.** If someone who came
   back is out of her place, that can repeat an intention: see [REVIEWS.md](REVIEWS.md).
-- They don't limit how long someone who comes back stays out of her new place.
 - They speak of the days that the calendar covers, as worked out from the Easters that were given.
   Another Easter can still change a very long transfer or wait, as NOTES.md says.
 - A feast is proved to be on each of its dates, but not to be there just once for each time that

@@ -146,12 +146,18 @@ proof fn the_same_is_next(
   the_list_is_the_same(change, was, was.date)
   stays_are_the_list(before, change.before, was)
   stays_are_the_list(after, change.after, now)
-  prove every position, entry in change.before.cycle {
-    if is_listed(entry, was) {
-      after.rota.roster.place_of(change.new_position(position))
-        == change.new_position(before.rota.roster.place_of(position))
+  a_name_keeps_its_place(change, before, after, was.date, due)
+  spec roster = after.rota.roster
+  spec place = after.place_of(now)
+  prove every other in 0..roster.stays.size {
+    if roster.lists(other, after.settled.offset(now.date)) {
+      roster.distance(place, change.new_position(due)) <= roster.distance(place, other)
     }
   } by {
+    spec position = if other < change.at { other } else { other - change.added }
+    prove is_listed(change.after.cycle[other], was)
+    prove change.new_position(position) == other and is_listed(change.before.cycle[position], was)
+    prove before.rota.roster.lists(position, before.settled.offset(was.date))
     a_name_keeps_its_place(change, before, after, was.date, position)
   }
 }

@@ -107,10 +107,12 @@ spec fn offers(day: Day, intention: Intention) -> Bool {
 
 // The day lists the intention's name, by this entry or another.
 spec fn lists_name(day: Day, intention: Intention, cycle: [Intention]) -> Bool {
+  opaque
   any entry in cycle { entry.key() == intention.key() and is_listed(entry, day) }
 }
 
 spec fn offers_name(day: Day, intention: Intention, cycle: [Intention]) -> Bool {
+  opaque
   any entry in cycle { entry.key() == intention.key() and offers(day, entry) }
 }
 
@@ -321,6 +323,11 @@ pub proof fn none_repeats_until_all_have_had_a_turn(
   the_turns_of_a_run(calendar, intentions, days, repeated)
   the_turns_of_a_run(calendar, intentions, days, other)
   rotation.none_repeats_until_all_have_had_a_turn(turns, roster, first, again, other)
+  if turns[first..again].find_where(turn => rotation.is_turn_of(roster, turn, other))
+      is some(passed) {
+    spec at = turns[first + passed].day - turns[first].day
+    prove 0 <= at < days.size and offers_name(days[at], cycle[other], cycle)
+  }
 }
 
 // Those that are offered between one turn of a name and its next are in the order of their places,
@@ -351,17 +358,23 @@ pub proof fn a_round_is_in_order(
   }
 
   if days[earlier].prayer is some(:offered(_)) and days[later].prayer is some(:offered(_)) {
-    places_are_the_rosters(calendar, intentions)
+    spec turns = calendar.rota.turns
+    spec roster = calendar.rota.roster
+    spec first = calendar.turn_of(days[0])
+    spec one_turn = calendar.turn_of(days[earlier])
+    spec other_turn = calendar.turn_of(days[later])
+    spec again = calendar.turn_of(days[days.size - 1])
     the_turns_of_a_run(calendar, intentions, days, repeated)
     an_offer_is_a_turn(calendar, intentions, days[earlier])
     an_offer_is_a_turn(calendar, intentions, days[later])
-    rotation.a_round_is_in_order(
-      calendar.rota.turns,
-      calendar.rota.roster,
-      calendar.turn_of(days[0]),
-      calendar.turn_of(days[days.size - 1]),
-      calendar.turn_of(days[earlier]),
-      calendar.turn_of(days[later]),
+    prove rotation.is_turn_of(roster, turns[first], repeated)
+    rotation.a_round_is_in_order(turns, roster, first, again, one_turn, other_turn)
+    places_are_the_rosters(calendar, intentions)
+    prove comes_before(
+      cycle,
+      place_of(cycle[repeated], cycle) + 1,
+      cycle[turns[one_turn].intention],
+      cycle[turns[other_turn].intention],
     )
   }
 }

@@ -22,6 +22,15 @@ proof fn stays_are_the_list(calendar: Calendar, intentions: Intentions, day: Day
   }
 }
 
+proof fn names_are_the_list(calendar: Calendar, intentions: Intentions, day: Day, position: Size) {
+  require calendar.tradition.intentions == intentions, calendar.gives(day)
+  require position < intentions.cycle.size
+  claim lists_name(day, intentions.cycle[position], intentions.cycle)
+    == calendar.rota.roster.lists_name_of(position, calendar.settled.offset(day.date))
+
+  stays_are_the_list(calendar, intentions, day)
+}
+
 proof fn places_are_the_rosters(calendar: Calendar, intentions: Intentions) {
   require calendar.tradition.intentions == intentions
   claim every i, intention in intentions.cycle {
@@ -113,7 +122,7 @@ proof fn a_turn_is_an_offer(
 
   prove calendar.turn_of(days[at]) == number
   an_offer_is_a_turn(calendar, intentions, days[at])
-  stays_are_the_list(calendar, intentions, days[at])
+  names_are_the_list(calendar, intentions, days[at], position)
 }
 
 // The same for all the turns of a run that begins and ends with an offer.
@@ -202,6 +211,14 @@ proof fn only_a_newcomer_goes_first(
   the_turn_is_due(calendar, intentions, day, waiting)
   the_turn_is_due(calendar, intentions, later, waiting)
   the_next_turn_is_as_told(calendar, intentions, day, later, waiting)
+  prove every other in 0..roster.stays.size {
+    if roster.lists(other, number) {
+      roster.lists_name_of(other, calendar.settled.offset(day.date))
+    }
+  } by {
+    names_are_the_list(calendar, intentions, day, other)
+  }
+
   rotation.one_who_waits_stays_due(
     turns,
     roster,
