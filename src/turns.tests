@@ -2,7 +2,7 @@
 import time { Date }
 import ./calendar { Calendar, Day, Span }
 import ./intention { Intention }
-import ./samples { on, plus, small_tradition }
+import ./samples { on, plus, small_tradition, undated }
 import ./tradition { Intentions, Tradition }
 
 const july_5 = on("2027-07-05")
@@ -33,7 +33,7 @@ fn crowded_list(drawn: [DrawnEntry]) -> Intentions {
 
 // The days from `begin` to the end of September.
 fn days_of(intentions: Intentions) -> List<Day> {
-  tradition = Tradition { ..small_tradition([("A", "July 22", "feast")]), intentions }
+  tradition = Tradition { ..small_tradition(), intentions }
   Calendar(tradition).days(Span { first: intentions.begin, last: on("2027-09-30") })
 }
 
@@ -70,4 +70,37 @@ test "where a name is listed again makes no difference to any turn" (drawn: [Dra
   cycle = intentions.cycle.sorted_by(entry => not is_earliest(entry, intentions.cycle))
   expect days_of(Intentions { ..intentions, cycle }).map(day => day.prayer)
     == days_of(intentions).map(day => day.prayer)
+}
+
+// Follows README.md's steps for moving `begin`.
+fn begun_again(intentions: Intentions, begin: Date) -> Intentions {
+  cycle = intentions.cycle
+  start = match days_of(intentions)[time.days_between(intentions.begin, begin)].prayer {
+    some(:offered(due) | :waits(due, _) | :misses(due)) => cycle.find_where(
+      entry => entry.name == due and entry.period().has(begin)
+    ) else panic("the one that's due is on the list")
+    else => 0
+  }
+
+  Intentions { begin, cycle: cycle[start..] + cycle[..start] }
+}
+
+test "beginning again repeats nobody, though someone has come back" {
+  var cycle = undated(["The sick", "Anna", "Peace", "Children", "Prisoners", "Travelers", "Anna"])
+  cycle[1].until = on("2027-07-06")
+  cycle[6].from = on("2027-07-08")
+  (begin, round) = each(
+    ("2027-09-03", "Prisoners, Travelers, The sick, Anna, Peace, Children"),
+    ("2027-09-07", "Anna, Peace, Children, Prisoners, Travelers, The sick"),
+  )
+  again = begun_again(Intentions { begin: july_5, cycle }, on(begin))
+  expect offers_of(again)[..6].map(offer => offer.name).join(", ") == round
+}
+
+test "beginning again on a Sunday doesn't cost a newcomer her only turn" {
+  var cycle = undated(["The sick", "Peace", "Anna", "Children", "Travelers"])
+  cycle[2].from = on("2027-07-12")
+  cycle[2].until = on("2027-07-14")
+  again = begun_again(Intentions { begin: july_5, cycle }, on("2027-07-11"))
+  expect offers_of(again)[0] == Offer { date: on("2027-07-12"), name: "Anna" }
 }
