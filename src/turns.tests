@@ -104,3 +104,15 @@ test "beginning again on a Sunday doesn't cost a newcomer her only turn" {
   again = begun_again(Intentions { begin: july_5, cycle }, on("2027-07-11"))
   expect offers_of(again)[0] == Offer { date: on("2027-07-12"), name: "Anna" }
 }
+
+type Soon = Int where 0 <= it <= 15
+
+test "beginning again on any day changes no turn or wait from that day on" (
+  drawn: [DrawnEntry; 12],
+  days_later: Soon,
+) {
+  intentions = crowded_list(drawn)
+  again = begun_again(intentions, plus(july_5, days_later))
+  expect days_of(again).map(day => day.prayer)
+    == days_of(intentions)[days_later..].map(day => day.prayer)
+}
