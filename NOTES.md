@@ -1,7 +1,8 @@
 # Notes
 
 ## Open questions
-None.
+- Does beginning again "on any day" include a day before the present `begin`? It's taken not to, and
+  README.md's steps say so. The days that were added would take turns, and move each later one.
 
 ## Rules that must always hold
 1. Each date has exactly one principal observance.
@@ -19,6 +20,7 @@ None.
 9. Adding an intention `from` a date, or ending one `until` a date, never changes which intention an
    earlier day offers.
 10. No name is on the list twice on any day.
+11. Beginning again by README.md's steps, on any day, changes no turn from that day on.
 
 ## Other rules
 - Easters aren't checked against any way of computing them. Of the pairs that aren't 50 to 55 weeks

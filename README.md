@@ -122,9 +122,18 @@ falls just once, and can't have `from` or `until`. Seasons and `year_begins` are
 
 **An edit without a date can repeat an intention, or skip one,** and so can one whose date has passed.
 Nothing is saved, and turns are counted afresh from `begin`. So before you change the seasons or the
-ranks, or reorder the cycle or delete from it, look up which intention is due. Then move `begin` to
-today, and turn the `cycle` round so that it starts with that one and keeps its order. Sheets for
-earlier dates then have no intention.
+ranks, or reorder the cycle or delete from it, begin again:
+
+1. Choose a new `begin`, such as today. It can be any day that isn't before the old one.
+2. Find the last intention that was offered before that day.
+3. Turn the `cycle` round, keeping its order, so that it *ends* with that name's earliest entry: the
+   one with the earliest dates. If none was offered, don't turn it.
+4. Move `begin` to that day.
+
+That changes no turn from that day on. Sheets for earlier dates then have no intention.
+
+**Deleting a name's earliest entry can move its place,** even if that entry ended long ago, since its
+next earliest then gives the place.
 
 ### Bringing someone back
 

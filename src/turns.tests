@@ -75,14 +75,11 @@ test "where a name is listed again makes no difference to any turn" (drawn: [Dra
 // Follows README.md's steps for moving `begin`.
 fn begun_again(intentions: Intentions, begin: Date) -> Intentions {
   cycle = intentions.cycle
-  start = match days_of(intentions)[time.days_between(intentions.begin, begin)].prayer {
-    some(:offered(due) | :waits(due, _) | :misses(due)) => cycle.find_where(
-      entry => entry.name == due and entry.period().has(begin)
-    ) else panic("the one that's due is on the list")
-    else => 0
-  }
-
-  Intentions { begin, cycle: cycle[start..] + cycle[..start] }
+  last = offers_of(intentions).last_where(offer => offer.date < begin)
+    else return Intentions { begin, cycle }
+  place = cycle.find_where(entry => entry.name == last.name and is_earliest(entry, cycle))
+    else panic("each name has an earliest entry")
+  Intentions { begin, cycle: cycle[place + 1..] + cycle[..place + 1] }
 }
 
 test "beginning again repeats nobody, though someone has come back" {
