@@ -188,7 +188,7 @@ lists all that you can use. Only src/main.stet reads or prints.
 | tradition, date_rule, feast_date, period, intention, observance | What you supply, and the checks on it |
 | settlement, evening, roster, rotation | The rules for days, evenings and intentions |
 | calendar, appointing | Applies those rules to dates |
-| promises, editing | What's proved of a calendar's days, and of an edit to the list |
+| promises, editing, restarting | What's proved of a calendar's days, of an edit to the list, and of beginning again |
 | terms, turn_lemmas, rotation_terms, fairness | The terms and the steps that those claims use |
 | explain, sheet | Sentences and layout |
 
@@ -221,6 +221,8 @@ These are proved for every tradition, of each `Day` that `day`, `days` or `year`
 - Adding an intention or bringing one back `from` a date, or ending one `until` a date, never changes
   which intention an earlier day offers, if the same days are still ordinary. That such an edit
   leaves the same days ordinary is only tested.
+- Beginning again by the steps above changes no turn from that day on, if the same days are still
+  ordinary. That the steps leave them so is only tested.
 - A date's `Day` is the same alone, in a run of days or in its year.
 - Each feast that gave way has a sentence that names it and the winner. If it was transferred, the day
   that it went to has a sentence too. The daily sheet and the moves end with all of a day's sentences.
@@ -228,9 +230,8 @@ These are proved for every tradition, of each `Day` that `day`, `days` or `year`
 Where the proofs stop:
 - They start from a `Tradition` record, and cover the answers that are returned. They don't say that
   a sound tradition is accepted, or that nothing crashes.
-- Adding, ending or bringing back an intention from a date is the only edit that they cover. **Turns
-  aren't proved to stay fair when you move `begin` and turn the cycle round.** If someone who came
-  back is out of her place, that can repeat an intention: see [REVIEWS.md](REVIEWS.md).
+- The only edits that they cover are adding, ending or bringing back an intention from a date, and
+  beginning again. They don't cover reordering the cycle or deleting from it afterward.
 - They speak of the days that the calendar covers, as worked out from the Easters that were given.
   Another Easter can still change a very long transfer or wait, as NOTES.md says.
 - A feast is proved to be on each of its dates, but not to be there just once for each time that

@@ -3,7 +3,7 @@
 // All the years whose Easters are given are settled together, so a date's answer doesn't depend on
 // what else is asked for. The first and the last year are only there for what crosses into their
 // neighbors, such as a season, a transfer or an eve.
-part appointing, editing, promises, terms, turn_lemmas
+part appointing, editing, promises, restarting, terms, turn_lemmas
 
 import time { Date }
 import unicode

@@ -1,0 +1,200 @@
+// The promise about moving `begin`: README.md's steps change no turn from that day on.
+part of calendar
+
+// Moves `begin`, and turns the cycle round by taking its first `cut` entries to the end.
+pub spec data Restart { before: Intentions, after: Intentions, cut: Size }
+
+spec fn Restart.new_position(self, position: Int) -> Int {
+  steps(@cut, position, @before.cycle.size)
+}
+
+spec fn Restart.only_turns_the_cycle(self) -> Bool {
+  @cut <= @before.cycle.size
+    and @after.cycle.size == @before.cycle.size
+    and every position, entry in @before.cycle { @after.cycle[@new_position(position)] == entry }
+}
+
+// The cycle now ends with the earliest entry of the last name that `past` offers, on its day
+// `last`. If it offers none, the cycle isn't turned.
+spec fn Restart.ends_with_last_offer(self, past: [Day], last: Size?) -> Bool {
+  (every i in (last else -1) + 1..past.size { past[i].prayer is not some(:offered(_)) })
+    and match last {
+      some(day) => day < past.size and any entry in @before.cycle {
+        offers(past[day], entry) and @cut == place_of(entry, @before.cycle) + 1
+      }
+      none => @cut == 0
+    }
+}
+
+// These are the two calendars' days, each from its own `begin` to the same date.
+spec fn Restart.has_days(self, before: Calendar, after: Calendar, were: [Day], are: [Day]) -> Bool {
+  @leads(before, after)
+    and before.gives_run(were)
+    and after.gives_run(are)
+    and were[0].date == @before.begin
+    and are[0].date == @after.begin
+    and are.size <= were.size
+    and every i, now in are { are_kept_alike(were[were.size - are.size + i], now) }
+}
+
+spec fn Restart.leads(self, before: Calendar, after: Calendar) -> Bool {
+  before.tradition.intentions == @before
+    and after.tradition.intentions == @after
+    and @only_turns_the_cycle()
+}
+
+// Beginning again, on any day from the old `begin` on, never changes which intention that day or a
+// later one offers, so long as the same days are ordinary from then on.
+pub proof fn beginning_again_changes_no_turn(
+  restart: Restart,
+  before: Calendar,
+  after: Calendar,
+  were: [Day],
+  are: [Day],
+  last: Size?,
+  day: Size,
+) {
+  require restart.has_days(before, after, were, are), day < are.size
+
+  spec skipped = were.size - are.size
+
+  require restart.ends_with_last_offer(were[..skipped], last)
+
+  claim offer_alike(were[skipped + day], are[day])
+
+  prove every i in 0..skipped { were[..skipped][i] == were[i] }
+  if last is some(offered) {
+    places_are_the_rosters(before, restart.before)
+    only_an_offer_moves_the_place(before, restart.before, were[offered])
+    the_place_is_kept(before, restart.before, were, offered + 1, skipped)
+  } else {
+    the_place_is_kept(before, restart.before, were, 0, skipped)
+  }
+
+  they_stay_in_step(restart, before, after, were, are, day)
+  one_day_is_in_step(restart, before, after, were[skipped + day], are[day])
+}
+
+// Both calendars are where they were on the new `begin`, or have just offered the same name.
+spec fn Restart.keeps_place(self, was: Int, now: Int) -> Bool {
+  (was == @cut and now == 0) or (was > 0 and now - 1 == @new_position(was - 1))
+}
+
+proof fn they_stay_in_step(
+  restart: Restart,
+  before: Calendar,
+  after: Calendar,
+  were: [Day],
+  are: [Day],
+  day: Size,
+) {
+  require restart.has_days(before, after, were, are), day < are.size
+
+  spec skipped = were.size - are.size
+
+  require before.place_of(were[skipped]) == restart.cut
+
+  claim restart.keeps_place(before.place_of(were[skipped + day]), after.place_of(are[day]))
+
+  if day > 0 {
+    they_stay_in_step(restart, before, after, were, are, day - 1)
+    one_day_is_in_step(restart, before, after, were[skipped + day - 1], are[day - 1])
+  }
+}
+
+proof fn one_day_is_in_step(
+  restart: Restart,
+  before: Calendar,
+  after: Calendar,
+  was: Day,
+  now: Day,
+) {
+  require restart.leads(before, after), before.gives(was), after.gives(now)
+  require are_kept_alike(was, now), was.prayer is not none, now.prayer is not none
+  require restart.keeps_place(before.place_of(was), after.place_of(now))
+  claim offer_alike(was, now)
+  claim restart.keeps_place(before.place_after(was), after.place_after(now))
+
+  intentions_fall_on_just_the_ordinary_days(before, was)
+  intentions_fall_on_just_the_ordinary_days(after, now)
+  no_entry_is_new(restart)
+  an_offer_is_a_turn(before, restart.before, was)
+  only_an_offer_moves_the_place(before, restart.before, was)
+  only_an_offer_moves_the_place(after, restart.after, now)
+  prove (was.prayer is some(:offered(_))) == (now.prayer is some(:offered(_)))
+  if was.prayer is some(:offered(_)) {
+    spec due = before.rota.turns[before.turn_of(was)].intention
+    the_turn_is_due(before, restart.before, was, due)
+    turning_keeps_the_next(restart, before, after, was, now, due)
+    a_place_turns_with_the_cycle(restart, before, after, due)
+    the_turn_is_due(after, restart.after, now, restart.new_position(due))
+  }
+}
+
+spec fn Restart.old_position(self, position: Int) -> Int {
+  steps(@before.cycle.size - @cut, position, @before.cycle.size)
+}
+
+proof fn no_entry_is_new(restart: Restart) {
+  require restart.only_turns_the_cycle()
+  claim every position, entry in restart.after.cycle {
+    restart.before.cycle[restart.old_position(position)] == entry
+  } by {
+    prove restart.new_position(restart.old_position(position)) == position
+  }
+}
+
+proof fn turning_keeps_the_next(
+  restart: Restart,
+  before: Calendar,
+  after: Calendar,
+  was: Day,
+  now: Day,
+  due: Size,
+) {
+  require restart.leads(before, after), before.gives(was), after.gives(now), was.date == now.date
+  require restart.keeps_place(before.place_of(was), after.place_of(now)), before.is_next(was, due)
+  claim after.is_next(now, restart.new_position(due))
+
+  stays_are_the_list(before, restart.before, was)
+  stays_are_the_list(after, restart.after, now)
+  a_place_turns_with_the_cycle(restart, before, after, due)
+  spec roster = after.rota.roster
+  spec place = after.place_of(now)
+  prove every other in 0..roster.stays.size {
+    if roster.lists(other, after.settled.offset(now.date)) {
+      roster.distance(place, restart.new_position(due)) <= roster.distance(place, other)
+    }
+  } by {
+    spec position = restart.old_position(other)
+    prove restart.new_position(position) == other
+    prove is_listed(restart.after.cycle[other], now)
+    prove is_listed(restart.before.cycle[position], was)
+    prove before.rota.roster.lists(position, before.settled.offset(was.date))
+    a_place_turns_with_the_cycle(restart, before, after, position)
+  }
+}
+
+proof fn a_place_turns_with_the_cycle(
+  restart: Restart,
+  before: Calendar,
+  after: Calendar,
+  position: Size,
+) {
+  require restart.leads(before, after), position < restart.before.cycle.size
+
+  spec was = before.rota.roster.place_of(position)
+  spec now = after.rota.roster.place_of(restart.new_position(position))
+  claim now == restart.new_position(was)
+
+  spec other = restart.old_position(now)
+  prove restart.new_position(other) == now
+  prove every i in 0..restart.before.cycle.size {
+    after.rota.roster.names[restart.new_position(i)] == before.rota.roster.names[i]
+  }
+
+  prove before.rota.roster.names[other] == before.rota.roster.names[position]
+  prove after.rota.roster.stays[now].first
+    <= after.rota.roster.stays[restart.new_position(was)].first
+  prove before.rota.roster.stays[other].first <= before.rota.roster.stays[was].first
+}
