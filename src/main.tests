@@ -818,3 +818,20 @@ test "after a break, the round goes on from where it stopped" with scenarios {
   ]
   with_tool(() => expect_prayers(cycle, "2027-09-01", endings, begin: "2027-07-30"))
 }
+
+test "only a period that began on or after begin is said to have had no turn" with scenarios {
+  cycle = [
+    `"Peace"`,
+    `"The sick"`,
+    `{"name": "Ben", "until": "2027-07-06"}`,
+    `{"name": "Cai", "from": "2027-07-05", "until": "2027-07-06"}`,
+    `{"name": "Anna", "from": "2027-06-01", "until": "2027-07-06"}`,
+  ]
+  ending: List<Text> = [
+    "Intention: The sick",
+    `- "Ben" leaves the list after today.`,
+    `- "Cai" leaves the list after today, without having had a turn.`,
+    `- "Anna" leaves the list after today.`,
+  ]
+  with_tool(() => expect_prayers(cycle, "2027-07-06", [ending], begin: "2027-07-05"))
+}
