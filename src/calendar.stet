@@ -112,6 +112,7 @@ pub type Calendar {
       and has_separate_periods(intentions.cycle)
       and is_roster_of(@rota.roster, intentions.cycle, @settled)
       and are_fitted(@rota.turns, @rota.roster, intentions.begin, @settlement, @settled)
+      and has_true_farewells(@list_changes, intentions, @rota.turns)
   }
 
 pub fn Calendar.new(tradition: Tradition) -> Calendar fails Problem {
@@ -281,6 +282,8 @@ fn fit_intentions(take roster: Roster, begin: Date, settlement: Settlement, span
 }
 
 fn list_changes_by_date(intentions: Intentions, turns: [Turn]) -> Map<Date, ListChanges> {
+  claim has_true_farewells(result, intentions, turns)
+
   // An entry's turns are those of its own period, so all of them count, and no other entry's do.
   var had_a_turn = List.filled(intentions.cycle.size, false)
   for turn in turns { had_a_turn[turn.intention] = true }

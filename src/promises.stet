@@ -291,6 +291,34 @@ pub proof fn only_one_that_leaves_misses_its_turn(
   }
 }
 
+// None of the entry's period is before `begin`, when it may have had turns that aren't counted.
+spec fn is_wholly_counted(entry: Intention, intentions: Intentions) -> Bool {
+  entry.from is some(from) and time.days_between(intentions.begin, from) >= 0
+}
+
+// Someone is only said to leave without a turn if the calendar has her whole period, and no day of
+// it offers her.
+pub proof fn no_farewell_denies_a_turn(
+  calendar: Calendar,
+  intentions: Intentions,
+  day: Day,
+  leaving: Leaving,
+  other: Day,
+) {
+  require calendar.tradition.intentions == intentions, calendar.gives(day), calendar.gives(other)
+  require day.list_changes.leaving.has(leaving), leaving.had_a_turn == false
+  claim any entry in intentions.cycle {
+    entry.name == leaving.intention
+      and entry.until == day.date
+      and is_wholly_counted(entry, intentions)
+      and not offers(other, entry)
+  }
+
+  prove is_true_farewell(leaving, day.date, intentions, calendar.rota.turns)
+
+  an_offer_is_a_turn(calendar, intentions, other)
+}
+
 // The name is on the list whenever these days offer an intention. It may be away on the others.
 spec fn is_always_there(days: [Day], intention: Intention, cycle: [Intention]) -> Bool {
   every day in days {

@@ -16,6 +16,7 @@ pub spec fn Calendar.gives(self, day: Day) -> Bool {
       day.evening.reason, @tradition.evenings, day.principal, day.evening.tomorrow,
     )
     and @is_prayer(day.prayer, number)
+    and day.list_changes == (@list_changes.get(day.date) else ListChanges {})
 }
 
 spec fn Calendar.is_prayer(self, prayer: Prayer?, number: Size) -> Bool {
@@ -188,4 +189,30 @@ spec fn are_fitted(
 
 spec fn is_ordinary(settlement: Settlement, number: Size) -> Bool {
   settlement.at(settlement.principal(number)).rank.is_ordinary
+}
+
+spec fn has_true_farewells(
+  changes: Map<Date, ListChanges>,
+  intentions: Intentions,
+  turns: [Turn],
+) -> Bool {
+  every date, today in changes {
+    every leaving in today.leaving { is_true_farewell(leaving, date, intentions, turns) }
+  }
+}
+
+spec fn is_true_farewell(
+  leaving: Leaving,
+  date: Date,
+  intentions: Intentions,
+  turns: [Turn],
+) -> Bool {
+  opaque
+  any position, entry in intentions.cycle {
+    entry.name == leaving.intention
+      and entry.until == date
+      and if leaving.had_a_turn == false {
+        is_wholly_counted(entry, intentions) and every turn in turns { turn.intention != position }
+      }
+  }
 }

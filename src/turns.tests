@@ -1,6 +1,7 @@
 // Tests what the circle relies on, with lists that people keep leaving and coming back to.
 import time { Date }
-import ./calendar { Calendar, Day, Span }
+import ./calendar { Calendar, Day, Leaving, Span }
+import ./explain
 import ./intention { Intention }
 import ./samples { on, plus, small_tradition, undated }
 import ./tradition { Intentions, Tradition }
@@ -112,4 +113,23 @@ test "beginning again on any day changes no turn or wait from that day on" (
   again = begun_again(intentions, plus(july_5, days_later))
   expect days_of(again).map(day => day.prayer)
     == days_of(intentions)[days_later..].map(day => day.prayer)
+}
+
+test "nobody who had a turn is said to leave without one, even after beginning again" (
+  drawn: [DrawnEntry; 12],
+  days_later: Soon,
+) {
+  intentions = crowded_list(drawn)
+  offers = offers_of(intentions)
+  for day in days_of(begun_again(intentions, plus(july_5, days_later))) {
+    for entry in intentions.cycle.filter(entry => entry.until == day.date) {
+      if offers.any(offer => offer.name == entry.name and entry.period().has(offer.date)) {
+        expect explain.moves(day).has("\"{entry.name}\" leaves the list after today.")
+        expect not day.list_changes.leaving.has(Leaving {
+          intention: entry.name,
+          had_a_turn: false,
+        })
+      }
+    }
+  }
 }
