@@ -21,6 +21,7 @@
    earlier day offers.
 10. No name is on the list twice on any day.
 11. Beginning again by README.md's steps, on any day, changes no turn from that day on.
+12. Nobody is said to have left without a turn if she had one in that period.
 
 ## Other rules
 - Easters aren't checked against any way of computing them. Of the pairs that aren't 50 to 55 weeks

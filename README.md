@@ -103,6 +103,10 @@ other day it waits for its own next turn, or misses its turn if it leaves the li
 list is empty, no day has an intention, and the place in the cycle is kept. From `begin` on, a sheet
 also says who joins the list, who leaves it, and if they leave without having had a turn.
 
+Turns before `begin` aren't known, so **"without having had a turn" is only said of a period whose
+`from` is on or after `begin`.** Any other, including one with no `from`, just "leaves the list after
+today", even if it really had none.
+
 ```json
 {"name": "St Chad", "date": "March 2", "rank": "memorial", "until": "2027-12-31"},
 {"name": "St Chad", "date": "March 2", "rank": "feast", "from": "2028-01-01"},
@@ -180,7 +184,9 @@ fn main() {
 A `Tradition` is a plain record, so code can build one too. A `Calendar` also has `day(date)` and
 `days(span)`, and each `Day` holds all of its decisions as data. A feast's `date` is `:yearly(rule)` or
 `:once(date)`, and a cycle is a list of `Intention`. A day's `prayer` is `:offered`, `:waits`, `:misses`
-or `:list_is_empty`, and its `list_changes` say who joins and who leaves. [feasts.stet](feasts.stet)
+or `:list_is_empty`, and its `list_changes` say who joins and who leaves. `had_a_turn` is true for one
+who was offered in that period, from `begin` on. Otherwise it's false if the period's `from` is on or
+after `begin`, and none (not known) if it isn't. [feasts.stet](feasts.stet)
 lists all that you can use. Only src/main.stet reads or prints.
 
 | In src/ | Job |
@@ -218,6 +224,8 @@ These are proved for every tradition, of each `Day` that `day`, `days` or `year`
 - An intention that waits is offered on the date that's given for it, and not before. Nobody goes
   ahead of it unless another name joins the list. One that misses its turn has an `until`, and isn't
   offered again in that period.
+- `had_a_turn` is only false for a period whose `from` is on or after `begin`, and in which no day
+  offers her. The sentence that's made from it is only tested.
 - Adding an intention or bringing one back `from` a date, or ending one `until` a date, never changes
   which intention an earlier day offers, if the same days are still ordinary. That such an edit
   leaves the same days ordinary is only tested.

@@ -55,7 +55,8 @@ pub type Prayer =
 // The intentions whose `from` is today, and those whose `until` is, each in the cycle's order.
 pub data ListChanges { joining: List<Text> = [], leaving: List<Leaving> = [] }
 
-pub data Leaving { intention: Text, had_a_turn: Bool }
+// `had_a_turn` is none if it isn't known: her period began before `begin`, with no turn since then.
+pub data Leaving { intention: Text, had_a_turn: Bool? }
 
 // A run of dates, including both ends.
 pub data Span { first: Date, last: Date }
@@ -285,17 +286,27 @@ fn list_changes_by_date(intentions: Intentions, turns: [Turn]) -> Map<Date, List
   claim has_true_farewells(result, intentions, turns)
 
   // An entry's turns are those of its own period, so all of them count, and no other entry's do.
-  var had_a_turn = List.filled(intentions.cycle.size, false)
-  for turn in turns { had_a_turn[turn.intention] = true }
+  var was_offered = List.filled(intentions.cycle.size, false)
+  for at, turn in turns {
+    invariant every done in turns[..at] { was_offered.get(done.intention) == true }
+
+    was_offered[turn.intention] = true
+  }
 
   var changes = Map<Date, ListChanges>()
   for position, intention in intentions.cycle {
+    invariant has_true_farewells(changes, intentions, turns)
+
     if intention.from is some(date) and date >= intentions.begin {
       changes.get_or_insert(date, ListChanges {}).joining.push(intention.name)
     }
 
     if intention.until is some(date) and date >= intentions.begin {
-      leaving = Leaving { intention: intention.name, had_a_turn: had_a_turn[position] }
+      is_known =
+        was_offered[position] or (intention.from is some(from) and from >= intentions.begin)
+      had_a_turn = if is_known { some(was_offered[position]) } else { none }
+      leaving = Leaving { intention: intention.name, had_a_turn }
+      prove is_true_farewell(leaving, date, intentions, turns)
       changes.get_or_insert(date, ListChanges {}).leaving.push(leaving)
     }
   }

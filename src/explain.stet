@@ -109,6 +109,6 @@ fn prayer(day: Day) -> Text? {
 }
 
 fn farewell(leaving: Leaving) -> Text {
-  ending = if leaving.had_a_turn { "." } else { ", without having had a turn." }
+  ending = if leaving.had_a_turn == false { ", without having had a turn." } else { "." }
   "\"{leaving.intention}\" leaves the list after today{ending}"
 }

@@ -426,6 +426,11 @@ fn Model.prayer(self, date: Date) -> Prayer? {
   if next is none and leaves { :misses(due.name) } else { :waits(due.name, next) }
 }
 
+fn Model.had_a_turn(self, entry: Intention, begin: Date) -> Bool? {
+  if @offers.any(offer => offer.entry == entry) { return true }
+  if (try entry.from) < begin { none } else { false }
+}
+
 fn Model.list_changes(self, date: Date) -> ListChanges {
   intentions = @tradition.intentions else return ListChanges {}
   if date < intentions.begin { return ListChanges {} }
@@ -433,7 +438,7 @@ fn Model.list_changes(self, date: Date) -> ListChanges {
     joining: intentions.cycle.filter(entry => entry.from == date).map(entry => entry.name),
     leaving: intentions.cycle.filter(entry => entry.until == date).map(entry => Leaving {
       intention: entry.name,
-      had_a_turn: @offers.any(offer => offer.date <= date and offer.entry == entry),
+      had_a_turn: @had_a_turn(entry, intentions.begin),
     }),
   }
 }
@@ -538,7 +543,11 @@ fn Model.reasons(self, date: Date) -> List<Text> {
   for leaving in changes.leaving {
     opening = "\"{leaving.intention}\" leaves the list after today"
     reasons.push(
-      if leaving.had_a_turn { "{opening}." } else { "{opening}, without having had a turn." }
+      if leaving.had_a_turn != false {
+        "{opening}."
+      } else {
+        "{opening}, without having had a turn."
+      }
     )
   }
 
