@@ -835,3 +835,35 @@ test "only a period that began on or after begin is said to have had no turn" wi
   ]
   with_tool(() => expect_prayers(cycle, "2027-07-06", [ending], begin: "2027-07-05"))
 }
+
+const st_luke_raised = `{"name": "St Luke", "date": "2027-10-18", "rank": "solemnity"}`
+
+test "a full date on which a yearly feast of that name falls is refused" with scenarios {
+  feasts = feasts_field([st_luke, st_luke_raised])
+  with_tool(() => {
+    expect_refusal(parish_sheets([feasts], "2027-10-19"), `the feast "St Luke" is listed twice`)
+  })
+}
+
+test "a saint is raised for one year by leaving that year out of his periods" with scenarios {
+  feasts = feasts_field([
+    `{"name": "St Luke", "date": "October 18", "rank": "feast", "until": "2026-12-31"}`,
+    st_luke_raised,
+    `{"name": "St Luke", "date": "October 18", "rank": "feast", "from": "2028-01-01"}`,
+  ])
+  stdout = """
+    Monday 18 October 2027
+      Season:    Ordinary Time
+      Day:       St Luke (solemnity)
+      Evening:   St Luke
+
+    Tuesday 19 October 2027
+      Season:    Ordinary Time
+      Day:       Tuesday in Ordinary Time (weekday)
+      Evening:   Tuesday in Ordinary Time
+
+    """
+  with_tool(() => {
+    expect parish_sheets([feasts], "2027-10-18 2027-10-19") == CommandResult { stdout }
+  })
+}
