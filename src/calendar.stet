@@ -17,7 +17,7 @@ import ./rotation { Rota, Turn }
 import ./settlement { Appointed, Omission, Place, Settlement }
 import ./tradition {
   Feast, Intentions, Problem, Season, Tradition, are_listed_once, could_be_easters,
-  has_separate_periods,
+  has_separate_periods, no_full_date_repeats,
 }
 
 pub data Day {
@@ -119,7 +119,7 @@ pub type Calendar {
 pub fn Calendar.new(tradition: Tradition) -> Calendar fails Problem {
   claim if succeeds { result.tradition == tradition }
   claim if succeeds {
-    could_be_easters(tradition.easter.sorted()) and are_listed_once(tradition.feasts)
+    could_be_easters(tradition.easter.sorted()) and are_listed_once(tradition.feasts) and no_full_date_repeats(tradition.feasts, tradition.easter.sorted())
   }
 
   tradition.check()

@@ -131,7 +131,9 @@ pub fn Tradition.from_json(text: [u8]) -> Tradition fails json.Error {
 // Rank names are checked as they're looked up, by `feast_observance` and `season_observance`.
 pub fn Tradition.check(self) fails Problem {
   claim if succeeds {
-    could_be_easters(@easter.sorted()) and are_listed_once(@feasts)
+    could_be_easters(@easter.sorted())
+      and are_listed_once(@feasts)
+      and no_full_date_repeats(@feasts, @easter.sorted())
   }
 
   claim if succeeds and @intentions is some(intentions) {
@@ -253,6 +255,22 @@ fn first_repeated_feast(feasts: [Feast]) -> Text? {
 
   entries = feasts.map(feast => ((unicode.name_key(feast.name), feast.date), feast.period()))
   feasts[try find_overlap(entries)].name
+}
+
+// In the years of the Easters, no feast has a full date on which a yearly one of its name falls.
+pub spec fn no_full_date_repeats(feasts: [Feast], easters: [Date]) -> Bool {
+  opaque
+  every single in feasts {
+    every yearly in feasts { not repeats(single, yearly, easters) }
+  }
+}
+
+spec fn repeats(single: Feast, yearly: Feast, easters: [Date]) -> Bool {
+  single.date is :once(date)
+    and (any easter in easters { easter.year == date.year })
+    and yearly.date is :yearly(_)
+    and unicode.name_key(yearly.name) == unicode.name_key(single.name)
+    and yearly.falls_on(date, easters)
 }
 
 // It has the feast's name, the rank that the feast names, and the feast's own rule if it has one.

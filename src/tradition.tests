@@ -1,4 +1,4 @@
-import ./samples { Church, SampleYear, on, plus, small_tradition, undated }
+import ./samples { Church, SampleYear, counted_date, on, plus, rule, small_tradition, undated }
 
 fn check_with_easters(dates: [Str]) {
   Tradition { ..small_tradition(), easter: dates.map(on) }.check()
@@ -106,6 +106,60 @@ test "feasts are refused just when two share a name and a date" (listings: [List
   }
 
   expect repeat is none
+}
+
+type NearEasters = Int where 2025 <= it <= 2030
+type Slip = Int where -1 <= it <= 1
+
+// A date that's at most a day from one of a yearly feast's.
+data NearDate { year: NearEasters, slip: Slip }
+
+fn NearDate.of(self, yearly: DateRule) -> Date {
+  plus(counted_date(yearly, :western, @year), @slip)
+}
+
+test "a full date is refused just when a yearly feast of that name falls on it" (
+  drawn: DateRule,
+  ends: (NearDate?, NearDate?),
+  listings: [(Spelling, NearDate); 4],
+  position: u8,
+) {
+  written = each(drawn, rule("February 29"), rule("Sunday after December 29"))
+  (from, until) = (ends.0.map(near => near.of(written)), ends.1.map(near => near.of(written)))
+  yearly = Feast { name: "Émile", date: :yearly(written), rank: "feast", from, until }
+  if yearly.period().ends_before_it_begins() { return }
+
+  // Two with one name and one full date are refused anyway, as the test above shows.
+  singles = listings
+    .group_by(((name, near)) => (name.number, near.of(written)))
+    .values()
+    .map(same => same[0])
+  var tradition = small_tradition()
+  tradition.feasts = singles.map(((name, near)) => {
+    Feast { name: name.written, date: :once(near.of(written)), rank: "great" }
+  })
+
+  tradition.feasts.insert(position % 5, yearly)
+  repeat = singles.first_where(((name, near)) => {
+    name.number == 0
+      and near.slip == 0
+      and near.of(written).year is 2026..=2029
+      and (written.anchor is :fixed(_) or near.year is 2026..=2029)
+      and yearly.period().has(near.of(written))
+  })
+
+  tradition.check() catch problem {
+    expect repeat is some((name, _)) and problem == :repeated_feast(name.written)
+    return
+  }
+
+  expect repeat is none
+}
+
+test "a day that a yearly feast is transferred to isn't its date" {
+  // 2026-10-18 is a Sunday.
+  small_tradition([("St Luke", "October 18", "feast"), ("St Luke", "2026-10-19", "memorial")])
+    .check()
 }
 
 type JuneDay = Int where 1 <= it <= 7
