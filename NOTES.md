@@ -47,7 +47,9 @@
 - Names of ranks and intentions are compared without regard to case or surrounding space. A rank
   that's listed twice is refused. Seasons may share names, with each other or with feasts.
 - A feast or an intention that's listed twice is named as it's typed in the first entry that shares
-  a day with one listed before it.
+  a day with one listed before it. Two feasts with the same `date` are named before a full date on
+  which a yearly feast falls. That one is named as it's typed in the first such entry with a full date.
+- A full date is "in a year whose Easter is given" by its calendar year, whatever `year_begins` is.
 - "Sunday after" and "1st Sunday after" are one rule, and so are "0 days after Easter" and "Easter".
   "0 days before" differs.
 - An intention leaves and joins the list even if its two periods have no day between them.

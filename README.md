@@ -47,10 +47,12 @@ A yearly date is written in words: `March 25`, `25 March`, `Easter`, `46 days be
 `Sunday after January 6`, `4th Sunday before December 25` or `4th Thursday on or after November 1`.
 
 Two feasts with the same name and the same date are refused, whatever their ranks, unless their
-periods share no day. A yearly feast and one with a full date are always two feasts. Case and
-surrounding space don't count in a name, and `October 18` is `18 October`. But **feasts with different
-rules stay two feasts, even if they share a name and always meet,** as `Sunday before Easter` and
-`7 days before Easter` do. One then gives way to the other, and may be kept on another day.
+periods share no day. Case and surrounding space don't count in a name, and `October 18` is
+`18 October`. A feast with a full date, in a year whose Easter is given, is also refused if a yearly
+feast of that name falls on that date within its period. A day that the yearly one is transferred to
+doesn't count. But **yearly feasts with different rules stay two feasts, even if they share a name and
+always meet,** as `Sunday before Easter` and `7 days before Easter` do. One then gives way to the other,
+and may be kept on another day.
 
 Some seasons don't happen every year. On the New Calendar, the Apostles' Fast runs from 57 days after
 Easter until June 29, so after a late Easter there's none:
@@ -116,6 +118,15 @@ today", even if it really had none.
 To change a feast's rank, end it and list it again, with periods that share no day. Outside its period
 a feast doesn't exist, though it may still be transferred to a day there. A feast with a full date
 falls just once, and can't have `from` or `until`. Seasons and `year_begins` are always yearly.
+
+To raise a saint for one year, end his yearly entry before that year, give that year's full date the
+higher rank, and list him again from the year after:
+
+```json
+{"name": "St Luke", "date": "October 18", "rank": "feast", "until": "2026-12-31"},
+{"name": "St Luke", "date": "2027-10-18", "rank": "solemnity"},
+{"name": "St Luke", "date": "October 18", "rank": "feast", "from": "2028-01-01"}
+```
 
 **These can still change on earlier sheets:**
 - Waits. An intention that was waiting may get another date, or miss its turn.
@@ -248,7 +259,8 @@ Where the proofs stop:
   sheet's other labeled lines isn't proved, and nor is the rest of a sentence's wording.
 
 A tradition is checked for mistakes each time that a calendar is built. It's proved that no calendar
-is built if two feasts have the same name, the same `date` and periods that share a day. Nor is one
+is built if two feasts have the same name, the same `date` and periods that share a day, or if a
+yearly feast falls on the full date of another of its name, in a year whose Easter is given. Nor is one
 built unless the Easters are Sundays of years in a row, 50 to 55 weeks apart. The check on Easters is
 also proved to pass any three or more that are like that. A test gives it the real Western and Eastern
 Easters of every year from 0 to 9999.

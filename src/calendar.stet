@@ -119,7 +119,9 @@ pub type Calendar {
 pub fn Calendar.new(tradition: Tradition) -> Calendar fails Problem {
   claim if succeeds { result.tradition == tradition }
   claim if succeeds {
-    could_be_easters(tradition.easter.sorted()) and are_listed_once(tradition.feasts) and no_full_date_repeats(tradition.feasts, tradition.easter.sorted())
+    could_be_easters(tradition.easter.sorted())
+      and are_listed_once(tradition.feasts)
+      and no_full_date_repeats(tradition.feasts, tradition.easter.sorted())
   }
 
   tradition.check()

@@ -140,7 +140,8 @@ pub fn Tradition.check(self) fails Problem {
     intentions.cycle.size > 0 and has_separate_periods(intentions.cycle)
   }
 
-  check_easters(@easter.sorted())
+  easters = @easter.sorted()
+  check_easters(easters)
   if @seasons.is_empty() { fail Problem.no_seasons }
   if @seasons.all(season => season.begins_by is not none) {
     fail Problem.every_season_may_be_skipped
@@ -148,7 +149,8 @@ pub fn Tradition.check(self) fails Problem {
 
   if first_repeat(@ranks.map(rank => rank.name)) is some(name) { fail Problem.repeated_rank(name) }
   for feast in @feasts { feast.check_period() }
-  if first_repeated_feast(@feasts) is some(name) { fail Problem.repeated_feast(name) }
+  repeated = first_repeated_feast(@feasts) else first_repeated_by_full_date(@feasts, easters)
+  if repeated is some(name) { fail Problem.repeated_feast(name) }
   if @intentions is some(intentions) {
     if intentions.cycle.is_empty() { fail Problem.no_intentions }
     if not @ranks.any(rank => rank.is_ordinary) { fail Problem.no_ordinary_rank }
@@ -271,6 +273,40 @@ spec fn repeats(single: Feast, yearly: Feast, easters: [Date]) -> Bool {
     and yearly.date is :yearly(_)
     and unicode.name_key(yearly.name) == unicode.name_key(single.name)
     and yearly.falls_on(date, easters)
+}
+
+fn first_repeated_by_full_date(feasts: [Feast], easters: [Date]) -> Text? {
+  proved require are_yearly(easters)
+  claim if result is none { no_full_date_repeats(feasts, easters) }
+
+  // The position of each feast with a full date, by its name and then its date.
+  var singles = Map<Text, Map<Date, Size>>()
+  for at, feast in feasts {
+    invariant every done in feasts[..at] {
+      if done.date is :once(date) and 0 <= date.year - easters[0].year < easters.size {
+        singles.get(unicode.name_key(done.name)) is some(dates) and dates.has(date)
+      }
+    }
+
+    if feast.date is :once(date) and 0 <= date.year - easters[0].year < easters.size {
+      singles.get_or_insert(unicode.name_key(feast.name), Map())[date] = at
+    }
+  }
+
+  var repeated = List<Size>()
+  for at, feast in feasts {
+    invariant if repeated.is_empty() {
+      every done in feasts[..at] {
+        every single in feasts { not repeats(single, done, easters) }
+      }
+    }
+
+    if feast.date is :yearly(_) and singles.get(unicode.name_key(feast.name)) is some(namesakes) {
+      repeated += feast.dates(easters).filter_map(date => namesakes.get(date))
+    }
+  }
+
+  feasts[try repeated.min()].name
 }
 
 // It has the feast's name, the rank that the feast names, and the feast's own rule if it has one.

@@ -99,7 +99,12 @@ test "feasts are refused just when two share a name and a date" (listings: [List
   }))
 
   feasts = listings.map(listing => (listing.name.number, listing.date.number))
-  repeat = [1, 2, 3].first_where(i => feasts[..i].has(feasts[i]))
+  on_a_yearly_date = listings.find_where(listing => {
+    listing.date is :this_year | :next_year
+      and feasts.has((listing.name.number, Wording.month_first.number))
+  })
+
+  repeat = [1, 2, 3].first_where(i => feasts[..i].has(feasts[i])) else on_a_yearly_date
   tradition.check() catch problem {
     expect repeat is some(i) and problem == :repeated_feast(listings[i].name.written)
     return
@@ -139,7 +144,7 @@ test "a full date is refused just when a yearly feast of that name falls on it" 
     Feast { name: name.written, date: :once(near.of(written)), rank: "great" }
   })
 
-  tradition.feasts.insert(position % 5, yearly)
+  tradition.feasts.insert(Int(position) % (singles.size + 1), yearly)
   repeat = singles.first_where(((name, near)) => {
     name.number == 0
       and near.slip == 0
