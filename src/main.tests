@@ -867,3 +867,33 @@ test "a saint is raised for one year by leaving that year out of his periods" wi
     expect parish_sheets([feasts], "2027-10-18 2027-10-19") == CommandResult { stdout }
   })
 }
+
+test "a feast that's pasted again with a no-break space is listed twice" with scenarios {
+  feasts = feasts_field([st_luke, st_luke.replace("St Luke", `St\u00a0Luke`)])
+  message = "the feast \"St\u{a0}Luke\" is listed twice"
+  with_tool(() => expect_refusal(parish_sheets([feasts], "2027-10-19"), message))
+}
+
+test "names that look the same are one intention, but are printed as typed" with scenarios {
+  cycle = [
+    `{"name": "Anna  B", "from": "2027-07-01"}`,
+    `{"name": "O’Neil", "from": "2027-07-01"}`,
+    `"The sick"`,
+    `{"name": "O'Neil", "until": "2027-05-31"}`,
+    `"Peace"`,
+    `{"name": "Anna B", "until": "2027-05-31"}`,
+  ]
+  endings: List<List<Text>> = [
+    ["Intention: The sick"],
+    ["Intention: O’Neil"],
+    ["Intention: Peace"],
+    ["Intention: Anna  B"],
+  ]
+  with_tool(() => expect_prayers(cycle, "2027-07-05", endings, begin: "2027-07-05"))
+}
+
+test "a name that would print as blank is refused" with scenarios {
+  intentions = intentions_field("2027-06-01", [`"Peace"`, `"\u200b"`])
+  message = "can't be blank or hold a control character"
+  with_tool(() => expect_refusal(parish_sheets([intentions], "2027-06-02"), message))
+}
