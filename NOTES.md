@@ -44,8 +44,8 @@
   given, its sentence only speaks of the days that are covered, and asks for that Easter.
 - A transferred feast takes its eve with it. One that's mentioned or omitted has no eve.
 - A season's weekday that's omitted by its own rule is in the `Day`, but gets no sentence.
-- Names of ranks and intentions are compared without regard to case or surrounding space. A rank
-  that's listed twice is refused. Seasons may share names, with each other or with feasts.
+- A rank that's listed twice is refused. Seasons may share names, with each other or with feasts.
+- A tab in a name is refused as a control character, and doesn't count as a space.
 - A feast or an intention that's listed twice is named as it's typed in the first entry that shares
   a day with one listed before it. Two feasts with the same `date` are named before a full date on
   which a yearly feast falls. That one is named as it's typed in the first such entry with a full date.

@@ -46,9 +46,15 @@ smaller slip can still pass,** such as 2027-04-04 for 2027-03-28, so check the d
 A yearly date is written in words: `March 25`, `25 March`, `Easter`, `46 days before Easter`,
 `Sunday after January 6`, `4th Sunday before December 25` or `4th Thursday on or after November 1`.
 
+Wherever names of feasts, intentions or ranks are compared, invisible characters (Unicode's
+default-ignorable ones) are dropped first. Then any run of white space inside counts as one space, and
+`’` as `'`. Case and surrounding space don't count, and nor does typing an accent apart from its
+letter. **Other names that look alike stay two,** such as `Işık` and `IŞIK`. A sheet prints each name
+as it's typed. Any name, even a season's, is refused if nothing is left of it, or if it holds a
+control character, U+2028 or U+2029.
+
 Two feasts with the same name and the same date are refused, whatever their ranks, unless their
-periods share no day. Case and surrounding space don't count in a name, and `October 18` is
-`18 October`. A feast with a full date, in a year whose Easter is given, is also refused if a yearly
+periods share no day. `October 18` is the same date as `18 October`. A feast with a full date, in a year whose Easter is given, is also refused if a yearly
 feast of that name falls on that date within its period. A day that the yearly one is transferred to
 doesn't count. But **yearly feasts with different rules stay two feasts, even if they share a name and
 always meet,** as `Sunday before Easter` and `7 days before Easter` do. One then gives way to the other,
@@ -163,7 +169,7 @@ Leave her old entry as it is, and list her again under her own name, with a `fro
 ]
 ```
 
-Entries with one name are one intention, whatever their case or surrounding space. There may be any
+Entries with one name are one intention, even if they type it differently. There may be any
 number, anywhere in the cycle, but two whose periods share a day are refused. A plain name covers
 every day.
 
@@ -251,6 +257,7 @@ Where the proofs stop:
   a sound tradition is accepted, or that nothing crashes.
 - The only edits that they cover are adding, ending or bringing back an intention from a date, and
   beginning again. They don't cover reordering the cycle or deleting from it afterward.
+- They compare names just as the code does. Which spellings count as one name is only tested.
 - They speak of the days that the calendar covers, as worked out from the Easters that were given.
   Another Easter can still change a very long transfer or wait, as NOTES.md says.
 - A feast is proved to be on each of its dates, but not to be there just once for each time that

@@ -6,7 +6,6 @@
 part appointing, editing, promises, restarting, terms, turn_lemmas
 
 import time { Date }
-import unicode
 import ./date_rule
 import ./evening { EveningReason }
 import ./intention { Intention }

@@ -1,8 +1,7 @@
 // An entry in the cycle of prayer intentions, and how it's written.
 import json { Json }
 import time { Date }
-import unicode
-import ./observance { Name }
+import ./observance { Name, name_key }
 import ./period { Period }
 
 // It's on the list from `from` through `until`.
@@ -11,7 +10,7 @@ pub data Intention { name: Name, from: Date? = none, until: Date? = none }
 internal fn Intention.period(self) -> Period { Period { from: @from, until: @until } }
 
 // Entries with the same key are one intention.
-internal fn Intention.key(self) -> Text { unicode.name_key(@name) }
+internal fn Intention.key(self) -> Text { name_key(@name) }
 
 // An intention without dates may be written as just its name.
 type Written = plain(Name) | dated(Dated)

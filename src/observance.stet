@@ -1,10 +1,28 @@
 // What can keep a day, and the tradition's rules for when two of them collide.
+import unicode
 
 // A name has to fit on its line of a sheet.
 pub type Name = Text where is_name(it), "can't be blank or hold a control character"
 
 fn is_name(text: Str) -> Bool {
-  text.chars.any(c => not c.is_space()) and not text.chars.any(c => Int(c) is 0..=31 | 127..=159)
+  text.chars.any(c => not c.is_space() and not unicode.is_default_ignorable(c))
+    and not text.chars.any(c => Int(c) is 0..=31 | 127..=159 | 0x2028 | 0x2029)
+}
+
+// Names with the same key are one name. It ignores invisible characters, case, surrounding space,
+// how a space inside was typed, and whether an apostrophe is curly.
+pub fn name_key(name: Str) -> Text {
+  var plain = ""
+  plain.reserve(name.size)
+  for c in name.chars {
+    if c.is_space() {
+      if not plain.ends_with(" ") { plain.push(' ') }
+    } else if not unicode.is_default_ignorable(c) {
+      plain.push_char(if c == '’' { '\'' } else { c })
+    }
+  }
+
+  unicode.name_key(plain)
 }
 
 // A feast isn't carried further than a year, since by then it has come round again.

@@ -138,7 +138,7 @@ pub proof fn no_name_is_listed_twice(calendar: Calendar, intentions: Intentions,
       if i != j
           and is_within(date, one.from, one.until)
           and is_within(date, other.from, other.until) {
-        unicode.name_key(one.name) != unicode.name_key(other.name)
+        one.key() != other.key()
       }
     }
   }

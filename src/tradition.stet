@@ -1,12 +1,11 @@
 // All that the leader of a circle supplies, and the checks on it.
 import json { Json }
 import time { Date }
-import unicode
 import ./date_rule { DateRule, MonthDay, Weekday, sunday, weekday_names }
 import ./evening { EveningRule }
 import ./feast_date { FeastDate }
 import ./intention { Intention }
-import ./observance { Name, Observance, Rank, Remedy }
+import ./observance { Name, Observance, Rank, Remedy, name_key }
 import ./period { Period, ends_before, find_overlap, is_within }
 
 pub data Tradition {
@@ -216,9 +215,9 @@ fn first_repeat(names: [Name]) -> Text? {
 
   var seen = Set<Text>()
   for at, name in names {
-    invariant every earlier in 0..at { seen.has(unicode.name_key(names[earlier])) }
+    invariant every earlier in 0..at { seen.has(name_key(names[earlier])) }
 
-    if not seen.add(unicode.name_key(name)) { return name }
+    if not seen.add(name_key(name)) { return name }
   }
 
   none
@@ -239,7 +238,7 @@ pub spec fn has_separate_periods(cycle: [Intention]) -> Bool {
 pub spec fn are_listed_once(feasts: [Feast]) -> Bool {
   every later in 0..feasts.size {
     every earlier in 0..later {
-      unicode.name_key(feasts[earlier].name) != unicode.name_key(feasts[later].name)
+      name_key(feasts[earlier].name) != name_key(feasts[later].name)
         or feasts[earlier].date != feasts[later].date
         or never_coexist(feasts[earlier], feasts[later])
     }
@@ -255,7 +254,7 @@ spec fn never_coexist(one: Feast, other: Feast) -> Bool {
 fn first_repeated_feast(feasts: [Feast]) -> Text? {
   claim if result is none { are_listed_once(feasts) }
 
-  entries = feasts.map(feast => ((unicode.name_key(feast.name), feast.date), feast.period()))
+  entries = feasts.map(feast => ((name_key(feast.name), feast.date), feast.period()))
   feasts[try find_overlap(entries)].name
 }
 
@@ -271,7 +270,7 @@ spec fn repeats(single: Feast, yearly: Feast, easters: [Date]) -> Bool {
   single.date is :once(date)
     and (any easter in easters { easter.year == date.year })
     and yearly.date is :yearly(_)
-    and unicode.name_key(yearly.name) == unicode.name_key(single.name)
+    and name_key(yearly.name) == name_key(single.name)
     and yearly.falls_on(date, easters)
 }
 
@@ -284,12 +283,12 @@ fn first_repeated_by_full_date(feasts: [Feast], easters: [Date]) -> Text? {
   for at, feast in feasts {
     invariant every done in feasts[..at] {
       if done.date is :once(date) and 0 <= date.year - easters[0].year < easters.size {
-        singles.get(unicode.name_key(done.name)) is some(dates) and dates.has(date)
+        singles.get(name_key(done.name)) is some(dates) and dates.has(date)
       }
     }
 
     if feast.date is :once(date) and 0 <= date.year - easters[0].year < easters.size {
-      singles.get_or_insert(unicode.name_key(feast.name), Map())[date] = at
+      singles.get_or_insert(name_key(feast.name), Map())[date] = at
     }
   }
 
@@ -301,7 +300,7 @@ fn first_repeated_by_full_date(feasts: [Feast], easters: [Date]) -> Text? {
       }
     }
 
-    if feast.date is :yearly(_) and singles.get(unicode.name_key(feast.name)) is some(namesakes) {
+    if feast.date is :yearly(_) and singles.get(name_key(feast.name)) is some(namesakes) {
       repeated += feast.dates(easters).filter_map(date => namesakes.get(date))
     }
   }
@@ -342,9 +341,9 @@ pub fn Tradition.season_observance(self, season: Season, weekday: Weekday) -> Ob
 
 fn Tradition.level_of(self, rank_name: Str) -> Size? {
   claim if result is some(level) {
-    level < @ranks.size and unicode.name_key(@ranks[level].name) == unicode.name_key(rank_name)
+    level < @ranks.size and name_key(@ranks[level].name) == name_key(rank_name)
   }
 
-  key = unicode.name_key(rank_name)
-  @ranks.find_where(rank => unicode.name_key(rank.name) == key)
+  key = name_key(rank_name)
+  @ranks.find_where(rank => name_key(rank.name) == key)
 }
