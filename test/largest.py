@@ -56,3 +56,13 @@ pathlib.Path("long.json").write_text(json.dumps(tradition))
 year = subprocess.check_output([os.environ["PROGRAM"], "year", "long.json", "2028"], text=True)
 names = [line.split(" | ")[1] for line in year.splitlines() if " | " in line]
 assert len(names) > 200 and len(set(names[:4])) == 4 and names[4:] == names[:-4]
+
+# St Luke has about 100,000 full dates, and only the last is one of his yearly dates.
+tradition["easter"] = [str(first_sunday_of_april(y)) for y in range(1, 10000)]
+dates = [f"{y:04}-{m:02}-20" for y in range(1, 10000) for m in range(1, 11)]
+tradition["feasts"] += [{"name": "St Luke", "date": date, "rank": "memorial"} for date in dates]
+tradition["feasts"].append({"name": "ST  LUKE", "date": "9999-10-18", "rank": "solemnity"})
+pathlib.Path("long.json").write_text(json.dumps(tradition))
+
+refused = subprocess.run(command, capture_output=True, text=True)
+assert refused.returncode == 1 and 'the feast "ST  LUKE" is listed twice' in refused.stderr
