@@ -288,11 +288,7 @@ fn list_changes_by_date(intentions: Intentions, turns: [Turn]) -> Map<Date, List
 
   // An entry's turns are those of its own period, so all of them count, and no other entry's do.
   var was_offered = List.filled(intentions.cycle.size, false)
-  for at, turn in turns {
-    invariant every done in turns[..at] { was_offered.get(done.intention) == true }
-
-    was_offered[turn.intention] = true
-  }
+  for turn in turns { was_offered[turn.intention] = true }
 
   var changes = Map<Date, ListChanges>()
   for position, intention in intentions.cycle {

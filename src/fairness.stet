@@ -51,8 +51,6 @@ pub proof fn one_who_waits_stays_due(
 
   claim roster.is_next(place_after(turns, roster, to), later, waiting)
 
-  prove every i in from..to { roster.lists(waiting, turns[i].day) }
-  prove every i in from..to { not is_turn_of(roster, turns[i], waiting) }
   a_turn_comes_nearer(turns, roster, from, to, waiting)
 }
 

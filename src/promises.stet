@@ -351,11 +351,6 @@ pub proof fn none_repeats_until_all_have_had_a_turn(
   the_turns_of_a_run(calendar, intentions, days, repeated)
   the_turns_of_a_run(calendar, intentions, days, other)
   rotation.none_repeats_until_all_have_had_a_turn(turns, roster, first, again, other)
-  if turns[first..again].find_where(turn => rotation.is_turn_of(roster, turn, other))
-      is some(passed) {
-    spec at = turns[first + passed].day - turns[first].day
-    prove 0 <= at < days.size and offers_name(days[at], cycle[other], cycle)
-  }
 }
 
 // Those that are offered between one turn of a name and its next are in the order of their places,
@@ -398,12 +393,6 @@ pub proof fn a_round_is_in_order(
     prove rotation.is_turn_of(roster, turns[first], repeated)
     rotation.a_round_is_in_order(turns, roster, first, again, one_turn, other_turn)
     places_are_the_rosters(calendar, intentions)
-    prove comes_before(
-      cycle,
-      place_of(cycle[repeated], cycle) + 1,
-      cycle[turns[one_turn].intention],
-      cycle[turns[other_turn].intention],
-    )
   }
 }
 
@@ -421,7 +410,6 @@ pub proof fn no_feast_disappears(calendar: Calendar, feast: Feast, day: Day) {
   spec appointed = calendar.settlement.days[calendar.settled.offset(day.date)].observances
   spec kept = if day.arrival is none { 1 } else { 0 }
   prove are_feasts_of(appointed, day.date, tradition)
-  prove any observance in appointed { tradition.is_observance_of(observance, feast) }
   prove every i in kept..appointed.size { day.yielded[i - kept].observance == appointed[i] }
   prove if kept == 1 { day.principal == appointed[0] }
 }

@@ -62,7 +62,6 @@ pub proof fn beginning_again_changes_no_turn(
 
   claim offer_alike(were[skipped + day], are[day])
 
-  prove every i in 0..skipped { were[..skipped][i] == were[i] }
   if last is some(offered) {
     places_are_the_rosters(before, restart.before)
     only_an_offer_moves_the_place(before, restart.before, were[offered])
@@ -139,8 +138,6 @@ proof fn no_entry_is_new(restart: Restart) {
   require restart.only_turns_the_cycle()
   claim every position, entry in restart.after.cycle {
     restart.before.cycle[restart.old_position(position)] == entry
-  } by {
-    prove restart.new_position(restart.old_position(position)) == position
   }
 }
 
@@ -193,7 +190,6 @@ proof fn a_place_turns_with_the_cycle(
     after.rota.roster.names[restart.new_position(i)] == before.rota.roster.names[i]
   }
 
-  prove before.rota.roster.names[other] == before.rota.roster.names[position]
   prove after.rota.roster.stays[now].first
     <= after.rota.roster.stays[restart.new_position(was)].first
   prove before.rota.roster.stays[other].first <= before.rota.roster.stays[was].first

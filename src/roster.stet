@@ -22,7 +22,6 @@ pub fn Roster.new(take names: List<Text>, take stays: List<Stay>) -> Roster {
 
   places = places_of(names, stays)
   by_place = List.filled_by(places.size, entry => Size(entry)).sorted_by(entry => places[entry])
-  prove every entry in 0..places.size { by_place.has(entry) }
   Roster { names, stays, places, by_place }
 }
 

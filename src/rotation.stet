@@ -23,8 +23,6 @@ pub fn fit(is_open: [Bool], take roster: Roster) -> Rota {
 
   var rota = Rota { roster, turns: [] }
   for day, open in is_open {
-    invariant every turn in rota.turns { turn.day < day and is_open[turn.day] }
-
     if open and rota.due(rota.turns.size, day) is some(intention) {
       rota.turns.push(Turn { day, intention })
     }

@@ -214,9 +214,7 @@ fn first_repeat(names: [Name]) -> Text? {
   claim if result is none { are_distinct(names) }
 
   var seen = Set<Text>()
-  for at, name in names {
-    invariant every earlier in 0..at { seen.has(name_key(names[earlier])) }
-
+  for name in names {
     if not seen.add(name_key(name)) { return name }
   }
 

@@ -62,7 +62,6 @@ proof fn the_turn_is_due(calendar: Calendar, intentions: Intentions, day: Day, p
   }
 
   stays_are_the_list(calendar, intentions, day)
-  no_name_is_listed_twice(calendar, intentions, day.date)
   rotation.only_one_is_next(calendar.rota.roster, calendar.place_of(day), number)
 }
 
@@ -170,6 +169,8 @@ proof fn only_an_offer_moves_the_place(calendar: Calendar, intentions: Intention
   }
 
   an_offer_is_a_turn(calendar, intentions, day)
+
+  // So no other turn can move the place before tomorrow.
   rotation.a_day_has_at_most_one_turn(calendar.rota.turns, calendar.settled.offset(day.date))
 }
 
@@ -206,7 +207,6 @@ proof fn only_a_newcomer_goes_first(
   spec turns = calendar.rota.turns
   spec roster = calendar.rota.roster
   spec number = calendar.settled.offset(later.date)
-  stays_are_the_list(calendar, intentions, day)
   stays_are_the_list(calendar, intentions, later)
   the_turn_is_due(calendar, intentions, day, waiting)
   the_turn_is_due(calendar, intentions, later, waiting)
