@@ -3,6 +3,9 @@
 ## Open questions
 - Does beginning again "on any day" include a day before the present `begin`? It's taken not to, and
   README.md's steps say so. The days that were added would take turns, and move each later one.
+- If someone is due on a Sunday that ends her period, and her next begins on the Monday, should
+  Sunday say that she "misses its turn"? It does, since sentences follow the present period's entry,
+  though she keeps her place and is offered on the Monday.
 
 ## Rules that must always hold
 1. Each date has exactly one principal observance.
@@ -48,7 +51,7 @@
 - A tab in a name is refused as a control character, and doesn't count as a space.
 - A feast or an intention that's listed twice is named as it's typed in the first entry that shares
   a day with one listed before it. Two feasts with the same `date` are named before a full date on
-  which a yearly feast falls. That one is named as it's typed in the first such entry with a full date.
+  which a yearly feast falls. The name is then that of the first such entry with a full date.
 - A full date is "in a year whose Easter is given" by its calendar year, whatever `year_begins` is.
 - "Sunday after" and "1st Sunday after" are one rule, and so are "0 days after Easter" and "Easter".
   "0 days before" differs.

@@ -47,18 +47,19 @@ A yearly date is written in words: `March 25`, `25 March`, `Easter`, `46 days be
 `Sunday after January 6`, `4th Sunday before December 25` or `4th Thursday on or after November 1`.
 
 Wherever names of feasts, intentions or ranks are compared, invisible characters (Unicode's
-default-ignorable ones) are dropped first. Then any run of white space inside counts as one space, and
-`’` as `'`. Case and surrounding space don't count, and nor does typing an accent apart from its
+default-ignorable ones) are dropped first. Then any run of white space inside counts as one space,
+and `’` as `'`. Case and surrounding space don't count, and nor does typing an accent apart from its
 letter. **Other names that look alike stay two,** such as `Işık` and `IŞIK`. A sheet prints each name
 as it's typed. Any name, even a season's, is refused if nothing is left of it, or if it holds a
 control character, U+2028 or U+2029.
 
 Two feasts with the same name and the same date are refused, whatever their ranks, unless their
-periods share no day. `October 18` is the same date as `18 October`. A feast with a full date, in a year whose Easter is given, is also refused if a yearly
-feast of that name falls on that date within its period. A day that the yearly one is transferred to
-doesn't count. But **yearly feasts with different rules stay two feasts, even if they share a name and
-always meet,** as `Sunday before Easter` and `7 days before Easter` do. One then gives way to the other,
-and may be kept on another day.
+periods share no day. `October 18` is the same date as `18 October`. A feast with a full date, in a
+year whose Easter is given, is also refused if a yearly feast of that name falls on that date within
+its period. A day that the yearly one is transferred to doesn't count. But **yearly feasts with
+different rules stay two feasts, even if they share a name and always meet,** as
+`Sunday before Easter` and `7 days before Easter` do. One then gives way to the other, and may be
+kept on another day.
 
 Some seasons don't happen every year. On the New Calendar, the Apostles' Fast runs from 57 days after
 Easter until June 29, so after a late Easter there's none:
@@ -169,17 +170,16 @@ Leave her old entry as it is, and list her again under her own name, with a `fro
 ]
 ```
 
-Entries with one name are one intention, even if they type it differently. There may be any
-number, anywhere in the cycle, but two whose periods share a day are refused. A plain name covers
-every day.
+Entries with one name are one intention, even if they type it differently. There may be any number,
+anywhere in the cycle, but two whose periods share a day are refused. A plain name covers every day.
 
 **A name has one place in the cycle: that of its entry with the earliest dates,** even if that ended
 before `begin`. So in September, Anna still comes between The sick and Peace. Listing names again
 doesn't reorder them, and after a break the round goes on from where it stopped.
 
-In each period she's printed as that entry spells her. The sentences speak of that period alone: she
-joins and leaves each time, and can miss her turn, or leave without having had one, whatever she has
-in another.
+In each period she's printed as that period's entry spells her. The sentences speak of that period
+alone: she joins and leaves each time, and can miss her turn, or leave without having had one,
+whatever she has in another.
 
 ## The library
 
@@ -199,12 +199,12 @@ fn main() {
 ```
 
 A `Tradition` is a plain record, so code can build one too. A `Calendar` also has `day(date)` and
-`days(span)`, and each `Day` holds all of its decisions as data. A feast's `date` is `:yearly(rule)` or
-`:once(date)`, and a cycle is a list of `Intention`. A day's `prayer` is `:offered`, `:waits`, `:misses`
-or `:list_is_empty`, and its `list_changes` say who joins and who leaves. `had_a_turn` is true for one
-who was offered in that period, from `begin` on. Otherwise it's false if the period's `from` is on or
-after `begin`, and none (not known) if it isn't. [feasts.stet](feasts.stet)
-lists all that you can use. Only src/main.stet reads or prints.
+`days(span)`, and each `Day` holds all of its decisions as data. A feast's `date` is `:yearly(rule)`
+or `:once(date)`, and a cycle is a list of `Intention`. A day's `prayer` is `:offered`, `:waits`,
+`:misses` or `:list_is_empty`, and its `list_changes` say who joins and who leaves. `had_a_turn` is
+true for one who was offered in that period, from `begin` on. Otherwise it's false if the period's
+`from` is on or after `begin`, and none (not known) if it isn't. [feasts.stet](feasts.stet) lists all
+that you can use. Only src/main.stet reads or prints.
 
 | In src/ | Job |
 |-|-|
@@ -267,10 +267,10 @@ Where the proofs stop:
 
 A tradition is checked for mistakes each time that a calendar is built. It's proved that no calendar
 is built if two feasts have the same name, the same `date` and periods that share a day, or if a
-yearly feast falls on the full date of another of its name, in a year whose Easter is given. Nor is one
-built unless the Easters are Sundays of years in a row, 50 to 55 weeks apart. The check on Easters is
-also proved to pass any three or more that are like that. A test gives it the real Western and Eastern
-Easters of every year from 0 to 9999.
+yearly feast falls on the full date of another of its name, in a year whose Easter is given. Nor is
+one built unless the Easters are Sundays of years in a row, 50 to 55 weeks apart. The check on
+Easters is also proved to pass any three or more that are like that. A test gives it the real Western
+and Eastern Easters of every year from 0 to 9999.
 
 These are only tested: most of what the proofs leave out above, reading a tradition, where a church
 year begins and ends, which season each day has and its rank, ties, which of two waiting feasts of
@@ -279,5 +279,5 @@ refusal, the other checks on `from` and `until`, who joins and leaves the list, 
 intentions, the note on February 29, and the command. The tests compare every `Day` and every printed
 line of whole years with a separate model. Its traditions vary in their Easters (Western and
 Eastern), the start of the year, the date rules, a season's `begins_by`, the ranks, the intentions,
-the dates of feasts and intentions, and who comes back. Other tests try odd Easters and seasons, and
-repeat transfers that really happened.
+the dates of feasts and intentions, and who comes back. Other tests try odd Easters, seasons and
+spellings, and repeat transfers that really happened.

@@ -1,4 +1,6 @@
 # Reviews
+Each review describes the program at its own commit. Both bugs have since been fixed, and the owner
+has settled items 1, 2, 3 and 5 of the first review, and items 1 to 4 of the second.
 
 ## 2027-01-08, at 29b7470
 One bug was found. Each input below is examples/western.json, with just the change that's given.
