@@ -1,8 +1,65 @@
 // These tests run the real main on a simulated machine.
-import server/scenarios { CommandResult, run_command, write_file }
+import server/scenarios { CommandResult, run_command }
 import ./explain
 import ./samples { on, plus, small_tradition, undated }
 import ./tradition { Intentions }
+
+// Runs the command where the only file is t.json, which holds this text.
+fn run_on(file: Str, arguments: Str) -> CommandResult {
+  var ran = CommandResult {}
+  scenarios.run(main, autostart: false, files: [("t.json", file)], () => {
+    ran = run_command(arguments)
+  })
+
+  ran
+}
+
+fn expect_refusal(ran: CommandResult, message: Str, exit_code: Int = 1) {
+  expect ran.exit_code == exit_code and ran.stdout == "" and ran.stderr.contains(message)
+}
+
+// A tradition's file, with these further fields. It covers 2027, unless it's given other Easters.
+fn parish(
+  fields: [Str] = [],
+  easters: Str = western_easters,
+  ranks: Str = parish_ranks,
+  seasons: Str = one_season,
+) -> Text {
+  "\{{easters}, {ranks}, {seasons}{fields.map(field => ", {field}").join("")}}"
+}
+
+const western_easters = `"easter": ["2026-04-05", "2027-03-28", "2028-04-16"]`
+
+const parish_ranks = """
+  "ranks": [
+    \{"name": "solemnity", "on_collision": "transfer_later", "has_eve": true},
+    \{"name": "Sunday", "on_collision": "mention"},
+    \{"name": "feast", "on_collision": "transfer_later", "blocks_transfers": true},
+    \{"name": "memorial", "on_collision": "mention", "is_ordinary": true},
+    \{"name": "weekday", "on_collision": "omit", "is_ordinary": true}
+  ]
+  """
+
+const plain_ranks = """
+  "ranks": [
+    \{"name": "Sunday", "on_collision": "mention"},
+    \{"name": "feast", "on_collision": "transfer_later"},
+    \{"name": "fast day", "on_collision": "mention"},
+    \{"name": "weekday", "on_collision": "omit", "is_ordinary": true}
+  ]
+  """
+
+const one_season = """
+  "seasons": [
+    \{"name": "Ordinary Time", "begins": "January 1", "sundays": "Sunday", "weekdays": "weekday"}
+  ]
+  """
+
+fn feasts_field(entries: [Str]) -> Text { "\"feasts\": [{entries.join(", ")}]" }
+
+fn intentions_field(begin: Str, cycle: [Str]) -> Text {
+  "\"intentions\": \{\"begin\": \"{begin}\", \"cycle\": [{cycle.join(", ")}]}"
+}
 
 fn circle() -> Text {
   feasts = [
@@ -12,10 +69,6 @@ fn circle() -> Text {
   ]
   intentions = Intentions { begin: on("2027-05-31"), cycle: undated(["The sick", "Peace"]) }
   json.encode(Tradition { ..small_tradition(feasts), intentions })
-}
-
-fn with_tool(scene: fn()) {
-  scenarios.run(main, autostart: false, files: [("circle.json", circle())], scene)
 }
 
 test "a sheet shows the day, its mentions, its evening and the reasons" with scenarios {
@@ -29,47 +82,36 @@ test "a sheet shows the day, its mentions, its evening and the reasons" with sce
       - This isn't an ordinary day, so "The sick" waits until Wednesday 2 June 2027.
 
     """
-  with_tool(() => {
-    expect run_command("sheet circle.json 2027-05-31") == CommandResult { stdout: expected }
-  })
+  expect run_on(circle(), "sheet t.json 2027-05-31") == CommandResult { stdout: expected }
 }
 
 test "sheets are the same alone or together" with scenarios {
-  with_tool(() => {
-    dates = ["2027-12-31", "2028-01-01", "2028-01-02"]
-    alone = dates.map(date => run_command("sheet circle.json {date}").stdout)
-    expect alone[1].contains("  Evening:   Eve of Sunday in Ordinary Time\n  Intention: Peace\n")
-    expect run_command("sheet circle.json 2027-12-31 2028-01-02").stdout == alone.join("\n")
-  })
+  dates = ["2027-12-31", "2028-01-01", "2028-01-02"]
+  alone = dates.map(date => run_on(circle(), "sheet t.json {date}").stdout)
+  expect alone[1].contains("  Evening:   Eve of Sunday in Ordinary Time\n  Intention: Peace\n")
+  expect run_on(circle(), "sheet t.json 2027-12-31 2028-01-02").stdout == alone.join("\n")
 }
 
 test "a year has a line for each day" with scenarios {
-  with_tool(() => {
-    year = run_command("year circle.json 2027").stdout
-    expect year.lines().size == 365
-    expect year.contains(
-      "2027-06-01  Joan (from 2027-05-30)\n2027-06-02  Wednesday in Ordinary Time | The sick\n"
-    )
-  })
+  year = run_on(circle(), "year t.json 2027").stdout
+  expect year.lines().size == 365
+  expect year.contains(
+    "2027-06-01  Joan (from 2027-05-30)\n2027-06-02  Wednesday in Ordinary Time | The sick\n"
+  )
 }
 
 test "the moves leave out quiet days" with scenarios {
-  with_tool(() => {
-    moves = run_command("moves circle.json 2027").stdout
-    expect moves.contains("\nTuesday 1 June 2027\n  - Joan is transferred from Sunday 30 May 2027")
-    expect not moves.contains("Thursday 3 June 2027")
-  })
+  moves = run_on(circle(), "moves t.json 2027").stdout
+  expect moves.contains("\nTuesday 1 June 2027\n  - Joan is transferred from Sunday 30 May 2027")
+  expect not moves.contains("Thursday 3 June 2027")
 }
 
 test "a mistake in the file is named" with scenarios {
-  with_tool(() => {
-    write_file("bad.json", "\{\n\"easter\": 1}")
-    expect run_command("year bad.json 2027").stderr.starts_with("feasts: bad.json:2: ")
+  expect run_on("\{\n\"easter\": 1}", "year t.json 2027").stderr.starts_with("feasts: t.json:2: ")
 
-    write_file("bad.json", circle().replace("2027-03-28", "2027-03-27"))
-    stderr = "feasts: bad.json: Easter is given as 2027-03-27, which isn't a Sunday\n"
-    expect run_command("year bad.json 2027") == CommandResult { exit_code: 1, stderr }
-  })
+  file = circle().replace("2027-03-28", "2027-03-27")
+  stderr = "feasts: t.json: Easter is given as 2027-03-27, which isn't a Sunday\n"
+  expect run_on(file, "year t.json 2027") == CommandResult { exit_code: 1, stderr }
 }
 
 test "each kind of mistake is refused in words that say what to mend" with scenarios {
@@ -88,25 +130,18 @@ test "each kind of mistake is refused in words that say what to mend" with scena
     (`"is_ordinary":true`, `"is_ordinary":false`, "no day could take an intention"),
     ("2027-05-31", "2026-12-31", "the intentions begin before the calendar does, on 2027-01-01"),
   )
-  with_tool(() => {
-    write_file("bad.json", circle().replace(right, wrong))
-    ran = run_command("year bad.json 2027")
-    expect ran.exit_code == 1 and ran.stdout == "" and ran.stderr.contains(message)
-  })
+  expect_refusal(run_on(circle().replace(right, wrong), "year t.json 2027"), message)
 }
 
 test "a request that can't be met prints nothing but why" with scenarios {
   (arguments, exit_code, message) = each(
-    ("year circle.json 2029", 1, "only runs from 2027-01-01 to 2028-12-31"),
-    ("sheet circle.json 2028-12-31 2029-01-01", 1, "only runs from"),
-    ("sheet circle.json 2027-02-02 2027-02-01", 2, "LAST is before DATE"),
-    ("sheet circle.json 2027-02-30", 2, "DATE"),
+    ("year t.json 2029", 1, "only runs from 2027-01-01 to 2028-12-31"),
+    ("sheet t.json 2028-12-31 2029-01-01", 1, "only runs from"),
+    ("sheet t.json 2027-02-02 2027-02-01", 2, "LAST is before DATE"),
+    ("sheet t.json 2027-02-30", 2, "DATE"),
     ("year missing.json 2027", 2, "no such file or folder"),
   )
-  with_tool(() => {
-    ran = run_command(arguments)
-    expect ran.exit_code == exit_code and ran.stdout == "" and ran.stderr.contains(message)
-  })
+  expect_refusal(run_on(circle(), arguments), message, exit_code)
 }
 
 test "a damaged file is refused or settled, and never panics" (position: u16, byte: u8) {
@@ -114,21 +149,6 @@ test "a damaged file is refused or settled, and never panics" (position: u16, by
   text[Int(position) % text.size] = byte
   built = Calendar(Tradition.from_json(text)) catch _ { return }
   expect feasts.daily_sheet(built.day(built.covered.last)).contains("Day:")
-}
-
-const plain_ranks = """
-  "ranks": [
-    \{"name": "Sunday", "on_collision": "mention"},
-    \{"name": "feast", "on_collision": "transfer_later"},
-    \{"name": "fast day", "on_collision": "mention"},
-    \{"name": "weekday", "on_collision": "omit", "is_ordinary": true}
-  ]
-  """
-
-// Runs the command on t.json, which has these fields and the ranks above.
-fn run_on(fields: [Str], arguments: Str) -> CommandResult {
-  write_file("t.json", "\{{plain_ranks}, {fields.join(", ")}}")
-  run_command(arguments)
 }
 
 const apostles_fast = """
@@ -157,10 +177,10 @@ test "a fast that would begin too late doesn't happen" with scenarios {
       Intention: Peace
 
     """
-  with_tool(() => {
-    expect run_on([easters, apostles_fast, intentions], "sheet t.json 2024-06-30 2024-07-01")
-      == CommandResult { stdout }
-  })
+  expect run_on(
+    parish([intentions], easters, plain_ranks, apostles_fast),
+    "sheet t.json 2024-06-30 2024-07-01",
+  ) == CommandResult { stdout }
 }
 
 test "a fast still begins on the last date that it may" with scenarios {
@@ -183,26 +203,16 @@ test "a fast still begins on the last date that it may" with scenarios {
       Evening:   Tuesday in Summer
 
     """
-  with_tool(() => {
-    expect run_on([easters, seasons], "sheet t.json 2027-06-27 2027-06-29")
-      == CommandResult { stdout }
-  })
-}
-
-const western_easters = `"easter": ["2026-04-05", "2027-03-28", "2028-04-16"]`
-
-fn expect_refusal(ran: CommandResult, message: Str) {
-  expect ran.exit_code == 1 and ran.stdout == "" and ran.stderr.contains(message)
+  expect run_on(parish([], easters, plain_ranks, seasons), "sheet t.json 2027-06-27 2027-06-29")
+    == CommandResult { stdout }
 }
 
 test "a season can only begin by a month and a day" with scenarios {
   seasons = apostles_fast.replace("June 28", each("Easter", "0 days after June 28", "2027-06-28"))
-  with_tool(() => {
-    expect_refusal(
-      run_on([western_easters, seasons], "year t.json 2027"),
-      `"seasons[1].begins_by": must be a month and a day, like "June 28" or "28 June"`,
-    )
-  })
+  expect_refusal(
+    run_on(parish(ranks: plain_ranks, seasons: seasons), "year t.json 2027"),
+    `"seasons[1].begins_by": must be a month and a day, like "June 28" or "28 June"`,
+  )
 }
 
 test "one season has to begin in every year" with scenarios {
@@ -210,31 +220,21 @@ test "one season has to begin in every year" with scenarios {
     "seasons": [\{"name": "Eastertide", "begins": "Easter", "begins_by": "April 30",
       "sundays": "Sunday", "weekdays": "weekday"}]
     """
-  with_tool(() => {
-    expect_refusal(
-      run_on([western_easters, seasons], "year t.json 2027"),
-      "every season has begins_by",
-    )
-  })
+  expect_refusal(
+    run_on(parish(ranks: plain_ranks, seasons: seasons), "year t.json 2027"),
+    "every season has begins_by",
+  )
 }
-
-const one_season = """
-  "seasons": [
-    \{"name": "Ordinary Time", "begins": "January 1", "sundays": "Sunday", "weekdays": "weekday"}
-  ]
-  """
 
 test "a mistyped Easter is refused, with the first pair that shows it" with scenarios {
   (right, wrong, arguments, pair) = each(
     ("2027-03-28", "2027-02-28", "sheet t.json 2027-02-28", "2026-04-05 is followed by 2027-02-28"),
     ("2028-04-16", "2028-04-23", "year t.json 2027", "2027-03-28 is followed by 2028-04-23"),
   )
-  with_tool(() => {
-    expect_refusal(
-      run_on([western_easters.replace(right, wrong), one_season], arguments),
-      "each Easter has to be 50 to 55 weeks after the one before, but {pair}",
-    )
-  })
+  expect_refusal(
+    run_on(parish([], western_easters.replace(right, wrong), plain_ranks), arguments),
+    "each Easter has to be 50 to 55 weeks after the one before, but {pair}",
+  )
 }
 
 const st_luke = `{"name": "St Luke", "date": "October 18", "rank": "feast"}`
@@ -247,17 +247,12 @@ test "a feast that's listed twice is refused" with scenarios {
       `the feast "st luke " is listed twice`,
     ),
   )
-  feasts = "\"feasts\": [{st_luke}, {again}]"
-  with_tool(() => {
-    expect_refusal(
-      run_on([western_easters, one_season, feasts], "sheet t.json 2027-10-18"),
-      message,
-    )
-  })
+  feasts = feasts_field([st_luke, again])
+  expect_refusal(run_on(parish([feasts], ranks: plain_ranks), "sheet t.json 2027-10-18"), message)
 }
 
 test "feasts of one name with different rules are two feasts, even when they meet" with scenarios {
-  feasts = "\"feasts\": [{st_luke}, {st_luke.replace("October 18", "Monday after October 17")}]"
+  feasts = feasts_field([st_luke, st_luke.replace("October 18", "Monday after October 17")])
   stdout = """
     Monday 18 October 2027
       Season:    Ordinary Time
@@ -272,10 +267,8 @@ test "feasts of one name with different rules are two feasts, even when they mee
       - St Luke is transferred from Monday 18 October 2027, where it gave way to St Luke (feast).
 
     """
-  with_tool(() => {
-    expect run_on([western_easters, one_season, feasts], "sheet t.json 2027-10-18 2027-10-19")
-      == CommandResult { stdout }
-  })
+  expect run_on(parish([feasts], ranks: plain_ranks), "sheet t.json 2027-10-18 2027-10-19")
+    == CommandResult { stdout }
 }
 
 // Which of these was running on 2026-05-01 depends on the Easter of 2025.
@@ -301,35 +294,15 @@ test "a year whose first season is unknown is refused for that reason" with scen
     "sheet t.json 2027-04-30",
     "sheet t.json 2027-04-30 2027-05-01",
   )
-  with_tool(() => expect_refusal(run_on([easters, may_year], arguments), unknown_season))
+  expect_refusal(run_on(parish([], easters, plain_ranks, may_year), arguments), unknown_season)
 }
 
 test "so are intentions that begin in that year" with scenarios {
   intentions = `"intentions": {"begin": "2026-12-01", "cycle": ["Peace"]}`
-  with_tool(() => {
-    ran = run_on([four_easters, may_year, intentions], "year t.json 2027")
-    expect_refusal(ran, "the intentions begin before the calendar does, on 2027-05-01")
-    expect_refusal(ran, unknown_season)
-  })
+  ran = run_on(parish([intentions], four_easters, plain_ranks, may_year), "year t.json 2027")
+  expect_refusal(ran, "the intentions begin before the calendar does, on 2027-05-01")
+  expect_refusal(ran, unknown_season)
 }
-
-const parish_ranks = """
-  "ranks": [
-    \{"name": "solemnity", "on_collision": "transfer_later", "has_eve": true},
-    \{"name": "Sunday", "on_collision": "mention"},
-    \{"name": "feast", "on_collision": "transfer_later", "blocks_transfers": true},
-    \{"name": "memorial", "on_collision": "mention", "is_ordinary": true},
-    \{"name": "weekday", "on_collision": "omit", "is_ordinary": true}
-  ]
-  """
-
-// Prints sheets of 2027, for a tradition with these fields, one season and the ranks above.
-fn parish_sheets(fields: [Str], dates: Str) -> CommandResult {
-  write_file("t.json", "\{{western_easters}, {parish_ranks}, {one_season}, {fields.join(", ")}}")
-  run_command("sheet t.json {dates}")
-}
-
-fn feasts_field(entries: [Str]) -> Text { "\"feasts\": [{entries.join(", ")}]" }
 
 test "a feast only exists within its dates, but may be transferred out of them" with scenarios {
   feasts = feasts_field([
@@ -358,9 +331,7 @@ test "a feast only exists within its dates, but may be transferred out of them" 
       Evening:   St Chad
 
     """
-  with_tool(() => {
-    expect parish_sheets([feasts], "2027-02-28 2027-03-02") == CommandResult { stdout }
-  })
+  expect run_on(parish([feasts]), "sheet t.json 2027-02-28 2027-03-02") == CommandResult { stdout }
 }
 
 test "a feast is listed twice if its periods share a day" with scenarios {
@@ -368,9 +339,10 @@ test "a feast is listed twice if its periods share a day" with scenarios {
     `{"name": "St Chad", "date": "March 2", "rank": "memorial", "until": "2027-06-01"}`,
     `{"name": "St Chad", "date": "March 2", "rank": "feast", "from": "2027-06-01"}`,
   ])
-  with_tool(() => {
-    expect_refusal(parish_sheets([feasts], "2027-06-01"), `the feast "St Chad" is listed twice`)
-  })
+  expect_refusal(
+    run_on(parish([feasts]), "sheet t.json 2027-06-01"),
+    `the feast "St Chad" is listed twice`,
+  )
 }
 
 test "a mistake in a feast's dates is refused" with scenarios {
@@ -386,7 +358,7 @@ test "a mistake in a feast's dates is refused" with scenarios {
     (`"date": "2027-02-29"`, `or be a real date like "2027-06-10"`),
   )
   feasts = feasts_field(["\{\"name\": \"Confirmation\", \"rank\": \"feast\", {dates}}"])
-  with_tool(() => expect_refusal(parish_sheets([feasts], "2027-06-01"), message))
+  expect_refusal(run_on(parish([feasts]), "sheet t.json 2027-06-01"), message)
 }
 
 test "a feast with a full date falls just once, like any other" with scenarios {
@@ -426,9 +398,8 @@ test "a feast with a full date falls just once, like any other" with scenarios {
       Intention: Peace
 
     """
-  with_tool(() => {
-    expect parish_sheets([feasts, intentions], "2027-10-17 2027-10-20") == CommandResult { stdout }
-  })
+  expect run_on(parish([feasts, intentions]), "sheet t.json 2027-10-17 2027-10-20")
+    == CommandResult { stdout }
 }
 
 test "a season or a year can't begin on a full date" with scenarios {
@@ -436,11 +407,7 @@ test "a season or a year can't begin on a full date" with scenarios {
     (one_season.replace("January 1", "2027-01-01"), `"seasons[0].begins": must be like`),
     ("{one_season}, \"year_begins\": \"2027-01-01\"", `"year_begins": must be like`),
   )
-  with_tool(() => expect_refusal(run_on([western_easters, fields], "year t.json 2027"), message))
-}
-
-fn intentions_field(begin: Str, cycle: [Str]) -> Text {
-  "\"intentions\": \{\"begin\": \"{begin}\", \"cycle\": [{cycle.join(", ")}]}"
+  expect_refusal(run_on(parish(ranks: plain_ranks, seasons: fields), "year t.json 2027"), message)
 }
 
 test "a mistake in a cycle's entry is refused" with scenarios {
@@ -463,7 +430,7 @@ test "a mistake in a cycle's entry is refused" with scenarios {
     (`" "`, `"intentions.cycle[1]": can't be blank`),
   )
   intentions = intentions_field("2027-06-01", [`"Peace"`, entry])
-  with_tool(() => expect_refusal(parish_sheets([intentions], "2027-06-01"), message))
+  expect_refusal(run_on(parish([intentions]), "sheet t.json 2027-06-01"), message)
 }
 
 test "intentions join and leave the list on their dates" with scenarios {
@@ -525,11 +492,10 @@ test "intentions join and leave the list on their dates" with scenarios {
       Intention: Anna
 
     """
-  with_tool(() => {
-    expect parish_sheets([intentions], "2027-06-01 2027-06-08") == CommandResult { stdout }
-    moves = run_command("moves t.json 2027").stdout
-    expect moves.contains("Tuesday 1 June 2027\n  - \"Anna\" joins the list today.\n")
-  })
+  expect run_on(parish([intentions]), "sheet t.json 2027-06-01 2027-06-08")
+    == CommandResult { stdout }
+  moves = run_on(parish([intentions]), "moves t.json 2027").stdout
+  expect moves.contains("Tuesday 1 June 2027\n  - \"Anna\" joins the list today.\n")
 }
 
 test "an intention waits for its own turn, even if a newcomer's is first" with scenarios {
@@ -574,9 +540,8 @@ test "an intention waits for its own turn, even if a newcomer's is first" with s
       Intention: The sick
 
     """
-  with_tool(() => {
-    expect parish_sheets([intentions], "2027-06-05 2027-06-09") == CommandResult { stdout }
-  })
+  expect run_on(parish([intentions]), "sheet t.json 2027-06-05 2027-06-09")
+    == CommandResult { stdout }
 }
 
 test "a missed turn and an empty list are explained, but nothing before begin" with scenarios {
@@ -640,9 +605,8 @@ test "a missed turn and an empty list are explained, but nothing before begin" w
       Intention: Carl
 
     """
-  with_tool(() => {
-    expect parish_sheets([intentions], "2027-06-03 2027-06-10") == CommandResult { stdout }
-  })
+  expect run_on(parish([intentions]), "sheet t.json 2027-06-03 2027-06-10")
+    == CommandResult { stdout }
 }
 
 // Expects the whole sheets of some days without feasts, given the lines that end each of them.
@@ -661,7 +625,7 @@ fn expect_prayers(cycle: [Str], first: Str, endings: [List<Text>], begin: Str = 
   })
 
   dates = "{first} {plus(on(first), endings.size - 1)}"
-  expect parish_sheets([intentions_field(begin, cycle)], dates)
+  expect run_on(parish([intentions_field(begin, cycle)]), "sheet t.json {dates}")
     == CommandResult { stdout: sheets.join("\n") }
 }
 
@@ -673,7 +637,7 @@ test "someone who comes back takes her turns at her earliest entry's place" with
     `"Travelers"`,
     `{"name": "Anna", "from": "2027-09-01"}`,
   ]
-  with_tool(() => expect_prayers(cycle, "2027-08-31", [
+  expect_prayers(cycle, "2027-08-31", [
     ["Intention: Travelers"],
     ["Intention: The sick", `- "Anna" joins the list today.`],
     ["Intention: Anna"],
@@ -682,7 +646,7 @@ test "someone who comes back takes her turns at her earliest entry's place" with
     [`- This isn't an ordinary day, so "The sick" waits until Monday 6 September 2027.`],
     ["Intention: The sick"],
     ["Intention: Anna"],
-  ]))
+  ])
 }
 
 test "entries may be in any order of dates, and each has its own spelling" with scenarios {
@@ -693,13 +657,13 @@ test "entries may be in any order of dates, and each has its own spelling" with 
     `"Peace"`,
     `{"name": "Anna", "from": "2027-08-01", "until": "2027-08-31"}`,
   ]
-  with_tool(() => expect_prayers(cycle, "2027-11-01", [
+  expect_prayers(cycle, "2027-11-01", [
     ["Intention: ANNA", `- "ANNA" joins the list today.`],
     ["Intention: Peace"],
     ["Intention: The sick"],
     ["Intention: ANNA", `- "ANNA" leaves the list after today.`],
     ["Intention: Peace"],
-  ]))
+  ])
 }
 
 test "she misses her turn if her period ends first, even if she comes back" with scenarios {
@@ -725,7 +689,7 @@ test "she misses her turn if her period ends first, even if she comes back" with
     ["Intention: The sick", `- "Anna" joins the list today.`],
     ["Intention: Anna"],
   ]
-  with_tool(() => expect_prayers(cycle, "2027-07-10", endings, begin: "2027-07-05"))
+  expect_prayers(cycle, "2027-07-10", endings, begin: "2027-07-05")
 }
 
 test "she isn't due just because the cycle reaches a later entry of hers" with scenarios {
@@ -736,7 +700,7 @@ test "she isn't due just because the cycle reaches a later entry of hers" with s
     `{"name": "Anna", "from": "2027-09-05", "until": "2027-09-05"}`,
     `{"name": "Anna", "from": "2027-11-01"}`,
   ]
-  with_tool(() => expect_prayers(cycle, "2027-09-04", [
+  expect_prayers(cycle, "2027-09-04", [
     ["Intention: Peace"],
     [
       `- This isn't an ordinary day, so "The sick" waits until Monday 6 September 2027.`,
@@ -744,7 +708,7 @@ test "she isn't due just because the cycle reaches a later entry of hers" with s
       `- "Anna" leaves the list after today, without having had a turn.`,
     ],
     ["Intention: The sick"],
-  ]))
+  ])
 }
 
 test "a turn in a later period doesn't count as she leaves" with scenarios {
@@ -754,20 +718,20 @@ test "a turn in a later period doesn't count as she leaves" with scenarios {
     `{"name": "Anna", "from": "2027-06-01", "until": "2027-06-02"}`,
     `{"name": "Anna", "from": "2027-07-01"}`,
   ]
-  with_tool(() => expect_prayers(cycle, "2027-06-01", [
+  expect_prayers(cycle, "2027-06-01", [
     ["Intention: The sick", `- "Anna" joins the list today.`],
     ["Intention: Peace", `- "Anna" leaves the list after today, without having had a turn.`],
     ["Intention: The sick"],
-  ]))
+  ])
 }
 
 test "she's off the list between her periods" with scenarios {
   cycle = [`{"name": "Anna", "until": "2027-06-01"}`, `{"name": "Anna", "from": "2027-06-03"}`]
-  with_tool(() => expect_prayers(cycle, "2027-06-01", [
+  expect_prayers(cycle, "2027-06-01", [
     ["Intention: Anna", `- "Anna" leaves the list after today.`],
     ["- No intention is on the list today."],
     ["Intention: Anna", `- "Anna" joins the list today.`],
-  ]))
+  ])
 }
 
 test "an intention is listed twice if any two of its periods share a day" with scenarios {
@@ -777,12 +741,10 @@ test "an intention is listed twice if any two of its periods share a day" with s
     `{"name": "Anna", "from": "2027-10-01"}`,
     `{"name": "Anna", "from": "2027-06-30", "until": "2027-07-31"}`,
   ])
-  with_tool(() => {
-    expect_refusal(
-      parish_sheets([intentions], "2027-06-01"),
-      `the intention "Anna" is listed twice`,
-    )
-  })
+  expect_refusal(
+    run_on(parish([intentions]), "sheet t.json 2027-06-01"),
+    `the intention "Anna" is listed twice`,
+  )
 }
 
 test "a plain name can't be listed again, but a backward period is named first" with scenarios {
@@ -794,7 +756,7 @@ test "a plain name can't be listed again, but a backward period is named first" 
     ),
   )
   intentions = intentions_field("2027-06-01", [`"Anna"`, `"Peace"`, again])
-  with_tool(() => expect_refusal(parish_sheets([intentions], "2027-06-01"), message))
+  expect_refusal(run_on(parish([intentions]), "sheet t.json 2027-06-01"), message)
 }
 
 test "after a break, the round goes on from where it stopped" with scenarios {
@@ -816,7 +778,7 @@ test "after a break, the round goes on from where it stopped" with scenarios {
     ["Intention: The sick"],
     ["Intention: Peace"],
   ]
-  with_tool(() => expect_prayers(cycle, "2027-09-01", endings, begin: "2027-07-30"))
+  expect_prayers(cycle, "2027-09-01", endings, begin: "2027-07-30")
 }
 
 test "only a period that began on or after begin is said to have had no turn" with scenarios {
@@ -833,16 +795,17 @@ test "only a period that began on or after begin is said to have had no turn" wi
     `- "Cai" leaves the list after today, without having had a turn.`,
     `- "Anna" leaves the list after today.`,
   ]
-  with_tool(() => expect_prayers(cycle, "2027-07-06", [ending], begin: "2027-07-05"))
+  expect_prayers(cycle, "2027-07-06", [ending], begin: "2027-07-05")
 }
 
 const st_luke_raised = `{"name": "St Luke", "date": "2027-10-18", "rank": "solemnity"}`
 
 test "a full date on which a yearly feast of that name falls is refused" with scenarios {
   feasts = feasts_field([st_luke, st_luke_raised])
-  with_tool(() => {
-    expect_refusal(parish_sheets([feasts], "2027-10-19"), `the feast "St Luke" is listed twice`)
-  })
+  expect_refusal(
+    run_on(parish([feasts]), "sheet t.json 2027-10-19"),
+    `the feast "St Luke" is listed twice`,
+  )
 }
 
 test "a saint is raised for one year by leaving that year out of his periods" with scenarios {
@@ -863,15 +826,13 @@ test "a saint is raised for one year by leaving that year out of his periods" wi
       Evening:   Tuesday in Ordinary Time
 
     """
-  with_tool(() => {
-    expect parish_sheets([feasts], "2027-10-18 2027-10-19") == CommandResult { stdout }
-  })
+  expect run_on(parish([feasts]), "sheet t.json 2027-10-18 2027-10-19") == CommandResult { stdout }
 }
 
 test "a feast that's pasted again with a no-break space is listed twice" with scenarios {
   feasts = feasts_field([st_luke, st_luke.replace("St Luke", `St\u00a0Luke`)])
   message = "the feast \"St\u{a0}Luke\" is listed twice"
-  with_tool(() => expect_refusal(parish_sheets([feasts], "2027-10-19"), message))
+  expect_refusal(run_on(parish([feasts]), "sheet t.json 2027-10-19"), message)
 }
 
 test "names that look the same are one intention, but are printed as typed" with scenarios {
@@ -889,11 +850,11 @@ test "names that look the same are one intention, but are printed as typed" with
     ["Intention: Peace"],
     ["Intention: Anna  B"],
   ]
-  with_tool(() => expect_prayers(cycle, "2027-07-05", endings, begin: "2027-07-05"))
+  expect_prayers(cycle, "2027-07-05", endings, begin: "2027-07-05")
 }
 
 test "a name that would print as blank is refused" with scenarios {
   intentions = intentions_field("2027-06-01", [`"Peace"`, `"\u200b"`])
   message = "can't be blank or hold a control character"
-  with_tool(() => expect_refusal(parish_sheets([intentions], "2027-06-02"), message))
+  expect_refusal(run_on(parish([intentions]), "sheet t.json 2027-06-02"), message)
 }
