@@ -2,7 +2,6 @@
 import cli
 import feasts { Calendar, Span, Tradition }
 import io
-import json
 import scan
 import system
 import time { Date }
