@@ -51,6 +51,17 @@ pub const plain_ranks = """
   ]
   """
 
+// A solemnity allows no mentions, and a feast is only transferred by one day.
+pub const strict_ranks = """
+  "ranks": [
+    \{"name": "solemnity", "on_collision": "transfer_later", "allows_mentions": false},
+    \{"name": "Sunday", "on_collision": "mention"},
+    \{"name": "feast", "on_collision": "transfer_later", "transfer_within_days": 1},
+    \{"name": "memorial", "on_collision": "mention"},
+    \{"name": "weekday", "on_collision": "omit", "is_ordinary": true}
+  ]
+  """
+
 pub const one_season = """
   "seasons": [
     \{"name": "Ordinary Time", "begins": "January 1", "sundays": "Sunday", "weekdays": "weekday"}

@@ -3,7 +3,7 @@ import server/scenarios { CommandResult }
 import ../main { run_on }
 import ../explain
 import ../samples { on, plus }
-import ./files { intentions_field, parish }
+import ./files { intentions_field, parish, strict_ranks }
 
 // Expects the whole sheets of some days without feasts, given the lines that end each of them.
 fn expect_prayers(cycle: [Str], first: Str, endings: [List<Text>], begin: Str = "2027-06-01") {
@@ -218,6 +218,19 @@ test "only a period that began on or after begin is said to have had no turn" wi
   expect_prayers(cycle, "2027-07-06", [ending], begin: "2027-07-05")
 }
 
+test "no sheet has an intention if they begin after the calendar's end" with scenarios {
+  intentions = intentions_field("2072-06-01", [`"The sick"`, `"Peace"`])
+  stdout = """
+    Tuesday 1 June 2027
+      Season:    Ordinary Time
+      Day:       Tuesday in Ordinary Time (weekday)
+      Evening:   Tuesday in Ordinary Time
+
+    """
+  expect run_on(parish([intentions], ranks: strict_ranks), "sheet t.json 2027-06-01")
+    == CommandResult { stdout }
+}
+
 test "someone who comes back takes her turns at her earliest entry's place" with scenarios {
   cycle = [
     `"The sick"`,
@@ -347,6 +360,33 @@ test "she misses her turn if her period ends first, even if she comes back" with
     ["Intention: Anna"],
   ]
   expect_prayers(cycle, "2027-07-10", endings, begin: "2027-07-05")
+}
+
+test "she misses her turn on a Sunday that ends her period, though she's back on Monday"
+    with scenarios {
+  intentions = intentions_field("2027-06-05", [
+    `"The sick"`,
+    `{"name": "Anna", "until": "2027-06-06"}`,
+    `{"name": "Anna", "from": "2027-06-07"}`,
+  ])
+  stdout = """
+    Sunday 6 June 2027
+      Season:    Ordinary Time
+      Day:       Sunday in Ordinary Time (Sunday)
+      Evening:   Sunday in Ordinary Time
+      - This isn't an ordinary day, so "Anna" misses its turn.
+      - "Anna" leaves the list after today.
+
+    Monday 7 June 2027
+      Season:    Ordinary Time
+      Day:       Monday in Ordinary Time (weekday)
+      Evening:   Monday in Ordinary Time
+      Intention: Anna
+      - "Anna" joins the list today.
+
+    """
+  expect run_on(parish([intentions], ranks: strict_ranks), "sheet t.json 2027-06-06 2027-06-07")
+    == CommandResult { stdout }
 }
 
 test "a turn in a later period doesn't count as she leaves" with scenarios {

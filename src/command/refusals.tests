@@ -3,7 +3,7 @@ import server/scenarios { CommandResult }
 import ../main { run_on }
 import ./files {
   apostles_fast, circle, feasts_field, intentions_field, one_season, parish, plain_ranks, st_luke,
-  st_luke_raised, western_easters,
+  st_luke_raised, strict_ranks, western_easters,
 }
 
 fn expect_refusal(ran: CommandResult, message: Str, exit_code: Int = 1) {
@@ -21,6 +21,11 @@ test "a request that can't be met prints nothing but why" with scenarios {
     ("year missing.json 2027", 2, "no such file or folder"),
   )
   expect_refusal(run_on(circle(), arguments), message, exit_code)
+}
+
+test "a run of sheets can't end the day before it begins" with scenarios {
+  ran = run_on(parish(ranks: strict_ranks), "sheet t.json 2027-06-02 2027-06-01")
+  expect_refusal(ran, "LAST is before DATE", exit_code: 2)
 }
 
 test "a mistake in the file is named" with scenarios {
@@ -67,6 +72,12 @@ test "a mistyped Easter is refused, with the first pair that shows it" with scen
     run_on(parish([], western_easters.replace(right, wrong), plain_ranks), arguments),
     "each Easter has to be 50 to 55 weeks after the one before, but {pair}",
   )
+}
+
+test "a year that isn't covered is refused with the dates of the church years that are"
+    with scenarios {
+  file = parish([`"year_begins": "4th Sunday before December 25"`], ranks: strict_ranks)
+  expect_refusal(run_on(file, "year t.json 2028"), "only runs from 2026-11-29 to 2027-11-27")
 }
 
 test "a season can only begin by a month and a day" with scenarios {
