@@ -1,5 +1,8 @@
 import ./date_rule { DateRule, MonthDay }
-import ./samples { Church, SampleYear, counted_date, on, plus, rule, small_tradition, undated }
+import ./samples {
+  Church, SampleYear, Soon, counted_date, offers_in, on, plus, praying_for, rule, small_tradition,
+  undated,
+}
 import ./sheet
 
 fn Day.outcomes(self) -> List<(Text, Outcome)> {
@@ -245,14 +248,11 @@ test "a year isn't guessed without the Easters on both sides" {
   expect calendar.day(on(each("2026-12-31", "2029-01-01"))) fails NotCovered { .. }
 }
 
-fn praying_from(begin: Str, tradition: Tradition) -> Tradition {
-  cycle = undated(["a", "b", "c"])
-  Tradition { ..tradition, intentions: Intentions { begin: on(begin), cycle } }
-}
+const abc = ["a", "b", "c"]
 
 test "intentions wait over feasts and Sundays, and carry on into the new year" {
   feasts = [("A", "December 31", "feast"), ("B", "January 1", "memorial")]
-  calendar = Calendar(praying_from("2027-12-30", small_tradition(feasts)))
+  calendar = Calendar(praying_for(abc, "2027-12-30", feasts))
   days = calendar.days(Span { first: on("2027-12-29"), last: on("2028-01-04") })
   expect days.map(day => day.prayer) == [
     none,
@@ -267,25 +267,16 @@ test "intentions wait over feasts and Sundays, and carry on into the new year" {
 
 test "an edit repeats an intention, unless the cycle is begun again as README.md says" {
   today = on("2027-06-04")
-  before = Calendar(praying_from("2027-06-01", small_tradition()))
+  before = Calendar(praying_for(abc, "2027-06-01"))
   expect before.day(plus(today, -1)).prayer == :offered("c")
 
-  var edited = praying_from("2027-06-01", small_tradition([("A", "June 2", "feast")]))
+  var edited = praying_for(abc, "2027-06-01", [("A", "June 2", "feast")])
   expect Calendar(edited).day(today).prayer == :offered("c")
 
-  edited.intentions = Intentions { begin: today, cycle: undated(["a", "b", "c"]) }
+  edited.intentions = Intentions { begin: today, cycle: undated(abc) }
   month = Span { first: today, last: plus(today, 30) }
   expect Calendar(edited).days(month) == before.days(month)
 }
-
-fn offers_in(span: Span, tradition: Tradition) -> List<(Date, Text)> {
-  Calendar(tradition).days(span).filter_map(day => {
-    :offered(intention) = try day.prayer else return none
-    some((day.date, intention))
-  })
-}
-
-type Soon = Int where 0 <= it <= 15
 
 test "adding or ending an intention from a date changes no earlier turn" (
   stays: [(Soon?, Soon?); 4],
@@ -312,7 +303,7 @@ test "adding or ending an intention from a date changes no earlier turn" (
 
   earlier = Span { first: begin, last }
   after = Tradition { ..before, intentions: Intentions { begin, cycle } }
-  expect offers_in(earlier, after) == offers_in(earlier, before)
+  expect offers_in(Calendar(after).days(earlier)) == offers_in(Calendar(before).days(earlier))
 }
 
 test "bringing someone back changes no earlier turn, and gives nobody a turn too soon" {
@@ -323,18 +314,19 @@ test "bringing someone back changes no earlier turn, and gives nobody a turn too
   before = Tradition { ..small_tradition(), intentions: Intentions { begin, cycle } }
   cycle.insert(each(0..4), Intention { name: "Anna", from: plus(last, 1) })
   after = Tradition { ..before, intentions: Intentions { begin, cycle } }
-  expect offers_in(Span { first: begin, last }, after)
-    == offers_in(Span { first: begin, last }, before)
+  earlier = Span { first: begin, last }
+  expect offers_in(Calendar(after).days(earlier)) == offers_in(Calendar(before).days(earlier))
 
   // She's never off the list, so wherever she's put, only one order is fair.
-  for i, (_, name) in offers_in(Span { first: begin, last: on("2027-06-30") }, after) {
-    expect name == ["Anna", "The sick", "Peace"][i % 3]
+  june = Span { first: begin, last: on("2027-06-30") }
+  for i, offer in offers_in(Calendar(after).days(june)) {
+    expect offer.name == ["Anna", "The sick", "Peace"][i % 3]
   }
 }
 
 test "a new feast can change an earlier wait or eve, and a turn if it's transferred earlier" {
   (saturday, sunday, monday) = (on("2027-06-05"), on("2027-06-06"), on("2027-06-07"))
-  var tradition = praying_from("2027-06-04", small_tradition())
+  var tradition = praying_for(abc, "2027-06-04")
   was = Calendar(tradition).day(sunday)
   expect was.prayer == :waits("c", monday) and not was.evening.reason.is_eve
 
@@ -355,15 +347,12 @@ test "a new feast can change an earlier wait or eve, and a turn if it's transfer
 }
 
 test "intentions can't be counted from before the calendar" {
-  expect Calendar(praying_from("2026-12-31", small_tradition())) fails :intentions_begin_too_early(
-    _
-  )
-  expect Calendar(praying_from("9999-12-31", small_tradition())).day(on("2027-01-01")).prayer
-    is none
+  expect Calendar(praying_for(abc, "2026-12-31")) fails :intentions_begin_too_early(_)
+  expect Calendar(praying_for(abc, "9999-12-31")).day(on("2027-01-01")).prayer is none
 }
 
 test "intentions that have no ordinary day aren't silently dropped" {
-  var tradition = praying_from("2027-01-01", small_tradition())
+  var tradition = praying_for(abc, "2027-01-01")
   tradition.ranks[4].is_ordinary = false
   expect Calendar(tradition).day(on("2027-01-01")).prayer == :waits("a", none)
 
@@ -392,11 +381,11 @@ test "adding Anna to the example from June 1 leaves each earlier turn alone" {
   intentions.cycle.insert(each(0..8), Intention { name: "Anna", from: on("2027-06-01") })
 
   earlier = Span { first: on("2026-11-29"), last: on("2027-05-31") }
-  expect offers_in(earlier, tradition).size == 129
-  expect offers_in(earlier, edited) == offers_in(earlier, tradition)
+  expect offers_in(Calendar(tradition).days(earlier)).size == 129
+  expect offers_in(Calendar(edited).days(earlier)) == offers_in(Calendar(tradition).days(earlier))
 
   june = Span { first: on("2027-06-01"), last: on("2027-06-30") }
-  expect Set.of(offers_in(june, edited)[..8].map(offer => offer.1)).size == 8
+  expect Set.of(offers_in(Calendar(edited).days(june))[..8].map(offer => offer.name)).size == 8
 }
 
 test "each of the example's feasts is accounted for once in each year" {

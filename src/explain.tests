@@ -3,7 +3,7 @@ import ./date_rule { DateRule }
 import ./evening { EveningRule }
 import ./intention { Intention }
 import ./observance { Remedy, TransferDays }
-import ./samples { Church, SampleYear, on, plus, rule, small_tradition, undated }
+import ./samples { Church, SampleYear, on, plus, praying_for, rule, small_tradition, undated }
 import ./tradition { Feast, Intentions, Season, Tradition }
 
 fn moves_on(date: Str, tradition: Tradition) -> List<Text> {
@@ -170,16 +170,14 @@ test "an eve is explained whether it's kept or not" {
 }
 
 test "an intention's wait is explained" {
-  intentions = Intentions { begin: on("2027-06-06"), cycle: undated(["Peace"]) }
-  expect moves_on("2027-06-06", Tradition { ..small_tradition(), intentions })
+  expect moves_on("2027-06-06", praying_for(["Peace"], "2027-06-06"))
     == [`This isn't an ordinary day, so "Peace" waits until Monday 7 June 2027.`]
 }
 
 test "when no ordinary day is left, the intention that waits is the one whose turn it is" {
   // Only the memorial makes an ordinary day, and it falls on a Sunday in 2029.
-  var tradition = small_tradition([("A", "April 1", "memorial")])
+  var tradition = praying_for(["a", "b", "c"], feasts: [("A", "April 1", "memorial")])
   tradition.ranks[4].is_ordinary = false
-  tradition.intentions = Intentions { begin: on("2027-01-01"), cycle: undated(["a", "b", "c"]) }
   expect moves_on("2028-06-01", tradition)
     == [`This isn't an ordinary day, so "c" waits beyond the end of the calendar.`]
 }

@@ -6,12 +6,11 @@ import ./date_rule { DateRule, Direction, MonthDay, NthWeekday, Weekday }
 import ./evening { EveningReason, EveningRule }
 import ./intention { Intention }
 import ./observance { Rank, Remedy }
-import ./samples { Church, SampleYear, counted_date, plus, rule }
+import ./samples { Church, Few, SampleYear, counted_date, plus, rule }
 import ./sheet
 import ./tradition { Feast, Intentions, Season, Tradition }
 
 type Level = Int where 0 <= it <= 3
-type Few = Int where 0 <= it <= 3
 
 data DrawnRank {
   remedy: Remedy,

@@ -1,9 +1,8 @@
 // Tests that names which look the same are one name, wherever a tradition compares them.
 import json
 import unicode
-import ./calendar { Calendar }
 import ./observance { Name, Rank }
-import ./samples { on, small_tradition, undated }
+import ./samples { praying_for, problem_of, small_tradition, undated }
 import ./tradition { Intentions, Problem, Tradition }
 
 // What a reader sees, and two ways to type it.
@@ -35,16 +34,6 @@ fn Typing.of(self, glyphs: [Glyph; 2]) -> Text {
   [@gaps[0].typed, typed[0], @gaps[1].typed, typed[1], @gaps[2].typed].join("")
 }
 
-fn problem_of(tradition: Tradition) -> Problem? {
-  _ = Calendar(tradition) catch problem { return problem }
-  none
-}
-
-fn praying_for(names: [Str]) -> Tradition {
-  intentions = Intentions { begin: on("2027-01-01"), cycle: undated(names) }
-  Tradition { ..small_tradition(), intentions }
-}
-
 test "two names are one just when they look the same" (
   glyphs: [Glyph; 2],
   another: Glyph,
@@ -74,11 +63,7 @@ test "two names are one just when they look the same" (
 
 test "a name of any kind is refused if it looks blank or breaks its line" (gaps: [Gap; 3]) {
   name = each(gaps.map(gap => gap.typed).join(""), "a\u{2028}b", "a\u{2029}")
-  tradition = Tradition {
-    ..praying_for(["Peace"]),
-    feasts: small_tradition([("St Luke", "October 18", "feast")]).feasts,
-  }
-
+  tradition = praying_for(["Peace"], feasts: [("St Luke", "October 18", "feast")])
   written = json.encode(tradition).replace(each("Peace", "St Luke", "memorial", "Eastertide"), name)
   _ = Tradition.from_json(written) catch e {
     expect "{e}".contains("can't be blank or hold a control character")

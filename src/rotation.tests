@@ -1,3 +1,5 @@
+import ./samples { DrawnEntry, Few, crowded_cycle }
+
 const always = Stay { first: Int.min_value(), last: Int.max_value() }
 
 // Each letter of `names` is an entry's name.
@@ -66,23 +68,12 @@ test "she isn't passed over for one who has left" {
   expect offered("AbAc", [until(0), always, from(2), until(1)]) == "AbAbAbAbAb"
 }
 
-type Few = Int where 0 <= it <= 3
-
-data DrawnEntry { name: Few, gap: Few, length: Few, place: u8 }
-
-// Each name's stays follow one another closely, and its last never ends.
-fn crowded_roster(drawn: [DrawnEntry]) -> Roster {
-  var free_from = [0; 4], entries = List<(u8, Text, Stay)>()
-  for i, entry in drawn {
-    first = free_from[entry.name] + [0, 0, 1, 3][entry.gap]
-    free_from[entry.name] = first + entry.length + 1
-    comes_back = drawn[i + 1..].any(other => other.name == entry.name)
-    stay = if comes_back { Stay { first, last: first + entry.length } } else { from(first) }
-    entries.push((entry.place, "{entry.name}", stay))
-  }
-
-  entries.sort_by(entry => entry.0)
-  Roster(entries.map(entry => entry.1), entries.map(entry => entry.2))
+// Each name's latest stay never ends.
+fn roster_of(drawn: [DrawnEntry]) -> Roster {
+  cycle = crowded_cycle(drawn, lengths: [0, 1, 2, 3])
+  stays =
+    cycle.map(crowded => if crowded.is_latest { from(crowded.stay.first) } else { crowded.stay })
+  Roster(cycle.map(crowded => "{crowded.drawn.name}"), stays)
 }
 
 // The last of these turns is a repeat, and another who stayed on the list has had none in between.
@@ -105,7 +96,7 @@ test "turns are fair, and go by the places of the names' earliest entries" (
   drawn: [DrawnEntry; 9],
   closed: [Few; 24],
 ) {
-  roster = crowded_roster(drawn)
+  roster = roster_of(drawn)
   is_open = closed.map(number => number != 3)
   turns = fit(is_open, roster).turns
   for count in 1..=turns.size { expect not ends_unfairly(roster, turns[..count]) }

@@ -1,10 +1,12 @@
 // Helpers that several modules' tests share.
 import time { Date }
+import ./calendar { Calendar, Day }
 import ./date_rule { DateRule }
 import ./feast_date { FeastDate }
 import ./intention { Intention }
 import ./observance { Observance, Rank, Remedy }
-import ./tradition { Feast, Tradition }
+import ./roster { Stay }
+import ./tradition { Feast, Intentions, Problem, Tradition }
 
 pub fn ranked(level: Size, remedy: Remedy = :omit) -> Observance {
   rank = Rank { name: "rank {level}", on_collision: remedy }
@@ -95,4 +97,55 @@ pub fn small_tradition(feasts: [(Str, Str, Str)] = []) -> Tradition {
     ..Tradition.from_json(small_json),
     feasts: feasts.map(((name, date, rank)) => Feast { name, date: falling(date), rank }),
   }
+}
+
+// The small tradition, with a cycle of plain names.
+pub fn praying_for(
+  names: [Str],
+  begin: Str = "2027-01-01",
+  feasts: [(Str, Str, Str)] = [],
+) -> Tradition {
+  intentions = Intentions { begin: on(begin), cycle: undated(names) }
+  Tradition { ..small_tradition(feasts), intentions }
+}
+
+pub fn problem_of(tradition: Tradition) -> Problem? {
+  _ = Calendar(tradition) catch problem { return problem }
+  none
+}
+
+pub data Offer { date: Date, name: Text }
+
+pub fn offers_in(days: [Day]) -> List<Offer> {
+  days.filter_map(day => {
+    :offered(name) = try day.prayer else return none
+    some(Offer { date: day.date, name })
+  })
+}
+
+pub type Few = Int where 0 <= it <= 3
+pub type Soon = Int where 0 <= it <= 15
+
+pub data DrawnEntry { name: Few, gap: Few, length: Few, is_open_ended: Bool, sort_key: u8 }
+
+// `is_earliest` and `is_latest` compare an entry with the others of its name.
+pub data CrowdedEntry { drawn: DrawnEntry, stay: Stay, is_earliest: Bool, is_latest: Bool }
+
+// Each name's stays follow one another closely from day 0, and are listed anywhere in the cycle.
+// A stay's last day is one of the `lengths` after its first.
+pub fn crowded_cycle(drawn: [DrawnEntry], lengths: [Int; 4]) -> List<CrowdedEntry> {
+  var free_from = [0; 4], cycle = List<CrowdedEntry>()
+  for i, one in drawn {
+    first = free_from[one.name] + [0, 0, 1, 3][one.gap]
+    last = first + lengths[one.length]
+    free_from[one.name] = last + 1
+    cycle.push(CrowdedEntry {
+      drawn: one,
+      stay: Stay { first, last },
+      is_earliest: drawn[..i].all(other => other.name != one.name),
+      is_latest: drawn[i + 1..].all(other => other.name != one.name),
+    })
+  }
+
+  cycle.sorted_by(crowded => crowded.drawn.sort_key)
 }

@@ -1,14 +1,10 @@
-import ./samples { Church, SampleYear, counted_date, on, plus, rule, small_tradition, undated }
+import ./samples {
+  Church, SampleYear, counted_date, on, plus, praying_for, problem_of, rule, small_tradition,
+  undated,
+}
 
 fn check_with_easters(dates: [Str]) {
   Tradition { ..small_tradition(), easter: dates.map(on) }.check()
-}
-
-fn check_with_cycle(names: [Str]) {
-  Tradition {
-    ..small_tradition(),
-    intentions: Intentions { begin: on("2027-01-01"), cycle: undated(names) },
-  }.check()
 }
 
 test "Easters are Sundays of years in a row, in any order" {
@@ -69,9 +65,9 @@ test "a rank is listed once" {
 }
 
 test "an intention is listed once, however it's capitalized" {
-  check_with_cycle(["The sick", "Peace"])
-  expect check_with_cycle([]) fails :no_intentions
-  expect check_with_cycle(["Émile", "Peace", " émile"]) fails :repeated_intention(" émile")
+  praying_for(["The sick", "Peace"]).check()
+  expect praying_for([]).check() fails :no_intentions
+  expect praying_for(["Émile", "Peace", " émile"]).check() fails :repeated_intention(" émile")
 }
 
 // Rows with the same number are ways to write one name, or one date.
@@ -170,49 +166,44 @@ test "a day that a yearly feast is transferred to isn't its date" {
 type JuneDay = Int where 1 <= it <= 7
 
 // June 1 stands for no `from`, and June 7 for no `until`.
-test "a feast may be listed again just when the periods share no day" (
-  ends: [(JuneDay, JuneDay); 3],
-) {
-  var tradition = small_tradition(["chad", "Chad", "CHAD"].map(name => (name, "March 2", "feast")))
-  var taken = Set<Int>(), repeats = List<Text>()
-  for i, (one, other) in ends {
-    edit feast = tradition.feasts[i]
-    (first, last) = (min(one, other), max(one, other))
-    if first > 1 { feast.from = on("2027-06-0{first}") }
-    if last < 7 { feast.until = on("2027-06-0{last}") }
-    for day in first..=last {
-      if not taken.add(day) { repeats.push(feast.name) }
-    }
+fn june_period(one: JuneDay, other: JuneDay) -> Period {
+  (first, last) = (min(one, other), max(one, other))
+  Period {
+    from: if first > 1 { on("2027-06-0{first}") } else { none },
+    until: if last < 7 { on("2027-06-0{last}") } else { none },
   }
-
-  tradition.check() catch problem {
-    expect repeats.first() is some(name) and problem == :repeated_feast(name)
-    return
-  }
-
-  expect repeats.is_empty()
 }
 
-test "so may an intention" (ends: [(JuneDay, JuneDay); 3]) {
-  var cycle = undated(["anna", "Anna ", "ANNA", "Peace"])
-  var taken = Set<Int>(), repeats = List<Text>()
+// The first of these periods to have a day that an earlier one took, found a day at a time.
+fn first_to_share_a_day(ends: [(JuneDay, JuneDay)]) -> Size? {
+  var taken = Set<Int>()
   for i, (one, other) in ends {
-    (first, last) = (min(one, other), max(one, other))
-    if first > 1 { cycle[i].from = on("2027-06-0{first}") }
-    if last < 7 { cycle[i].until = on("2027-06-0{last}") }
-    for day in first..=last {
-      if not taken.add(day) { repeats.push(cycle[i].name) }
+    for day in min(one, other)..=max(one, other) {
+      if not taken.add(day) { return i }
     }
+  }
+
+  none
+}
+
+test "a feast or an intention may be listed again just when the periods share no day" (
+  ends: [(JuneDay, JuneDay); 3],
+) {
+  var with_feasts =
+    small_tradition(["chad", "Chad", "CHAD"].map(name => (name, "March 2", "feast")))
+  var cycle = undated(["anna", "Anna ", "ANNA", "Peace"])
+  for i, (one, other) in ends {
+    Period { from, until } = june_period(one, other)
+    with_feasts.feasts[i] = Feast { ..with_feasts.feasts[i], from, until }
+    cycle[i] = Intention { ..cycle[i], from, until }
   }
 
   intentions = Intentions { begin: on("2027-01-01"), cycle }
-  tradition = Tradition { ..small_tradition(), intentions }
-  tradition.check() catch problem {
-    expect repeats.first() is some(name) and problem == :repeated_intention(name)
-    return
-  }
-
-  expect repeats.is_empty()
+  repeat = first_to_share_a_day(ends)
+  expect problem_of(with_feasts)
+    == repeat.map(i => Problem.repeated_feast(with_feasts.feasts[i].name))
+  expect problem_of(Tradition { ..small_tradition(), intentions })
+    == repeat.map(i => Problem.repeated_intention(cycle[i].name))
 }
 
 test "a feast follows its rank's rule unless it has its own" {

@@ -1,7 +1,6 @@
 // The traditions that the command's tests share, and the pieces that they're written from.
 import json
-import ../samples { on, small_tradition, undated }
-import ../tradition { Intentions, Tradition }
+import ../samples { praying_for }
 
 // A tradition for 2027 and 2028, with three feasts and two intentions.
 pub fn circle() -> Text {
@@ -10,8 +9,7 @@ pub fn circle() -> Text {
     ("Petronilla", "May 31", "memorial"),
     ("Joan", "May 30", "feast"),
   ]
-  intentions = Intentions { begin: on("2027-05-31"), cycle: undated(["The sick", "Peace"]) }
-  json.encode(Tradition { ..small_tradition(feasts), intentions })
+  json.encode(praying_for(["The sick", "Peace"], "2027-05-31", feasts))
 }
 
 // A tradition's file, with these further fields. It covers 2027, unless it's given other Easters.
