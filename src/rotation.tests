@@ -38,20 +38,20 @@ fn offered(names: Str, stays: [Stay]) -> Text {
   turns_of([true; 10], names, stays).map(turn => "{Char(names[turn.intention])}").join("")
 }
 
-test "one who comes back further on doesn't get two turns in one round" {
+test "a name has one turn in each round, though it has two entries" {
   expect offered("AAbc", [until(0), from(1), always, always]) == "AbcAbcAbcA"
   expect offered("AbAc", [until(0), always, from(2), always]) == "AbcAbcAbcA"
 }
 
-test "one who is listed again at a place that has been passed doesn't lose her turn" {
+test "a name keeps its place, though its later entry is listed first" {
   expect offered("bAcA", [always, from(2), always, until(1)]) == "bcAbcAbcAb"
 }
 
-test "one who left before her first turn comes back to her old place" {
+test "an entry that had no turn still gives its name a place" {
   expect offered("bAcA", [always, from(2), always, until(0)]) == "bcAbcAbcAb"
 }
 
-test "a newcomer keeps his place while another is listed again" {
+test "a newcomer's place is that of his own entry" {
   expect offered("bAcndA", [always, from(3), always, from(4), always, until(2)]) == "bcdAbcndAb"
 }
 
@@ -64,7 +64,7 @@ test "listing two names again in another order doesn't reorder them" {
   expect offered("bDAcAD", [always, from(2), from(2), always, until(1), until(1)]) == "bcADbcADbc"
 }
 
-test "she isn't passed over for one who has left" {
+test "the round goes on without one who has left" {
   expect offered("AbAc", [until(0), always, from(2), until(1)]) == "AbAbAbAbAb"
 }
 
@@ -76,20 +76,28 @@ fn roster_of(drawn: [DrawnEntry]) -> Roster {
   Roster(cycle.map(crowded => "{crowded.drawn.name}"), stays)
 }
 
-// The last of these turns is a repeat, and another who stayed on the list has had none in between.
+// The last of these turns is a repeat, and another who was on the list for each turn in that time
+// has had none. She may have been away on the days between them.
 fn ends_unfairly(roster: Roster, turns: [Turn]) -> Bool {
   names = turns.map(turn => roster.names[turn.intention])
   again = turns.size - 1
   first = names[..again].find_last_where(name => name == names[again]) else return false
   roster.names.any(name => {
-    for day in turns[first].day..=turns[again].day {
-      is_listed =
-        List.filled_by(roster.names.size, i => roster.names[i] == name and roster.stays[i].has(day))
+    for turn in turns[first..] {
+      is_listed = List.filled_by(
+        roster.names.size,
+        i => roster.names[i] == name and roster.stays[i].has(turn.day),
+      )
       if not is_listed.has(true) { return false }
     }
 
     not names[first..].has(name)
   })
+}
+
+test "a repeat across a break in the list counts as unfair" {
+  roster = Roster(["a", "b", "a", "b"], [until(0), until(0), from(2), from(2)])
+  expect ends_unfairly(roster, [Turn { day: 0, intention: 0 }, Turn { day: 2, intention: 2 }])
 }
 
 test "turns are fair, and go by the places of the names' earliest entries" (
