@@ -13,7 +13,7 @@ import ./observance { Observance }
 import ./period { ends_before, is_within }
 import ./roster { Roster, Stay, steps }
 import ./rotation { Rota, Turn }
-import ./settlement { Appointed, Omission, Place, Settlement }
+import ./settlement { Appointed, Omission, Settlement, Slot }
 import ./tradition {
   Feast, Intentions, Problem, Season, Tradition, are_listed_once, could_be_easters,
   has_separate_periods, no_full_date_repeats,
@@ -104,8 +104,8 @@ pub type Calendar {
 }
   claim has_each_days_feasts(@settlement.days, @tradition, @settled)
   claim begin_in_time(@seasons, @tradition, @settled)
-  claim every place: Place {
-    if @settlement.has(place) { @settlement.is_settled(place) }
+  claim every slot: Slot {
+    if @settlement.has(slot) { @settlement.is_settled(slot) }
   }
   claim if @tradition.intentions is some(intentions) {
     intentions.cycle.size > 0
@@ -394,14 +394,14 @@ fn Calendar.yielded(self, number: Size) -> List<Yielded> {
   for position, observance in @settlement.days[number].observances {
     invariant yielded.size == max(position - kept, 0)
     invariant every i, other in yielded {
-      @is_fate(other.outcome, Place { day: number, position: kept + i })
+      @is_fate(other.outcome, Slot { day: number, position: kept + i })
     }
 
     invariant every i, other in yielded {
       other.observance == appointed[kept + i] and @bears_out(other, @principal(number))
     }
 
-    outcome: Outcome = match @settlement.fate(Place { day: number, position }) {
+    outcome: Outcome = match @settlement.fate(Slot { day: number, position }) {
       :kept => continue
       :transferred(to) => :transferred(@settled.date_of(to))
       :mentioned => :mentioned

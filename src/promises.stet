@@ -79,7 +79,7 @@ pub proof fn a_transfer_takes_the_nearest_open_day(
   }
 
   spec settled = calendar.settlement
-  spec place = Place {
+  spec slot = Slot {
     day: calendar.settled.offset(from.date),
     position: index + if from.arrival is none { 1 } else { 0 },
   }
@@ -87,13 +87,13 @@ pub proof fn a_transfer_takes_the_nearest_open_day(
   spec number = calendar.settled.offset(passed.date)
   spec kept = if passed.arrival is none { 1 } else { 0 }
   spec appointed = settled.days[number].observances
-  prove settled.has(place) and settled.at(place) == feast and settled.is_settled(place)
-  prove calendar.is_fate(from.yielded[index].outcome, place)
+  prove settled.has(slot) and settled.at(slot) == feast and settled.is_settled(slot)
+  prove calendar.is_fate(from.yielded[index].outcome, slot)
   prove every i in kept..appointed.size { passed.yielded[i - kept].observance == appointed[i] }
   prove every other in appointed { passed.principal.level <= other.level }
   prove settlement.gives_way(settled.days[number], feast) or is_closed_to(passed, feast)
-  prove if settled.reaches(place, number) {
-    settled.could_take(number, place) or is_closed_to(passed, feast)
+  prove if settled.reaches(slot, number) {
+    settled.could_take(number, slot) or is_closed_to(passed, feast)
   }
 }
 

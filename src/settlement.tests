@@ -9,7 +9,7 @@ fn settle(days: List<List<Observance>>) -> Settlement {
 }
 
 fn Settlement.fates(self, day: Size) -> List<Fate> {
-  List.filled_by(@days[day].observances.size, position => @fate(Place { day, position }))
+  List.filled_by(@days[day].observances.size, position => @fate(Slot { day, position }))
 }
 
 test "a day with no feast is kept by its season" { expect settle([[]]).fates(0) == [:kept] }
@@ -40,7 +40,7 @@ test "a transfer passes over equal and higher ranks, and displaces a lower one" 
     [ranked(2, :mention)],
   ])
   expect settled.fates(0)[1] == :transferred(3)
-  expect settled.principal(3) == Place { day: 0, position: 1 }
+  expect settled.principal(3) == Slot { day: 0, position: 1 }
   expect settled.fates(3)[0] == :mentioned
 }
 

@@ -77,12 +77,12 @@ spec fn Calendar.is_yielded(self, yielded: [Yielded], number: Size) -> Bool {
   kept = if @settlement.principal(number).day == number { 1 } else { 0 }
   yielded.size == appointed.size - kept and every i, other in yielded {
     other.observance == appointed[kept + i]
-      and @is_fate(other.outcome, Place { day: number, position: kept + i })
+      and @is_fate(other.outcome, Slot { day: number, position: kept + i })
   }
 }
 
-spec fn Calendar.is_fate(self, outcome: Outcome, place: Place) -> Bool {
-  fate = @settlement.fate(place)
+spec fn Calendar.is_fate(self, outcome: Outcome, slot: Slot) -> Bool {
+  fate = @settlement.fate(slot)
   match outcome {
     :transferred(to) => fate is :transferred(number) and number == @settled.offset(to)
     :mentioned => fate is :mentioned
