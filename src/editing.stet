@@ -39,7 +39,7 @@ pub proof fn a_dated_edit_changes_no_earlier_offer(
   require are_days_before(change, before, after, were, are), day < were.size
   claim offer_alike(were[day], are[day])
 
-  the_place_is_the_same(change, before, after, were, are, day)
+  the_cursor_is_the_same(change, before, after, were, are, day)
   one_day_is_the_same(change, before, after, were[day], are[day], were[were.size - 1].date)
 }
 
@@ -70,11 +70,11 @@ spec fn offer_alike(was: Day, now: Day) -> Bool {
 }
 
 // Both calendars have just offered the same name, or else neither has offered any.
-spec fn CycleEdit.keeps_place(self, was: Int, now: Int) -> Bool {
+spec fn CycleEdit.keeps_cursor(self, was: Int, now: Int) -> Bool {
   now - 1 == @new_position(was - 1)
 }
 
-proof fn the_place_is_the_same(
+proof fn the_cursor_is_the_same(
   change: CycleEdit,
   before: Calendar,
   after: Calendar,
@@ -83,10 +83,10 @@ proof fn the_place_is_the_same(
   day: Size,
 ) {
   require are_days_before(change, before, after, were, are), day < were.size
-  claim change.keeps_place(before.place_of(were[day]), after.place_of(are[day]))
+  claim change.keeps_cursor(before.cursor_before(were[day]), after.cursor_before(are[day]))
 
   if day > 0 {
-    the_place_is_the_same(change, before, after, were, are, day - 1)
+    the_cursor_is_the_same(change, before, after, were, are, day - 1)
     one_day_is_the_same(
       change,
       before,
@@ -109,19 +109,19 @@ proof fn one_day_is_the_same(
   require before.tradition.intentions == change.before, after.tradition.intentions == change.after
   require before.gives(was), after.gives(now), are_kept_alike(was, now)
   require change.takes_effect_after(last), time.days_between(was.date, last) >= 0
-  require change.keeps_place(before.place_of(was), after.place_of(now))
+  require change.keeps_cursor(before.cursor_before(was), after.cursor_before(now))
   claim offer_alike(was, now)
-  claim change.keeps_place(before.place_after(was), after.place_after(now))
+  claim change.keeps_cursor(before.cursor_after(was), after.cursor_after(now))
 
   intentions_fall_on_just_the_ordinary_days(before, was)
   intentions_fall_on_just_the_ordinary_days(after, now)
   the_list_is_the_same(change, was, last)
   an_offer_is_a_turn(before, change.before, was)
-  only_an_offer_moves_the_place(before, change.before, was)
-  only_an_offer_moves_the_place(after, change.after, now)
+  only_an_offer_moves_the_cursor(before, change.before, was)
+  only_an_offer_moves_the_cursor(after, change.after, now)
   prove (was.prayer is some(:offered(_))) == (now.prayer is some(:offered(_)))
   if was.prayer is some(:offered(_)) {
-    spec due = before.rota.turns[before.turn_of(was)].intention
+    spec due = before.rota.turns[before.turns_before(was)].intention
     the_turn_is_due(before, change.before, was, due)
     the_same_is_next(change, before, after, was, now, due)
     a_name_keeps_its_place(change, before, after, was.date, due)
@@ -140,7 +140,7 @@ proof fn the_same_is_next(
   require before.tradition.intentions == change.before, after.tradition.intentions == change.after
   require before.gives(was), after.gives(now), was.date == now.date
   require change.takes_effect_after(was.date), before.is_next(was, due)
-  require change.keeps_place(before.place_of(was), after.place_of(now))
+  require change.keeps_cursor(before.cursor_before(was), after.cursor_before(now))
   claim after.is_next(now, change.new_position(due))
 
   the_list_is_the_same(change, was, was.date)
@@ -148,10 +148,10 @@ proof fn the_same_is_next(
   stays_are_the_list(after, change.after, now)
   a_name_keeps_its_place(change, before, after, was.date, due)
   spec roster = after.rota.roster
-  spec place = after.place_of(now)
+  spec cursor = after.cursor_before(now)
   prove every other in 0..roster.stays.size {
     if roster.lists(other, after.settled.offset(now.date)) {
-      roster.distance(place, change.new_position(due)) <= roster.distance(place, other)
+      roster.distance(cursor, change.new_position(due)) <= roster.distance(cursor, other)
     }
   } by {
     spec position = if other < change.at { other } else { other - change.added }

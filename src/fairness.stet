@@ -9,11 +9,11 @@ pub proof fn a_day_has_at_most_one_turn(turns: [Turn], day: Int) {
     == if count < turns.size and turns[count].day == day { count + 1 } else { count }
 }
 
-pub proof fn only_one_is_next(roster: Roster, place: Int, day: Int) {
-  require 0 <= place <= roster.stays.size
+pub proof fn only_one_is_next(roster: Roster, cursor: Int, day: Int) {
+  require 0 <= cursor <= roster.stays.size
   claim every one in 0..roster.stays.size {
     every other in 0..roster.stays.size {
-      if roster.is_next(place, day, one) and roster.is_next(place, day, other) { one == other }
+      if roster.is_next(cursor, day, one) and roster.is_next(cursor, day, other) { one == other }
     }
   }
 }
@@ -25,8 +25,8 @@ proof fn a_turn_comes_nearer(turns: [Turn], roster: Roster, from: Size, to: Size
     not is_turn_of(roster, turns[i], waiting) and roster.lists_name_of(waiting, turns[i].day)
   }
 
-  claim roster.distance(place_after(turns, roster, to), waiting) + (to - from)
-    <= roster.distance(place_after(turns, roster, from), waiting)
+  claim roster.distance(cursor_at(turns, roster, to), waiting) + (to - from)
+    <= roster.distance(cursor_at(turns, roster, from), waiting)
 
   if to > from { a_turn_comes_nearer(turns, roster, from, to - 1, waiting) }
 }
@@ -42,14 +42,14 @@ pub proof fn one_who_waits_stays_due(
   spec to = turns_before(turns, later)
 
   require is_in_order(turns, roster), is_by_day(turns), day <= later
-  require roster.is_next(place_after(turns, roster, from), day, waiting)
+  require roster.is_next(cursor_at(turns, roster, from), day, waiting)
   require roster.lists(waiting, later)
   require every turn in turns { turn.intention != waiting or not (day <= turn.day < later) }
   require every other in 0..roster.stays.size {
     if roster.lists(other, later) { roster.lists_name_of(other, day) }
   }
 
-  claim roster.is_next(place_after(turns, roster, to), later, waiting)
+  claim roster.is_next(cursor_at(turns, roster, to), later, waiting)
 
   a_turn_comes_nearer(turns, roster, from, to, waiting)
 }
@@ -85,15 +85,15 @@ pub proof fn a_round_is_in_order(
   require is_in_order(turns, roster), first < earlier < later <= again < turns.size
 
   spec repeated = turns[first].intention
-  spec place = roster.place_of(repeated) + 1
+  spec cursor = roster.place_of(repeated) + 1
 
   require is_turn_of(roster, turns[again], repeated)
   require every i in first + 1..again {
     not is_turn_of(roster, turns[i], repeated) and roster.lists_name_of(repeated, turns[i].day)
   }
 
-  claim roster.distance(place, turns[earlier].intention)
-    < roster.distance(place, turns[later].intention)
+  claim roster.distance(cursor, turns[earlier].intention)
+    < roster.distance(cursor, turns[later].intention)
 
   if later < again {
     a_turn_comes_nearer(turns, roster, earlier + 1, later + 1, repeated)

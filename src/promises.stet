@@ -181,15 +181,16 @@ spec fn is_due(day: Day, intention: Intention) -> Bool {
   day.prayer is some(prayer) and is_about(prayer, intention.name) and is_listed(intention, day)
 }
 
-// Going round the places from `start`, this is the first intention that's on the day's list.
-spec fn is_first_listed(cycle: [Intention], start: Int, intention: Intention, day: Day) -> Bool {
+// Going round the places from the cursor, this is the first intention that's on the day's list.
+spec fn is_first_listed(cycle: [Intention], cursor: Int, intention: Intention, day: Day) -> Bool {
   is_listed(intention, day) and every other in cycle {
-    if comes_before(cycle, start, other, intention) { not is_listed(other, day) }
+    if comes_before(cycle, cursor, other, intention) { not is_listed(other, day) }
   }
 }
 
-spec fn comes_before(cycle: [Intention], start: Int, one: Intention, other: Intention) -> Bool {
-  steps(start, place_of(one, cycle), cycle.size) < steps(start, place_of(other, cycle), cycle.size)
+spec fn comes_before(cycle: [Intention], cursor: Int, one: Intention, other: Intention) -> Bool {
+  steps(cursor, place_of(one, cycle), cycle.size)
+    < steps(cursor, place_of(other, cycle), cycle.size)
 }
 
 // Until one has been offered, the first that's on the list is due.
@@ -207,7 +208,7 @@ pub proof fn the_first_intention_comes_first(
   claim is_due(today, intentions.cycle[position])
     == is_first_listed(intentions.cycle, 0, intentions.cycle[position], today)
 
-  the_place_is_kept(calendar, intentions, days, 0, days.size - 1)
+  the_cursor_is_kept(calendar, intentions, days, 0, days.size - 1)
   the_first_listed_is_due(calendar, intentions, today, position)
 }
 
@@ -230,8 +231,8 @@ pub proof fn intentions_keep_their_order(
     == is_first_listed(cycle, place_of(cycle[last], cycle) + 1, cycle[position], today)
 
   places_are_the_rosters(calendar, intentions)
-  only_an_offer_moves_the_place(calendar, intentions, days[0])
-  the_place_is_kept(calendar, intentions, days, 1, days.size - 1)
+  only_an_offer_moves_the_cursor(calendar, intentions, days[0])
+  the_cursor_is_kept(calendar, intentions, days, 1, days.size - 1)
   the_first_listed_is_due(calendar, intentions, today, position)
 }
 
@@ -346,8 +347,8 @@ pub proof fn none_repeats_until_all_have_had_a_turn(
 
   spec turns = calendar.rota.turns
   spec roster = calendar.rota.roster
-  spec first = calendar.turn_of(days[0])
-  spec again = calendar.turn_of(days[days.size - 1])
+  spec first = calendar.turns_before(days[0])
+  spec again = calendar.turns_before(days[days.size - 1])
   the_turns_of_a_run(calendar, intentions, days, repeated)
   the_turns_of_a_run(calendar, intentions, days, other)
   rotation.none_repeats_until_all_have_had_a_turn(turns, roster, first, again, other)
@@ -383,10 +384,10 @@ pub proof fn a_round_is_in_order(
   if days[earlier].prayer is some(:offered(_)) and days[later].prayer is some(:offered(_)) {
     spec turns = calendar.rota.turns
     spec roster = calendar.rota.roster
-    spec first = calendar.turn_of(days[0])
-    spec one_turn = calendar.turn_of(days[earlier])
-    spec other_turn = calendar.turn_of(days[later])
-    spec again = calendar.turn_of(days[days.size - 1])
+    spec first = calendar.turns_before(days[0])
+    spec one_turn = calendar.turns_before(days[earlier])
+    spec other_turn = calendar.turns_before(days[later])
+    spec again = calendar.turns_before(days[days.size - 1])
     the_turns_of_a_run(calendar, intentions, days, repeated)
     an_offer_is_a_turn(calendar, intentions, days[earlier])
     an_offer_is_a_turn(calendar, intentions, days[later])

@@ -64,10 +64,10 @@ pub proof fn beginning_again_changes_no_turn(
 
   if last is some(offered) {
     places_are_the_rosters(before, restart.before)
-    only_an_offer_moves_the_place(before, restart.before, were[offered])
-    the_place_is_kept(before, restart.before, were, offered + 1, skipped)
+    only_an_offer_moves_the_cursor(before, restart.before, were[offered])
+    the_cursor_is_kept(before, restart.before, were, offered + 1, skipped)
   } else {
-    the_place_is_kept(before, restart.before, were, 0, skipped)
+    the_cursor_is_kept(before, restart.before, were, 0, skipped)
   }
 
   they_stay_in_step(restart, before, after, were, are, day)
@@ -75,7 +75,7 @@ pub proof fn beginning_again_changes_no_turn(
 }
 
 // Both calendars are where they were on the new `begin`, or have just offered the same name.
-spec fn Restart.keeps_place(self, was: Int, now: Int) -> Bool {
+spec fn Restart.keeps_cursor(self, was: Int, now: Int) -> Bool {
   (was == @cut and now == 0) or (was > 0 and now - 1 == @new_position(was - 1))
 }
 
@@ -91,9 +91,12 @@ proof fn they_stay_in_step(
 
   spec skipped = were.size - are.size
 
-  require before.place_of(were[skipped]) == restart.cut
+  require before.cursor_before(were[skipped]) == restart.cut
 
-  claim restart.keeps_place(before.place_of(were[skipped + day]), after.place_of(are[day]))
+  claim restart.keeps_cursor(
+    before.cursor_before(were[skipped + day]),
+    after.cursor_before(are[day]),
+  )
 
   if day > 0 {
     they_stay_in_step(restart, before, after, were, are, day - 1)
@@ -110,19 +113,19 @@ proof fn one_day_is_in_step(
 ) {
   require restart.leads(before, after), before.gives(was), after.gives(now)
   require are_kept_alike(was, now), was.prayer is not none, now.prayer is not none
-  require restart.keeps_place(before.place_of(was), after.place_of(now))
+  require restart.keeps_cursor(before.cursor_before(was), after.cursor_before(now))
   claim offer_alike(was, now)
-  claim restart.keeps_place(before.place_after(was), after.place_after(now))
+  claim restart.keeps_cursor(before.cursor_after(was), after.cursor_after(now))
 
   intentions_fall_on_just_the_ordinary_days(before, was)
   intentions_fall_on_just_the_ordinary_days(after, now)
   no_entry_is_new(restart)
   an_offer_is_a_turn(before, restart.before, was)
-  only_an_offer_moves_the_place(before, restart.before, was)
-  only_an_offer_moves_the_place(after, restart.after, now)
+  only_an_offer_moves_the_cursor(before, restart.before, was)
+  only_an_offer_moves_the_cursor(after, restart.after, now)
   prove (was.prayer is some(:offered(_))) == (now.prayer is some(:offered(_)))
   if was.prayer is some(:offered(_)) {
-    spec due = before.rota.turns[before.turn_of(was)].intention
+    spec due = before.rota.turns[before.turns_before(was)].intention
     the_turn_is_due(before, restart.before, was, due)
     turning_keeps_the_next(restart, before, after, was, now, due)
     a_place_turns_with_the_cycle(restart, before, after, due)
@@ -150,17 +153,18 @@ proof fn turning_keeps_the_next(
   due: Size,
 ) {
   require restart.leads(before, after), before.gives(was), after.gives(now), was.date == now.date
-  require restart.keeps_place(before.place_of(was), after.place_of(now)), before.is_next(was, due)
+  require restart.keeps_cursor(before.cursor_before(was), after.cursor_before(now)),
+    before.is_next(was, due)
   claim after.is_next(now, restart.new_position(due))
 
   stays_are_the_list(before, restart.before, was)
   stays_are_the_list(after, restart.after, now)
   a_place_turns_with_the_cycle(restart, before, after, due)
   spec roster = after.rota.roster
-  spec place = after.place_of(now)
+  spec cursor = after.cursor_before(now)
   prove every other in 0..roster.stays.size {
     if roster.lists(other, after.settled.offset(now.date)) {
-      roster.distance(place, restart.new_position(due)) <= roster.distance(place, other)
+      roster.distance(cursor, restart.new_position(due)) <= roster.distance(cursor, other)
     }
   } by {
     spec position = restart.old_position(other)

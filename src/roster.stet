@@ -1,12 +1,15 @@
-// Who is on the prayer list on which days, and at which place in the cycle. Days and entries are
-// both numbered from 0.
+// Who is on the prayer list on which days, and in which order. Days are numbered from 0.
+//
+// - An *entry* is a number from 0 in the cycle as it's listed. A name may have several.
+// - A name has one *place*, which is its entry with the earliest dates.
+// - The *cursor* is where the cycle goes on from: 0 at first, and then just after the place of the
+//   last name that was offered.
 
 // The days on which an entry is on the list. Either end may lie outside the calendar.
 pub data Stay { first: Int, last: Int }
 
 pub fn Stay.has(self, day: Size) -> Bool { @first <= day <= @last }
 
-// A name has one *place* in the cycle, which is the number of its entry with the earliest dates.
 pub type Roster {
   pub readonly names: List<Text>,
   pub readonly stays: List<Stay>,
@@ -43,15 +46,15 @@ fn places_of(names: [Text], stays: [Stay]) -> List<Size> {
   names.map(name => earliest[name])
 }
 
-// Goes round the cycle from `place`, to the first name that's on the list. Returns its entry for
+// Goes round the cycle from the cursor, to the first name that's on the list. Returns its entry for
 // that day.
-pub fn Roster.next_listed(self, place: Size, day: Size) -> Size? {
+pub fn Roster.next_listed(self, cursor: Size, day: Size) -> Size? {
   claim match result {
-    some(entry) => @is_next(place, day, entry)
+    some(entry) => @is_next(cursor, day, entry)
     none => @is_empty_on(day)
   }
 
-  passed = @by_place.partition_point(entry => @places[entry] < place)
+  passed = @by_place.partition_point(entry => @places[entry] < cursor)
   @first_listed(@by_place[passed..], day) else @first_listed(@by_place[..passed], day)
 }
 
@@ -79,14 +82,14 @@ pub spec fn steps(from: Int, to: Int, size: Int) -> Int {
   if from <= to { to - from } else { size - from + to }
 }
 
-pub spec fn Roster.distance(self, place: Int, entry: Int) -> Int {
-  steps(place, @place_of(entry), @stays.size)
+pub spec fn Roster.distance(self, cursor: Int, entry: Int) -> Int {
+  steps(cursor, @place_of(entry), @stays.size)
 }
 
-// The entry is on the list, and no other that's on it is nearer to `place`.
-pub spec fn Roster.is_next(self, place: Int, day: Int, entry: Int) -> Bool {
+// The entry is on the list, and no other that's on it is nearer to the cursor.
+pub spec fn Roster.is_next(self, cursor: Int, day: Int, entry: Int) -> Bool {
   @lists(entry, day) and every other in 0..@stays.size {
-    if @lists(other, day) { @distance(place, entry) <= @distance(place, other) }
+    if @lists(other, day) { @distance(cursor, entry) <= @distance(cursor, other) }
   }
 }
 

@@ -35,12 +35,12 @@ pub fn fit(is_open: [Bool], take roster: Roster) -> Rota {
 pub fn Rota.due(self, count: Size, day: Size) -> Size? {
   require count <= @turns.size
   claim match result {
-    some(entry) => @roster.is_next(place_after(@turns, @roster, count), day, entry)
+    some(entry) => @roster.is_next(cursor_at(@turns, @roster, count), day, entry)
     none => @roster.is_empty_on(day)
   }
 
-  place = if count == 0 { 0 } else { @roster.places[@turns[count - 1].intention] + 1 }
-  @roster.next_listed(place, day)
+  cursor = if count == 0 { 0 } else { @roster.places[@turns[count - 1].intention] + 1 }
+  @roster.next_listed(cursor, day)
 }
 
 pub fn count_before(turns: [Turn], day: Size) -> Size {

@@ -23,7 +23,7 @@ test "there are no turns without open days" {
   expect turns_of([], "abc", [always; 3]).is_empty()
 }
 
-test "the place in the cycle is kept while the list is empty" {
+test "the cursor is kept while the list is empty" {
   late = Stay { first: 2, last: 9 }
   turns = turns_of([true; 4], "abc", [late, Stay { first: -9, last: 0 }, late])
   expect turns.map(turn => (turn.day, turn.intention)) == [(0, 1), (2, 2), (3, 0)]

@@ -17,8 +17,8 @@ pub spec fn is_by_day(turns: [Turn]) -> Bool {
   }
 }
 
-// Where the cycle goes on from once `count` turns have been taken: just after the last one's place.
-pub spec fn place_after(turns: [Turn], roster: Roster, count: Int) -> Int {
+// The cursor once `count` turns have been taken.
+pub spec fn cursor_at(turns: [Turn], roster: Roster, count: Int) -> Int {
   claim 0 <= result <= roster.stays.size
 
   last = turns.get(count - 1) else return 0
@@ -32,6 +32,6 @@ pub spec fn is_turn_of(roster: Roster, turn: Turn, entry: Int) -> Bool {
 
 pub spec fn is_in_order(turns: [Turn], roster: Roster) -> Bool {
   every number, turn in turns {
-    roster.is_next(place_after(turns, roster, number), turn.day, turn.intention)
+    roster.is_next(cursor_at(turns, roster, number), turn.day, turn.intention)
   }
 }

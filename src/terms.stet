@@ -27,7 +27,7 @@ spec fn Calendar.is_prayer(self, prayer: Prayer?, number: Size) -> Bool {
   if told is :list_is_empty { return @rota.roster.is_empty_on(number) }
   any due, intention in intentions.cycle {
     is_about(told, intention.name)
-      and @rota.roster.is_next(@place_on(number), number, due)
+      and @rota.roster.is_next(@cursor_on(number), number, due)
       and @tells_next_turn(told, due, number)
   }
 }
@@ -36,9 +36,9 @@ spec fn is_about(prayer: Prayer, intention: Str) -> Bool {
   prayer is :offered(named) | :waits(named, _) | :misses(named) and named == intention
 }
 
-// Where the cycle goes on from, on this day.
-spec fn Calendar.place_on(self, number: Int) -> Int {
-  rotation.place_after(@rota.turns, @rota.roster, rotation.turns_before(@rota.turns, number))
+// The cursor as this day begins.
+spec fn Calendar.cursor_on(self, number: Int) -> Int {
+  rotation.cursor_at(@rota.turns, @rota.roster, rotation.turns_before(@rota.turns, number))
 }
 
 spec fn Calendar.tells_next_turn(self, prayer: Prayer, due: Int, number: Size) -> Bool {

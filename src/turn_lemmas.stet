@@ -2,16 +2,16 @@
 part of calendar
 
 // The number of turns that were taken before this day.
-spec fn Calendar.turn_of(self, day: Day) -> Int {
+spec fn Calendar.turns_before(self, day: Day) -> Int {
   rotation.turns_before(@rota.turns, @settled.offset(day.date))
 }
 
-spec fn Calendar.place_of(self, day: Day) -> Int { @place_on(@settled.offset(day.date)) }
+spec fn Calendar.cursor_before(self, day: Day) -> Int { @cursor_on(@settled.offset(day.date)) }
 
-spec fn Calendar.place_after(self, day: Day) -> Int { @place_on(@settled.offset(day.date) + 1) }
+spec fn Calendar.cursor_after(self, day: Day) -> Int { @cursor_on(@settled.offset(day.date) + 1) }
 
 spec fn Calendar.is_next(self, day: Day, position: Int) -> Bool {
-  @rota.roster.is_next(@place_of(day), @settled.offset(day.date), position)
+  @rota.roster.is_next(@cursor_before(day), @settled.offset(day.date), position)
 }
 
 proof fn stays_are_the_list(calendar: Calendar, intentions: Intentions, day: Day) {
@@ -62,7 +62,7 @@ proof fn the_turn_is_due(calendar: Calendar, intentions: Intentions, day: Day, p
   }
 
   stays_are_the_list(calendar, intentions, day)
-  rotation.only_one_is_next(calendar.rota.roster, calendar.place_of(day), number)
+  rotation.only_one_is_next(calendar.rota.roster, calendar.cursor_before(day), number)
 }
 
 proof fn the_first_listed_is_due(
@@ -73,8 +73,12 @@ proof fn the_first_listed_is_due(
 ) {
   require calendar.tradition.intentions == intentions, calendar.gives(day)
   require day.prayer is not none, position < intentions.cycle.size
-  claim is_due(day, intentions.cycle[position])
-    == is_first_listed(intentions.cycle, calendar.place_of(day), intentions.cycle[position], day)
+  claim is_due(day, intentions.cycle[position]) == is_first_listed(
+    intentions.cycle,
+    calendar.cursor_before(day),
+    intentions.cycle[position],
+    day,
+  )
 
   the_turn_is_due(calendar, intentions, day, position)
   stays_are_the_list(calendar, intentions, day)
@@ -84,7 +88,7 @@ proof fn the_first_listed_is_due(
 proof fn an_offer_is_a_turn(calendar: Calendar, intentions: Intentions, day: Day) {
   require calendar.tradition.intentions == intentions, calendar.gives(day)
 
-  spec turn = calendar.turn_of(day)
+  spec turn = calendar.turns_before(day)
   spec is_taken = turn < calendar.rota.turns.size
     and calendar.rota.turns[turn].day == calendar.settled.offset(day.date)
   claim (day.prayer is some(:offered(_))) == is_taken
@@ -119,7 +123,7 @@ proof fn a_turn_is_an_offer(
   claim offers_name(days[at], cycle[position], cycle) == rotation.is_turn_of(roster, turn, position)
   claim lists_name(days[at], cycle[position], cycle) == roster.lists_name_of(position, turn.day)
 
-  prove calendar.turn_of(days[at]) == number
+  prove calendar.turns_before(days[at]) == number
   an_offer_is_a_turn(calendar, intentions, days[at])
   names_are_the_list(calendar, intentions, days[at], position)
 }
@@ -140,8 +144,8 @@ proof fn the_turns_of_a_run(
   spec turns = calendar.rota.turns
   spec roster = calendar.rota.roster
   spec start = calendar.settled.offset(days[0].date)
-  spec first = calendar.turn_of(days[0])
-  spec last = calendar.turn_of(days[days.size - 1])
+  spec first = calendar.turns_before(days[0])
+  spec last = calendar.turns_before(days[days.size - 1])
   claim 0 <= first < last < turns.size
   claim turns[first].day == start and turns[last].day == start + days.size - 1
   claim every number in first..last + 1 {
@@ -159,22 +163,22 @@ proof fn the_turns_of_a_run(
   an_offer_is_a_turn(calendar, intentions, days[days.size - 1])
 }
 
-proof fn only_an_offer_moves_the_place(calendar: Calendar, intentions: Intentions, day: Day) {
+proof fn only_an_offer_moves_the_cursor(calendar: Calendar, intentions: Intentions, day: Day) {
   require calendar.tradition.intentions == intentions, calendar.gives(day)
-  claim day.prayer is some(:offered(_)) or calendar.place_after(day) == calendar.place_of(day)
+  claim day.prayer is some(:offered(_)) or calendar.cursor_after(day) == calendar.cursor_before(day)
   claim every position, intention in intentions.cycle {
     if offers(day, intention) {
-      calendar.place_after(day) == calendar.rota.roster.place_of(position) + 1
+      calendar.cursor_after(day) == calendar.rota.roster.place_of(position) + 1
     }
   }
 
   an_offer_is_a_turn(calendar, intentions, day)
 
-  // So no other turn can move the place before tomorrow.
+  // So no other turn can move the cursor before tomorrow.
   rotation.a_day_has_at_most_one_turn(calendar.rota.turns, calendar.settled.offset(day.date))
 }
 
-proof fn the_place_is_kept(
+proof fn the_cursor_is_kept(
   calendar: Calendar,
   intentions: Intentions,
   days: [Day],
@@ -183,11 +187,11 @@ proof fn the_place_is_kept(
 ) {
   require calendar.tradition.intentions == intentions, calendar.gives_run(days)
   require from <= to < days.size, every i in from..to { days[i].prayer is not some(:offered(_)) }
-  claim calendar.place_of(days[to]) == calendar.place_of(days[from])
+  claim calendar.cursor_before(days[to]) == calendar.cursor_before(days[from])
 
   if to > from {
-    the_place_is_kept(calendar, intentions, days, from, to - 1)
-    only_an_offer_moves_the_place(calendar, intentions, days[to - 1])
+    the_cursor_is_kept(calendar, intentions, days, from, to - 1)
+    only_an_offer_moves_the_cursor(calendar, intentions, days[to - 1])
   }
 }
 
