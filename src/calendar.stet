@@ -288,10 +288,10 @@ fn list_changes_by_date(intentions: Intentions, turns: [Turn]) -> Map<Date, List
 
   // An entry's turns are those of its own period, so all of them count, and no other entry's do.
   var was_offered = List.filled(intentions.cycle.size, false)
-  for turn in turns { was_offered[turn.intention] = true }
+  for turn in turns { was_offered[turn.entry] = true }
 
   var changes = Map<Date, ListChanges>()
-  for position, intention in intentions.cycle {
+  for entry, intention in intentions.cycle {
     invariant has_true_farewells(changes, intentions, turns)
 
     if intention.from is some(date) and date >= intentions.begin {
@@ -299,9 +299,8 @@ fn list_changes_by_date(intentions: Intentions, turns: [Turn]) -> Map<Date, List
     }
 
     if intention.until is some(date) and date >= intentions.begin {
-      is_known =
-        was_offered[position] or (intention.from is some(from) and from >= intentions.begin)
-      had_a_turn = if is_known { some(was_offered[position]) } else { none }
+      is_known = was_offered[entry] or (intention.from is some(from) and from >= intentions.begin)
+      had_a_turn = if is_known { some(was_offered[entry]) } else { none }
       leaving = Leaving { intention: intention.name, had_a_turn }
       prove is_true_farewell(leaving, date, intentions, turns)
       changes.get_or_insert(date, ListChanges {}).leaving.push(leaving)

@@ -280,7 +280,7 @@ test "an edit repeats an intention, unless the cycle is begun again as README.md
 
 test "adding or ending an intention from a date changes no earlier turn" (
   stays: [(Soon?, Soon?); 4],
-  position: u8,
+  entry: u8,
   days_later: Soon,
 ) {
   begin = on("2027-12-24")
@@ -294,9 +294,9 @@ test "adding or ending an intention from a date changes no earlier turn" (
   before = Tradition { ..small_tradition(feasts), intentions: Intentions { begin, cycle } }
   last = plus(begin, days_later)
   if each(true, false) {
-    cycle.insert(position % 5, Intention { name: "Anna", from: plus(last, 1) })
+    cycle.insert(entry % 5, Intention { name: "Anna", from: plus(last, 1) })
   } else {
-    edit ended = cycle[position % 4]
+    edit ended = cycle[entry % 4]
     if not ended.period().has(last) { return }
     ended.until = last
   }

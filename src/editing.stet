@@ -1,24 +1,24 @@
 // The promise that compares two calendars: editing the list from a date leaves the past alone.
 part of calendar
 
-// An edit of the cycle, which inserts `added` intentions at the position `at`. That may be none.
+// An edit of the cycle, which inserts `added` entries before the entry `at`. That may be none.
 pub spec data CycleEdit { before: Intentions, after: Intentions, at: Size, added: Size }
 
-spec fn CycleEdit.new_position(self, position: Int) -> Int {
-  if position < @at { position } else { position + @added }
+spec fn CycleEdit.new_entry(self, entry: Int) -> Int {
+  if entry < @at { entry } else { entry + @added }
 }
 
-// Each new intention has a `from` after this date. The others only differ in their `until`, and
+// Each new entry has a `from` after this date. The others only differ in their `until`, and
 // don't end before this date if they do.
 spec fn CycleEdit.takes_effect_after(self, date: Date) -> Bool {
   @after.begin == @before.begin
     and @at <= @before.cycle.size
     and @after.cycle.size == @before.cycle.size + @added
-    and (every position in @at..@at + @added {
-      @after.cycle[position].from is some(from) and time.days_between(date, from) > 0
+    and (every entry in @at..@at + @added {
+      @after.cycle[entry].from is some(from) and time.days_between(date, from) > 0
     })
-    and every position, was in @before.cycle {
-      now = @after.cycle[@new_position(position)]
+    and every entry, was in @before.cycle {
+      now = @after.cycle[@new_entry(entry)]
       now.name == was.name
         and now.from == was.from
         and (now.until == was.until
@@ -70,9 +70,7 @@ spec fn offer_alike(was: Day, now: Day) -> Bool {
 }
 
 // Both calendars have just offered the same name, or else neither has offered any.
-spec fn CycleEdit.keeps_cursor(self, was: Int, now: Int) -> Bool {
-  now - 1 == @new_position(was - 1)
-}
+spec fn CycleEdit.keeps_cursor(self, was: Int, now: Int) -> Bool { now - 1 == @new_entry(was - 1) }
 
 proof fn the_cursor_is_the_same(
   change: CycleEdit,
@@ -121,11 +119,11 @@ proof fn one_day_is_the_same(
   only_an_offer_moves_the_cursor(after, change.after, now)
   prove (was.prayer is some(:offered(_))) == (now.prayer is some(:offered(_)))
   if was.prayer is some(:offered(_)) {
-    spec due = before.rota.turns[before.turns_before(was)].intention
+    spec due = before.rota.turns[before.turns_before(was)].entry
     the_turn_is_due(before, change.before, was, due)
     the_same_is_next(change, before, after, was, now, due)
     a_name_keeps_its_place(change, before, after, was.date, due)
-    the_turn_is_due(after, change.after, now, change.new_position(due))
+    the_turn_is_due(after, change.after, now, change.new_entry(due))
   }
 }
 
@@ -141,7 +139,7 @@ proof fn the_same_is_next(
   require before.gives(was), after.gives(now), was.date == now.date
   require change.takes_effect_after(was.date), before.is_next(was, due)
   require change.keeps_cursor(before.cursor_before(was), after.cursor_before(now))
-  claim after.is_next(now, change.new_position(due))
+  claim after.is_next(now, change.new_entry(due))
 
   the_list_is_the_same(change, was, was.date)
   stays_are_the_list(before, change.before, was)
@@ -151,14 +149,14 @@ proof fn the_same_is_next(
   spec cursor = after.cursor_before(now)
   prove every other in 0..roster.stays.size {
     if roster.lists(other, after.settled.offset(now.date)) {
-      roster.distance(cursor, change.new_position(due)) <= roster.distance(cursor, other)
+      roster.distance(cursor, change.new_entry(due)) <= roster.distance(cursor, other)
     }
   } by {
-    spec position = if other < change.at { other } else { other - change.added }
+    spec entry = if other < change.at { other } else { other - change.added }
     prove is_listed(change.after.cycle[other], was)
-    prove change.new_position(position) == other and is_listed(change.before.cycle[position], was)
-    prove before.rota.roster.lists(position, before.settled.offset(was.date))
-    a_name_keeps_its_place(change, before, after, was.date, position)
+    prove change.new_entry(entry) == other and is_listed(change.before.cycle[entry], was)
+    prove before.rota.roster.lists(entry, before.settled.offset(was.date))
+    a_name_keeps_its_place(change, before, after, was.date, entry)
   }
 }
 
@@ -168,38 +166,37 @@ proof fn a_name_keeps_its_place(
   before: Calendar,
   after: Calendar,
   date: Date,
-  position: Size,
+  entry: Size,
 ) {
   require before.tradition.intentions == change.before, after.tradition.intentions == change.after
-  require change.takes_effect_after(date), position < change.before.cycle.size
-  require is_within(date, change.before.cycle[position].from, none)
+  require change.takes_effect_after(date), entry < change.before.cycle.size
+  require is_within(date, change.before.cycle[entry].from, none)
 
-  spec was = before.rota.roster.place_of(position)
-  spec now = after.rota.roster.place_of(change.new_position(position))
-  claim now == change.new_position(was)
+  spec was = before.rota.roster.place_of(entry)
+  spec now = after.rota.roster.place_of(change.new_entry(entry))
+  claim now == change.new_entry(was)
 
   prove not (change.at <= now < change.at + change.added)
   spec other = if now < change.at { now } else { now - change.added }
-  prove change.new_position(other) == now
+  prove change.new_entry(other) == now
   prove every i in 0..change.before.cycle.size {
-    after.rota.roster.names[change.new_position(i)] == before.rota.roster.names[i]
+    after.rota.roster.names[change.new_entry(i)] == before.rota.roster.names[i]
   }
 
-  prove before.rota.roster.names[other] == before.rota.roster.names[position]
-  prove after.rota.roster.stays[now].first
-    <= after.rota.roster.stays[change.new_position(was)].first
+  prove before.rota.roster.names[other] == before.rota.roster.names[entry]
+  prove after.rota.roster.stays[now].first <= after.rota.roster.stays[change.new_entry(was)].first
   prove before.rota.roster.stays[other].first <= before.rota.roster.stays[was].first
 }
 
 proof fn the_list_is_the_same(change: CycleEdit, day: Day, last: Date) {
   require change.takes_effect_after(last), time.days_between(day.date, last) >= 0
-  claim every position, now in change.after.cycle {
+  claim every entry, now in change.after.cycle {
     is_listed(now, day)
-      == if position < change.at {
-        is_listed(change.before.cycle[position], day)
+      == if entry < change.at {
+        is_listed(change.before.cycle[entry], day)
       } else {
-        position >= change.at + change.added
-          and is_listed(change.before.cycle[position - change.added], day)
+        entry >= change.at + change.added
+          and is_listed(change.before.cycle[entry - change.added], day)
       }
   }
 }

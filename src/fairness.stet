@@ -44,7 +44,7 @@ pub proof fn one_who_waits_stays_due(
   require is_in_order(turns, roster), is_by_day(turns), day <= later
   require roster.is_next(cursor_at(turns, roster, from), day, waiting)
   require roster.lists(waiting, later)
-  require every turn in turns { turn.intention != waiting or not (day <= turn.day < later) }
+  require every turn in turns { turn.entry != waiting or not (day <= turn.day < later) }
   require every other in 0..roster.stays.size {
     if roster.lists(other, later) { roster.lists_name_of(other, day) }
   }
@@ -63,7 +63,7 @@ pub proof fn none_repeats_until_all_have_had_a_turn(
   other: Size,
 ) {
   require is_in_order(turns, roster), first < again < turns.size, other < roster.stays.size
-  require is_turn_of(roster, turns[first], turns[again].intention)
+  require is_turn_of(roster, turns[first], turns[again].entry)
   require every i in first..again + 1 { roster.lists_name_of(other, turns[i].day) }
   claim any i in first..again { is_turn_of(roster, turns[i], other) }
 
@@ -84,7 +84,7 @@ pub proof fn a_round_is_in_order(
 ) {
   require is_in_order(turns, roster), first < earlier < later <= again < turns.size
 
-  spec repeated = turns[first].intention
+  spec repeated = turns[first].entry
   spec cursor = roster.place_of(repeated) + 1
 
   require is_turn_of(roster, turns[again], repeated)
@@ -92,8 +92,7 @@ pub proof fn a_round_is_in_order(
     not is_turn_of(roster, turns[i], repeated) and roster.lists_name_of(repeated, turns[i].day)
   }
 
-  claim roster.distance(cursor, turns[earlier].intention)
-    < roster.distance(cursor, turns[later].intention)
+  claim roster.distance(cursor, turns[earlier].entry) < roster.distance(cursor, turns[later].entry)
 
   if later < again {
     a_turn_comes_nearer(turns, roster, earlier + 1, later + 1, repeated)

@@ -148,7 +148,7 @@ fn World.date_of_change(self, change: DrawnChange?) -> Date? {
   }
 }
 
-fn person(entry: Intention) -> Text { entry.name.trim().lower_ascii() }
+fn person(intention: Intention) -> Text { intention.name.trim().lower_ascii() }
 
 fn is_over_before(one: Intention, other: Intention) -> Bool {
   one.until is some(last) and other.from is some(first) and last < first
@@ -156,18 +156,20 @@ fn is_over_before(one: Intention, other: Intention) -> Bool {
 
 fn World.intentions(self) -> List<Intention> {
   var cycle = List<Intention>()
-  for position, changes in @cycle {
+  for entry, changes in @cycle {
     (one, other) = if @has_dated_intentions { changes } else { (none, none) }
     (from, until) = earlier_first(@date_of_change(one), @date_of_change(other))
-    name = "{["Person", " PERSON"][position % 2]} {@people[position % 8]}"
-    entry = Intention { name, from, until }
+    name = "{["Person", " PERSON"][entry % 2]} {@people[entry % 8]}"
+    intention = Intention { name, from, until }
     is_free = cycle.all(listed => {
-      person(listed) != person(entry)
-        or is_over_before(listed, entry)
-        or is_over_before(entry, listed)
+      person(listed) != person(intention)
+        or is_over_before(listed, intention)
+        or is_over_before(intention, listed)
     })
 
-    cycle.push(if is_free { entry } else { Intention { ..entry, name: "Intention {position}" } })
+    cycle.push(
+      if is_free { intention } else { Intention { ..intention, name: "Intention {entry}" } }
+    )
   }
 
   cycle
@@ -229,7 +231,7 @@ fn World.tradition(self) -> Tradition {
   }
 }
 
-data Entry {
+data Occurrence {
   name: Text,
   level: Int,
   remedy: Remedy,
@@ -241,8 +243,8 @@ data Entry {
 fn level_named(name: Str) -> Int { name.to_int() else panic("a rank is named by its level") }
 
 // Lists all that falls in the years of the given Easters, in order of precedence.
-fn World.entries(self, tradition: Tradition) -> List<Entry> {
-  var entries = List<Entry>()
+fn World.occurrences(self, tradition: Tradition) -> List<Occurrence> {
+  var occurrences = List<Occurrence>()
   for feast in tradition.feasts {
     level = level_named(feast.rank)
     remedy = feast.on_collision else tradition.ranks[level].on_collision
@@ -253,7 +255,7 @@ fn World.entries(self, tradition: Tradition) -> List<Entry> {
 
     for date in dates {
       if is_outside(date, feast.from, feast.until) { continue }
-      entries.push(Entry { name: feast.name, level, remedy, date })
+      occurrences.push(Occurrence { name: feast.name, level, remedy, date })
     }
   }
 
@@ -273,10 +275,12 @@ fn World.entries(self, tradition: Tradition) -> List<Entry> {
     level = level_named(if date.weekday() == 7 { season.sundays } else { season.weekdays })
     remedy: Remedy = if tradition.ranks[level].on_collision is :omit { :omit } else { :mention }
     name = "{weekday_name(date)} in {season.name}"
-    entries.push(Entry { name, level, remedy, date, season: season.name })
+    occurrences.push(Occurrence { name, level, remedy, date, season: season.name })
   }
 
-  entries.filter(entry => @is_modeled(entry.date)).sorted_by(entry => (entry.level, entry.date))
+  occurrences
+    .filter(occurrence => @is_modeled(occurrence.date))
+    .sorted_by(occurrence => (occurrence.level, occurrence.date))
 }
 
 fn weekday_name(date: Date) -> Text {
@@ -285,50 +289,60 @@ fn weekday_name(date: Date) -> Text {
 
 // Unlike the library, this starts with every date empty and fills them a rank at a time, so that
 // nothing is ever displaced.
-fn World.hand_out_dates(self, edit entries: List<Entry>, ranks: [Rank]) -> Map<Date, Entry> {
-  blocked =
-    Set.of(entries.filter(entry => ranks[entry.level].blocks_transfers).map(entry => entry.date))
-  var keepers = Map<Date, Entry>()
+fn World.hand_out_dates(
+  self,
+  edit occurrences: List<Occurrence>,
+  ranks: [Rank],
+) -> Map<Date, Occurrence> {
+  blocked = Set.of(
+    occurrences
+      .filter(occurrence => ranks[occurrence.level].blocks_transfers)
+      .map(occurrence => occurrence.date)
+  )
+  var keepers = Map<Date, Occurrence>()
   for level, rank in ranks {
-    for edit entry in entries {
-      if entry.level == level and not keepers.has(entry.date) {
-        entry.kept_on = entry.date
-        keepers[entry.date] = entry
+    for edit occurrence in occurrences {
+      if occurrence.level == level and not keepers.has(occurrence.date) {
+        occurrence.kept_on = occurrence.date
+        keepers[occurrence.date] = occurrence
       }
     }
 
-    for edit entry in entries {
-      if entry.level != level or entry.kept_on is not none or entry.remedy is :mention | :omit {
+    for edit occurrence in occurrences {
+      if occurrence.level != level
+          or occurrence.kept_on is not none
+          or occurrence.remedy is :mention | :omit {
         continue
       }
 
-      step = if entry.remedy is :transfer_later { 1 } else { -1 }
-      choices = List.filled_by(rank.transfer_within_days, i => plus(entry.date, step * (i + 1)))
+      step = if occurrence.remedy is :transfer_later { 1 } else { -1 }
+      choices =
+        List.filled_by(rank.transfer_within_days, i => plus(occurrence.date, step * (i + 1)))
       date = choices.first_where(
         choice => @is_modeled(choice) and not keepers.has(choice) and not blocked.has(choice)
       ) else continue
-      entry.kept_on = date
-      keepers[date] = entry
+      occurrence.kept_on = date
+      keepers[date] = occurrence
     }
   }
 
   keepers
 }
 
-data Offer { date: Date, entry: Intention }
+data Offer { date: Date, intention: Intention }
 
 // All that the model has decided.
 data Model {
   tradition: Tradition,
-  fallen: Map<Date, List<Entry>>,
-  keepers: Map<Date, Entry>,
+  fallen: Map<Date, List<Occurrence>>,
+  keepers: Map<Date, Occurrence>,
   offers: List<Offer>,
 }
 
 fn World.model(self) -> Model {
   tradition = @tradition()
-  var entries = @entries(tradition)
-  keepers = @hand_out_dates(edit entries, tradition.ranks)
+  var occurrences = @occurrences(tradition)
+  keepers = @hand_out_dates(edit occurrences, tradition.ranks)
   prayer_days = keepers.keys().sorted().filter(date => {
     tradition.intentions is some(intentions)
       and date >= intentions.begin
@@ -337,25 +351,27 @@ fn World.model(self) -> Model {
 
   var model = Model {
     tradition,
-    fallen: entries.group_by(entry => entry.date),
+    fallen: occurrences.group_by(occurrence => occurrence.date),
     keepers,
     offers: [],
   }
 
   for date in prayer_days {
-    if model.due(date) is some(entry) { model.offers.push(Offer { date, entry }) }
+    if model.due(date) is some(intention) { model.offers.push(Offer { date, intention }) }
   }
 
   model
 }
 
-fn Model.season(self, date: Date) -> Text { @fallen[date].filter_map(entry => entry.season)[0] }
-
-fn Model.losers(self, date: Date) -> List<Entry> {
-  @fallen[date].filter(entry => entry != @keepers[date])
+fn Model.season(self, date: Date) -> Text {
+  @fallen[date].filter_map(occurrence => occurrence.season)[0]
 }
 
-fn Model.outcome(self, loser: Entry) -> Outcome {
+fn Model.losers(self, date: Date) -> List<Occurrence> {
+  @fallen[date].filter(occurrence => occurrence != @keepers[date])
+}
+
+fn Model.outcome(self, loser: Occurrence) -> Outcome {
   if loser.kept_on is some(date) { return :transferred(date) }
   if loser.remedy is :omit { return :omitted(:by_its_own_rule) }
   rank = @tradition.ranks[@keepers[loser.date].level]
@@ -363,7 +379,7 @@ fn Model.outcome(self, loser: Entry) -> Outcome {
 }
 
 // It got no day, and its limit reaches outside the Easters that the library is given.
-fn Model.needs_more_easters(self, loser: Entry) -> Bool {
+fn Model.needs_more_easters(self, loser: Occurrence) -> Bool {
   limit = @tradition.ranks[loser.level].transfer_within_days
   loser.kept_on is none and match loser.remedy {
     :transfer_later => @tradition.easter.all(easter => easter < plus(loser.date, limit))
@@ -399,18 +415,20 @@ fn Model.evening(self, date: Date) -> EveningReason {
 
 fn Model.due(self, date: Date) -> Intention? {
   cycle = (try @tradition.intentions).cycle
-  earliest = cycle.filter(entry => {
-    not cycle.any(other => is_over_before(other, entry) and person(other) == person(entry))
+  earliest = cycle.filter(intention => {
+    not cycle.any(other => is_over_before(other, intention) and person(other) == person(intention))
   })
 
   var queue = earliest.map(person)
   if @offers.last_where(offer => offer.date < date) is some(last) {
-    while queue[queue.size - 1] != person(last.entry) { queue.push(queue.remove(0)) }
+    while queue[queue.size - 1] != person(last.intention) { queue.push(queue.remove(0)) }
   }
 
-  listed = cycle.filter(entry => not is_outside(date, entry.from, entry.until))
+  listed = cycle.filter(intention => not is_outside(date, intention.from, intention.until))
   for name in queue {
-    if listed.first_where(entry => person(entry) == name) is some(entry) { return entry }
+    if listed.first_where(intention => person(intention) == name) is some(intention) {
+      return intention
+    }
   }
 
   none
@@ -419,26 +437,30 @@ fn Model.due(self, date: Date) -> Intention? {
 fn Model.prayer(self, date: Date) -> Prayer? {
   if date < (try @tradition.intentions).begin { return none }
   due = @due(date) else return :list_is_empty
-  next = @offers.first_where(offer => offer.date >= date and offer.entry == due)?.date
+  next = @offers.first_where(offer => offer.date >= date and offer.intention == due)?.date
   if @tradition.ranks[@keepers[date].level].is_ordinary { return :offered(due.name) }
   leaves = due.until is some(last) and @keepers.has(last)
   if next is none and leaves { :misses(due.name) } else { :waits(due.name, next) }
 }
 
-fn Model.had_a_turn(self, entry: Intention, begin: Date) -> Bool? {
-  if @offers.any(offer => offer.entry == entry) { return true }
-  if (try entry.from) < begin { none } else { false }
+fn Model.had_a_turn(self, intention: Intention, begin: Date) -> Bool? {
+  if @offers.any(offer => offer.intention == intention) { return true }
+  if (try intention.from) < begin { none } else { false }
 }
 
 fn Model.list_changes(self, date: Date) -> ListChanges {
   intentions = @tradition.intentions else return ListChanges {}
   if date < intentions.begin { return ListChanges {} }
   ListChanges {
-    joining: intentions.cycle.filter(entry => entry.from == date).map(entry => entry.name),
-    leaving: intentions.cycle.filter(entry => entry.until == date).map(entry => Leaving {
-      intention: entry.name,
-      had_a_turn: @had_a_turn(entry, intentions.begin),
-    }),
+    joining: intentions.cycle
+      .filter(intention => intention.from == date)
+      .map(intention => intention.name),
+    leaving: intentions.cycle
+      .filter(intention => intention.until == date)
+      .map(intention => Leaving {
+        intention: intention.name,
+        had_a_turn: @had_a_turn(intention, intentions.begin),
+      }),
   }
 }
 
@@ -464,9 +486,9 @@ fn long_date(date: Date) -> Text {
   "{weekday_name(date)} {date.day} {time.month_names[date.month - 1]} {date.year}"
 }
 
-fn Entry.title(self) -> Text { "{@name} ({@level})" }
+fn Occurrence.title(self) -> Text { "{@name} ({@level})" }
 
-fn Model.collision(self, loser: Entry) -> Text {
+fn Model.collision(self, loser: Occurrence) -> Text {
   keeper = @keepers[loser.date]
   why = match (loser.level - keeper.level, loser.season) {
     (0, some(_)) => "a feast of the same rank"

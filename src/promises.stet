@@ -108,12 +108,12 @@ spec fn offers(day: Day, intention: Intention) -> Bool {
 // The day lists the intention's name, by this entry or another.
 spec fn lists_name(day: Day, intention: Intention, cycle: [Intention]) -> Bool {
   opaque
-  any entry in cycle { entry.key() == intention.key() and is_listed(entry, day) }
+  any other in cycle { other.key() == intention.key() and is_listed(other, day) }
 }
 
 spec fn offers_name(day: Day, intention: Intention, cycle: [Intention]) -> Bool {
   opaque
-  any entry in cycle { entry.key() == intention.key() and offers(day, entry) }
+  any other in cycle { other.key() == intention.key() and offers(day, other) }
 }
 
 // The entry brings back a name that had an earlier period.
@@ -127,7 +127,7 @@ spec fn is_return(intention: Intention, cycle: [Intention]) -> Bool {
 // A name's one place in the cycle is that of its entry with the earliest dates.
 spec fn place_of(intention: Intention, cycle: [Intention]) -> Int {
   opaque
-  cycle.find_where(entry => entry.key() == intention.key() and not is_return(entry, cycle)) else -1
+  cycle.find_where(other => other.key() == intention.key() and not is_return(other, cycle)) else -1
 }
 
 // No name is on the list twice on any day, however it's spelled.
@@ -198,18 +198,18 @@ pub proof fn the_first_intention_comes_first(
   calendar: Calendar,
   intentions: Intentions,
   days: [Day],
-  position: Size,
+  entry: Size,
 ) {
   require calendar.tradition.intentions == intentions, calendar.gives_run(days)
-  require days[0].date == intentions.begin, position < intentions.cycle.size
+  require days[0].date == intentions.begin, entry < intentions.cycle.size
   require every i in 0..days.size - 1 { days[i].prayer is not some(:offered(_)) }
 
   spec today = days[days.size - 1]
-  claim is_due(today, intentions.cycle[position])
-    == is_first_listed(intentions.cycle, 0, intentions.cycle[position], today)
+  claim is_due(today, intentions.cycle[entry])
+    == is_first_listed(intentions.cycle, 0, intentions.cycle[entry], today)
 
   the_cursor_is_kept(calendar, intentions, days, 0, days.size - 1)
-  the_first_listed_is_due(calendar, intentions, today, position)
+  the_first_listed_is_due(calendar, intentions, today, entry)
 }
 
 // After that, it's the next on the list after the last that was offered, however long ago that was.
@@ -218,22 +218,22 @@ pub proof fn intentions_keep_their_order(
   intentions: Intentions,
   days: [Day],
   last: Size,
-  position: Size,
+  entry: Size,
 ) {
   require calendar.tradition.intentions == intentions, calendar.gives_run(days), days.size > 1
-  require last < intentions.cycle.size, position < intentions.cycle.size
+  require last < intentions.cycle.size, entry < intentions.cycle.size
   require offers(days[0], intentions.cycle[last])
   require every i in 1..days.size - 1 { days[i].prayer is not some(:offered(_)) }
 
   spec today = days[days.size - 1]
   spec cycle = intentions.cycle
-  claim is_due(today, cycle[position])
-    == is_first_listed(cycle, place_of(cycle[last], cycle) + 1, cycle[position], today)
+  claim is_due(today, cycle[entry])
+    == is_first_listed(cycle, place_of(cycle[last], cycle) + 1, cycle[entry], today)
 
   places_are_the_rosters(calendar, intentions)
   only_an_offer_moves_the_cursor(calendar, intentions, days[0])
   the_cursor_is_kept(calendar, intentions, days, 1, days.size - 1)
-  the_first_listed_is_due(calendar, intentions, today, position)
+  the_first_listed_is_due(calendar, intentions, today, entry)
 }
 
 // The later day's list has a name that this day's doesn't.
@@ -251,11 +251,11 @@ pub proof fn a_wait_ends_when_it_says(calendar: Calendar, day: Day, later: Day) 
 
   spec has_grown =
     calendar.tradition.intentions is some(intentions) and has_newcomer(intentions.cycle, day, later)
-  claim if day.prayer is some(:waits(intention, until)) {
+  claim if day.prayer is some(:waits(name, until)) {
     match until {
-      some(date) if date == later.date => later.prayer == :offered(intention)
+      some(date) if date == later.date => later.prayer == :offered(name)
       some(date) if time.days_between(date, later.date) > 0 => true
-      else => later.prayer == day.prayer or (has_grown and later.prayer != :offered(intention))
+      else => later.prayer == day.prayer or (has_grown and later.prayer != :offered(name))
     }
   }
 
@@ -293,8 +293,8 @@ pub proof fn only_one_that_leaves_misses_its_turn(
 }
 
 // None of the entry's period is before `begin`, when it may have had turns that aren't counted.
-spec fn is_wholly_counted(entry: Intention, intentions: Intentions) -> Bool {
-  entry.from is some(from) and time.days_between(intentions.begin, from) >= 0
+spec fn is_wholly_counted(intention: Intention, intentions: Intentions) -> Bool {
+  intention.from is some(from) and time.days_between(intentions.begin, from) >= 0
 }
 
 // Someone is only said to leave without a turn if the calendar has her whole period, and no day of
@@ -308,11 +308,11 @@ pub proof fn no_farewell_denies_a_turn(
 ) {
   require calendar.tradition.intentions == intentions, calendar.gives(day), calendar.gives(other)
   require day.list_changes.leaving.has(leaving), leaving.had_a_turn == false
-  claim any entry in intentions.cycle {
-    entry.name == leaving.intention
-      and entry.until == day.date
-      and is_wholly_counted(entry, intentions)
-      and not offers(other, entry)
+  claim any intention in intentions.cycle {
+    intention.name == leaving.intention
+      and intention.until == day.date
+      and is_wholly_counted(intention, intentions)
+      and not offers(other, intention)
   }
 
   prove is_true_farewell(leaving, day.date, intentions, calendar.rota.turns)

@@ -4,14 +4,12 @@ part of calendar
 // Moves `begin`, and turns the cycle round by taking its first `cut` entries to the end.
 pub spec data Restart { before: Intentions, after: Intentions, cut: Size }
 
-spec fn Restart.new_position(self, position: Int) -> Int {
-  steps(@cut, position, @before.cycle.size)
-}
+spec fn Restart.new_entry(self, entry: Int) -> Int { steps(@cut, entry, @before.cycle.size) }
 
 spec fn Restart.only_turns_the_cycle(self) -> Bool {
   @cut <= @before.cycle.size
     and @after.cycle.size == @before.cycle.size
-    and every position, entry in @before.cycle { @after.cycle[@new_position(position)] == entry }
+    and every entry, intention in @before.cycle { @after.cycle[@new_entry(entry)] == intention }
 }
 
 // The cycle now ends with the earliest entry of the last name that `past` offers, on its day
@@ -19,8 +17,8 @@ spec fn Restart.only_turns_the_cycle(self) -> Bool {
 spec fn Restart.ends_with_last_offer(self, past: [Day], last: Size?) -> Bool {
   (every i in (last else -1) + 1..past.size { past[i].prayer is not some(:offered(_)) })
     and match last {
-      some(day) => day < past.size and any entry in @before.cycle {
-        offers(past[day], entry) and @cut == place_of(entry, @before.cycle) + 1
+      some(day) => day < past.size and any intention in @before.cycle {
+        offers(past[day], intention) and @cut == place_of(intention, @before.cycle) + 1
       }
       none => @cut == 0
     }
@@ -76,7 +74,7 @@ pub proof fn beginning_again_changes_no_turn(
 
 // Both calendars are where they were on the new `begin`, or have just offered the same name.
 spec fn Restart.keeps_cursor(self, was: Int, now: Int) -> Bool {
-  (was == @cut and now == 0) or (was > 0 and now - 1 == @new_position(was - 1))
+  (was == @cut and now == 0) or (was > 0 and now - 1 == @new_entry(was - 1))
 }
 
 proof fn they_stay_in_step(
@@ -125,22 +123,22 @@ proof fn one_day_is_in_step(
   only_an_offer_moves_the_cursor(after, restart.after, now)
   prove (was.prayer is some(:offered(_))) == (now.prayer is some(:offered(_)))
   if was.prayer is some(:offered(_)) {
-    spec due = before.rota.turns[before.turns_before(was)].intention
+    spec due = before.rota.turns[before.turns_before(was)].entry
     the_turn_is_due(before, restart.before, was, due)
     turning_keeps_the_next(restart, before, after, was, now, due)
     a_place_turns_with_the_cycle(restart, before, after, due)
-    the_turn_is_due(after, restart.after, now, restart.new_position(due))
+    the_turn_is_due(after, restart.after, now, restart.new_entry(due))
   }
 }
 
-spec fn Restart.old_position(self, position: Int) -> Int {
-  steps(@before.cycle.size - @cut, position, @before.cycle.size)
+spec fn Restart.old_entry(self, entry: Int) -> Int {
+  steps(@before.cycle.size - @cut, entry, @before.cycle.size)
 }
 
 proof fn no_entry_is_new(restart: Restart) {
   require restart.only_turns_the_cycle()
-  claim every position, entry in restart.after.cycle {
-    restart.before.cycle[restart.old_position(position)] == entry
+  claim every entry, intention in restart.after.cycle {
+    restart.before.cycle[restart.old_entry(entry)] == intention
   }
 }
 
@@ -155,7 +153,7 @@ proof fn turning_keeps_the_next(
   require restart.leads(before, after), before.gives(was), after.gives(now), was.date == now.date
   require restart.keeps_cursor(before.cursor_before(was), after.cursor_before(now)),
     before.is_next(was, due)
-  claim after.is_next(now, restart.new_position(due))
+  claim after.is_next(now, restart.new_entry(due))
 
   stays_are_the_list(before, restart.before, was)
   stays_are_the_list(after, restart.after, now)
@@ -164,15 +162,15 @@ proof fn turning_keeps_the_next(
   spec cursor = after.cursor_before(now)
   prove every other in 0..roster.stays.size {
     if roster.lists(other, after.settled.offset(now.date)) {
-      roster.distance(cursor, restart.new_position(due)) <= roster.distance(cursor, other)
+      roster.distance(cursor, restart.new_entry(due)) <= roster.distance(cursor, other)
     }
   } by {
-    spec position = restart.old_position(other)
-    prove restart.new_position(position) == other
+    spec entry = restart.old_entry(other)
+    prove restart.new_entry(entry) == other
     prove is_listed(restart.after.cycle[other], now)
-    prove is_listed(restart.before.cycle[position], was)
-    prove before.rota.roster.lists(position, before.settled.offset(was.date))
-    a_place_turns_with_the_cycle(restart, before, after, position)
+    prove is_listed(restart.before.cycle[entry], was)
+    prove before.rota.roster.lists(entry, before.settled.offset(was.date))
+    a_place_turns_with_the_cycle(restart, before, after, entry)
   }
 }
 
@@ -180,21 +178,20 @@ proof fn a_place_turns_with_the_cycle(
   restart: Restart,
   before: Calendar,
   after: Calendar,
-  position: Size,
+  entry: Size,
 ) {
-  require restart.leads(before, after), position < restart.before.cycle.size
+  require restart.leads(before, after), entry < restart.before.cycle.size
 
-  spec was = before.rota.roster.place_of(position)
-  spec now = after.rota.roster.place_of(restart.new_position(position))
-  claim now == restart.new_position(was)
+  spec was = before.rota.roster.place_of(entry)
+  spec now = after.rota.roster.place_of(restart.new_entry(entry))
+  claim now == restart.new_entry(was)
 
-  spec other = restart.old_position(now)
-  prove restart.new_position(other) == now
+  spec other = restart.old_entry(now)
+  prove restart.new_entry(other) == now
   prove every i in 0..restart.before.cycle.size {
-    after.rota.roster.names[restart.new_position(i)] == before.rota.roster.names[i]
+    after.rota.roster.names[restart.new_entry(i)] == before.rota.roster.names[i]
   }
 
-  prove after.rota.roster.stays[now].first
-    <= after.rota.roster.stays[restart.new_position(was)].first
+  prove after.rota.roster.stays[now].first <= after.rota.roster.stays[restart.new_entry(was)].first
   prove before.rota.roster.stays[other].first <= before.rota.roster.stays[was].first
 }

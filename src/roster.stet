@@ -1,6 +1,7 @@
 // Who is on the prayer list on which days, and in which order. Days are numbered from 0.
 //
-// - An *entry* is a number from 0 in the cycle as it's listed. A name may have several.
+// - An *entry* is a number from 0 in the cycle as it's listed. The `Intention` there gives its name
+//   and dates, and a name may have several entries.
 // - A name has one *place*, which is its entry with the earliest dates.
 // - The *cursor* is where the cycle goes on from: 0 at first, and then just after the place of the
 //   last name that was offered.

@@ -1,10 +1,10 @@
-// Fits a cycle of intentions into the ordinary days. Days and intentions are both numbered from 0.
+// Fits a cycle of intentions into the ordinary days. Days are numbered from 0, and roster.stet
+// says what entries, places and the cursor are.
 part fairness, rotation_terms
 
 import ./roster { Roster, Stay }
 
-// `intention` is the entry that's offered.
-pub data Turn { day: Size, intention: Size }
+pub data Turn { day: Size, entry: Size }
 
 pub data Rota { roster: Roster, turns: List<Turn> }
 
@@ -23,8 +23,8 @@ pub fn fit(is_open: [Bool], take roster: Roster) -> Rota {
 
   var rota = Rota { roster, turns: [] }
   for day, open in is_open {
-    if open and rota.due(rota.turns.size, day) is some(intention) {
-      rota.turns.push(Turn { day, intention })
+    if open and rota.due(rota.turns.size, day) is some(entry) {
+      rota.turns.push(Turn { day, entry })
     }
   }
 
@@ -39,7 +39,7 @@ pub fn Rota.due(self, count: Size, day: Size) -> Size? {
     none => @roster.is_empty_on(day)
   }
 
-  cursor = if count == 0 { 0 } else { @roster.places[@turns[count - 1].intention] + 1 }
+  cursor = if count == 0 { 0 } else { @roster.places[@turns[count - 1].entry] + 1 }
   @roster.next_listed(cursor, day)
 }
 
@@ -49,24 +49,22 @@ pub fn count_before(turns: [Turn], day: Size) -> Size {
   turns.partition_point(turn => turn.day < day)
 }
 
-// The day of the intention's own next turn, once `count` turns have been taken.
-pub fn next_day_of(turns: [Turn], count: Size, intention: Size, stay: Stay) -> Size? {
+// The day of the entry's own next turn, once `count` turns have been taken.
+pub fn next_day_of(turns: [Turn], count: Size, entry: Size, stay: Stay) -> Size? {
   spec later = turns[count..]
   claim if result is some(day) {
-    any turn in later { turn.day == day and turn.intention == intention }
+    any turn in later { turn.day == day and turn.entry == entry }
   }
 
   claim if is_by_day(turns) {
     every turn in later {
-      if turn.intention == intention and turn.day <= stay.last {
-        result is some(day) and day <= turn.day
-      }
+      if turn.entry == entry and turn.day <= stay.last { result is some(day) and day <= turn.day }
     }
   }
 
   for turn in turns[count..] {
     if turn.day > stay.last { return none }
-    if turn.intention == intention { return turn.day }
+    if turn.entry == entry { return turn.day }
   }
 
   none

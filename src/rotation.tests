@@ -9,13 +9,13 @@ fn turns_of(is_open: [Bool], names: Str, stays: [Stay]) -> List<Turn> {
 
 test "the cycle waits over closed days, and then starts again" {
   turns = turns_of([true, false, false, true, true, false], "ab", [always; 2])
-  expect turns.map(turn => (turn.day, turn.intention)) == [(0, 0), (3, 1), (4, 0)]
+  expect turns.map(turn => (turn.day, turn.entry)) == [(0, 0), (3, 1), (4, 0)]
   expect next_day_of(turns, count_before(turns, each(1, 2, 3)), 1, always) == 3
   expect next_day_of(turns, count_before(turns, 5), each(0, 1), always) is none
 }
 
 test "a lone intention has every open day" {
-  expect turns_of([true, true], "a", [always]).map(turn => turn.intention) == [0, 0]
+  expect turns_of([true, true], "a", [always]).map(turn => turn.entry) == [0, 0]
 }
 
 test "there are no turns without open days" {
@@ -26,7 +26,7 @@ test "there are no turns without open days" {
 test "the cursor is kept while the list is empty" {
   late = Stay { first: 2, last: 9 }
   turns = turns_of([true; 4], "abc", [late, Stay { first: -9, last: 0 }, late])
-  expect turns.map(turn => (turn.day, turn.intention)) == [(0, 1), (2, 2), (3, 0)]
+  expect turns.map(turn => (turn.day, turn.entry)) == [(0, 1), (2, 2), (3, 0)]
 }
 
 fn until(last: Int) -> Stay { Stay { ..always, last } }
@@ -35,7 +35,7 @@ fn from(first: Int) -> Stay { Stay { ..always, first } }
 
 // The names that are offered on ten open days.
 fn offered(names: Str, stays: [Stay]) -> Text {
-  turns_of([true; 10], names, stays).map(turn => "{Char(names[turn.intention])}").join("")
+  turns_of([true; 10], names, stays).map(turn => "{Char(names[turn.entry])}").join("")
 }
 
 test "a name has one turn in each round, though it has two entries" {
@@ -79,7 +79,7 @@ fn roster_of(drawn: [DrawnEntry]) -> Roster {
 // The last of these turns is a repeat, and another who was on the list for each turn in that time
 // has had none. She may have been away on the days between them.
 fn ends_unfairly(roster: Roster, turns: [Turn]) -> Bool {
-  names = turns.map(turn => roster.names[turn.intention])
+  names = turns.map(turn => roster.names[turn.entry])
   again = turns.size - 1
   first = names[..again].find_last_where(name => name == names[again]) else return false
   roster.names.any(name => {
@@ -97,7 +97,7 @@ fn ends_unfairly(roster: Roster, turns: [Turn]) -> Bool {
 
 test "a repeat across a break in the list counts as unfair" {
   roster = Roster(["a", "b", "a", "b"], [until(0), until(0), from(2), from(2)])
-  expect ends_unfairly(roster, [Turn { day: 0, intention: 0 }, Turn { day: 2, intention: 2 }])
+  expect ends_unfairly(roster, [Turn { day: 0, entry: 0 }, Turn { day: 2, entry: 2 }])
 }
 
 test "turns are fair, and go by the places of the names' earliest entries" (
@@ -109,18 +109,18 @@ test "turns are fair, and go by the places of the names' earliest entries" (
   turns = fit(is_open, roster).turns
   for count in 1..=turns.size { expect not ends_unfairly(roster, turns[..count]) }
 
-  entries = List.filled_by(drawn.size, i => (roster.names[i], roster.stays[i]))
-  var queue = entries
-    .filter(((name, stay)) => entries.all(other => other.0 != name or other.1.first >= stay.first))
-    .map(entry => entry.0)
+  listed = List.filled_by(drawn.size, i => (roster.names[i], roster.stays[i]))
+  var queue = listed
+    .filter(((name, stay)) => listed.all(other => other.0 != name or other.1.first >= stay.first))
+    .map(((name, _)) => name)
   var expected = List<Turn>()
   for day, open in is_open {
     if not open { continue }
     for _ in 0..queue.size {
       name = queue.remove(0)
       queue.push(name)
-      intention = entries.find_where(entry => entry.0 == name and entry.1.has(day)) else continue
-      expected.push(Turn { day, intention })
+      entry = listed.find_where(other => other.0 == name and other.1.has(day)) else continue
+      expected.push(Turn { day, entry })
       break
     }
   }

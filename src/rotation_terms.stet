@@ -22,16 +22,16 @@ pub spec fn cursor_at(turns: [Turn], roster: Roster, count: Int) -> Int {
   claim 0 <= result <= roster.stays.size
 
   last = turns.get(count - 1) else return 0
-  roster.place_of(last.intention) + 1
+  roster.place_of(last.entry) + 1
 }
 
 // The turn went to the entry's name, in any of its periods.
 pub spec fn is_turn_of(roster: Roster, turn: Turn, entry: Int) -> Bool {
-  roster.place_of(turn.intention) == roster.place_of(entry)
+  roster.place_of(turn.entry) == roster.place_of(entry)
 }
 
 pub spec fn is_in_order(turns: [Turn], roster: Roster) -> Bool {
   every number, turn in turns {
-    roster.is_next(cursor_at(turns, roster, number), turn.day, turn.intention)
+    roster.is_next(cursor_at(turns, roster, number), turn.day, turn.entry)
   }
 }

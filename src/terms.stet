@@ -32,8 +32,8 @@ spec fn Calendar.is_prayer(self, prayer: Prayer?, number: Size) -> Bool {
   }
 }
 
-spec fn is_about(prayer: Prayer, intention: Str) -> Bool {
-  prayer is :offered(named) | :waits(named, _) | :misses(named) and named == intention
+spec fn is_about(prayer: Prayer, name: Str) -> Bool {
+  prayer is :offered(named) | :waits(named, _) | :misses(named) and named == name
 }
 
 // The cursor as this day begins.
@@ -53,13 +53,13 @@ spec fn Calendar.tells_next_turn(self, prayer: Prayer, due: Int, number: Size) -
   }
 }
 
-spec fn Calendar.is_next_turn(self, intention: Int, from: Int, day: Int) -> Bool {
-  (any turn in @rota.turns { turn.intention == intention and turn.day == day })
-    and every turn in @rota.turns { turn.intention != intention or not (from <= turn.day < day) }
+spec fn Calendar.is_next_turn(self, entry: Int, from: Int, day: Int) -> Bool {
+  (any turn in @rota.turns { turn.entry == entry and turn.day == day })
+    and every turn in @rota.turns { turn.entry != entry or not (from <= turn.day < day) }
 }
 
-spec fn Calendar.has_no_turn_left(self, intention: Int, from: Int) -> Bool {
-  every turn in @rota.turns { turn.intention != intention or turn.day < from }
+spec fn Calendar.has_no_turn_left(self, entry: Int, from: Int) -> Bool {
+  every turn in @rota.turns { turn.entry != entry or turn.day < from }
 }
 
 spec fn Calendar.is_arrival(self, arrival: Arrival?, number: Size) -> Bool {
@@ -208,11 +208,11 @@ spec fn is_true_farewell(
   turns: [Turn],
 ) -> Bool {
   opaque
-  any position, entry in intentions.cycle {
-    entry.name == leaving.intention
-      and entry.until == date
+  any entry, intention in intentions.cycle {
+    intention.name == leaving.intention
+      and intention.until == date
       and if leaving.had_a_turn == false {
-        is_wholly_counted(entry, intentions) and every turn in turns { turn.intention != position }
+        is_wholly_counted(intention, intentions) and every turn in turns { turn.entry != entry }
       }
   }
 }

@@ -10,8 +10,8 @@ spec fn Calendar.cursor_before(self, day: Day) -> Int { @cursor_on(@settled.offs
 
 spec fn Calendar.cursor_after(self, day: Day) -> Int { @cursor_on(@settled.offset(day.date) + 1) }
 
-spec fn Calendar.is_next(self, day: Day, position: Int) -> Bool {
-  @rota.roster.is_next(@cursor_before(day), @settled.offset(day.date), position)
+spec fn Calendar.is_next(self, day: Day, entry: Int) -> Bool {
+  @rota.roster.is_next(@cursor_before(day), @settled.offset(day.date), entry)
 }
 
 proof fn stays_are_the_list(calendar: Calendar, intentions: Intentions, day: Day) {
@@ -22,11 +22,11 @@ proof fn stays_are_the_list(calendar: Calendar, intentions: Intentions, day: Day
   }
 }
 
-proof fn names_are_the_list(calendar: Calendar, intentions: Intentions, day: Day, position: Size) {
+proof fn names_are_the_list(calendar: Calendar, intentions: Intentions, day: Day, entry: Size) {
   require calendar.tradition.intentions == intentions, calendar.gives(day)
-  require position < intentions.cycle.size
-  claim lists_name(day, intentions.cycle[position], intentions.cycle)
-    == calendar.rota.roster.lists_name_of(position, calendar.settled.offset(day.date))
+  require entry < intentions.cycle.size
+  claim lists_name(day, intentions.cycle[entry], intentions.cycle)
+    == calendar.rota.roster.lists_name_of(entry, calendar.settled.offset(day.date))
 
   stays_are_the_list(calendar, intentions, day)
 }
@@ -50,15 +50,15 @@ proof fn places_are_the_rosters(calendar: Calendar, intentions: Intentions) {
   }
 }
 
-proof fn the_turn_is_due(calendar: Calendar, intentions: Intentions, day: Day, position: Size) {
+proof fn the_turn_is_due(calendar: Calendar, intentions: Intentions, day: Day, entry: Size) {
   require calendar.tradition.intentions == intentions, calendar.gives(day)
-  require day.prayer is not none, position < intentions.cycle.size
+  require day.prayer is not none, entry < intentions.cycle.size
 
   spec number = calendar.settled.offset(day.date)
-  spec is_its_turn = is_due(day, intentions.cycle[position])
-  claim is_its_turn == calendar.is_next(day, position)
+  spec is_its_turn = is_due(day, intentions.cycle[entry])
+  claim is_its_turn == calendar.is_next(day, entry)
   claim if is_its_turn and day.prayer is some(prayer) {
-    calendar.tells_next_turn(prayer, position, number)
+    calendar.tells_next_turn(prayer, entry, number)
   }
 
   stays_are_the_list(calendar, intentions, day)
@@ -69,18 +69,14 @@ proof fn the_first_listed_is_due(
   calendar: Calendar,
   intentions: Intentions,
   day: Day,
-  position: Size,
+  entry: Size,
 ) {
   require calendar.tradition.intentions == intentions, calendar.gives(day)
-  require day.prayer is not none, position < intentions.cycle.size
-  claim is_due(day, intentions.cycle[position]) == is_first_listed(
-    intentions.cycle,
-    calendar.cursor_before(day),
-    intentions.cycle[position],
-    day,
-  )
+  require day.prayer is not none, entry < intentions.cycle.size
+  claim is_due(day, intentions.cycle[entry])
+    == is_first_listed(intentions.cycle, calendar.cursor_before(day), intentions.cycle[entry], day)
 
-  the_turn_is_due(calendar, intentions, day, position)
+  the_turn_is_due(calendar, intentions, day, entry)
   stays_are_the_list(calendar, intentions, day)
   places_are_the_rosters(calendar, intentions)
 }
@@ -92,8 +88,8 @@ proof fn an_offer_is_a_turn(calendar: Calendar, intentions: Intentions, day: Day
   spec is_taken = turn < calendar.rota.turns.size
     and calendar.rota.turns[turn].day == calendar.settled.offset(day.date)
   claim (day.prayer is some(:offered(_))) == is_taken
-  claim every position, intention in intentions.cycle {
-    offers(day, intention) == (is_taken and calendar.rota.turns[turn].intention == position)
+  claim every entry, intention in intentions.cycle {
+    offers(day, intention) == (is_taken and calendar.rota.turns[turn].entry == entry)
   }
 
   stays_are_the_list(calendar, intentions, day)
@@ -106,13 +102,13 @@ proof fn a_turn_is_an_offer(
   intentions: Intentions,
   days: [Day],
   number: Size,
-  position: Size,
+  entry: Size,
 ) {
   spec cycle = intentions.cycle
   spec roster = calendar.rota.roster
 
   require calendar.tradition.intentions == intentions, calendar.gives_run(days)
-  require number < calendar.rota.turns.size, position < cycle.size
+  require number < calendar.rota.turns.size, entry < cycle.size
 
   spec turn = calendar.rota.turns[number]
   spec at = turn.day - calendar.settled.offset(days[0].date)
@@ -120,25 +116,20 @@ proof fn a_turn_is_an_offer(
   require 0 <= at < days.size
 
   claim days[at].prayer is some(:offered(_))
-  claim offers_name(days[at], cycle[position], cycle) == rotation.is_turn_of(roster, turn, position)
-  claim lists_name(days[at], cycle[position], cycle) == roster.lists_name_of(position, turn.day)
+  claim offers_name(days[at], cycle[entry], cycle) == rotation.is_turn_of(roster, turn, entry)
+  claim lists_name(days[at], cycle[entry], cycle) == roster.lists_name_of(entry, turn.day)
 
   prove calendar.turns_before(days[at]) == number
   an_offer_is_a_turn(calendar, intentions, days[at])
-  names_are_the_list(calendar, intentions, days[at], position)
+  names_are_the_list(calendar, intentions, days[at], entry)
 }
 
 // The same for all the turns of a run that begins and ends with an offer.
-proof fn the_turns_of_a_run(
-  calendar: Calendar,
-  intentions: Intentions,
-  days: [Day],
-  position: Size,
-) {
+proof fn the_turns_of_a_run(calendar: Calendar, intentions: Intentions, days: [Day], entry: Size) {
   spec cycle = intentions.cycle
 
   require calendar.tradition.intentions == intentions, calendar.gives_run(days)
-  require days.size > 1, position < cycle.size
+  require days.size > 1, entry < cycle.size
   require days[0].prayer is some(:offered(_)), days[days.size - 1].prayer is some(:offered(_))
 
   spec turns = calendar.rota.turns
@@ -150,13 +141,12 @@ proof fn the_turns_of_a_run(
   claim turns[first].day == start and turns[last].day == start + days.size - 1
   claim every number in first..last + 1 {
     days.get(turns[number].day - start) is some(day)
-      and offers_name(day, cycle[position], cycle)
-        == rotation.is_turn_of(roster, turns[number], position)
-      and if is_always_there(days, cycle[position], cycle) {
-        roster.lists_name_of(position, turns[number].day)
+      and offers_name(day, cycle[entry], cycle) == rotation.is_turn_of(roster, turns[number], entry)
+      and if is_always_there(days, cycle[entry], cycle) {
+        roster.lists_name_of(entry, turns[number].day)
       }
   } by {
-    a_turn_is_an_offer(calendar, intentions, days, number, position)
+    a_turn_is_an_offer(calendar, intentions, days, number, entry)
   }
 
   an_offer_is_a_turn(calendar, intentions, days[0])
@@ -166,9 +156,9 @@ proof fn the_turns_of_a_run(
 proof fn only_an_offer_moves_the_cursor(calendar: Calendar, intentions: Intentions, day: Day) {
   require calendar.tradition.intentions == intentions, calendar.gives(day)
   claim day.prayer is some(:offered(_)) or calendar.cursor_after(day) == calendar.cursor_before(day)
-  claim every position, intention in intentions.cycle {
+  claim every entry, intention in intentions.cycle {
     if offers(day, intention) {
-      calendar.cursor_after(day) == calendar.rota.roster.place_of(position) + 1
+      calendar.cursor_after(day) == calendar.rota.roster.place_of(entry) + 1
     }
   }
 

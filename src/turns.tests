@@ -41,22 +41,24 @@ test "none repeats before another who could have had any of those turns" (drawn:
   for again, repeat in offers {
     first = offers[..again].find_last_where(offer => offer.name == repeat.name) else continue
     round = offers[first..again + 1]
-    for name, entries in intentions.cycle.group_by(entry => entry.name) {
-      if round.all(offer => entries.any(entry => entry.period().has(offer.date))) {
+    for name, namesakes in intentions.cycle.group_by(intention => intention.name) {
+      if round.all(offer => namesakes.any(intention => intention.period().has(offer.date))) {
         expect round.any(offer => offer.name == name)
       }
     }
   }
 }
 
-fn is_earliest(entry: Intention, cycle: [Intention]) -> Bool {
-  from = entry.from else return true
-  not cycle.any(other => other.name == entry.name and other.until is some(until) and until < from)
+fn is_earliest(intention: Intention, cycle: [Intention]) -> Bool {
+  from = intention.from else return true
+  not cycle.any(
+    other => other.name == intention.name and other.until is some(until) and until < from
+  )
 }
 
 test "where a name is listed again makes no difference to any turn" (drawn: [DrawnEntry; 12]) {
   intentions = intentions_of(drawn)
-  cycle = intentions.cycle.sorted_by(entry => not is_earliest(entry, intentions.cycle))
+  cycle = intentions.cycle.sorted_by(intention => not is_earliest(intention, intentions.cycle))
   expect days_of(Intentions { ..intentions, cycle }).map(day => day.prayer)
     == days_of(intentions).map(day => day.prayer)
 }
@@ -66,8 +68,9 @@ fn begun_again(intentions: Intentions, begin: Date) -> Intentions {
   cycle = intentions.cycle
   last = offers_in(days_of(intentions)).last_where(offer => offer.date < begin)
     else return Intentions { begin, cycle }
-  place = cycle.find_where(entry => entry.name == last.name and is_earliest(entry, cycle))
-    else panic("each name has an earliest entry")
+  place = cycle.find_where(
+    intention => intention.name == last.name and is_earliest(intention, cycle)
+  ) else panic("each name has an earliest intention")
   Intentions { begin, cycle: cycle[place + 1..] + cycle[..place + 1] }
 }
 
@@ -108,11 +111,11 @@ test "nobody who had a turn is said to leave without one, even after beginning a
   intentions = intentions_of(drawn)
   offers = offers_in(days_of(intentions))
   for day in days_of(begun_again(intentions, plus(july_5, days_later))) {
-    for entry in intentions.cycle.filter(entry => entry.until == day.date) {
-      if offers.any(offer => offer.name == entry.name and entry.period().has(offer.date)) {
-        expect explain.moves(day).has("\"{entry.name}\" leaves the list after today.")
+    for intention in intentions.cycle.filter(intention => intention.until == day.date) {
+      if offers.any(offer => offer.name == intention.name and intention.period().has(offer.date)) {
+        expect explain.moves(day).has("\"{intention.name}\" leaves the list after today.")
         expect not day.list_changes.leaving.has(Leaving {
-          intention: entry.name,
+          intention: intention.name,
           had_a_turn: false,
         })
       }

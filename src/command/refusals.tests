@@ -198,7 +198,7 @@ test "a full date on which a yearly feast of that name falls is refused" with sc
 // Intentions
 
 test "a mistake in a cycle's entry is refused" with scenarios {
-  (entry, message) = each(
+  (written, message) = each(
     (
       `{"name": "Anna", "from": "2027-06-10", "until": "2027-06-09"}`,
       `"Anna" ends before it begins`,
@@ -216,7 +216,7 @@ test "a mistake in a cycle's entry is refused" with scenarios {
     (`{"name": " "}`, `"intentions.cycle[1].name": can't be blank`),
     (`" "`, `"intentions.cycle[1]": can't be blank`),
   )
-  intentions = intentions_field("2027-06-01", [`"Peace"`, entry])
+  intentions = intentions_field("2027-06-01", [`"Peace"`, written])
   expect_refusal(run_on(parish([intentions]), "sheet t.json 2027-06-01"), message)
 }
 
