@@ -332,10 +332,6 @@ pub fn Calendar.days(self, span: Span) -> List<Day> fails NotCovered {
 pub fn Calendar.day(self, date: Date) -> Day fails NotCovered {
   claim succeeds == @covered.has(date)
   claim if succeeds { result.date == date and @gives(result) }
-  claim if succeeds {
-    accounts_for(result, @settlement.days[@settled.number_of(date)])
-  }
-
   claim if succeeds { respects_ranks(result) }
   claim if succeeds {
     every other in result.yielded { @bears_out(other, result.principal) }
@@ -381,24 +377,18 @@ fn Calendar.arrival(self, number: Size) -> Arrival? {
 }
 
 fn Calendar.yielded(self, number: Size) -> List<Yielded> {
-  spec appointed = @settlement.days[number].observances
-  spec kept = if @settlement.principal(number).day == number { 1 } else { 0 }
-  claim result.size == appointed.size - kept
+  spec first = @settlement.first_to_yield(number)
   claim @is_yielded(result, number)
-  claim every i, other in result {
-    other.observance == appointed[kept + i] and @bears_out(other, @principal(number))
-  }
+  claim every other in result { @bears_out(other, @principal(number)) }
 
   var yielded = List<Yielded>()
   for position, observance in @settlement.days[number].observances {
-    invariant yielded.size == max(position - kept, 0)
+    invariant yielded.size == max(position - first, 0)
     invariant every i, other in yielded {
-      @is_fate(other.outcome, Slot { day: number, position: kept + i })
+      @is_about_slot(other, Slot { day: number, position: first + i })
     }
 
-    invariant every i, other in yielded {
-      other.observance == appointed[kept + i] and @bears_out(other, @principal(number))
-    }
+    invariant every other in yielded { @bears_out(other, @principal(number)) }
 
     outcome: Outcome = match @settlement.fate(Slot { day: number, position }) {
       :kept => continue

@@ -79,17 +79,14 @@ pub proof fn a_transfer_takes_the_nearest_open_day(
   }
 
   spec settled = calendar.settlement
-  spec slot = Slot {
-    day: calendar.settled.offset(from.date),
-    position: index + if from.arrival is none { 1 } else { 0 },
-  }
-
+  spec origin = calendar.settled.offset(from.date)
+  spec slot = Slot { day: origin, position: settled.first_to_yield(origin) + index }
   spec number = calendar.settled.offset(passed.date)
-  spec kept = if passed.arrival is none { 1 } else { 0 }
+  spec first = settled.first_to_yield(number)
   spec appointed = settled.days[number].observances
   prove settled.has(slot) and settled.at(slot) == feast and settled.is_settled(slot)
-  prove calendar.is_fate(from.yielded[index].outcome, slot)
-  prove every i in kept..appointed.size { passed.yielded[i - kept].observance == appointed[i] }
+  prove calendar.is_about_slot(from.yielded[index], slot)
+  prove every i in first..appointed.size { passed.yielded[i - first].observance == appointed[i] }
   prove every other in appointed { passed.principal.level <= other.level }
   prove settlement.gives_way(settled.days[number], feast) or is_closed_to(passed, feast)
   prove if settled.reaches(slot, number) {
@@ -408,11 +405,12 @@ pub proof fn no_feast_disappears(calendar: Calendar, feast: Feast, day: Day) {
   claim (day.arrival is none and tradition.is_observance_of(day.principal, feast))
     or any other in day.yielded { tradition.is_observance_of(other.observance, feast) }
 
-  spec appointed = calendar.settlement.days[calendar.settled.offset(day.date)].observances
-  spec kept = if day.arrival is none { 1 } else { 0 }
+  spec number = calendar.settled.offset(day.date)
+  spec appointed = calendar.settlement.days[number].observances
+  spec first = calendar.settlement.first_to_yield(number)
   prove are_feasts_of(appointed, day.date, tradition)
-  prove every i in kept..appointed.size { day.yielded[i - kept].observance == appointed[i] }
-  prove if kept == 1 { day.principal == appointed[0] }
+  prove every i in first..appointed.size { day.yielded[i - first].observance == appointed[i] }
+  prove if day.arrival is none { day.principal == appointed[0] }
 }
 
 // A day only lists the feasts that fall on it, and one that was transferred from its own date.

@@ -202,6 +202,12 @@ pub fn Settlement.principal(self, day: Size) -> Slot {
   @arrivals.get(day) else Slot { day, position: 0 }
 }
 
+// The position from which a day's observances give way. The one at 0 keeps the day, unless a feast
+// was transferred there.
+pub spec fn Settlement.first_to_yield(self, day: Size) -> Int {
+  if @principal(day).day == day { 1 } else { 0 }
+}
+
 // A feast that should be transferred, but has nowhere to go, is mentioned if it can be.
 pub fn Settlement.fate(self, slot: Slot) -> Fate {
   principal = @principal(slot.day)

@@ -72,30 +72,22 @@ spec fn Calendar.is_arrival(self, arrival: Arrival?, number: Size) -> Bool {
   }
 }
 
+// These are all that was appointed for the day and didn't keep it, in order.
 spec fn Calendar.is_yielded(self, yielded: [Yielded], number: Size) -> Bool {
-  appointed = @settlement.days[number].observances
-  kept = if @settlement.principal(number).day == number { 1 } else { 0 }
-  yielded.size == appointed.size - kept and every i, other in yielded {
-    other.observance == appointed[kept + i]
-      and @is_fate(other.outcome, Slot { day: number, position: kept + i })
+  first = @settlement.first_to_yield(number)
+  yielded.size == @settlement.days[number].observances.size - first and every i, other in yielded {
+    @is_about_slot(other, Slot { day: number, position: first + i })
   }
 }
 
-spec fn Calendar.is_fate(self, outcome: Outcome, slot: Slot) -> Bool {
+// It names the slot's observance, and tells what became of it.
+spec fn Calendar.is_about_slot(self, yielded: Yielded, slot: Slot) -> Bool {
   fate = @settlement.fate(slot)
-  match outcome {
+  yielded.observance == @settlement.at(slot) and match yielded.outcome {
     :transferred(to) => fate is :transferred(number) and number == @settled.offset(to)
     :mentioned => fate is :mentioned
     :omitted(why) => fate == :omitted(why)
   }
-}
-
-// The day lists exactly what was appointed for it, as its principal or with an outcome.
-pub spec fn accounts_for(day: Day, appointed: Appointed) -> Bool {
-  kept = if day.arrival is none { 1 } else { 0 }
-  appointed.observances.size == kept + day.yielded.size
-    and (kept == 0 or day.principal == appointed.observances[0])
-    and every i, other in day.yielded { other.observance == appointed.observances[kept + i] }
 }
 
 // Nothing gives way to a lower rank, or to a transferred feast of the same rank.
