@@ -18,22 +18,22 @@ fn Period.is_over_before(self, other: Period) -> Bool {
   not are_in_order(other.from, @until)
 }
 
-// Finds the first entry that shares a day with an earlier one of the same key.
-pub fn find_overlap<K: Key + Copy + Owned>(entries: [(K, Period)]) -> Size? {
-  require entries.all(entry => not entry.1.ends_before_it_begins())
+// Finds the first period that shares a day with an earlier one of the same key.
+pub fn find_overlap<K: Key + Copy + Owned>(keyed: [(K, Period)]) -> Size? {
+  require keyed.all(((_, period)) => not period.ends_before_it_begins())
   claim if result is none {
-    every later, (key, period) in entries {
-      every (other_key, other) in entries[..later] {
+    every later, (key, period) in keyed {
+      every (other_key, other) in keyed[..later] {
         other_key != key or ends_before(other, period) or ends_before(period, other)
       }
     }
   }
 
   var seen = Map<K, List<Period>>()
-  for at, (key, period) in entries {
+  for at, (key, period) in keyed {
     invariant every _, periods in seen { follow_one_another(periods) }
     invariant every earlier in 0..at {
-      seen.get(entries[earlier].0) is some(periods) and periods.has(entries[earlier].1)
+      seen.get(keyed[earlier].0) is some(periods) and periods.has(keyed[earlier].1)
     }
 
     edit periods = seen.get_or_insert(key, [])

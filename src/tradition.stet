@@ -150,21 +150,23 @@ pub fn Tradition.check(self) fails Problem {
   for feast in @feasts { feast.check_period() }
   repeated = first_repeated_feast(@feasts) else first_repeated_by_full_date(@feasts, easters)
   if repeated is some(name) { fail Problem.repeated_feast(name) }
-  if @intentions is some(intentions) {
-    if intentions.cycle.is_empty() { fail Problem.no_intentions }
-    if not @ranks.any(rank => rank.is_ordinary) { fail Problem.no_ordinary_rank }
-    for intention in intentions.cycle {
-      if intention.period().ends_before_it_begins() {
-        fail Problem.ends_before_it_begins(intention.name)
-      }
-    }
+  if @intentions is some(intentions) { check_cycle(intentions.cycle, @ranks) }
+}
 
-    // Its second turn would come before the others had all had their first.
-    entries = intentions.cycle.map(intention => (intention.key(), intention.period()))
-    if find_overlap(entries) is some(at) {
-      fail Problem.repeated_intention(intentions.cycle[at].name)
+fn check_cycle(cycle: [Intention], ranks: [Rank]) {
+  claim if succeeds { cycle.size > 0 and has_separate_periods(cycle) }
+
+  if cycle.is_empty() { fail Problem.no_intentions }
+  if not ranks.any(rank => rank.is_ordinary) { fail Problem.no_ordinary_rank }
+  for intention in cycle {
+    if intention.period().ends_before_it_begins() {
+      fail Problem.ends_before_it_begins(intention.name)
     }
   }
+
+  // A name that was on the list twice would have a second turn before the others had their first.
+  periods = cycle.map(intention => (intention.key(), intention.period()))
+  if find_overlap(periods) is some(entry) { fail Problem.repeated_intention(cycle[entry].name) }
 }
 
 fn Feast.check_period(self) {
@@ -204,9 +206,10 @@ fn check_easters(easters: [Date]) {
   }
 }
 
+// No two are one name, however they're spelled.
 pub spec fn are_distinct(names: [Name]) -> Bool {
   every later in 0..names.size {
-    every earlier in 0..later { names[earlier] != names[later] }
+    every earlier in 0..later { name_key(names[earlier]) != name_key(names[later]) }
   }
 }
 
@@ -252,8 +255,8 @@ spec fn never_coexist(one: Feast, other: Feast) -> Bool {
 fn first_repeated_feast(feasts: [Feast]) -> Text? {
   claim if result is none { are_listed_once(feasts) }
 
-  entries = feasts.map(feast => ((name_key(feast.name), feast.date), feast.period()))
-  feasts[try find_overlap(entries)].name
+  periods = feasts.map(feast => ((name_key(feast.name), feast.date), feast.period()))
+  feasts[try find_overlap(periods)].name
 }
 
 // In the years of the Easters, no feast has a full date on which a yearly one of its name falls.
