@@ -4,6 +4,7 @@ pub module
 
 import ./src/calendar
 import ./src/date_rule
+import ./src/day
 import ./src/evening
 import ./src/explain
 import ./src/feast_date
@@ -11,6 +12,7 @@ import ./src/intention
 import ./src/observance
 import ./src/settlement
 import ./src/sheet
+import ./src/span
 import ./src/tradition
 
 // What you supply.
@@ -39,18 +41,18 @@ pub type Days = date_rule.Days
 
 // What you get.
 pub type Calendar = calendar.Calendar
-pub type Span = calendar.Span
-pub type Day = calendar.Day
+pub type Span = span.Span
+pub type Day = day.Day
 pub type Observance = observance.Observance
-pub type Arrival = calendar.Arrival
-pub type Yielded = calendar.Yielded
-pub type Outcome = calendar.Outcome
+pub type Arrival = day.Arrival
+pub type Yielded = day.Yielded
+pub type Outcome = day.Outcome
 pub type Omission = settlement.Omission
-pub type Evening = calendar.Evening
+pub type Evening = day.Evening
 pub type EveningReason = evening.EveningReason
-pub type Prayer = calendar.Prayer
-pub type ListChanges = calendar.ListChanges
-pub type Leaving = calendar.Leaving
+pub type Prayer = day.Prayer
+pub type ListChanges = day.ListChanges
+pub type Leaving = day.Leaving
 
 // Why a tradition or a date is refused.
 pub type Problem = tradition.Problem

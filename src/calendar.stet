@@ -7,75 +7,18 @@ part appointing, editing, promises, restarting, terms, turn_lemmas
 
 import time { Date }
 import ./date_rule
-import ./evening { EveningReason }
+import ./day { Arrival, Day, Evening, Leaving, ListChanges, Outcome, Prayer, Yielded }
+import ./evening
 import ./intention { Intention }
 import ./observance { Observance }
 import ./period { ends_before, is_within }
 import ./roster { Roster, Stay, steps }
 import ./rotation { Rota, Turn }
 import ./settlement { Appointed, Omission, Settlement, Slot }
+import ./span { Span }
 import ./tradition {
   Feast, Intentions, Problem, Season, Tradition, are_listed_once, could_be_easters,
   has_separate_periods, no_full_date_repeats,
-}
-
-pub data Day {
-  date: Date,
-  season: Text,
-  principal: Frozen<Observance>,
-  arrival: Arrival?,            // This is none unless the principal was transferred here.
-  yielded: List<Yielded>,       // all else that fell on this date, in order of precedence
-  leap_day_feasts: List<Text>,  // the feasts that fell here because the year has no February 29
-  evening: Evening,
-  prayer: Prayer?,                             // This is none until the intentions begin.
-  list_changes: ListChanges = ListChanges {},  // These are empty until then.
-}
-
-pub data Arrival { from: Date, gave_way_to: Frozen<Observance> }
-
-pub data Yielded {
-  observance: Frozen<Observance>,
-  outcome: Outcome,
-  needs_more_easters: Bool,  // It found no open day, but another Easter might give it one.
-}
-
-pub type Outcome = transferred(to: Date) | mentioned | omitted(Omission)
-
-// The evening is tomorrow's if `reason.is_eve`, and otherwise today's principal keeps it.
-pub data Evening { reason: EveningReason, tomorrow: Frozen<Observance> }
-
-// What becomes of the intention that's due. It's offered if the day is ordinary.
-pub type Prayer =
-  | offered(Text)
-  | waits(intention: Text, until: Date?)  // `until` is none if the calendar ends first.
-  | misses(Text)                          // It leaves the list before its turn comes.
-  | list_is_empty
-
-// The intentions whose `from` is today, and those whose `until` is, each in the cycle's order.
-pub data ListChanges { joining: List<Text> = [], leaving: List<Leaving> = [] }
-
-// `had_a_turn` is none if it isn't known: her period began before `begin`, with no turn since then.
-pub data Leaving { intention: Text, had_a_turn: Bool? }
-
-// A run of dates, including both ends.
-pub data Span { first: Date, last: Date }
-
-pub fn Span.has(self, date: Date) -> Bool {
-  claim result == (0 <= @offset(date) <= @offset(@last))
-
-  @first <= date <= @last
-}
-
-fn Span.size(self) -> Size { @number_of(@last) + 1 }
-
-fn Span.number_of(self, date: Date) -> Size { time.days_between(@first, date) }
-
-spec fn Span.offset(self, date: Date) -> Int { date.day_number() - @first.day_number() }
-
-fn Span.date_of(self, number: Size) -> Date {
-  claim @offset(result) == number
-
-  @first.plus_days(number) else panic("a day's number lies within its span")
 }
 
 pub data NotCovered {

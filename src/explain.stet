@@ -1,7 +1,7 @@
 // Puts each of a day's decisions into a sentence.
 import time { Date }
-import ./calendar { Arrival, Day, Leaving, Yielded }
 import ./date_rule { sunday, weekday_names }
+import ./day { Arrival, Day, Leaving, Yielded }
 import ./observance { Observance }
 
 pub fn long_date(date: Date) -> Text {

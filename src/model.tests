@@ -1,13 +1,15 @@
 // Compares the library with a slow model of the rules in README.md, on generated traditions. The
 // model uses the library's records, but none of its logic.
 import time { Date }
-import ./calendar { Calendar, Day, Leaving, ListChanges, Outcome, Prayer, Span }
+import ./calendar { Calendar }
 import ./date_rule { DateRule, Direction, MonthDay, NthWeekday, Weekday }
+import ./day { Day, Leaving, ListChanges, Outcome, Prayer }
 import ./evening { EveningReason, EveningRule }
 import ./intention { Intention }
 import ./observance { Rank, Remedy }
 import ./samples { Church, Few, SampleYear, counted_date, plus, rule }
 import ./sheet
+import ./span { Span }
 import ./tradition { Feast, Intentions, Season, Tradition }
 
 type Level = Int where 0 <= it <= 3

@@ -1,7 +1,8 @@
 // Helpers that several modules' tests share.
 import time { Date }
-import ./calendar { Calendar, Day }
+import ./calendar { Calendar }
 import ./date_rule { DateRule }
+import ./day { Day }
 import ./feast_date { FeastDate }
 import ./intention { Intention }
 import ./observance { Observance, Rank, Remedy }

@@ -1,5 +1,5 @@
 // Lays a day out as plain text.
-import ./calendar { Day }
+import ./day { Day }
 import ./explain { long_date }
 
 // The daily sheet: what's kept and prayed for, and then the reasons.

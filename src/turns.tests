@@ -1,11 +1,13 @@
 // Tests what the circle relies on, with lists that people keep leaving and coming back to.
 import time { Date }
-import ./calendar { Calendar, Day, Leaving, Span }
+import ./calendar { Calendar }
+import ./day { Day, Leaving }
 import ./explain
 import ./intention { Intention }
 import ./samples {
   DrawnEntry, Offer, Soon, crowded_cycle, offers_in, on, plus, small_tradition, undated,
 }
+import ./span { Span }
 import ./tradition { Intentions, Tradition }
 
 const july_5 = on("2027-07-05")
