@@ -14,6 +14,7 @@ import ./observance { Observance }
 import ./period { ends_before, is_within }
 import ./roster { Roster, Stay, steps }
 import ./rotation { Rota, Turn }
+import ./seasons { begin_in_time, is_in_time }
 import ./settlement { Appointed, Omission, Settlement, Slot }
 import ./span { Span }
 import ./tradition {
@@ -72,13 +73,17 @@ pub fn Calendar.new(tradition: Tradition) -> Calendar fails Problem {
   last_year = easters[easters.size - 1].year
   years = church_years(tradition, easters)
   var covered = Span { first: years[first_year + 1].first, last: years[last_year - 1].last }
-  if not is_season_known(tradition, easters, covered.first) {
+  if not seasons.is_known(tradition, easters, covered.first) {
     second = years.get(first_year + 2) else fail Problem.first_season_unknown(covered.first)
     covered.first = second.first
   }
 
   known = Span {
-    first: if is_season_known(tradition, easters, easters[0]) { easters[0] } else { covered.first },
+    first: if seasons.is_known(tradition, easters, easters[0]) {
+      easters[0]
+    } else {
+      covered.first
+    },
     last: easters[easters.size - 1],
   }
 
@@ -87,8 +92,8 @@ pub fn Calendar.new(tradition: Tradition) -> Calendar fails Problem {
     last: Date { year: last_year, month: 12, day: 31 },
   }
 
-  seasons = season_of_each_day(tradition, easters, settled)
-  settlement = Settlement(appoint(tradition, easters, settled, seasons))
+  season_of_day = seasons.of_each_day(tradition, easters, settled)
+  settlement = Settlement(appoint(tradition, easters, settled, season_of_day))
   var rota = rotation.fit([], Roster([], [])), list_changes = Map<Date, ListChanges>()
   if tradition.intentions is some(intentions) {
     if intentions.begin < covered.first {
@@ -108,7 +113,7 @@ pub fn Calendar.new(tradition: Tradition) -> Calendar fails Problem {
     known,
     settled,
     years,
-    seasons,
+    seasons: season_of_day,
     settlement,
     leap_day_feasts: tradition.feasts.filter(feast => feast.date.is_yearly_leap_day()),
     rota,
@@ -141,66 +146,6 @@ fn beginning_between(beginnings: [Date], one: Date, next: Date) -> Date {
   to = beginnings.partition_point(date => date <= next)
   [only] = beginnings[from..to] else fail Problem.year_needs_one_easter(one, next)
   only
-}
-
-// A season that was counted from the Easter before the first may still be running after the first.
-// That Easter wasn't given, but it was 50 to 55 weeks earlier.
-fn is_season_known(tradition: Tradition, easters: [Date], date: Date) -> Bool {
-  seasons =
-    List.filled_by(6, i => season_on(date, season_beginnings(tradition, easters[..3], 50 + i)))
-  seasons.all(season => season == seasons[0])
-}
-
-fn season_of_each_day(tradition: Tradition, easters: [Date], span: Span) -> List<Size> {
-  claim begin_in_time(result, tradition, span)
-
-  beginnings = season_beginnings(tradition, easters, weeks_earlier: 52)
-  dates = span.first.through(span.last)
-  seasons = dates.map(date => season_on(date, beginnings))
-  prove every date: Date {
-    number = span.offset(date)
-    if 0 < number < seasons.size and seasons[number] != seasons[number - 1] {
-      beginnings.has((date, seasons[number]))
-    }
-  } by {
-    spec at = span.offset(date)
-    a_new_season_has_a_beginning(beginnings, dates[at - 1], date)
-  }
-
-  seasons
-}
-
-// Lists each season's beginnings in order, supposing an Easter some weeks before the first.
-fn season_beginnings(
-  tradition: Tradition,
-  easters: [Date],
-  weeks_earlier: Int,
-) -> List<(Date, Size)> {
-  claim every (date, index) in result {
-    index < tradition.seasons.size and is_in_time(tradition.seasons[index], date)
-  }
-
-  claim result.is_sorted()
-
-  var anchors = copy easters
-  if easters[0].plus_days(-7 * weeks_earlier) is some(supposed) { anchors.insert(0, supposed) }
-
-  var beginnings = List<(Date, Size)>()
-  for index, season in tradition.seasons {
-    for date in season.begins.dates(anchors) {
-      if season.may_begin_on(date) { beginnings.push((date, index)) }
-    }
-  }
-
-  beginnings.sorted()
-}
-
-fn season_on(date: Date, beginnings: [(Date, Size)]) -> Size {
-  begun = beginnings.partition_point(((begins, _)) => begins <= date)
-
-  // The seasons go round, so the one before the first is the last.
-  (_, season) = beginnings[(begun - 1).floor_mod(beginnings.size)]
-  season
 }
 
 fn roster_of(cycle: [Intention], span: Span) -> Roster {

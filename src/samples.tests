@@ -7,7 +7,7 @@ import ./feast_date { FeastDate }
 import ./intention { Intention }
 import ./observance { Observance, Rank, Remedy }
 import ./roster { Stay }
-import ./tradition { Feast, Intentions, Problem, Tradition }
+import ./tradition { Feast, Intentions, Problem, Season, Tradition }
 
 pub fn ranked(level: Size, remedy: Remedy = :omit) -> Observance {
   rank = Rank { name: "rank {level}", on_collision: remedy }
@@ -98,6 +98,13 @@ pub fn small_tradition(feasts: [(Str, Str, Str)] = []) -> Tradition {
     ..Tradition.from_json(small_json),
     feasts: feasts.map(((name, date, rank)) => Feast { name, date: falling(date), rank }),
   }
+}
+
+// The small tradition with other seasons, each of which is named by its rule.
+pub fn with_seasons(rules: [DateRule], year_begins: Str, take easter: List<Date>) -> Tradition {
+  seasons =
+    rules.map(begins => Season { name: "{begins}", begins, sundays: "Sunday", weekdays: "weekday" })
+  Tradition { ..small_tradition(), easter, year_begins: rule(year_begins), seasons }
 }
 
 // The small tradition, with a cycle of plain names.

@@ -111,41 +111,6 @@ pub spec fn Calendar.bears_out(self, yielded: Yielded, principal: Observance) ->
   }
 }
 
-// The date is no later in its year than the season's `begins_by`, if it has one.
-pub spec fn is_in_time(season: Season, date: Date) -> Bool {
-  limit = season.begins_by else return true
-  date.month < limit.month or (date.month == limit.month and date.day <= limit.day)
-}
-
-// Whenever the season changes from one day to the next, the new one is in time.
-spec fn begin_in_time(seasons: [Size], tradition: Tradition, span: Span) -> Bool {
-  every date: Date {
-    number = span.offset(date)
-    if 0 < number < seasons.size and seasons[number] != seasons[number - 1] {
-      seasons[number] < tradition.seasons.size
-        and is_in_time(tradition.seasons[seasons[number]], date)
-    }
-  }
-}
-
-proof fn a_new_season_has_a_beginning(beginnings: [(Date, Size)], today: Date, tomorrow: Date) {
-  require beginnings.is_sorted(), time.days_between(today, tomorrow) == 1
-  claim season_on(tomorrow, beginnings) == season_on(today, beginnings)
-    or beginnings.has((tomorrow, season_on(tomorrow, beginnings)))
-
-  spec before = beginnings.partition_point(((begins, _)) => begins <= today)
-  spec begun = beginnings.partition_point(((begins, _)) => begins <= tomorrow)
-  time.epoch_day_is_monotonic(today, tomorrow)
-  prove before <= begun
-  if before < begun {
-    spec last = beginnings[begun - 1].0
-    prove today < last and last <= tomorrow
-    time.epoch_day_is_monotonic(today, last)
-    time.epoch_day_is_monotonic(last, tomorrow)
-    prove last == tomorrow
-  }
-}
-
 // Each stay is its intention's dates, as numbers of days. A missing date is as far off as can be.
 spec fn is_roster_of(roster: Roster, cycle: [Intention], span: Span) -> Bool {
   roster.stays.size == cycle.size and every i, stay in roster.stays {

@@ -20,6 +20,10 @@ pub data Tradition {
 
 pub Tradition is Json
 
+// Real Easters, Western or Eastern, are always this far apart.
+pub const fewest_weeks_between_easters = 50
+pub const most_weeks_between_easters = 55
+
 // A season lasts until another begins. `sundays` and `weekdays` name the ranks of its days.
 pub data Season {
   name: Name,
@@ -99,8 +103,7 @@ pub Problem is Shown {
       :easter_is_not_sunday(date) => "Easter is given as {date}, which isn't a Sunday"
       :easters_are_not_yearly(one, next) =>
         "give one Easter for each year, but {one} is followed by {next}"
-      :easters_are_misspaced(one, next) =>
-        "each Easter has to be 50 to 55 weeks after the one before, but {one} is followed by {next}"
+      :easters_are_misspaced(one, next) => "each Easter has to be {fewest_weeks_between_easters} to {most_weeks_between_easters} weeks after the one before, but {one} is followed by {next}"
       :year_needs_one_easter(one, next) =>
         "the year has to begin exactly once between the Easters of {one} and {next}"
       :no_seasons => "give at least one season"
@@ -200,7 +203,8 @@ fn check_easters(easters: [Date]) {
 
   // This comes last, since the mistakes above can also make a gap wrong, and say more.
   for i in 1..easters.size {
-    if time.days_between(easters[i - 1], easters[i]) / 7 is not 50..=55 {
+    weeks = time.days_between(easters[i - 1], easters[i]) / 7
+    if not (fewest_weeks_between_easters <= weeks <= most_weeks_between_easters) {
       fail Problem.easters_are_misspaced(easters[i - 1], easters[i])
     }
   }
