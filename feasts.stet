@@ -3,6 +3,7 @@
 pub module
 
 import ./src/calendar
+import ./src/coverage
 import ./src/date_rule
 import ./src/day
 import ./src/evening
@@ -56,7 +57,7 @@ pub type Leaving = day.Leaving
 
 // Why a tradition or a date is refused.
 pub type Problem = tradition.Problem
-pub type NotCovered = calendar.NotCovered
+pub type NotCovered = coverage.NotCovered
 
 // A sentence for each of the day's moves.
 pub fn sentences(day: Day) -> List<Text> { explain.moves(day) }

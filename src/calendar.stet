@@ -1,11 +1,11 @@
 // The library's entry point: build a Calendar from a Tradition, and ask it for days or years.
 //
 // All the years whose Easters are given are settled together, so a date's answer doesn't depend on
-// what else is asked for. The first and the last year are only there for what crosses into their
-// neighbors, such as a season, a transfer or an eve.
+// what else is asked for.
 part appointing, editing, promises, restarting, terms, turn_lemmas
 
 import time { Date }
+import ./coverage { ChurchYears, NotCovered }
 import ./date_rule
 import ./day { Arrival, Day, Evening, Leaving, ListChanges, Outcome, Prayer, Yielded }
 import ./evening
@@ -22,24 +22,12 @@ import ./tradition {
   has_separate_periods, no_full_date_repeats,
 }
 
-pub data NotCovered {
-  covered: Span,
-  unknown_season: Date? = none,  // the year's first day, if it's refused for want of that season
-}
-
-pub NotCovered is Shown {
-  fn text(self) -> Text {
-    if @unknown_season is some(first_day) { return "{Problem.first_season_unknown(first_day)}" }
-    "the calendar only runs from {@covered.first} to {@covered.last}: a year needs its own Easter, the one before and the one after"
-  }
-}
-
 pub type Calendar {
   pub readonly tradition: Tradition,
   pub readonly covered: Span,  // the dates that can be asked for
-  known: Span,  // the dates whose seasons and feasts follow from the given Easters
-  settled: Span,  // the dates that were worked out, by which days are numbered
-  years: Map<Int, Span>,  // each year that has the Easters on both sides, even if it isn't covered
+  known: Span,                 // the dates whose seasons and feasts follow from the given Easters
+  settled: Span,               // the dates that were worked out, by which days are numbered
+  years: ChurchYears,
   seasons: List<Size>,  // each day's season
   settlement: Settlement,
   leap_day_feasts: List<Feast>,
@@ -69,39 +57,14 @@ pub fn Calendar.new(tradition: Tradition) -> Calendar fails Problem {
 
   tradition.check()
   easters = tradition.easter.sorted()
-  first_year = easters[0].year
-  last_year = easters[easters.size - 1].year
-  years = church_years(tradition, easters)
-  var covered = Span { first: years[first_year + 1].first, last: years[last_year - 1].last }
-  if not seasons.is_known(tradition, easters, covered.first) {
-    second = years.get(first_year + 2) else fail Problem.first_season_unknown(covered.first)
-    covered.first = second.first
-  }
-
-  known = Span {
-    first: if seasons.is_known(tradition, easters, easters[0]) {
-      easters[0]
-    } else {
-      covered.first
-    },
-    last: easters[easters.size - 1],
-  }
-
-  settled = Span {
-    first: Date { year: first_year, month: 1, day: 1 },
-    last: Date { year: last_year, month: 12, day: 31 },
-  }
-
+  years = ChurchYears(tradition, easters)
+  covered = coverage.covered_dates(years, tradition, easters)
+  settled = coverage.settled_dates(easters)
   season_of_day = seasons.of_each_day(tradition, easters, settled)
   settlement = Settlement(appoint(tradition, easters, settled, season_of_day))
   var rota = rotation.fit([], Roster([], [])), list_changes = Map<Date, ListChanges>()
   if tradition.intentions is some(intentions) {
-    if intentions.begin < covered.first {
-      unknown = start_of_year(years, intentions.begin)
-        else fail Problem.intentions_begin_too_early(covered.first)
-      fail Problem.intentions_begin_in_unknown_year(covered.first, unknown)
-    }
-
+    coverage.check_begin(intentions.begin, covered, years)
     rota =
       fit_intentions(roster_of(intentions.cycle, settled), intentions.begin, settlement, settled)
     list_changes = list_changes_by_date(intentions, rota.turns)
@@ -110,7 +73,7 @@ pub fn Calendar.new(tradition: Tradition) -> Calendar fails Problem {
   Calendar {
     tradition,
     covered,
-    known,
+    known: coverage.known_dates(covered, tradition, easters),
     settled,
     years,
     seasons: season_of_day,
@@ -119,33 +82,6 @@ pub fn Calendar.new(tradition: Tradition) -> Calendar fails Problem {
     rota,
     list_changes,
   }
-}
-
-// A church year is known by the year of the Easter that it holds.
-fn church_years(tradition: Tradition, easters: [Date]) -> Map<Int, Span> {
-  beginnings = tradition.year_begins.dates(easters)
-  var years = Map<Int, Span>()
-  for i in 1..easters.size - 1 {
-    first = beginning_between(beginnings, easters[i - 1], easters[i])
-    next = beginning_between(beginnings, easters[i], easters[i + 1])
-    last = next.plus_days(-1) else panic("the next year begins after this one")
-    years[easters[i].year] = Span { first, last }
-  }
-
-  years
-}
-
-// A date that's in one of these years has the three Easters that it needs. So if it isn't covered,
-// that's because the season of this day is unknown.
-fn start_of_year(years: Map<Int, Span>, date: Date) -> Date? {
-  years.values().first_where(year => year.has(date))?.first
-}
-
-fn beginning_between(beginnings: [Date], one: Date, next: Date) -> Date {
-  from = beginnings.partition_point(date => date <= one)
-  to = beginnings.partition_point(date => date <= next)
-  [only] = beginnings[from..to] else fail Problem.year_needs_one_easter(one, next)
-  only
 }
 
 fn roster_of(cycle: [Intention], span: Span) -> Roster {
@@ -226,7 +162,7 @@ pub fn Calendar.day(self, date: Date) -> Day fails NotCovered {
   }
 
   if not @covered.has(date) {
-    fail NotCovered { covered: @covered, unknown_season: start_of_year(@years, date) }
+    fail NotCovered { covered: @covered, unknown_season: @years.start_of_year(date) }
   }
 
   number = @settled.number_of(date)
