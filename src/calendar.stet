@@ -2,7 +2,9 @@
 //
 // All the years whose Easters are given are settled together, so a date's answer doesn't depend on
 // what else is asked for.
-part appointing, editing, promises, restarting, terms, turn_lemmas
+part appointing, terms
+part promises/feasts, promises/intentions, promises/editing, promises/restarting
+part promises/intention_terms, promises/turn_lemmas
 
 import time { Date }
 import ./coverage { ChurchYears, NotCovered }
