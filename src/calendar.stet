@@ -4,7 +4,7 @@
 // what else is asked for.
 part appointing, terms
 part promises/feasts, promises/intentions, promises/editing, promises/restarting
-part promises/intention_terms, promises/turn_lemmas
+part promises/intention_terms, promises/turn_lemmas, promises/in_step
 
 import time { Date }
 import ./coverage { ChurchYears, NotCovered }
