@@ -5,6 +5,7 @@ type Observances = List<Frozen<Observance>>
 
 fn appoint(tradition: Tradition, easters: [Date], span: Span, seasons: [Size]) -> List<Appointed> {
   proved require are_easters_of(easters, tradition, span)
+  claim if succeeds { result.size == span.offset(span.last) + 1 }
   claim if succeeds { has_each_days_feasts(result, tradition, span) }
 
   feasts = feasts_of_each_day(tradition, easters, span)

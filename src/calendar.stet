@@ -14,6 +14,7 @@ import ./evening
 import ./intention { Intention }
 import ./observance { Observance }
 import ./period { ends_before, is_within }
+import ./prayer_list { PrayerList, is_about, is_ordinary, is_true_farewell, is_wholly_counted }
 import ./roster { Roster, Stay, steps }
 import ./rotation { Rota, Turn }
 import ./seasons { begin_in_time, is_in_time }
@@ -33,20 +34,19 @@ pub type Calendar {
   seasons: List<Size>,  // each day's season
   settlement: Settlement,
   leap_day_feasts: List<Feast>,
-  rota: Rota,
-  list_changes: Map<Date, ListChanges>,
+  prayer_list: PrayerList?,
 }
+  claim @settlement.days.size == @settled.offset(@settled.last) + 1
   claim has_each_days_feasts(@settlement.days, @tradition, @settled)
   claim begin_in_time(@seasons, @tradition, @settled)
   claim every slot: Slot {
     if @settlement.has(slot) { @settlement.is_settled(slot) }
   }
-  claim if @tradition.intentions is some(intentions) {
-    intentions.cycle.size > 0
-      and has_separate_periods(intentions.cycle)
-      and is_roster_of(@rota.roster, intentions.cycle, @settled)
-      and are_fitted(@rota.turns, @rota.roster, intentions.begin, @settlement, @settled)
-      and has_true_farewells(@list_changes, intentions, @rota.turns)
+  claim match @prayer_list {
+    some(list) => @tradition.intentions == list.intentions
+      and list.span == @settled
+      and list.fills_ordinary_days(@settlement)
+    none => @tradition.intentions is none
   }
 
 pub fn Calendar.new(tradition: Tradition) -> Calendar fails Problem {
@@ -64,12 +64,10 @@ pub fn Calendar.new(tradition: Tradition) -> Calendar fails Problem {
   settled = coverage.settled_dates(easters)
   season_of_day = seasons.of_each_day(tradition, easters, settled)
   settlement = Settlement(appoint(tradition, easters, settled, season_of_day))
-  var rota = rotation.fit([], Roster([], [])), list_changes = Map<Date, ListChanges>()
+  var prayer_list: PrayerList? = none
   if tradition.intentions is some(intentions) {
     coverage.check_begin(intentions.begin, covered, years)
-    rota =
-      fit_intentions(roster_of(intentions.cycle, settled), intentions.begin, settlement, settled)
-    list_changes = list_changes_by_date(intentions, rota.turns)
+    prayer_list = PrayerList(intentions, settlement, settled)
   }
 
   Calendar {
@@ -81,59 +79,8 @@ pub fn Calendar.new(tradition: Tradition) -> Calendar fails Problem {
     seasons: season_of_day,
     settlement,
     leap_day_feasts: tradition.feasts.filter(feast => feast.date.is_yearly_leap_day()),
-    rota,
-    list_changes,
+    prayer_list,
   }
-}
-
-fn roster_of(cycle: [Intention], span: Span) -> Roster {
-  proved require has_separate_periods(cycle)
-  claim is_roster_of(result, cycle, span)
-
-  stays = cycle.map(intention => Stay {
-    first: intention.from.map(date => time.days_between(span.first, date)) else Int.min_value(),
-    last: intention.until.map(date => time.days_between(span.first, date)) else Int.max_value(),
-  })
-
-  Roster(cycle.map(intention => intention.key()), stays)
-}
-
-fn fit_intentions(take roster: Roster, begin: Date, settlement: Settlement, span: Span) -> Rota {
-  claim result.roster == roster and are_fitted(result.turns, roster, begin, settlement, span)
-
-  first = span.number_of(begin)
-  is_open = List.filled_by(settlement.days.size, number => {
-    number >= first and settlement.at(settlement.principal(number)).rank.is_ordinary
-  })
-
-  rotation.fit(is_open, roster)
-}
-
-fn list_changes_by_date(intentions: Intentions, turns: [Turn]) -> Map<Date, ListChanges> {
-  claim has_true_farewells(result, intentions, turns)
-
-  // An entry's turns are those of its own period, so all of them count, and no other entry's do.
-  var was_offered = List.filled(intentions.cycle.size, false)
-  for turn in turns { was_offered[turn.entry] = true }
-
-  var changes = Map<Date, ListChanges>()
-  for entry, intention in intentions.cycle {
-    invariant has_true_farewells(changes, intentions, turns)
-
-    if intention.from is some(date) and date >= intentions.begin {
-      changes.get_or_insert(date, ListChanges {}).joining.push(intention.name)
-    }
-
-    if intention.until is some(date) and date >= intentions.begin {
-      is_known = was_offered[entry] or (intention.from is some(from) and from >= intentions.begin)
-      had_a_turn = if is_known { some(was_offered[entry]) } else { none }
-      leaving = Leaving { intention: intention.name, had_a_turn }
-      prove is_true_farewell(leaving, date, intentions, turns)
-      changes.get_or_insert(date, ListChanges {}).leaving.push(leaving)
-    }
-  }
-
-  changes
 }
 
 // Lists the days of the church year that holds this year's Easter.
@@ -186,7 +133,7 @@ pub fn Calendar.day(self, date: Date) -> Day fails NotCovered {
     leap_day_feasts: @leap_day_feasts_on(date),
     evening: Evening { reason: evening.decide(@tradition.evenings, principal, tomorrow), tomorrow },
     prayer: @prayer(number),
-    list_changes: @list_changes.get(date) else ListChanges {},
+    list_changes: @prayer_list?.changes_on(date) else ListChanges {},
   }
 }
 
@@ -246,18 +193,6 @@ fn Calendar.leap_day_feasts_on(self, date: Date) -> List<Text> {
 }
 
 fn Calendar.prayer(self, number: Size) -> Prayer? {
-  claim @is_prayer(result, number)
-
-  intentions = try @tradition.intentions
-  if number < @settled.number_of(intentions.begin) { return none }
-
-  taken = rotation.count_before(@rota.turns, number)
-  due = @rota.due(taken, number) else return :list_is_empty
-  name = intentions.cycle[due].name
-  match rotation.next_day_of(@rota.turns, taken, due, @rota.roster.stays[due]) {
-    some(day) if day == number => :offered(name)
-    some(day) => :waits(name, @settled.date_of(day))
-    none if @rota.roster.stays[due].last < @settlement.days.size => :misses(name)
-    none => :waits(name, none)
-  }
+  list = try @prayer_list
+  list.prayer_on(number, try @tradition.intentions)
 }

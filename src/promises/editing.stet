@@ -58,13 +58,17 @@ pub proof fn a_dated_edit_changes_no_earlier_offer(
   require are_days_before(change, before, after, were, are), day < were.size
   claim offer_alike(were[day], are[day])
 
-  spec renumbering = Renumbering {
-    before: change.before,
-    after: change.after,
-    cut: 0,
-    at: change.at,
-    added: change.added,
-  }
+  if before.prayer_list is some(old_list) and after.prayer_list is some(new_list) {
+    days_from_begin_are_prayer_days(before, old_list, were)
+    days_from_begin_are_prayer_days(after, new_list, are)
+    spec renumbering = Renumbering {
+      before: old_list,
+      after: new_list,
+      cut: 0,
+      at: change.at,
+      added: change.added,
+    }
 
-  a_run_stays_in_step(renumbering, before, after, were, are, day)
+    a_run_stays_in_step(renumbering, were, are, day)
+  }
 }

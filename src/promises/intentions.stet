@@ -33,9 +33,9 @@ pub proof fn intentions_fall_on_just_the_ordinary_days(calendar: Calendar, day: 
     any intention in intentions.cycle { is_due(day, intention) }
   }
 
-  if calendar.tradition.intentions is some(intentions) {
-    stays_are_the_list(calendar, intentions, day)
-    an_offer_is_a_turn(calendar, intentions, day)
+  if calendar.prayer_list is some(list) {
+    stays_are_the_list(list, day)
+    an_offer_is_a_turn(list, day)
     prove day.principal.rank.is_ordinary
       == is_ordinary(calendar.settlement, calendar.settled.offset(day.date))
   }
@@ -56,8 +56,10 @@ pub proof fn the_first_intention_comes_first(
   claim is_due(today, intentions.cycle[entry])
     == is_first_listed(intentions.cycle, 0, intentions.cycle[entry], today)
 
-  the_cursor_is_kept(calendar, intentions, days, 0, days.size - 1)
-  the_first_listed_is_due(calendar, intentions, today, entry)
+  if calendar.prayer_list is some(list) {
+    the_cursor_is_kept(list, days, 0, days.size - 1)
+    the_first_listed_is_due(list, today, entry)
+  }
 }
 
 // After that, it's the next on the list after the last that was offered, however long ago that was.
@@ -78,10 +80,12 @@ pub proof fn intentions_keep_their_order(
   claim is_due(today, cycle[entry])
     == is_first_listed(cycle, place_of(cycle[last], cycle) + 1, cycle[entry], today)
 
-  places_are_the_rosters(calendar, intentions)
-  only_an_offer_moves_the_cursor(calendar, intentions, days[0])
-  the_cursor_is_kept(calendar, intentions, days, 1, days.size - 1)
-  the_first_listed_is_due(calendar, intentions, today, entry)
+  if calendar.prayer_list is some(list) {
+    places_are_the_rosters(list)
+    only_an_offer_moves_the_cursor(list, days[0])
+    the_cursor_is_kept(list, days, 1, days.size - 1)
+    the_first_listed_is_due(list, today, entry)
+  }
 }
 
 // The later day's list has a name that this day's doesn't.
@@ -113,14 +117,14 @@ pub proof fn a_wait_ends_when_it_says(calendar: Calendar, day: Day, later: Day) 
     }
   }
 
-  if calendar.tradition.intentions is some(intentions)
-      and day.prayer is some(:waits(_, _) | :misses(_)) {
+  if calendar.prayer_list is some(list) and day.prayer is some(:waits(_, _) | :misses(_)) {
+    spec intentions = list.intentions
     intentions_fall_on_just_the_ordinary_days(calendar, day)
     no_name_is_listed_twice(calendar, intentions, day.date)
     if intentions.cycle.find_where(intention => is_due(day, intention)) is some(waiting) {
-      the_next_turn_is_as_told(calendar, intentions, day, later, waiting)
+      the_next_turn_is_as_told(list, day, later, waiting)
       if still_waits(day, later) and not has_grown {
-        only_a_newcomer_goes_first(calendar, intentions, day, later, waiting)
+        only_a_newcomer_goes_first(list, day, later, waiting)
       }
     }
   }
@@ -138,11 +142,6 @@ pub proof fn only_one_that_leaves_misses_its_turn(
       intention.name == name and is_listed(intention, day) and intention.until is not none
     }
   }
-}
-
-// None of the entry's period is before `begin`, when it may have had turns that aren't counted.
-spec fn is_wholly_counted(intention: Intention, intentions: Intentions) -> Bool {
-  intention.from is some(from) and time.days_between(intentions.begin, from) >= 0
 }
 
 // Someone is only said to leave without a turn if the calendar has her whole period, and no day of
@@ -163,9 +162,11 @@ pub proof fn no_farewell_denies_a_turn(
       and not offers(other, intention)
   }
 
-  prove is_true_farewell(leaving, day.date, intentions, calendar.rota.turns)
+  if calendar.prayer_list is some(list) {
+    prove is_true_farewell(leaving, day.date, intentions, list.rota.turns)
 
-  an_offer_is_a_turn(calendar, intentions, other)
+    an_offer_is_a_turn(list, other)
+  }
 }
 
 // The name is on the list whenever these days offer an intention. It may be away on the others.
@@ -193,13 +194,15 @@ pub proof fn none_repeats_until_all_have_had_a_turn(
 
   claim any day in days { offers_name(day, cycle[other], cycle) }
 
-  spec turns = calendar.rota.turns
-  spec roster = calendar.rota.roster
-  spec first = calendar.turns_before(days[0])
-  spec again = calendar.turns_before(days[days.size - 1])
-  the_turns_of_a_run(calendar, intentions, days, repeated)
-  the_turns_of_a_run(calendar, intentions, days, other)
-  rotation.none_repeats_until_all_have_had_a_turn(turns, roster, first, again, other)
+  if calendar.prayer_list is some(list) {
+    spec turns = list.rota.turns
+    spec roster = list.rota.roster
+    spec first = list.turns_before(days[0])
+    spec again = list.turns_before(days[days.size - 1])
+    the_turns_of_a_run(list, days, repeated)
+    the_turns_of_a_run(list, days, other)
+    rotation.none_repeats_until_all_have_had_a_turn(turns, roster, first, again, other)
+  }
 }
 
 // Those that are offered between one turn of a name and its next are in the order of their places,
@@ -229,18 +232,20 @@ pub proof fn a_round_is_in_order(
     }
   }
 
-  if days[earlier].prayer is some(:offered(_)) and days[later].prayer is some(:offered(_)) {
-    spec turns = calendar.rota.turns
-    spec roster = calendar.rota.roster
-    spec first = calendar.turns_before(days[0])
-    spec one_turn = calendar.turns_before(days[earlier])
-    spec other_turn = calendar.turns_before(days[later])
-    spec again = calendar.turns_before(days[days.size - 1])
-    the_turns_of_a_run(calendar, intentions, days, repeated)
-    an_offer_is_a_turn(calendar, intentions, days[earlier])
-    an_offer_is_a_turn(calendar, intentions, days[later])
+  if calendar.prayer_list is some(list)
+      and days[earlier].prayer is some(:offered(_))
+      and days[later].prayer is some(:offered(_)) {
+    spec turns = list.rota.turns
+    spec roster = list.rota.roster
+    spec first = list.turns_before(days[0])
+    spec one_turn = list.turns_before(days[earlier])
+    spec other_turn = list.turns_before(days[later])
+    spec again = list.turns_before(days[days.size - 1])
+    the_turns_of_a_run(list, days, repeated)
+    an_offer_is_a_turn(list, days[earlier])
+    an_offer_is_a_turn(list, days[later])
     prove rotation.is_turn_of(roster, turns[first], repeated)
     rotation.a_round_is_in_order(turns, roster, first, again, one_turn, other_turn)
-    places_are_the_rosters(calendar, intentions)
+    places_are_the_rosters(list)
   }
 }

@@ -57,21 +57,25 @@ pub proof fn beginning_again_changes_no_turn(
 
   claim offer_alike(were[skipped + day], are[day])
 
-  if last is some(offered) {
-    places_are_the_rosters(before, restart.before)
-    only_an_offer_moves_the_cursor(before, restart.before, were[offered])
-    the_cursor_is_kept(before, restart.before, were, offered + 1, skipped)
-  } else {
-    the_cursor_is_kept(before, restart.before, were, 0, skipped)
-  }
+  if before.prayer_list is some(old_list) and after.prayer_list is some(new_list) {
+    days_from_begin_are_prayer_days(before, old_list, were)
+    days_from_begin_are_prayer_days(after, new_list, are)
+    if last is some(offered) {
+      places_are_the_rosters(old_list)
+      only_an_offer_moves_the_cursor(old_list, were[offered])
+      the_cursor_is_kept(old_list, were, offered + 1, skipped)
+    } else {
+      the_cursor_is_kept(old_list, were, 0, skipped)
+    }
 
-  spec renumbering = Renumbering {
-    before: restart.before,
-    after: restart.after,
-    cut: restart.cut,
-    at: 0,
-    added: 0,
-  }
+    spec renumbering = Renumbering {
+      before: old_list,
+      after: new_list,
+      cut: restart.cut,
+      at: 0,
+      added: 0,
+    }
 
-  a_run_stays_in_step(renumbering, before, after, were[skipped..], are, day)
+    a_run_stays_in_step(renumbering, were[skipped..], are, day)
+  }
 }
