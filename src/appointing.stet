@@ -1,9 +1,18 @@
 // Puts each feast, and each season's day, on its own date, before any collision is settled.
-part of calendar
+import time { Date }
+import ./observance { Observance }
+import ./settlement { Appointed }
+import ./span { Span }
+import ./tradition { Season, Tradition }
 
 type Observances = List<Frozen<Observance>>
 
-fn appoint(tradition: Tradition, easters: [Date], span: Span, seasons: [Size]) -> List<Appointed> {
+pub fn appoint(
+  tradition: Tradition,
+  easters: [Date],
+  span: Span,
+  seasons: [Size],
+) -> List<Appointed> {
   proved require are_easters_of(easters, tradition, span)
   claim if succeeds { result.size == span.offset(span.last) + 1 }
   claim if succeeds { has_each_days_feasts(result, tradition, span) }
@@ -104,7 +113,7 @@ fn put_on_dates(
   }
 }
 
-spec fn has_each_days_feasts(days: [Appointed], tradition: Tradition, span: Span) -> Bool {
+pub spec fn has_each_days_feasts(days: [Appointed], tradition: Tradition, span: Span) -> Bool {
   every date: Date {
     number = span.offset(date)
     if 0 <= number < days.size { are_feasts_of(days[number].observances, date, tradition) }
@@ -112,7 +121,11 @@ spec fn has_each_days_feasts(days: [Appointed], tradition: Tradition, span: Span
 }
 
 // These include each feast that falls on the date, and no other.
-spec fn are_feasts_of(observances: [Frozen<Observance>], date: Date, tradition: Tradition) -> Bool {
+pub spec fn are_feasts_of(
+  observances: [Frozen<Observance>],
+  date: Date,
+  tradition: Tradition,
+) -> Bool {
   are_first_feasts_of(observances, date, tradition, tradition.feasts.size)
 }
 
@@ -131,14 +144,14 @@ spec fn are_first_feasts_of(
 }
 
 // It's a season's day, or one of the tradition's feasts that falls on this date.
-spec fn belongs_on(observance: Observance, date: Date, tradition: Tradition) -> Bool {
+pub spec fn belongs_on(observance: Observance, date: Date, tradition: Tradition) -> Bool {
   observance.is_seasonal or any feast in tradition.feasts {
     tradition.is_observance_of(observance, feast) and feast.falls_on(date, tradition.easter)
   }
 }
 
 // These are the tradition's Easters, and the span lies within their years.
-spec fn are_easters_of(easters: [Date], tradition: Tradition, span: Span) -> Bool {
+pub spec fn are_easters_of(easters: [Date], tradition: Tradition, span: Span) -> Bool {
   easters.size > 0
     and span.first.year == easters[0].year
     and span.last.year < easters[0].year + easters.size

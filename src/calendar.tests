@@ -1,8 +1,5 @@
-import ./date_rule { DateRule, MonthDay }
-import ./samples {
-  Church, SampleYear, Soon, counted_date, offers_in, on, plus, praying_for, rule, small_tradition,
-  undated, with_seasons,
-}
+import ./date_rule { DateRule }
+import ./samples { offers_in, on, plus, small_tradition }
 import ./sheet
 
 fn Day.outcomes(self) -> List<(Text, Outcome)> {

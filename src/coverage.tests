@@ -1,6 +1,6 @@
 import ./calendar { Calendar }
 import ./date_rule { MonthDay }
-import ./samples { Church, SampleYear, on, plus, praying_for, rule, small_tradition, with_seasons }
+import ./samples { Church, SampleYear, on, plus, rule, small_tradition, with_seasons }
 
 test "a church year runs from its beginning, through its Easter" {
   (begins, first, last) = each(

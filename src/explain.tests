@@ -3,7 +3,7 @@ import ./date_rule { DateRule }
 import ./evening { EveningRule }
 import ./intention { Intention }
 import ./observance { Remedy, TransferDays }
-import ./samples { Church, SampleYear, on, plus, praying_for, rule, small_tradition, undated }
+import ./samples { Church, SampleYear, on, plus, praying_for, rule, small_tradition }
 import ./tradition { Feast, Intentions, Season, Tradition }
 
 fn moves_on(date: Str, tradition: Tradition) -> List<Text> {

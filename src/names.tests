@@ -2,8 +2,8 @@
 import json
 import unicode
 import ./observance { Name, Rank }
-import ./samples { praying_for, problem_of, small_tradition, undated }
-import ./tradition { Intentions, Problem, Tradition }
+import ./samples { praying_for, problem_of, small_tradition }
+import ./tradition { Problem, Tradition }
 
 // What a reader sees, and two ways to type it.
 table Glyph  | one: Str | other: Str {
