@@ -39,5 +39,6 @@ pub type Prayer =
 // The intentions whose `from` is today, and those whose `until` is, each in the cycle's order.
 pub data ListChanges { joining: List<Text> = [], leaving: List<Leaving> = [] }
 
-// `had_a_turn` is none if it isn't known: her period began before `begin`, with no turn since then.
+// `had_a_turn` is about her present period. It's none if it isn't known: that period began before
+// `begin`, with no turn since then.
 pub data Leaving { intention: Text, had_a_turn: Bool? }

@@ -1,16 +1,20 @@
 #!/bin/sh
-# Adds the library to a new project, as README.md says to, and runs README.md's example there.
+# Follows README.md's steps for using the library in a new project, and runs its example there.
 set -eu
-library=$(cd "$(dirname "$0")/.." && pwd)
+FEASTS=$(cd "$(dirname "$0")/.." && pwd)
 
-stet new user tool empty
-cd user
-stet add "$library" circle/feasts
+# Prints the code of this language from README.md's section on the library.
+block() {
+  sed -n '/^## Using the library$/,/^## /p' "$FEASTS/README.md" |
+    sed -n "/^\`\`\`$1\$/,/^\`\`\`\$/p" | grep -v '^```'
+}
 
-sed -n '/^```stet$/,/^```$/p' "$library/README.md" | grep -v '^```' > src/main.stet
-cp "$library/examples/western.json" .
+eval "$(block sh)"
+
+grep -qF '`may run nothing` with `may read western.json`' "$FEASTS/README.md"
 sed 's/may run nothing/may read western.json/' package.stet > granted
 mv granted package.stet
+block stet > src/main.stet
 
 stet run > out
 grep -qx '2027-04-05 The Annunciation' out

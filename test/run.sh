@@ -2,9 +2,12 @@
 # Runs the built program, $PROGRAM, on the example. It starts in an empty folder.
 set -eu
 example=$(dirname "$0")/../examples/western.json
+readme=$(dirname "$0")/../README.md
 
+# README.md shows this whole sheet.
 "$PROGRAM" sheet "$example" 2027-04-05 > out
 grep -q 'Day: *The Annunciation' out
+sed -n '/^```text$/,/^```$/p' "$readme" | grep -v '^```' | cmp - out
 
 "$PROGRAM" year "$example" 2027 > out
 [ "$(wc -l < out)" -eq 364 ]
