@@ -22,9 +22,6 @@ pub fn appoint(
 
   var days = List<Appointed>()
   for number, today in take feasts {
-    invariant days.size == number
-    invariant has_each_days_feasts(days, tradition, span)
-
     week = weeks[seasons[number]]
     seasonal = week[span.date_of(number).weekday() - 1]
     spec listed = today

@@ -46,6 +46,7 @@ proof fn the_turn_is_due(list: PrayerList, day: Day, entry: Size) {
     list.tells_next_turn(prayer, entry, number)
   }
 
+  // The day names an entry that's next and on its list, and only one entry can be.
   stays_are_the_list(list, day)
   rotation.only_one_is_next(list.rota.roster, list.cursor_before(day), number)
 }
